@@ -1,0 +1,88 @@
+// The ball of tiles: where each one is, and which ones touch.
+import ./goldberg
+import ./sphere { Point }
+
+pub const tile_count = 192
+
+pub type Tile = Int where 0 <= it < tile_count
+
+pub const tiles: List<Tile> = List.filled_by(tile_count, tile => tile)
+
+const centers: List<Point> = goldberg.centers()
+const adjoining: List<List<Tile>> = tiles.map(find_neighbors)
+const outlines: List<List<Point>> = tiles.map(find_corners)
+const longitudes: List<Longitude> = tiles.map(find_longitude)
+
+type Longitude = Int where -180 <= it <= 180
+
+pub fn center(tile: Tile) -> Point { centers[tile] }
+
+// The tiles that touch this one, counterclockwise.
+pub fn neighbors(tile: Tile) -> read List<Tile> { adjoining[tile] }
+
+// Corner i is where this tile meets its neighbors i and i + 1.
+pub fn corners(tile: Tile) -> read List<Point> { outlines[tile] }
+
+pub fn latitude(tile: Tile) -> F64 { sphere.latitude(centers[tile]) }
+
+// How many degrees east a step goes, by the short way round. West is negative.
+pub fn degrees_east(from: Tile, to: Tile) -> Int {
+  claim -180 <= result < 180
+
+  (longitudes[to] - longitudes[from] + 540) % 360 - 180
+}
+
+pub fn nearest_tile(point: Point) -> Tile {
+  tiles.max_by(tile => centers[tile].dot(point)) else panic("the globe has no tiles")
+}
+
+fn find_neighbors(tile: Tile) -> List<Tile> {
+  goldberg.neighbors(centers, tile).map(other => Tile(other))
+}
+
+fn find_corners(tile: Tile) -> List<Point> {
+  around = adjoining[tile].map(other => centers[other])
+  List.filled_by(around.size, i => {
+    (centers[tile] + around[i] + around[(i + 1) % around.size]).normalize_or_zero()
+  })
+}
+
+fn find_longitude(tile: Tile) -> Longitude {
+  sphere.longitude(centers[tile]).round().to_int_clamped(-180, 180)
+}
+
+// There's just one globe, so the build checks every tile of it, and the proof needs these answers.
+const pentagon_count = tiles.count(tile => neighbors(tile).size == 5)
+const hexagon_count = tiles.count(tile => neighbors(tile).size == 6)
+const has_no_edge = tiles.all(is_enclosed)
+const is_one_piece = reachable_from(0).size == tile_count
+
+pub proof fn the_globe_is_whole() {
+  claim pentagon_count == 12 and hexagon_count == tile_count - 12
+  claim has_no_edge and is_one_piece
+}
+
+// A tile is enclosed if its neighbors are all different, each touches it in return, and each
+// touches the next one round. A seam or an edge would leave a gap in that ring.
+fn is_enclosed(tile: Tile) -> Bool {
+  around = neighbors(tile)
+  for i, other in around {
+    next = around[(i + 1) % around.size]
+    if other == tile or around[..i].has(other) { return false }
+    if not neighbors(other).has(tile) or not neighbors(other).has(next) { return false }
+  }
+
+  true
+}
+
+fn reachable_from(start: Tile) -> Set<Tile> {
+  var seen = Set.of([start]), waiting: List<Tile> = [start]
+  while waiting.pop() is some(tile) {
+    for other in neighbors(tile) {
+      if not seen.has(other) { waiting.push(other) }
+      seen.add(other)
+    }
+  }
+
+  seen
+}

@@ -1,0 +1,40 @@
+import ./sphere
+
+test "twelve tiles have five neighbors, and the rest have six" {
+  expect centers.size == 192
+  expect tiles.count(tile => neighbors(tile).size == 5) == 12
+  expect tiles.count(tile => neighbors(tile).size == 6) == 180
+}
+
+test "neighbors share two corners, so the drawing has no cracks" {
+  for tile in tiles {
+    for other in neighbors(tile) {
+      shared = corners(tile).count(a => corners(other).any(b => (a - b).length() < 1e-9))
+      expect shared == 2
+    }
+  }
+}
+
+test "the tiles are of much the same size" {
+  for tile in tiles {
+    for other in neighbors(tile) {
+      expect 13.0 < sphere.degrees_between(center(tile), center(other)) < 18.0
+    }
+  }
+}
+
+test "a step east is undone by the step back, even across longitude 180" {
+  for tile in tiles {
+    for other in neighbors(tile) {
+      expect degrees_east(tile, other) == -degrees_east(other, tile)
+    }
+  }
+
+  before = nearest_tile(sphere.point_at(0.0, 165.0))
+  after = nearest_tile(sphere.point_at(0.0, -165.0))
+  expect 15 < degrees_east(before, after) < 45
+}
+
+test "a tile is the nearest one to its own center" (tile: Tile) {
+  expect nearest_tile(center(tile)) == tile
+}
