@@ -1,9 +1,6 @@
 import math { pi }
+import ./helpers { tile_near }
 import ./sky { Lean, Orbit, Tilt }
-
-fn tile_near(latitude: F64) -> Tile {
-  tiles.min_by(tile => (globe.latitude(tile) - latitude).abs()) else panic("no tiles")
-}
 
 // The textbook formula for a day's mean light, which takes no samples.
 fn textbook_hours(latitude: F64, tilt: F64, season: Season) -> F64 {

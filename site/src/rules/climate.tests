@@ -1,0 +1,61 @@
+import ./globe { neighbors }
+import ./helpers { terrain_with, tile_at, tile_near }
+import ./sky { Sky }
+
+fn place_with(sky: Sky, tile: Tile, beside: [Ground]) -> Place {
+  pieces = List.filled_by(beside.size, i => (neighbors(tile)[i], beside[i]))
+  Climate.of(terrain_with(pieces), Sunlight.under(sky)).at(tile)
+}
+
+fn swing_of(place: Place) -> Int {
+  (place.temperatures.max() else 0) - (place.temperatures.min() else 0)
+}
+
+test "mild is from 10 to 20 degrees" {
+  expect [9, 10, 20, 21].map(feel_of) == [:cold, :mild, :mild, :hot]
+}
+
+// The equator of an upright world gets 2,784 hours, and (2784 - 1400) / 45 is 30.
+test "each of the first two mountains takes off five degrees" {
+  (sky, tile) = (Sky { tilt: 0 }, tile_at(0.0, 0.0))
+  found = [0, 1, 2, 3].map(count => {
+    place_with(sky, tile, List.filled(count, Ground.mountain)).temperatures[0]
+  })
+
+  expect found == [30, 25, 20, 20]
+}
+
+test "hearths add up to six degrees, and stop at mild" {
+  expect [-5, 3, 4, 9, 10, 25].map(beside_hearths) == [1, 9, 10, 10, 10, 25]
+  (sky, tile) = (Sky { tilt: 23 }, tile_at(50.0, 0.0))
+  outdoors = place_with(sky, tile, []).temperatures[18]
+  expect place_with(sky, tile, [:village, :village]).temperatures[18] == outdoors + 6
+}
+
+test "the north is warmest just after its solstice, when the south is coldest" {
+  sky = Sky { tilt: 23 }
+  north = place_with(sky, tile_at(45.0, 0.0), []).temperatures
+  south = place_with(sky, tile_at(-45.0, 0.0), []).temperatures
+  expect north.max() == north[7] and south.min() == south[7]
+}
+
+test "a coast has gentler seasons" {
+  (sky, tile) = (Sky { tilt: 23 }, tile_at(45.0, 0.0))
+  expect swing_of(place_with(sky, tile, [:sea])) < swing_of(place_with(sky, tile, [])) - 5
+}
+
+test "rings' shadows turn palms to forest, and pinewood to ice" {
+  var sky = Sky { tilt: 30 }
+  tropic = tile_at(15.0, 0.0)
+  expect place_with(sky, tropic, [:sea]).vegetation == :palms
+  sky.rings[:inner] = 0
+  sky.rings[:middle] = 0
+  expect place_with(sky, tropic, [:sea]).vegetation == :forest
+
+  sky = Sky { tilt: 20 }
+  north = tile_near(57.0)
+  expect place_with(sky, north, [:sea]).vegetation == :pinewood
+  sky.rings[:inner] = 50
+  sky.rings[:middle] = 45
+  expect place_with(sky, north, [:sea]).vegetation == :ice
+}

@@ -1,0 +1,69 @@
+// What stands on each tile, and how far each is from water.
+import json { Json }
+import ./globe { Tile, neighbors, tile_count }
+
+pub table Ground | label: Str {
+  open           | "Open land"
+  sea            | "Sea"
+  mountain       | "Mountain"
+  village        | "Village"
+}
+
+pub Ground is Json
+
+pub type Terrain = List<Ground> where it.size == tile_count
+
+// Water does nothing for a tile that's this many steps from it, or more.
+pub const far_from_water = 4
+
+pub type WaterDistance = Int where 0 <= it <= far_from_water
+
+// Whether the sea can be reached from a tile in so many steps.
+pub spec fn has_sea_within(terrain: Terrain, tile: Tile, steps: Int) -> Bool {
+  if steps < 0 { return false }
+  terrain[tile] == :sea
+    or any other in neighbors(tile) { has_sea_within(terrain, other, steps - 1) }
+}
+
+// The fewest steps from each tile to a sea.
+pub fn water_distances(terrain: Terrain) -> List<WaterDistance> {
+  claim result.size == tile_count
+  claim every tile: Tile {
+    every steps in 0..far_from_water {
+      (result[tile] <= steps) == has_sea_within(terrain, tile, steps)
+    }
+  }
+
+  var distances: List<WaterDistance> = terrain.map(ground => {
+    if ground == :sea { 0 } else { far_from_water }
+  })
+
+  for steps in 1..far_from_water {
+    invariant distances.size == tile_count
+    invariant every tile: Tile { is_right_below(terrain, tile, distances[tile], steps) }
+
+    distances = List.filled_by(tile_count, tile => widened(terrain, distances, tile, steps))
+  }
+
+  distances
+}
+
+// Whether a tile's distance is right, if it's less than `limit`, and is otherwise marked as far.
+spec fn is_right_below(terrain: Terrain, tile: Tile, distance: Int, limit: Int) -> Bool {
+  (distance < limit or distance == far_from_water)
+    and every steps in 0..limit { (distance <= steps) == has_sea_within(terrain, tile, steps) }
+}
+
+// A tile's distance once the water has spread this many steps.
+fn widened(terrain: Terrain, distances: [WaterDistance], tile: Tile, steps: Int) -> WaterDistance {
+  proved require distances.size == tile_count and 1 <= steps < far_from_water
+  proved require every other: Tile { is_right_below(terrain, other, distances[other], steps) }
+  claim is_right_below(terrain, tile, result, steps + 1)
+
+  if distances[tile] < steps { return distances[tile] }
+  if neighbors(tile).any(other => distances[other] < steps) { steps } else { far_from_water }
+}
+
+pub fn count_beside(terrain: Terrain, tile: Tile, ground: Ground) -> Int {
+  neighbors(tile).count(other => terrain[other] == ground)
+}

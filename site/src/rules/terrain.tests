@@ -1,0 +1,16 @@
+import ./helpers { terrain_with, tile_at }
+
+test "a sea on a pentagon waters rings of 5, 10 and 15 tiles" {
+  sea = globe.tiles.first_where(tile => neighbors(tile).size == 5) else panic("no pentagon")
+  distances = water_distances(terrain_with([(sea, :sea)]))
+  expect [0, 1, 2, 3, 4].map(steps => distances.count(it => it == steps)) == [1, 5, 10, 15, 161]
+}
+
+test "a world with no sea is dry everywhere" {
+  expect water_distances(terrain_with([])).all(it => it == far_from_water)
+}
+
+test "water reaches across longitude 180" {
+  distances = water_distances(terrain_with([(tile_at(0.0, 172.0), :sea)]))
+  expect distances[tile_at(0.0, -172.0)] <= 2
+}

@@ -1,0 +1,70 @@
+// What grows on a tile follows from two things alone: its year's sunlight, and its distance to
+// water.
+import ./terrain { WaterDistance, far_from_water }
+
+pub table Vegetation | label: Str   | feeds_herds: Bool {
+  ice                | "Ice"        | false
+  barrens            | "Barrens"    | false
+  tundra             | "Tundra"     | true
+  pinewood           | "Pinewood"   | true
+  forest             | "Forest"     | true
+  meadow             | "Meadow"     | true
+  steppe             | "Steppe"     | true
+  palms              | "Palm grove" | true
+  desert             | "Desert"     | false
+}
+
+// Each zone begins at so many hours of sun in a year.
+pub table Zone | label: Str | from_hours: Int {
+  frozen       | "Frozen"   | 0
+  cold         | "Cold"     | 1300
+  cool         | "Cool"     | 1650
+  warm         | "Warm"     | 2150
+  hot          | "Hot"      | 2500
+}
+
+pub fn zone_of(hours: Int) -> Zone {
+  Zone.all.last_where(zone => zone.from_hours <= hours) else :frozen
+}
+
+// The more sun a tile gets, the nearer its water has to be.
+pub table growing_in(zone: Zone, water: WaterDistance) -> Vegetation {
+  :frozen | _     => :ice
+  :cold   | 0..=1 => :pinewood
+  :cold   | 2     => :tundra
+  :cold   | _     => :barrens
+  :cool   | 0..=2 => :forest
+  :cool   | 3     => :steppe
+  :warm   | 0..=1 => :meadow
+  :warm   | 2     => :steppe
+  :hot    | 0..=1 => :palms
+  _       | _     => :desert
+}
+
+pub fn vegetation_for(hours: Int, water: WaterDistance) -> Vegetation {
+  claim (result == :ice) == (hours < 1300)
+  claim if water == far_from_water { not result.feeds_herds }
+  claim if water <= 1 and hours >= 1300 { result.feeds_herds }
+
+  growing_in(zone_of(hours), water)
+}
+
+// Digging a sea never starves the land round it.
+pub proof fn nearer_water_never_starves(hours: Int, near: WaterDistance, far: WaterDistance) {
+  claim if near <= far and vegetation_for(hours, far).feeds_herds {
+    vegetation_for(hours, near).feeds_herds
+  }
+}
+
+test "each zone starts at its own number of hours" {
+  beside_water = [1299, 1300, 1649, 1650, 2149, 2150, 2499, 2500].map(it => vegetation_for(it, 1))
+  expect beside_water == [:ice, :pinewood, :pinewood, :forest, :forest, :meadow, :meadow, :palms]
+}
+
+test "the land dries out with each step from the water" {
+  steps: List<WaterDistance> = [1, 2, 3, 4]
+  expect steps.map(it => vegetation_for(1400, it)) == [:pinewood, :tundra, :barrens, :barrens]
+  expect steps.map(it => vegetation_for(2000, it)) == [:forest, :forest, :steppe, :desert]
+  expect steps.map(it => vegetation_for(2300, it)) == [:meadow, :steppe, :desert, :desert]
+  expect steps.map(it => vegetation_for(2700, it)) == [:palms, :desert, :desert, :desert]
+}
