@@ -1,3 +1,6 @@
+import ./climate { Climate }
+import ./sky { Sky }
+import ./sunlight { Sunlight }
 import ./globe { Tile, tile_count }
 import ./sphere
 import ./terrain { Ground, Terrain }
@@ -15,4 +18,11 @@ pub fn terrain_with(pieces: [(Tile, Ground)]) -> Terrain {
   var land = List.filled(tile_count, Ground.open)
   for (tile, ground) in pieces { land[tile] = ground }
   land
+}
+
+// An upright world under a faint sun, whose tropics are mild all year, with a sea along latitude 0.
+pub fn gentle_climate(pieces: [(Tile, Ground)]) -> Climate {
+  seas = globe.tiles.filter(tile => globe.latitude(tile).abs() < 12.0)
+  land = terrain_with(seas.map(tile => (tile, Ground.sea)) + pieces)
+  Climate.of(land, Sunlight.under(Sky { tilt: 0, brightness: 85 }))
 }

@@ -1,0 +1,145 @@
+// Finds the nomads' route. Season by season, the scouts keep the most easterly trail to each tile,
+// since whatever can follow another trail to that tile can follow that one too.
+import ./calendar { Season, season_count }
+import ./climate { Climate }
+import ./globe { Tile, degrees_east, neighbors, tile_count }
+import ./sphere
+import ./trail { Trail, degrees_walked, full_circle, is_circuit, is_walk, obstacle }
+
+pub data Route { trail: Trail, is_circuit: Bool }
+
+// The best trail to each tile, among those that last a certain number of seasons.
+type Frontier = List<Trail?> where it.size == tile_count
+
+// An unbroken circuit if there is one, and otherwise the trail that comes nearest to it.
+pub fn find_route(climate: Climate, camp: Tile) -> Route {
+  claim is_walk(climate, camp, result.trail.stops)
+  claim result.is_circuit == is_circuit(climate, camp, result.trail.stops)
+  claim every stops: List<Tile> {
+    if is_circuit(climate, camp, stops) { result.is_circuit }
+  }
+
+  var nearest = Trail.from(camp)
+  var frontier: Frontier = List.filled_by(tile_count, tile => {
+    if tile == camp { Trail.from(camp) } else { none }
+  })
+
+  for season in 0..season_count {
+    invariant is_frontier(climate, camp, frontier, season)
+    invariant is_walk(climate, camp, nearest.stops)
+
+    frontier = advanced(climate, camp, frontier, season)
+    nearest = nearest_home(camp, frontier, nearest)
+  }
+
+  if frontier[camp] is some(home) and home.east >= full_circle {
+    return Route { trail: home, is_circuit: true }
+  }
+
+  Route { trail: nearest, is_circuit: false }
+}
+
+// How far a trail's end is from closing the circuit, in degrees.
+pub fn degrees_to_go(camp: Tile, end: Tile, east: Int) -> Int {
+  apart = sphere.degrees_between(globe.center(end), globe.center(camp))
+  max(full_circle - east, apart.round().to_int_clamped(0, 180))
+}
+
+spec fn is_frontier(climate: Climate, camp: Tile, frontier: Frontier, length: Int) -> Bool {
+  every tile: Tile { is_best(climate, camp, frontier[tile], tile, length) }
+}
+
+// Whether `found` is a walk of this length to this tile, and no other such walk goes further east.
+spec fn is_best(climate: Climate, camp: Tile, found: Trail?, tile: Tile, length: Int) -> Bool {
+  is_sound = if found is some(best) { leads_to(climate, camp, best.stops, tile, length) }
+  is_sound and every stops: List<Tile> {
+    if leads_to(climate, camp, stops, tile, length) {
+      found is some(best) and best.east >= degrees_walked(stops)
+    }
+  }
+}
+
+spec fn leads_to(climate: Climate, camp: Tile, stops: [Tile], tile: Tile, length: Int) -> Bool {
+  is_walk(climate, camp, stops) and stops.size == length + 1 and stops[length] == tile
+}
+
+fn advanced(climate: Climate, camp: Tile, frontier: Frontier, season: Season) -> Frontier {
+  proved require is_frontier(climate, camp, frontier, season)
+  claim is_frontier(climate, camp, result, season + 1)
+
+  List.filled_by(tile_count, tile => best_arrival(climate, camp, frontier, tile, season))
+}
+
+fn best_arrival(
+  climate: Climate,
+  camp: Tile,
+  frontier: Frontier,
+  tile: Tile,
+  season: Season,
+) -> Trail? {
+  proved require is_frontier(climate, camp, frontier, season)
+  claim is_best(climate, camp, result, tile, season + 1)
+
+  if obstacle(climate.at(tile), season) is not none { return none }
+  best = best_extension(frontier, tile)
+  prove every stops: List<Tile> {
+    if leads_to(climate, camp, stops, tile, season + 1) {
+      best is some(trail) and trail.east >= degrees_walked(stops)
+    }
+  } by {
+    // Without its last step, any such walk is one that the frontier has already matched.
+    prove leads_to(climate, camp, stops[..season + 1], stops[season], season)
+    prove is_best(climate, camp, frontier[stops[season]], stops[season], season)
+    prove matches_step(best, frontier[stops[season]], tile)
+  }
+
+  best
+}
+
+// The most easterly way to reach a tile, by resting there or by stepping from a neighbor.
+fn best_extension(frontier: Frontier, tile: Tile) -> Trail? {
+  claim matches_step(result, frontier[tile], tile)
+  claim every from in neighbors(tile) { matches_step(result, frontier[from], tile) }
+  claim if result is some(best) {
+    extends(best, frontier[tile], tile)
+      or any from in neighbors(tile) { extends(best, frontier[from], tile) }
+  }
+
+  var best = if frontier[tile] is some(resting) { some(resting.then(tile)) } else { none }
+  for from in neighbors(tile) {
+    if frontier[from] is some(before) { best = better_of(best, before.then(tile)) }
+  }
+
+  best
+}
+
+// Whether `found` goes at least as far east as `before` would with a step to this tile.
+spec fn matches_step(found: Trail?, before: Trail?, tile: Tile) -> Bool {
+  if before is some(trail) {
+    found is some(best) and best.east >= trail.east + degrees_east(trail.end(), tile)
+  }
+}
+
+spec fn extends(found: Trail, before: Trail?, tile: Tile) -> Bool {
+  before is some(trail) and found.stops == trail.stops + [tile]
+}
+
+// Of two trails that go as far east, the nomads prefer the one with less walking.
+fn better_of(take held: Trail?, take other: Trail) -> Trail {
+  best = held else return other
+  if (other.east, best.moves) > (best.east, other.moves) { other } else { best }
+}
+
+// Ties go to the earlier trail, so that it stops where it first meets trouble.
+fn nearest_home(camp: Tile, frontier: Frontier, take earlier: Trail) -> Trail {
+  var nearest = earlier
+  for found in frontier {
+    trail = found else continue
+    if degrees_to_go(camp, trail.end(), trail.east)
+        < degrees_to_go(camp, nearest.end(), nearest.east) {
+      nearest = trail
+    }
+  }
+
+  nearest
+}
