@@ -14,7 +14,7 @@ pub Ground is Json
 pub type Terrain = List<Ground> where it.size == tile_count
 
 // Water does nothing for a tile that's this many steps from it, or more.
-pub const far_from_water = 4
+pub const far_from_water = 3
 
 pub type WaterDistance = Int where 0 <= it <= far_from_water
 

@@ -1,9 +1,9 @@
 import ./helpers { terrain_with, tile_at }
 
-test "a sea on a pentagon waters rings of 5, 10 and 15 tiles" {
+test "a sea on a pentagon waters rings of 5 and 10 tiles" {
   sea = globe.tiles.first_where(tile => neighbors(tile).size == 5) else panic("no pentagon")
   distances = water_distances(terrain_with([(sea, :sea)]))
-  expect [0, 1, 2, 3, 4].map(steps => distances.count(it => it == steps)) == [1, 5, 10, 15, 161]
+  expect [0, 1, 2, 3].map(steps => distances.count(it => it == steps)) == [1, 5, 10, 176]
 }
 
 test "a world with no sea is dry everywhere" {

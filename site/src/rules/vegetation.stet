@@ -34,7 +34,6 @@ pub table growing_in(zone: Zone, water: WaterDistance) -> Vegetation {
   :cold   | 2     => :tundra
   :cold   | _     => :barrens
   :cool   | 0..=2 => :forest
-  :cool   | 3     => :steppe
   :warm   | 0..=1 => :meadow
   :warm   | 2     => :steppe
   :hot    | 0..=1 => :palms
@@ -62,9 +61,9 @@ test "each zone starts at its own number of hours" {
 }
 
 test "the land dries out with each step from the water" {
-  steps: List<WaterDistance> = [1, 2, 3, 4]
-  expect steps.map(it => vegetation_for(1400, it)) == [:pinewood, :tundra, :barrens, :barrens]
-  expect steps.map(it => vegetation_for(2000, it)) == [:forest, :forest, :steppe, :desert]
-  expect steps.map(it => vegetation_for(2300, it)) == [:meadow, :steppe, :desert, :desert]
-  expect steps.map(it => vegetation_for(2700, it)) == [:palms, :desert, :desert, :desert]
+  steps: List<WaterDistance> = [1, 2, 3]
+  expect steps.map(it => vegetation_for(1400, it)) == [:pinewood, :tundra, :barrens]
+  expect steps.map(it => vegetation_for(2000, it)) == [:forest, :forest, :desert]
+  expect steps.map(it => vegetation_for(2300, it)) == [:meadow, :steppe, :desert]
+  expect steps.map(it => vegetation_for(2700, it)) == [:palms, :desert, :desert]
 }

@@ -1,0 +1,103 @@
+// The worlds that can be played: their skies, their old terrain and what the player has to spend.
+import json { Json }
+import ./globe { Tile, tile_count }
+import ./sky { Brightness, Tilt }
+import ./sphere
+import ./terrain { Ground, Terrain }
+
+// Par is the fewest pieces that are known to make a circuit, counting rings.
+pub table Level | title: Str       | tilt: Tilt | brightness: Brightness | par: Int? {
+  dewdrop       | "Dewdrop"        | 20         | 100                    | 3
+  kiln          | "Kiln"           | 18         | 100                    | 3
+  candle        | "Candle"         | 26         | 79                     | 3
+  halo          | "Halo"           | 22         | 112                    | 2
+  crown         | "Crown"          | 30         | 120                    | 4
+  topple        | "Topple"         | 42         | 100                    | 4
+  sandbox       | "Your own world" | 24         | 100                    | none
+}
+
+pub Level is Json
+
+pub data Stock { seas: Size, mountains: Size = 0, villages: Size = 0, rings: Size = 0 }
+
+pub table stock(level: Level) -> Stock {
+  :dewdrop => Stock { seas: 8 }
+  :kiln    => Stock { seas: 6, mountains: 6 }
+  :candle  => Stock { seas: 6, villages: 6 }
+  :halo    => Stock { seas: 7, rings: 1 }
+  :crown   => Stock { seas: 6, mountains: 3, villages: 3, rings: 3 }
+  :topple  => Stock { seas: 6, mountains: 4, villages: 4, rings: 1 }
+  :sandbox => Stock { seas: tile_count, mountains: tile_count, villages: tile_count, rings: 3 }
+}
+
+// Places are a latitude and a longitude, and a sea's radius is in degrees.
+type Feature = sea(at: (Int, Int), radius: Int) | ridge(from: (Int, Int), to: (Int, Int))
+
+fn features(level: Level) -> List<Feature> {
+  match level {
+    :dewdrop => [
+      :sea((12, -8), 15), :sea((22, 28), 12), :sea((-32, 25), 28), :sea((-35, 150), 34),
+      :sea((-25, -100), 24), :ridge((0, 62), (-8, 100)), :ridge((62, -60), (55, -20)),
+    ]
+    :kiln => [
+      :sea((12, -10), 14), :sea((72, 105), 24), :sea((-35, 60), 28),
+      :sea((-25, -130), 26), :ridge((-10, -40), (-40, -30)), :ridge((50, -70), (65, -60)),
+    ]
+    :candle => [
+      :sea((-8, 0), 20), :sea((-35, -50), 22), :sea((-50, -120), 20), :sea((-45, 100), 30),
+      :sea((75, -150), 18), :ridge((25, 60), (-5, 80)), :ridge((20, -120), (0, -110)),
+    ]
+    :halo => [
+      :sea((74, 110), 22), :sea((20, 8), 14), :sea((-35, -60), 28), :sea((-35, 130), 26),
+      :ridge((0, 70), (-25, 60)),
+    ]
+    :crown => [
+      :sea((10, -10), 12), :sea((80, 0), 32), :sea((-50, 140), 28), :sea((-40, -70), 20),
+      :ridge((20, 100), (0, 110)), :ridge((50, -110), (35, -120)),
+    ]
+    :topple => [
+      :sea((90, 0), 26), :sea((-90, 0), 34), :sea((22, -15), 14), :sea((-25, 170), 18),
+      :sea((-30, -100), 14), :ridge((15, 100), (-15, 110)),
+    ]
+    :sandbox => []
+  }
+}
+
+table camp_site(level: Level) -> (Int, Int) {
+  :dewdrop => (32, 0)
+  :kiln    => (30, 0)
+  :candle  => (18, 0)
+  :halo    => (38, 0)
+  :crown   => (38, 0)
+  :topple  => (10, 5)
+  :sandbox => (32, 0)
+}
+
+const old_terrains: List<Terrain> = Level.all.map(lay_out)
+const camps: List<Tile> = Level.all.map(level => globe.nearest_tile(point(camp_site(level))))
+
+// The seas and mountains that were there before the player, and can't be moved.
+pub fn old_ground(level: Level, tile: Tile) -> Ground {
+  if tile == first_camp(level) { :open } else { old_terrains[Int(level)][tile] }
+}
+
+pub fn first_camp(level: Level) -> Tile { camps[Int(level)] }
+
+fn lay_out(level: Level) -> Terrain {
+  var land = List.filled(tile_count, Ground.open)
+  for feature in features(level) {
+    match feature {
+      :sea(at, radius) => for tile in globe.tiles {
+        if sphere.degrees_between(globe.center(tile), point(at)) < F64(radius) { land[tile] = :sea }
+      }
+      :ridge(from, to) => for tenth in 0..=10 {
+        along = sphere.between(point(from), point(to), F64(tenth) / 10.0)
+        land[globe.nearest_tile(along)] = :mountain
+      }
+    }
+  }
+
+  land
+}
+
+fn point(place: (Int, Int)) -> sphere.Point { sphere.point_at(F64(place.0), F64(place.1)) }

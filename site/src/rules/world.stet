@@ -1,0 +1,97 @@
+// A level with the player's pieces on it. Every change goes through here, so the claims on World
+// hold whatever the page does.
+import json { Json }
+import ./globe { Tile, tile_count }
+import ./levels { Level, first_camp, old_ground, stock }
+import ./sky { Lean, Orbit, Sky, Tilt }
+import ./terrain { Ground, Terrain }
+
+pub table Piece | ground: Ground {
+  sea           | :sea
+  mountain      | :mountain
+  village       | :village
+}
+
+pub Piece is Json
+
+pub type Refusal = old_ground | camp_is_there | none_left | not_open | fixed_by_level
+
+pub type World {
+  pub readonly level: Level,
+  pub readonly placed: Map<Tile, Piece>,
+  pub readonly sky: Sky,
+  pub readonly camp: Tile,
+}
+  // The player never has more on the board than the level gave.
+  claim every piece: Piece {
+    @placed.values().count(it => it == piece) <= allowance(@level, piece)
+  }
+  claim @sky.rings.size <= stock(@level).rings
+  // Old seas and mountains are never covered, and the camp is always on open land.
+  claim every tile, _ in @placed { old_ground(@level, tile) == :open }
+  claim old_ground(@level, @camp) == :open and not @placed.has(@camp)
+  claim @sky.brightness == @level.brightness
+  claim @level == :sandbox or (@sky.tilt == @level.tilt and @camp == first_camp(@level))
+
+pub fn World.new(level: Level) -> World {
+  sky = Sky { tilt: level.tilt, brightness: level.brightness }
+  World { level, placed: Map(), sky, camp: first_camp(level) }
+}
+
+pub fn allowance(level: Level, piece: Piece) -> Size {
+  match piece {
+    :sea => stock(level).seas
+    :mountain => stock(level).mountains
+    :village => stock(level).villages
+  }
+}
+
+pub fn World.left(self, piece: Piece) -> Int {
+  allowance(@level, piece) - @placed.values().count(it => it == piece)
+}
+
+pub fn World.rings_left(self) -> Int { stock(@level).rings - @sky.rings.size }
+
+pub fn World.pieces_used(self) -> Int { @placed.size + @sky.rings.size }
+
+pub fn World.ground(self, tile: Tile) -> Ground {
+  if @placed.get(tile) is some(piece) { piece.ground } else { old_ground(@level, tile) }
+}
+
+pub fn World.terrain(self) -> Terrain { List.filled_by(tile_count, tile => @ground(tile)) }
+
+// Puts a piece on a tile. Any other piece that was there goes back to the stock.
+pub fn World.place(edit self, tile: Tile, piece: Piece) {
+  claim succeeds == (old_ground(@level, tile) == :open and tile != @camp and old @left(piece) > 0)
+  claim if fails { identical(self, old self) } else { @ground(tile) == piece.ground }
+  claim every other: Tile { other == tile or @ground(other) == old @ground(other) }
+
+  if old_ground(@level, tile) != :open { fail Refusal.old_ground }
+  if tile == @camp { fail Refusal.camp_is_there }
+  if @left(piece) <= 0 { fail Refusal.none_left }
+  @placed[tile] = piece
+}
+
+pub fn World.clear(edit self, tile: Tile) {
+  if old_ground(@level, tile) != :open { fail Refusal.old_ground }
+  _ = @placed.swap_remove(tile)
+}
+
+// Adds a ring, or leans the one that's already in this orbit.
+pub fn World.set_ring(edit self, orbit: Orbit, lean: Lean) {
+  if not @sky.rings.has(orbit) and @rings_left() <= 0 { fail Refusal.none_left }
+  @sky.rings[orbit] = lean
+}
+
+pub fn World.remove_ring(edit self, orbit: Orbit) { _ = @sky.rings.swap_remove(orbit) }
+
+pub fn World.set_tilt(edit self, tilt: Tilt) {
+  if @level != :sandbox { fail Refusal.fixed_by_level }
+  @sky.tilt = tilt
+}
+
+pub fn World.move_camp(edit self, tile: Tile) {
+  if @level != :sandbox { fail Refusal.fixed_by_level }
+  if @ground(tile) != :open { fail Refusal.not_open }
+  @camp = tile
+}

@@ -1,0 +1,40 @@
+import ./helpers { tile_at }
+
+test "a piece comes out of the stock, and goes back when it's cleared or replaced" {
+  var world = World(:kiln)
+  (tile, seas, mountains) = (tile_at(40.0, 60.0), world.left(:sea), world.left(:mountain))
+  world.place(tile, :sea)
+  expect (world.left(:sea), world.ground(tile)) == (seas - 1, :sea)
+  world.place(tile, :mountain)
+  expect (world.left(:sea), world.left(:mountain)) == (seas, mountains - 1)
+  world.clear(tile)
+  expect world == World(:kiln)
+}
+
+test "each refusal says why" {
+  var world = World(:dewdrop)
+  old_sea = tile_at(-30.0, 20.0)
+  expect world.place(old_sea, :sea) fails Refusal.old_ground
+  expect world.clear(old_sea) fails Refusal.old_ground
+  expect world.place(first_camp(:dewdrop), :sea) fails Refusal.camp_is_there
+  expect world.place(tile_at(40.0, 90.0), :village) fails Refusal.none_left
+  expect world.set_ring(:inner, 0) fails Refusal.none_left
+  expect world.set_tilt(5) fails Refusal.fixed_by_level
+  expect world.move_camp(tile_at(40.0, 90.0)) fails Refusal.fixed_by_level
+}
+
+test "the last ring can still be leaned" {
+  var world = World(:halo)
+  world.set_ring(:inner, 0)
+  expect world.set_ring(:outer, 0) fails Refusal.none_left
+  world.set_ring(:inner, 35)
+  expect world.sky.rings.get(:inner) == 35 and world.pieces_used() == 1
+}
+
+test "in the sandbox, the camp moves to any open land" {
+  var world = World(:sandbox)
+  world.place(3, :sea)
+  expect world.move_camp(3) fails Refusal.not_open
+  world.move_camp(4)
+  expect world.camp == 4
+}
