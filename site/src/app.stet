@@ -1,13 +1,7 @@
-import ./rules/globe
-
-var name = ""
-
-live greeting = if @name.is_blank() { "Hello!" } else { "Hello, {@name.trim()}!" }
+import ./views/stage { Stage }
 
 view Page() {
-  <main class="flow narrow">
-    <h1>{@greeting}</h1>
-    <label>"Your name" <input value={edit @name}/></label>
-    <button disabled={@name.is_empty()} on.click={@name = ""}>"Clear"</button>
+  <main class="dark">
+    <Stage/>
   </main>
 }

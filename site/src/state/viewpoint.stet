@@ -1,0 +1,67 @@
+// Where the player is looking, and the gestures that change it.
+import vectors { vec2 }
+import extra/gestures
+import ../picture/camera { Camera, Frame, Pixel, facing }
+import ../rules/globe { Tile }
+import ./game
+
+// A flicked globe loses this share of its speed in a second, continuously.
+const friction = 3.5
+
+pub var camera = opening_view()
+
+var pointers = gestures.Pointers.new()
+var flick = gestures.Flick.new()
+
+// This is in pixels a second.
+var coasting: Pixel = vec2(0.0, 0.0)
+
+// The camp is to the left, with the way east ahead of it.
+fn opening_view() -> Camera {
+  at_camp = facing(game.world.camp)
+  Camera { ..at_camp, longitude: at_camp.longitude + 30.0 }
+}
+
+// The axis is drawn at half its tilt, which shows the lean and keeps east to the right.
+pub fn frame_of(width: F64, height: F64) -> Frame {
+  Frame { width, height, roll: F64(game.world.sky.tilt) / 2.0 }
+}
+
+pub fn tile_under(event: PointerEvent) -> Tile? {
+  @camera.projection(frame_of(event.width, event.height)).tile_under(vec2(event.x, event.y))
+}
+
+pub fn press(event: PointerEvent) {
+  @pointers.press(event)
+  @flick = gestures.Flick.new()
+  @coasting = vec2(0.0, 0.0)
+}
+
+pub fn move(event: PointerEvent) {
+  motion = @pointers.move(event) else return
+  @camera.drag(frame_of(event.width, event.height), vec2(motion.dx, motion.dy))
+  @camera.zoom_by(motion.scale)
+  @flick.add(motion, event.time_stamp)
+}
+
+// Returns whether the gesture was a tap.
+pub fn lift(event: PointerEvent) -> Bool {
+  is_tap = @pointers.lift(event)
+  if not is_tap and @flick.speed(event.time_stamp) is some((across, down)) {
+    @coasting = vec2(across, down) * 1000.0
+  }
+
+  is_tap
+}
+
+pub fn cancel(event: PointerEvent) { @pointers.cancel(event) }
+
+pub fn zoom_by_wheel(event: PointerEvent) {
+  @camera.zoom_by(gestures.wheel(event, always_zooms: true).scale)
+}
+
+pub fn advance(frame: Frame, seconds: F64) {
+  if @coasting.length() < 2.0 { return }
+  @camera.drag(frame, @coasting * seconds)
+  @coasting = @coasting * (-friction * seconds).exp()
+}
