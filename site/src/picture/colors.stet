@@ -20,7 +20,7 @@ pub fn Color.css(self) -> Text {
 pub const snow = hex(0xf1f6fb)
 const shallows = hex(0x3fa9d6)
 const deeps = hex(0x2472b8)
-const rock = hex(0x9b8f94)
+const rock = hex(0xaba39f)
 const autumn = hex(0xc08a48)
 const parched = hex(0xc9bb5e)
 

@@ -4,19 +4,29 @@ import ../rules/globe { Tile }
 import ../rules/sphere
 import ./camera { Pixel, Projection }
 import ./landscape { Landscape, Look }
+import ./scenery
 import ./shapes { Pen, faces_viewer, fill_circle, fill_polygon, trace_polygon }
 
 const bedrock = 0.955
 
-pub fn draw(pen: Pen, projection: Projection, landscape: Landscape) {
+pub fn draw(pen: Pen, projection: Projection, landscape: Landscape, seconds: F64) {
+  tiles = back_to_front(projection)
+  rim = tiles.partition_point(tile => projection.nearness(globe.center(tile)) < 0.0)
+  for tile in tiles[..rim] {
+    scenery.draw(pen, projection, tile, landscape.at(tile), seconds)
+  }
+
   fill_circle(pen, projection.middle, projection.radius * bedrock, "#3d3446")
-  for tile in back_to_front(projection) { draw_block(pen, projection, tile, landscape.at(tile)) }
+  for tile in tiles { draw_block(pen, projection, tile, landscape.at(tile)) }
+  for tile in tiles[rim..] {
+    scenery.draw(pen, projection, tile, landscape.at(tile), seconds)
+  }
 }
 
 // This includes the tiles just behind the rim, whose peaks and trees show over it.
 fn back_to_front(projection: Projection) -> List<Tile> {
   globe.tiles
-    .filter(tile => projection.nearness(globe.center(tile)) > -0.3)
+    .filter(tile => projection.nearness(globe.center(tile)) > -0.45)
     .sorted_by(tile => projection.nearness(globe.center(tile)))
 }
 

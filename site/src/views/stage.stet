@@ -32,6 +32,11 @@ fn animate(canvas: HTMLCanvasElement) {
     frame = viewpoint.frame_of(F64(canvas.client_width), F64(canvas.client_height))
     viewpoint.advance(frame, seconds)
     shapes.start_afresh(pen, frame.width, frame.height)
-    planet.draw(pen, viewpoint.camera.projection(frame), Landscape.of(game.climate, 0))
+    planet.draw(
+      pen,
+      viewpoint.camera.projection(frame),
+      Landscape.of(game.climate, 0),
+      now / 1000.0,
+    )
   }
 }
