@@ -2,17 +2,56 @@
 
 @palette { color: #f0b95b; gray: cool }
 
-main {
-  position: relative;
-  min-height: 100dvh;
-  background: radial-gradient(ellipse at 50% 42%, #1c2350 0%, #10142f 45%, #080a1a 100%);
+:root {
+  --radius: 10px;
+  --font-heading: "Iowan Old Style", "Palatino Linotype", Palatino, Georgia, serif;
+  --night: #0a0d20;
+  --panel: rgb(20 25 54 / 0.86);
+  --line: rgb(170 185 255 / 0.16);
+  --gold: #ffd479;
+  --cold: #7fb8f5;
+  --mild: #86d871;
+  --hot: #f58f5e;
 }
 
+body { background: var(--night) }
+
+main { display: grid; gap: 0.75rem; padding: 0.75rem; background: var(--night) }
+
+.panel {
+  display: grid;
+  gap: 0.7rem;
+  align-content: start;
+  padding: 0.9rem 1rem;
+  border: 1px solid var(--line);
+  border-radius: 16px;
+  background: var(--panel);
+}
+
+.panel :is(h2, h3, p, dl, dd) { margin: 0 }
+
 #planet {
-  position: absolute;
-  inset: 0;
-  width: 100%;
-  height: 100%;
+  width: calc(100% + 1.5rem);
+  max-width: none;
+  height: min(100vw, 56svh);
+  margin: 0 -0.75rem;
+  outline-offset: -3px;
+  background: radial-gradient(ellipse closest-side, #1c2350, var(--night));
   touch-action: none;
   cursor: grab;
+}
+
+/* In a wide window the canvas fills it, and the panels float. camera.stet leaves room for them. */
+@media (min-width: 1000px) {
+  main { display: block; position: relative; height: 100dvh; min-height: 560px; padding: 0; overflow: hidden }
+
+  #planet {
+    position: absolute;
+    width: 100%;
+    height: 100%;
+    margin: 0;
+    background: radial-gradient(ellipse at 50% 44%, #1c2350, #10142f 45%, var(--night));
+  }
+
+  .dock { position: absolute; bottom: 1rem; left: 50%; width: min(640px, 100% - 660px); translate: -50% }
 }

@@ -1,19 +1,36 @@
-import test_tabs { css, open_tab, wait }
+import test_tabs { css, wait }
+import ./player { open_game, planet }
 
 with test_tabs
 
 test "the planet is drawn, and turns under the hand" {
-  tab = open_tab("/")
-  tab.resize(1280, 800)
-  tab.set_frame_rate(5)
-  wait(1s)
-  planet = css("#planet")
-  before = tab.color_at(planet, 640.0, 352.0)
+  tab = open_game()
+  before = tab.color_at(css(planet), 640.0, 352.0)
   expect before.a == 255
-  tab.point_at(planet, 640.0, 352.0)
+  tab.point_at(css(planet), 640.0, 352.0)
   tab.pointer_down()
-  tab.point_at(planet, 800.0, 352.0)
+  tab.point_at(css(planet), 800.0, 352.0)
   wait(1s)
   tab.pointer_up()
-  expect tab.color_at(planet, 640.0, 352.0) != before
+  expect tab.color_at(css(planet), 640.0, 352.0) != before
+}
+
+test "the seasons pass by themselves, until they're paused" {
+  tab = open_game(is_calm: false)
+  expect tab.is_visible("New Grass")
+  wait(4s)
+  expect tab.is_visible("Soft Rain") and tab.is_visible("Season 3 of 24")
+  tab.click("Pause the seasons")
+  wait(4s)
+  expect tab.is_visible("Soft Rain")
+}
+
+test "the slider holds a season, and the year comes round from the last to the first" {
+  tab = open_game(is_calm: false)
+  tab.type("Season", "23")
+  wait(4s)
+  expect tab.is_visible("Waking")
+  tab.click("Play the seasons")
+  wait(2s)
+  expect tab.is_visible("New Grass")
 }

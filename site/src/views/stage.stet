@@ -1,10 +1,17 @@
 // The canvas with the planet on it, and the loop that redraws it.
 import browser
+import ../picture/camera { Frame }
 import ../picture/landscape { Landscape }
-import ../picture/planet
-import ../picture/shapes
+import ../picture/scene { Scene }
+import ../picture/shading { Veil }
 import ../state/game
 import ../state/viewpoint
+import ../state/year
+
+// How quickly the picture catches up with a change, per second.
+const easing = 6.0
+
+live settled = Landscape.of(game.climate, year.season)
 
 pub view Stage() {
   <canvas
@@ -22,21 +29,29 @@ pub view Stage() {
 
 fn animate(canvas: HTMLCanvasElement) {
   pen = canvas.get_context("2d") else return
+  veil = Veil()
+  var landscape = copy @settled
   var last_frame = await Window.next_frame()
   loop {
     now = await Window.next_frame()
 
     // A hidden tab gets no frames, so a long gap counts as a short one.
-    seconds = min(now - last_frame, 250.0) / 1000.0
+    seconds = min(now - last_frame, 500.0) / 1000.0
     last_frame = now
     frame = viewpoint.frame_of(F64(canvas.client_width), F64(canvas.client_height))
+    year.advance(seconds)
     viewpoint.advance(frame, seconds)
-    shapes.start_afresh(pen, frame.width, frame.height)
-    planet.draw(
-      pen,
-      viewpoint.camera.projection(frame),
-      Landscape.of(game.climate, 0),
-      now / 1000.0,
-    )
+    landscape.approach(@settled, 1.0 - (-easing * seconds).exp())
+    current_scene(frame, now / 1000.0).draw(pen, veil, landscape)
+  }
+}
+
+fn current_scene(frame: Frame, seconds: F64) -> Scene {
+  Scene {
+    frame,
+    camera: viewpoint.camera,
+    sky: game.world.sky,
+    time: year.time,
+    seconds: if year.is_calm { 0.0 } else { seconds },
   }
 }

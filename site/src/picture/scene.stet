@@ -1,0 +1,35 @@
+// Puts the whole picture together.
+import browser
+import ../rules/sky { Sky }
+import ../rules/sphere
+import ./camera { Camera, Frame }
+import ./heavens
+import ./landscape { Landscape }
+import ./planet
+import ./shading { Veil }
+import ./shapes { Pen }
+
+// The viewer keeps this many degrees east of the sun, and so always sees the afternoon. Turning the
+// globe spins it on its axis, under a sun and rings that stay where they are.
+const degrees_past_noon = 26.0
+
+// `time` is in seasons from the new year, and `seconds` is the clock for things that shimmer.
+pub data Scene { frame: Frame, camera: Camera, sky: Sky, time: F64, seconds: F64 }
+
+pub fn Scene.draw(self, pen: Pen, veil: Veil, landscape: Landscape) {
+  light = @sky.light_at(@time)
+  ground = @camera.projection(@frame)
+  in_space = Camera { ..@camera, longitude: sphere.longitude(light.sun) + degrees_past_noon }
+  space = in_space.projection(@frame)
+  shapes.start_afresh(pen, @frame.width, @frame.height)
+  planet.draw(pen, ground, landscape, @seconds)
+  veil.draw(pen, space, light)
+
+  // These go behind the planet, each further back than the last.
+  pen.global_composite_operation = :destination_over
+  heavens.draw_air(pen, space)
+  heavens.draw_rings(pen, space, @sky, light.sun, :far)
+  heavens.draw_stars(pen, space, @frame.width.hypot(@frame.height) * 0.62)
+  pen.global_composite_operation = :source_over
+  heavens.draw_rings(pen, space, @sky, light.sun, :near)
+}

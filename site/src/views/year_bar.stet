@@ -1,0 +1,34 @@
+// The season that's showing, and a slider to go to any other.
+import icons { Icon }
+import ../rules/calendar { season_count, seasons }
+import ../state/year
+
+pub view YearBar() {
+  <div class="year">
+    <button
+      class="icon ghost"
+      aria-label={if year.is_flowing { "Pause the seasons" } else { "Play the seasons" }}
+      on.click={year.toggle_flow()}
+    >
+      <Icon name={if year.is_flowing { icons.pause } else { icons.play }}/>
+    </button>
+    <p class="season">
+      <strong>{calendar.name(year.season)}</strong>
+      <small>"Season {year.season + 1} of {season_count}"</small>
+    </p>
+    <div class="timeline">
+      <div class="cells" aria-hidden="true">
+        for season in seasons { <span class.now={season == year.season}></span> }
+      </div>
+      <input
+        type="range"
+        aria-label="Season"
+        aria-valuetext={calendar.name(year.season)}
+        min="0"
+        max={season_count - 1}
+        value={year.season}
+        on.input={year.hold_at(value)}
+      />
+    </div>
+  </div>
+}
