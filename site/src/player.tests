@@ -1,5 +1,9 @@
-// What the page tests share: a window of a known size, and a way to point at a tile.
+// What the page tests share: a window of a known size, and ways to point at a tile.
 import test_tabs { BrowserTab, css, open_blank_tab, wait }
+import vectors { vec2 }
+import ./picture/camera { Camera, Frame, Pixel, opening_view }
+import ./rules/globe { Tile }
+import ./rules/levels { Level, first_camp }
 
 pub const planet = "#planet"
 
@@ -12,4 +16,52 @@ pub fn open_game(is_calm: Bool = true) -> BrowserTab {
   tab.visit("/")
   wait(1s)
   tab
+}
+
+// Follows the page's camera, so that a test knows where each tile is drawn.
+pub type Player { pub readonly tab: BrowserTab, camera: Camera, frame: Frame }
+
+// The level must have just been opened.
+pub fn Player.new(tab: BrowserTab, level: Level = :dewdrop) -> Player {
+  frame = Frame { width: 1280.0, height: 800.0, roll: F64(level.tilt) / 2.0 }
+  Player { tab, camera: opening_view(first_camp(level)), frame }
+}
+
+// Drags the globe round until the tile is well in view, and returns where it is.
+pub fn Player.find(edit self, tile: Tile) -> Pixel {
+  loop {
+    projection = @camera.projection(@frame)
+    pixel = projection.pixel(globe.center(tile))
+    if projection.nearness(globe.center(tile)) > 0.5 { return pixel }
+    @drag(projection.middle, (projection.middle - pixel).normalize_or_zero() * 160.0)
+  }
+}
+
+pub fn Player.point_at(edit self, tile: Tile) {
+  pixel = @find(tile)
+  @tab.point_at(css(planet), pixel.x, pixel.y)
+}
+
+pub fn Player.tap(edit self, tile: Tile) {
+  @point_at(tile)
+  @tab.pointer_down()
+  @tab.pointer_up()
+}
+
+// The hand rests before it lets go, so the globe doesn't coast.
+fn Player.drag(edit self, from: Pixel, by: Pixel) {
+  moved = vec2(by.x.round(), by.y.round())
+  @tab.point_at(css(planet), from.x, from.y)
+  @tab.pointer_down()
+  @tab.point_at(css(planet), from.x + moved.x, from.y + moved.y)
+  wait(300ms)
+  @tab.pointer_up()
+  @camera.drag(@frame, moved)
+}
+
+// The color of the ground in the middle of a tile, once the picture has caught up.
+pub fn Player.color_of(edit self, tile: Tile) -> test_tabs.TestColor {
+  pixel = @find(tile)
+  wait(1s)
+  @tab.color_at(css(planet), pixel.x, pixel.y)
 }

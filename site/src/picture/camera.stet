@@ -23,6 +23,12 @@ pub fn facing(tile: Tile) -> Camera {
   Camera { latitude: globe.latitude(tile) * 0.75, longitude: sphere.longitude(globe.center(tile)) }
 }
 
+// The camp is to the left, with the way east ahead of it.
+pub fn opening_view(camp: Tile) -> Camera {
+  at_camp = facing(camp)
+  Camera { ..at_camp, longitude: at_camp.longitude + 35.0 }
+}
+
 pub fn Camera.projection(self, frame: Frame) -> Projection {
   out = sphere.point_at(@latitude, @longitude)
   east = sphere.point_at(0.0, @longitude + 90.0)

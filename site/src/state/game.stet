@@ -1,11 +1,46 @@
 // The world that's being played, and all that follows from it.
+import extra/undo
+import widgets/toasts
 import ../rules/climate { Climate }
+import ../rules/globe { Tile }
 import ../rules/sunlight { Sunlight }
-import ../rules/world { World }
+import ../rules/world { Refusal, World }
+import ./tools { Tool, explain }
 
 pub var world = World(:dewdrop)
+pub var tool = Tool.sea
+
+var history = undo.History<World>.new()
+pub live can_undo = @history.can_undo()
+pub live can_redo = @history.can_redo()
+pub live is_untouched = @world == World(@world.level)
 
 // Sunlight is the slow part, and is only worked out again when the sky changes.
 live sky = @world.sky
 pub live sunlight = Sunlight.under(@sky)
 pub live climate = Climate.of(@world.terrain(), @sunlight)
+
+pub fn choose_tool(chosen: Tool) { @tool = chosen }
+
+pub fn use_tool(tile: Tile) {
+  held = @tool
+  change(world => held.apply(edit world, tile))
+}
+
+pub fn start_over() { change(world => world = World(world.level)) }
+
+pub fn undo() { @history.undo(edit @world) }
+
+pub fn redo() { @history.redo(edit @world) }
+
+// Makes a change as one step that can be undone, or tells the player why it was refused.
+fn change(make_change: fn(edit World) fails Refusal) {
+  var changed = copy @world
+  make_change(edit changed) catch refusal {
+    toasts.show(explain(refusal), duration: 3s)
+    return
+  }
+
+  if changed == @world { return }
+  @history.record(replace(edit @world, changed))
+}

@@ -1,26 +1,20 @@
 // Where the player is looking, and the gestures that change it.
 import vectors { vec2 }
 import extra/gestures
-import ../picture/camera { Camera, Frame, Pixel, facing }
+import ../picture/camera { Camera, Frame, Pixel, opening_view }
 import ../rules/globe { Tile }
 import ./game
 
 // A flicked globe loses this share of its speed in a second, continuously.
 const friction = 3.5
 
-pub var camera = opening_view()
+pub var camera = opening_view(game.world.camp)
 
 var pointers = gestures.Pointers.new()
 var flick = gestures.Flick.new()
 
 // This is in pixels a second.
 var coasting: Pixel = vec2(0.0, 0.0)
-
-// The camp is to the left, with the way east ahead of it.
-fn opening_view() -> Camera {
-  at_camp = facing(game.world.camp)
-  Camera { ..at_camp, longitude: at_camp.longitude + 30.0 }
-}
 
 // The axis is drawn at half its tilt, which shows the lean and keeps east to the right.
 pub fn frame_of(width: F64, height: F64) -> Frame {

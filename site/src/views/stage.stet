@@ -21,10 +21,14 @@ pub view Stage() {
     on.mount={await animate(element)}
     on.pointerdown={if event.button == 0 { viewpoint.press(event) }}
     on.pointermove={viewpoint.move(event)}
-    on.pointerup={_ = viewpoint.lift(event)}
+    on.pointerup={lift(event)}
     on.pointercancel={viewpoint.cancel(event)}
     on.wheel.prevent={viewpoint.zoom_by_wheel(event)}
   ></canvas>
+}
+
+fn lift(event: PointerEvent) {
+  if viewpoint.lift(event) and viewpoint.tile_under(event) is some(tile) { game.use_tool(tile) }
 }
 
 fn animate(canvas: HTMLCanvasElement) {

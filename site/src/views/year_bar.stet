@@ -1,17 +1,16 @@
 // The season that's showing, and a slider to go to any other.
-import icons { Icon }
+import icons
 import ../rules/calendar { season_count, seasons }
 import ../state/year
+import ./icon_button { IconButton }
 
 pub view YearBar() {
   <div class="year">
-    <button
-      class="icon ghost"
-      aria-label={if year.is_flowing { "Pause the seasons" } else { "Play the seasons" }}
+    <IconButton
+      label={if year.is_flowing { "Pause the seasons" } else { "Play the seasons" }}
+      icon={if year.is_flowing { icons.pause } else { icons.play }}
       on.click={year.toggle_flow()}
-    >
-      <Icon name={if year.is_flowing { icons.pause } else { icons.play }}/>
-    </button>
+    />
     <p class="season">
       <strong>{calendar.name(year.season)}</strong>
       <small>"Season {year.season + 1} of {season_count}"</small>
