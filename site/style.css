@@ -18,6 +18,11 @@ body { background: var(--night) }
 
 main { display: grid; gap: 0.75rem; padding: 0.75rem; background: var(--night) }
 
+.masthead { display: flex; gap: 0.25rem; align-items: center; justify-content: space-between }
+.masthead h1 { margin: 0; color: var(--gold); font-size: 1.3rem; white-space: nowrap }
+
+.rail { display: grid; gap: 0.75rem; align-content: start }
+
 .panel {
   display: grid;
   gap: 0.7rem;
@@ -53,5 +58,8 @@ main { display: grid; gap: 0.75rem; padding: 0.75rem; background: var(--night) }
     background: radial-gradient(ellipse at 50% 44%, #1c2350, #10142f 45%, var(--night));
   }
 
+  .masthead { position: absolute; z-index: 1; top: 1rem; left: 1rem; width: 300px; height: 2.25rem }
+  .rail { position: absolute; width: 300px; overflow-y: auto; scrollbar-width: thin }
+  .rail.start { top: 3.9rem; left: 1rem; max-height: calc(100% - 4.9rem) }
   .dock { position: absolute; bottom: 1rem; left: 50%; width: min(640px, 100% - 660px); translate: -50% }
 }

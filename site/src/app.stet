@@ -1,16 +1,19 @@
 import widgets/toasts
 import widgets/tooltips
+import ./views/quest { Quest }
 import ./views/stage { Stage }
 import ./views/toolbar { Toolbar }
 import ./views/year_bar { YearBar }
 
 view Page() {
   <main class="dark">
+    <header class="masthead"><h1>"A Small Ringed World"</h1></header>
     <Stage/>
     <div class="dock panel">
       <Toolbar/>
       <YearBar/>
     </div>
+    <div class="rail start"><Quest/></div>
     <toasts.ToastList/>
     <tooltips.Tooltips/>
   </main>

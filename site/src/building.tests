@@ -18,9 +18,9 @@ test "a sea turns the desert round it green, and a second tap takes it back" {
   (water, grass) = (player.color_of(dug), player.color_of(beside))
   expect water.b > water.g and water.g > water.r
   expect grass.g > grass.r and grass.g > grass.b
-  expect seas_left(tab) == ["7 left"]
+  expect seas_left(tab) == ["9 left"]
   player.tap(dug)
-  expect seas_left(tab) == ["8 left"]
+  expect seas_left(tab) == ["10 left"]
   expect player.color_of(beside).r > player.color_of(beside).g
 }
 
@@ -35,7 +35,7 @@ test "turning the globe, tapping space, a canceled touch and the Look tool place
   tab.cancel_touch()
   tab.click("Look")
   player.tap(tile_at(30.0, 180.0))
-  expect seas_left(tab) == ["8 left"] and tab.is_disabled("Undo")
+  expect seas_left(tab) == ["10 left"] and tab.is_disabled("Undo")
 }
 
 test "a refused tap says why, and changes nothing" {
@@ -47,7 +47,7 @@ test "a refused tap says why, and changes nothing" {
   player.tap(tile_at(22.0, 28.0))
   expect tab.is_visible("That was here before you, and it stays.")
   expect tab.is_disabled("Undo")
-  for step in 0..9 { player.tap(tile_at(25.0, 70.0 + 20.0 * F64(step))) }
+  for step in 0..11 { player.tap(tile_at(25.0, 70.0 + 20.0 * F64(step))) }
   expect tab.is_visible("You have none left. Choose one that you placed, to take it back.")
   expect seas_left(tab) == ["0 left"]
 }
@@ -59,11 +59,11 @@ test "Undo and Redo go one step at a time, and Start over can be undone" {
   player.tap(tile_at(25.0, 70.0))
   player.tap(tile_at(45.0, 70.0))
   tab.click("Undo")
-  expect seas_left(tab) == ["7 left"]
+  expect seas_left(tab) == ["9 left"]
   tab.click("Redo")
-  expect seas_left(tab) == ["6 left"] and tab.is_disabled("Redo")
+  expect seas_left(tab) == ["8 left"] and tab.is_disabled("Redo")
   tab.click("Start over")
-  expect seas_left(tab) == ["8 left"]
+  expect seas_left(tab) == ["10 left"]
   tab.click("Undo")
-  expect seas_left(tab) == ["6 left"]
+  expect seas_left(tab) == ["8 left"]
 }

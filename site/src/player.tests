@@ -3,7 +3,9 @@ import test_tabs { BrowserTab, css, open_blank_tab, wait }
 import vectors { vec2 }
 import ./picture/camera { Camera, Frame, Pixel, opening_view }
 import ./rules/globe { Tile }
-import ./rules/levels { Level, first_camp }
+import ./rules/levels { Level }
+import ./rules/helpers { route_in }
+import ./rules/world { World }
 
 pub const planet = "#planet"
 
@@ -24,7 +26,7 @@ pub type Player { pub readonly tab: BrowserTab, camera: Camera, frame: Frame }
 // The level must have just been opened.
 pub fn Player.new(tab: BrowserTab, level: Level = :dewdrop) -> Player {
   frame = Frame { width: 1280.0, height: 800.0, roll: F64(level.tilt) / 2.0 }
-  Player { tab, camera: opening_view(first_camp(level)), frame }
+  Player { tab, camera: opening_view(route_in(World(level)).trail), frame }
 }
 
 // Drags the globe round until the tile is well in view, and returns where it is.

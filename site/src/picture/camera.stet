@@ -2,6 +2,7 @@
 import vectors { Vec2, vec2 }
 import ../rules/globe { Tile }
 import ../rules/sphere { Point }
+import ../rules/trail { Trail }
 
 pub type Pixel = Vec2<F64>
 
@@ -23,10 +24,10 @@ pub fn facing(tile: Tile) -> Camera {
   Camera { latitude: globe.latitude(tile) * 0.75, longitude: sphere.longitude(globe.center(tile)) }
 }
 
-// The camp is to the left, with the way east ahead of it.
-pub fn opening_view(camp: Tile) -> Camera {
-  at_camp = facing(camp)
-  Camera { ..at_camp, longitude: at_camp.longitude + 35.0 }
+// The trail comes in from the left, and its end is in view with some of the way ahead.
+pub fn opening_view(trail: Trail) -> Camera {
+  at_camp = facing(trail.stops[0])
+  Camera { ..at_camp, longitude: at_camp.longitude + F64(max(trail.east - 40, 20)) }
 }
 
 pub fn Camera.projection(self, frame: Frame) -> Projection {

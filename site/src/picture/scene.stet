@@ -1,20 +1,33 @@
 // Puts the whole picture together.
 import browser
+import ../rules/calendar { season_at }
+import ../rules/globe { Tile }
+import ../rules/outlook { Barrier }
 import ../rules/sky { Sky }
 import ../rules/sphere
-import ./camera { Camera, Frame }
+import ./camera { Camera, Frame, Projection }
 import ./heavens
 import ./landscape { Landscape }
+import ./nomads
 import ./planet
 import ./shading { Veil }
 import ./shapes { Pen }
+import ./waymarks
 
 // The viewer keeps this many degrees east of the sun, and so always sees the afternoon. Turning the
 // globe spins it on its axis, under a sun and rings that stay where they are.
 const degrees_past_noon = 26.0
 
 // `time` is in seasons from the new year, and `seconds` is the clock for things that shimmer.
-pub data Scene { frame: Frame, camera: Camera, sky: Sky, time: F64, seconds: F64 }
+pub data Scene {
+  frame: Frame,
+  camera: Camera,
+  sky: Sky,
+  time: F64,
+  seconds: F64,
+  stops: List<Tile>,
+  barriers: List<Barrier>,
+}
 
 pub fn Scene.draw(self, pen: Pen, veil: Veil, landscape: Landscape) {
   light = @sky.light_at(@time)
@@ -32,4 +45,11 @@ pub fn Scene.draw(self, pen: Pen, veil: Veil, landscape: Landscape) {
   heavens.draw_stars(pen, space, @frame.width.hypot(@frame.height) * 0.62)
   pen.global_composite_operation = :source_over
   heavens.draw_rings(pen, space, @sky, light.sun, :near)
+  @draw_journey(pen, ground)
+}
+
+fn Scene.draw_journey(self, pen: Pen, ground: Projection) {
+  waymarks.draw_trail(pen, ground, @stops, season_at(@time), @seconds)
+  nomads.draw_camp(pen, ground, @stops[0], @seconds)
+  for barrier in @barriers { waymarks.draw_barrier(pen, ground, barrier) }
 }

@@ -15,6 +15,9 @@ const names: List<Text> = [
 
 pub fn name(season: Season) -> Str { names[season] }
 
+// Time is counted in seasons from the new year.
+pub fn season_at(time: F64) -> Season { time.floor().to_int_clamped(0, season_count - 1) }
+
 // The season that comes so many after this one, or before it if `count` is negative.
 pub fn after(season: Season, count: Int) -> Season {
   (season + count.floor_mod(season_count)) % season_count

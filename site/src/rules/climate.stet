@@ -7,8 +7,8 @@ import ./terrain { Ground, Terrain, WaterDistance, count_beside, far_from_water,
 import ./vegetation { Vegetation, vegetation_for }
 
 // Temperatures are in degrees Celsius.
-pub const coldest_mild = 10
-pub const warmest_mild = 20
+pub const coldest_mild = 8
+pub const warmest_mild = 22
 
 // A mountain cools each tile beside it, and two cool it twice as much. More add nothing.
 pub const mountain_chill = 5

@@ -11,8 +11,8 @@ fn swing_of(place: Place) -> Int {
   (place.temperatures.max() else 0) - (place.temperatures.min() else 0)
 }
 
-test "mild is from 10 to 20 degrees" {
-  expect [9, 10, 20, 21].map(feel_of) == [:cold, :mild, :mild, :hot]
+test "mild is from 8 to 22 degrees" {
+  expect [7, 8, 22, 23].map(feel_of) == [:cold, :mild, :mild, :hot]
 }
 
 // The equator of an upright world gets 2,784 hours, and (2784 - 1400) / 45 is 30.
@@ -26,7 +26,7 @@ test "each of the first two mountains takes off five degrees" {
 }
 
 test "hearths add up to six degrees, and stop at mild" {
-  expect [-5, 3, 4, 9, 10, 25].map(beside_hearths) == [1, 9, 10, 10, 10, 25]
+  expect [-5, 1, 2, 7, 8, 25].map(beside_hearths) == [1, 7, 8, 8, 8, 25]
   (sky, tile) = (Sky { tilt: 23 }, tile_at(50.0, 0.0))
   outdoors = place_with(sky, tile, []).temperatures[18]
   expect place_with(sky, tile, [:village, :village]).temperatures[18] == outdoors + 6

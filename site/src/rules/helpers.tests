@@ -1,3 +1,5 @@
+import ./scouts { Route }
+import ./world { World }
 import ./climate { Climate }
 import ./sky { Sky }
 import ./sunlight { Sunlight }
@@ -26,3 +28,9 @@ pub fn gentle_climate(pieces: [(Tile, Ground)]) -> Climate {
   land = terrain_with(seas.map(tile => (tile, Ground.sea)) + pieces)
   Climate.of(land, Sunlight.under(Sky { tilt: 0, brightness: 85 }))
 }
+
+pub fn climate_in(world: World) -> Climate {
+  Climate.of(world.terrain(), Sunlight.under(world.sky))
+}
+
+pub fn route_in(world: World) -> Route { scouts.find_route(climate_in(world), world.camp) }

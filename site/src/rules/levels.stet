@@ -5,14 +5,14 @@ import ./sky { Brightness, Tilt }
 import ./sphere
 import ./terrain { Ground, Terrain }
 
-// Par is the fewest pieces that are known to make a circuit, counting rings.
+// Par is the fewest pieces that are known to make a circuit, counting added rings.
 pub table Level | title: Str       | tilt: Tilt | brightness: Brightness | par: Int? {
-  dewdrop       | "Dewdrop"        | 20         | 100                    | 3
-  kiln          | "Kiln"           | 18         | 100                    | 3
-  candle        | "Candle"         | 26         | 79                     | 3
-  halo          | "Halo"           | 22         | 112                    | 2
+  dewdrop       | "Dewdrop"        | 16         | 97                     | 2
+  kiln          | "Kiln"           | 16         | 103                    | 2
+  candle        | "Candle"         | 30         | 74                     | 2
+  halo          | "Halo"           | 22         | 110                    | 2
   crown         | "Crown"          | 30         | 120                    | 4
-  topple        | "Topple"         | 42         | 100                    | 4
+  topple        | "Topple"         | 44         | 100                    | 3
   sandbox       | "Your own world" | 24         | 100                    | none
 }
 
@@ -21,12 +21,12 @@ pub Level is Json
 pub data Stock { seas: Size, mountains: Size = 0, villages: Size = 0, rings: Size = 0 }
 
 pub table stock(level: Level) -> Stock {
-  :dewdrop => Stock { seas: 8 }
-  :kiln    => Stock { seas: 6, mountains: 6 }
-  :candle  => Stock { seas: 6, villages: 6 }
-  :halo    => Stock { seas: 7, rings: 1 }
-  :crown   => Stock { seas: 6, mountains: 3, villages: 3, rings: 3 }
-  :topple  => Stock { seas: 6, mountains: 4, villages: 4, rings: 1 }
+  :dewdrop => Stock { seas: 10, rings: 1 }
+  :kiln    => Stock { seas: 8, mountains: 6 }
+  :candle  => Stock { seas: 8, villages: 6 }
+  :halo    => Stock { seas: 8, rings: 1 }
+  :crown   => Stock { seas: 8, mountains: 3, villages: 3, rings: 3 }
+  :topple  => Stock { seas: 8, mountains: 4, villages: 4, rings: 1 }
   :sandbox => Stock { seas: tile_count, mountains: tile_count, villages: tile_count, rings: 3 }
 }
 
@@ -36,8 +36,8 @@ type Feature = sea(at: (Int, Int), radius: Int) | ridge(from: (Int, Int), to: (I
 fn features(level: Level) -> List<Feature> {
   match level {
     :dewdrop => [
-      :sea((12, -8), 15), :sea((22, 28), 12), :sea((-32, 25), 28), :sea((-35, 150), 34),
-      :sea((-25, -100), 24), :ridge((0, 62), (-8, 100)), :ridge((62, -60), (55, -20)),
+      :sea((12, -8), 15), :sea((22, 28), 12), :sea((-28, 10), 26), :sea((-52, 150), 28),
+      :sea((-38, -100), 24), :ridge((0, 62), (-8, 100)), :ridge((62, -60), (55, -20)),
     ]
     :kiln => [
       :sea((12, -10), 14), :sea((72, 105), 24), :sea((-35, 60), 28),
@@ -45,7 +45,7 @@ fn features(level: Level) -> List<Feature> {
     ]
     :candle => [
       :sea((-8, 0), 20), :sea((-35, -50), 22), :sea((-50, -120), 20), :sea((-45, 100), 30),
-      :sea((75, -150), 18), :ridge((25, 60), (-5, 80)), :ridge((20, -120), (0, -110)),
+      :sea((75, -150), 18), :ridge((0, 60), (-20, 75)), :ridge((55, -90), (40, -80)),
     ]
     :halo => [
       :sea((74, 110), 22), :sea((20, 8), 14), :sea((-35, -60), 28), :sea((-35, 130), 26),
@@ -80,6 +80,9 @@ const camps: List<Tile> = Level.all.map(level => globe.nearest_tile(point(camp_s
 pub fn old_ground(level: Level, tile: Tile) -> Ground {
   if tile == first_camp(level) { :open } else { old_terrains[Int(level)][tile] }
 }
+
+// The first world comes with a ring, so that its shadow is there to be seen from the start.
+pub fn has_first_ring(level: Level) -> Bool { level == :dewdrop }
 
 pub fn first_camp(level: Level) -> Tile { camps[Int(level)] }
 

@@ -1,25 +1,19 @@
-import ./climate { Climate }
-import ./scouts
+import ./helpers { climate_in, route_in }
 import ./solutions { solved }
-import ./sunlight { Sunlight }
 import ./trail
 import ./world { World }
 
-fn climate_of(world: World) -> Climate { Climate.of(world.terrain(), Sunlight.under(world.sky)) }
-
-fn has_circuit(world: World) -> Bool { scouts.find_route(climate_of(world), world.camp).is_circuit }
-
 test "every level starts broken, and can be mended at par" {
   for level in Level.all {
-    expect not has_circuit(World(level))
+    expect not route_in(World(level)).is_circuit
     par = level.par else continue
-    expect has_circuit(solved(level)) and solved(level).pieces_used() == par
+    expect route_in(solved(level)).is_circuit and solved(level).pieces_used() == par
   }
 }
 
 test "every level's camp starts out fit to come home to" {
   for level in Level.all.filter(it => it != :sandbox) {
-    expect trail.obstacle(climate_of(World(level)).at(first_camp(level)), 23) is none
+    expect trail.obstacle(climate_in(World(level)).at(first_camp(level)), 23) is none
   }
 }
 

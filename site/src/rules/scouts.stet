@@ -6,12 +6,15 @@ import ./globe { Tile, degrees_east, neighbors, tile_count }
 import ./sphere
 import ./trail { Trail, degrees_walked, full_circle, is_circuit, is_walk, obstacle }
 
+const free_waits = 2
+const degrees_lost_by_a_wait = 25
+
 pub data Route { trail: Trail, is_circuit: Bool }
 
 // The best trail to each tile, among those that last a certain number of seasons.
 type Frontier = List<Trail?> where it.size == tile_count
 
-// An unbroken circuit if there is one, and otherwise the trail that comes nearest to it.
+// An unbroken circuit if there is one, and otherwise the most promising trail.
 pub fn find_route(climate: Climate, camp: Tile) -> Route {
   claim is_walk(climate, camp, result.trail.stops)
   claim result.is_circuit == is_circuit(climate, camp, result.trail.stops)
@@ -19,24 +22,24 @@ pub fn find_route(climate: Climate, camp: Tile) -> Route {
     if is_circuit(climate, camp, stops) { result.is_circuit }
   }
 
-  var nearest = Trail.from(camp)
+  var hopeful = Trail.from(camp)
   var frontier: Frontier = List.filled_by(tile_count, tile => {
     if tile == camp { Trail.from(camp) } else { none }
   })
 
   for season in 0..season_count {
     invariant is_frontier(climate, camp, frontier, season)
-    invariant is_walk(climate, camp, nearest.stops)
+    invariant is_walk(climate, camp, hopeful.stops)
 
     frontier = advanced(climate, camp, frontier, season)
-    nearest = nearest_home(camp, frontier, nearest)
+    hopeful = most_promising(camp, frontier, hopeful)
   }
 
   if frontier[camp] is some(home) and home.east >= full_circle {
     return Route { trail: home, is_circuit: true }
   }
 
-  Route { trail: nearest, is_circuit: false }
+  Route { trail: hopeful, is_circuit: false }
 }
 
 // How far a trail's end is from closing the circuit, in degrees.
@@ -131,15 +134,19 @@ fn better_of(take held: Trail?, take other: Trail) -> Trail {
 }
 
 // Ties go to the earlier trail, so that it stops where it first meets trouble.
-fn nearest_home(camp: Tile, frontier: Frontier, take earlier: Trail) -> Trail {
-  var nearest = earlier
+fn most_promising(camp: Tile, frontier: Frontier, take earlier: Trail) -> Trail {
+  var best = earlier
   for found in frontier {
     trail = found else continue
-    if degrees_to_go(camp, trail.end(), trail.east)
-        < degrees_to_go(camp, nearest.end(), nearest.east) {
-      nearest = trail
-    }
+    if shortfall(camp, trail) < shortfall(camp, best) { best = trail }
   }
 
-  nearest
+  best
+}
+
+// A trail that gains a few tiles by waiting half the year can't lead to a circuit, and would send
+// the player to mend the wrong place. So long waits count against it.
+fn shortfall(camp: Tile, trail: Trail) -> Int {
+  waits = trail.length() - trail.moves
+  degrees_to_go(camp, trail.end(), trail.east) + degrees_lost_by_a_wait * max(waits - free_waits, 0)
 }

@@ -1,7 +1,8 @@
-import ./helpers { gentle_climate, terrain_with, tile_at }
+import ./helpers { gentle_climate, route_in, terrain_with, tile_at }
 import ./sky { Sky }
 import ./sunlight { Sunlight }
 import ./terrain { Ground }
+import ./world { World }
 
 fn wall_at(longitude: F64) -> List<(Tile, Ground)> {
   across = globe.tiles.filter(tile => {
@@ -40,4 +41,9 @@ test "going past the camp counts as being that far from it" {
   (camp, beyond) = (tile_at(0.0, 0.0), tile_at(0.0, 45.0))
   expect degrees_to_go(camp, beyond, 45) == 315
   expect 35 < degrees_to_go(camp, beyond, 405) < 55
+}
+
+// On Dewdrop, ten seasons' wait opens a way south that ends in the sea, 32 degrees further east.
+test "a dead end that takes half the year to reach isn't offered" {
+  expect route_in(World(:dewdrop)).trail.stops == [52, 46, 28, 37, 26]
 }

@@ -8,15 +8,12 @@ pub data Solution { pieces: List<(Tile, Piece)>, rings: List<(Orbit, Lean)> = []
 
 pub fn solution(level: Level) -> Solution {
   match level {
-    :dewdrop => Solution { pieces: [(3, :sea), (5, :sea), (85, :sea)] }
-    :kiln => Solution { pieces: [(25, :sea), (21, :sea), (56, :mountain)] }
-    :candle => Solution { pieces: [(72, :sea), (56, :sea), (37, :village)] }
-    :halo => Solution { pieces: [(64, :sea)], rings: [(:inner, 40)] }
-    :crown => Solution { pieces: [(58, :mountain), (57, :sea), (66, :sea)], rings: [(:inner, 55)] }
-    :topple => Solution {
-      pieces: [(32, :mountain), (57, :village), (30, :sea)],
-      rings: [(:inner, 80)],
-    }
+    :dewdrop => Solution { pieces: [(27, :sea), (5, :sea)] }
+    :kiln => Solution { pieces: [(27, :sea), (44, :mountain)] }
+    :candle => Solution { pieces: [(26, :sea), (119, :sea)] }
+    :halo => Solution { pieces: [(61, :sea)], rings: [(:inner, 45)] }
+    :crown => Solution { pieces: [(43, :sea), (93, :sea)], rings: [(:inner, -10), (:outer, 45)] }
+    :topple => Solution { pieces: [(38, :mountain), (32, :mountain)], rings: [(:inner, 75)] }
     :sandbox => Solution { pieces: [] }
   }
 }

@@ -5,7 +5,7 @@ import ./globe { Tile, degrees_east, neighbors }
 
 pub const full_circle = 360
 
-pub type Obstacle = sea | mountain | hunger | cold | heat
+pub type Obstacle = sea | mountain | ice | hunger | cold | heat
 
 // What keeps the nomads off a tile in a season, if anything does.
 pub fn obstacle(place: Place, season: Season) -> Obstacle? {
@@ -13,7 +13,10 @@ pub fn obstacle(place: Place, season: Season) -> Obstacle? {
 
   if place.ground == :sea { return :sea }
   if place.ground == :mountain { return :mountain }
-  if place.ground != :village and not place.vegetation.feeds_herds { return :hunger }
+  if place.ground != :village and not place.vegetation.feeds_herds {
+    return if place.vegetation == :ice { :ice } else { :hunger }
+  }
+
   match feel_of(place.temperatures[season]) {
     :cold => :cold
     :hot => :heat
@@ -24,7 +27,7 @@ pub fn obstacle(place: Place, season: Season) -> Obstacle? {
 // The rule as the player is told it: mild land, with grazing or a village to feed the herds.
 pub spec fn is_welcoming(place: Place, season: Int) -> Bool {
   is_fed = place.ground == :village or (place.ground == :open and place.vegetation.feeds_herds)
-  is_fed and 10 <= place.temperatures[season] <= 20
+  is_fed and 8 <= place.temperatures[season] <= 22
 }
 
 // A walk lists the camp, and then the tile on which each season is spent. So the step to

@@ -2,7 +2,7 @@
 // hold whatever the page does.
 import json { Json }
 import ./globe { Tile, tile_count }
-import ./levels { Level, first_camp, old_ground, stock }
+import ./levels { Level, first_camp, has_first_ring, old_ground, stock }
 import ./sky { Lean, Orbit, Sky, Tilt }
 import ./terrain { Ground, Terrain }
 
@@ -34,7 +34,8 @@ pub type World {
   claim @level == :sandbox or (@sky.tilt == @level.tilt and @camp == first_camp(@level))
 
 pub fn World.new(level: Level) -> World {
-  sky = Sky { tilt: level.tilt, brightness: level.brightness }
+  var sky = Sky { tilt: level.tilt, brightness: level.brightness }
+  if has_first_ring(level) { sky.rings[:inner] = 0 }
   World { level, placed: Map(), sky, camp: first_camp(level) }
 }
 
@@ -52,7 +53,10 @@ pub fn World.left(self, piece: Piece) -> Int {
 
 pub fn World.rings_left(self) -> Int { stock(@level).rings - @sky.rings.size }
 
-pub fn World.pieces_used(self) -> Int { @placed.size + @sky.rings.size }
+// A ring that came with the world isn't counted.
+pub fn World.pieces_used(self) -> Int {
+  @placed.size + (if has_first_ring(@level) { 0 } else { @sky.rings.size })
+}
 
 pub fn World.ground(self, tile: Tile) -> Ground {
   if @placed.get(tile) is some(piece) { piece.ground } else { old_ground(@level, tile) }

@@ -18,7 +18,7 @@ test "each refusal says why" {
   expect world.clear(old_sea) fails Refusal.old_ground
   expect world.place(first_camp(:dewdrop), :sea) fails Refusal.camp_is_there
   expect world.place(tile_at(40.0, 90.0), :village) fails Refusal.none_left
-  expect world.set_ring(:inner, 0) fails Refusal.none_left
+  expect world.set_ring(:outer, 0) fails Refusal.none_left
   expect world.set_tilt(5) fails Refusal.fixed_by_level
   expect world.move_camp(tile_at(40.0, 90.0)) fails Refusal.fixed_by_level
 }

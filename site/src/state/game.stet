@@ -3,6 +3,8 @@ import extra/undo
 import widgets/toasts
 import ../rules/climate { Climate }
 import ../rules/globe { Tile }
+import ../rules/outlook { outlook_of, percent_done }
+import ../rules/scouts
 import ../rules/sunlight { Sunlight }
 import ../rules/world { Refusal, World }
 import ./tools { Tool, explain }
@@ -19,6 +21,9 @@ pub live is_untouched = @world == World(@world.level)
 live sky = @world.sky
 pub live sunlight = Sunlight.under(@sky)
 pub live climate = Climate.of(@world.terrain(), @sunlight)
+pub live route = scouts.find_route(@climate, @world.camp)
+pub live outlook = outlook_of(@climate, @world.camp, @route)
+pub live percent = percent_done(@route, @world.camp)
 
 pub fn choose_tool(chosen: Tool) { @tool = chosen }
 

@@ -1,20 +1,30 @@
 // Where the player is looking, and the gestures that change it.
 import vectors { vec2 }
 import extra/gestures
-import ../picture/camera { Camera, Frame, Pixel, opening_view }
+import ../picture/camera { Camera, Frame, Pixel, facing, opening_view }
 import ../rules/globe { Tile }
 import ./game
+import ./year
 
-// A flicked globe loses this share of its speed in a second, continuously.
+// How quickly a flicked globe slows, and a glide closes on its goal, per second.
 const friction = 3.5
+const glide_rate = 4.0
 
-pub var camera = opening_view(game.world.camp)
+pub var camera = opening_view(game.route.trail)
 
 var pointers = gestures.Pointers.new()
 var flick = gestures.Flick.new()
 
 // This is in pixels a second.
 var coasting: Pixel = vec2(0.0, 0.0)
+
+// Where the camera is gliding to, until a hand takes the globe.
+var goal: Camera? = none
+
+pub fn glide_to(tile: Tile) {
+  @goal = facing(tile)
+  @coasting = vec2(0.0, 0.0)
+}
 
 // The axis is drawn at half its tilt, which shows the lean and keeps east to the right.
 pub fn frame_of(width: F64, height: F64) -> Frame {
@@ -28,6 +38,7 @@ pub fn tile_under(event: PointerEvent) -> Tile? {
 pub fn press(event: PointerEvent) {
   @pointers.press(event)
   @flick = gestures.Flick.new()
+  @goal = none
   @coasting = vec2(0.0, 0.0)
 }
 
@@ -55,6 +66,10 @@ pub fn zoom_by_wheel(event: PointerEvent) {
 }
 
 pub fn advance(frame: Frame, seconds: F64) {
+  if @goal is some(goal) {
+    @camera.approach(goal, if year.is_calm { 1.0 } else { 1.0 - (-glide_rate * seconds).exp() })
+  }
+
   if @coasting.length() < 2.0 { return }
   @camera.drag(frame, @coasting * seconds)
   @coasting = @coasting * (-friction * seconds).exp()

@@ -5,7 +5,7 @@ const seconds_in_a_season = 2.0
 
 // This is in seasons from the new year.
 pub var time = 0.0
-pub live season: Season = @time.floor().to_int_clamped(0, season_count - 1)
+pub live season = calendar.season_at(@time)
 
 const calm_query = "(prefers-reduced-motion: reduce)"
 pub var is_calm = Window.matches_media(calm_query)

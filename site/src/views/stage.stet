@@ -57,5 +57,7 @@ fn current_scene(frame: Frame, seconds: F64) -> Scene {
     sky: game.world.sky,
     time: year.time,
     seconds: if year.is_calm { 0.0 } else { seconds },
+    stops: game.route.trail.stops,
+    barriers: game.outlook.barriers(),
   }
 }

@@ -11,4 +11,5 @@
 
 .cells { display: flex; gap: 2px; height: 1.1rem }
 .cells span { flex: 1; border-radius: 3px; background: rgb(255 255 255 / 0.14); transition: background 0.3s, scale 0.2s }
+.cells .walked { background: var(--gold) }
 .cells .now { scale: 1 1.45; outline: 1.5px solid white }

@@ -1,6 +1,7 @@
 // The season that's showing, and a slider to go to any other.
 import icons
 import ../rules/calendar { season_count, seasons }
+import ../state/game
 import ../state/year
 import ./icon_button { IconButton }
 
@@ -17,7 +18,12 @@ pub view YearBar() {
     </p>
     <div class="timeline">
       <div class="cells" aria-hidden="true">
-        for season in seasons { <span class.now={season == year.season}></span> }
+        for season in seasons {
+          <span
+            class.now={season == year.season}
+            class.walked={season < game.route.trail.length()}
+          ></span>
+        }
       </div>
       <input
         type="range"

@@ -1,0 +1,122 @@
+// What's drawn over the planet to guide the player: the trail, and signs on the tiles that block
+// it.
+import browser
+import math { pi, tau }
+import vectors { vec2 }
+import ../rules/globe { Tile }
+import ../rules/outlook { Barrier }
+import ../rules/sphere { Point }
+import ./camera { Pixel, Projection }
+import ./planet
+import ./shapes { Pen, fill_circle, fill_polygon, stroke_line, stroke_polygon }
+
+pub const gold = "#ffd479"
+const ink = "#1b1836"
+const pieces_in_a_step = 4
+
+// `season` is the one that's showing, and the stop for it is lit.
+pub fn draw_trail(pen: Pen, projection: Projection, stops: [Tile], season: Int, seconds: F64) {
+  width = projection.radius * 0.013
+  for stretch in visible_stretches(projection, stops) {
+    stroke_line(pen, stretch, width * 2.0, "rgb(27 24 54 / 0.55)")
+    pen.set_line_dash([width * 2.0, width * 2.0])
+    pen.line_dash_offset = -seconds * width * 4.0
+    stroke_line(pen, stretch, width, gold)
+    pen.set_line_dash([0.0; 0])
+  }
+
+  for index, tile in stops {
+    is_arrival = index > 0 and tile != stops[index - 1] and tile != stops[0]
+    if is_arrival { draw_stop(pen, projection, tile, index, is_lit: false) }
+  }
+
+  if stops.get(season + 1) is some(tile) and tile != stops[0] {
+    draw_stop(pen, projection, tile, season + 1, is_lit: true)
+  }
+}
+
+// The parts of the trail that are on this side of the planet.
+fn visible_stretches(projection: Projection, stops: [Tile]) -> List<List<Pixel>> {
+  var stretches: List<List<Pixel>> = [[]]
+  for piece in 0..=(stops.size - 1) * pieces_in_a_step {
+    point = point_along(stops, F64(piece) / F64(pieces_in_a_step))
+    if projection.nearness(point) > 0.0 {
+      stretches[stretches.size - 1].push(projection.pixel(point))
+    } else {
+      stretches.push([])
+    }
+  }
+
+  stretches.filter(stretch => stretch.size > 1)
+}
+
+// The point that's so many steps along a trail.
+pub fn point_along(stops: [Tile], steps: F64) -> Point {
+  last = stops.size - 1
+  from = steps.floor().to_int_clamped(0, last)
+  share = (steps - F64(from)).clamp(0.0, 1.0)
+  sphere.between(globe.center(stops[from]), globe.center(stops[min(from + 1, last)]), share)
+}
+
+// A stop has the number of the season in which the nomads are there.
+fn draw_stop(pen: Pen, projection: Projection, tile: Tile, number: Int, is_lit: Bool = false) {
+  (at, radius) = badge(projection, tile) else return
+  size = radius * (if is_lit { 0.9 } else { 0.68 })
+  fill_circle(pen, at, size, if is_lit { gold } else { "rgb(27 24 54 / 0.85)" })
+  pen.fill_style = if is_lit { ink } else { gold }
+  pen.font = "700 {(size * 1.2).round()}px system-ui, sans-serif"
+  pen.text_align = :center
+  pen.text_baseline = :middle
+  pen.fill_text("{number}", at.x, at.y + size * 0.08)
+}
+
+pub fn draw_barrier(pen: Pen, projection: Projection, barrier: Barrier) {
+  (at, radius) = badge(projection, barrier.tile) else return
+  fill_circle(pen, at, radius * 1.14, "#f2604f")
+  fill_circle(pen, at, radius * 0.96, ink)
+  match barrier.obstacle {
+    :hunger => draw_drop(pen, at, radius)
+    :heat => {
+      draw_spokes(pen, at, radius, 4, "#ffab5e")
+      fill_circle(pen, at, radius * 0.36, "#ffab5e")
+    }
+    :cold | :ice => draw_spokes(pen, at, radius, 3, "#bfe3ff")
+    :sea | :mountain => {
+      stroke_line(
+        pen,
+        [at - vec2(radius * 0.5, 0.0), at + vec2(radius * 0.5, 0.0)],
+        radius * 0.3,
+        "white",
+      )
+    }
+  }
+}
+
+pub fn draw_cursor(pen: Pen, projection: Projection, tile: Tile) {
+  if projection.nearness(globe.center(tile)) < 0.05 { return }
+  stroke_polygon(pen, planet.outline(projection, tile, 1.003, 0.04), 2.5, "white")
+}
+
+// Where a sign on this tile goes, and its radius. Signs shrink toward the rim.
+fn badge(projection: Projection, tile: Tile) -> (Pixel, F64)? {
+  nearness = projection.nearness(globe.center(tile))
+  if nearness < 0.12 { return none }
+  (
+    projection.pixel(globe.center(tile)),
+    max(projection.radius * 0.052, 11.0) * (0.55 + 0.45 * nearness),
+  )
+}
+
+fn draw_drop(pen: Pen, at: Pixel, radius: F64) {
+  tip = [vec2(0.0, -0.66), vec2(0.36, 0.0), vec2(-0.36, 0.0)]
+  fill_polygon(pen, tip.map(corner => at + corner * radius), "#6cc6f2")
+  fill_circle(pen, at + vec2(0.0, radius * 0.2), radius * 0.41, "#6cc6f2")
+}
+
+fn draw_spokes(pen: Pen, at: Pixel, radius: F64, count: Int, color: Str) {
+  for spoke in 0..count {
+    angle = pi * F64(spoke) / F64(count) + tau / 4.0
+    reach = vec2(angle.cos(), angle.sin()) * radius * 0.62
+    stroke_line(pen, [at - reach, at + reach], radius * 0.14, color)
+  }
+}

@@ -1,0 +1,100 @@
+// Says how near a route is to a circuit, and what stands in its way.
+import ./calendar { Season, season_count }
+import ./climate { Climate, coldest_mild, warmest_mild }
+import ./globe { Tile, degrees_east, neighbors }
+import ./scouts { Route, degrees_to_go }
+import ./trail { Obstacle, full_circle, obstacle }
+
+pub data Barrier { tile: Tile, season: Season, obstacle: Obstacle, temperature: Int }
+
+// Barriers come with the easiest to remove first.
+pub type Outlook =
+  | unbroken
+  | blocked(easiest: Barrier, others: List<Barrier>)
+  | held_up(seasons: Int, easiest: Barrier, others: List<Barrier>)
+  | camp_unfit(Barrier)
+  | too_far
+
+pub fn percent_done(route: Route, camp: Tile) -> Int {
+  claim 0 <= result <= 100 and (result == 100) == route.is_circuit
+
+  if route.is_circuit { return 100 }
+  done = full_circle - degrees_to_go(camp, route.trail.end(), route.trail.east)
+  (done * 100 / full_circle).clamp(0, 99)
+}
+
+pub fn outlook_of(climate: Climate, camp: Tile, route: Route) -> Outlook {
+  claim (result is :unbroken) == route.is_circuit
+
+  if route.is_circuit { return :unbroken }
+  (stops, length) = (route.trail.stops, route.trail.length())
+  is_nearly_home = route.trail.east > full_circle / 2
+    and (stops[length] == camp or neighbors(camp).has(stops[length]))
+  if is_nearly_home and trouble_at_camp(climate, camp, length) is some(trouble) {
+    return :camp_unfit(trouble)
+  }
+
+  coming = Season.of(length) else return longest_wait(climate, camp, stops)
+  barriers = barriers_ahead(climate, camp, stops, coming)
+  :blocked(barriers.first() else return :too_far, barriers[1..])
+}
+
+pub fn Outlook.barriers(self) -> List<Barrier> {
+  match self {
+    :blocked(easiest, others) | :held_up(_, easiest, others) => [easiest] + others
+    :camp_unfit(trouble) => [trouble]
+    :unbroken | :too_far => []
+  }
+}
+
+// When the year runs out, the best place to save time is where the nomads wait the longest.
+fn longest_wait(climate: Climate, camp: Tile, stops: [Tile]) -> Outlook {
+  var found = Outlook.too_far, longest = 0
+  for season in calendar.seasons {
+    wait = stops[season + 1..].find_where(tile => tile != stops[season]) else season_count - season
+    if wait <= longest { continue }
+    barriers = barriers_ahead(climate, camp, stops, season)
+    found = :held_up(wait, barriers.first() else continue, barriers[1..])
+    longest = wait
+  }
+
+  found
+}
+
+// The tiles that would take the nomads nearer home as this season comes, but are closed to them.
+fn barriers_ahead(climate: Climate, camp: Tile, stops: [Tile], season: Season) -> List<Barrier> {
+  var east = 0
+  for step in 0..season { east += degrees_east(stops[step], stops[step + 1]) }
+  here = stops[season]
+  onward = neighbors(here).filter(tile => {
+    degrees_to_go(camp, tile, east + degrees_east(here, tile)) < degrees_to_go(camp, here, east)
+  })
+
+  onward.filter_map(tile => barrier_at(climate, tile, season)).sorted_by(effort)
+}
+
+// The camp has to be fit in the last season, whatever the route, so that's looked at first.
+fn trouble_at_camp(climate: Climate, camp: Tile, from: Int) -> Barrier? {
+  if barrier_at(climate, camp, season_count - 1) is some(trouble) { return trouble }
+  calendar.seasons[from..].filter_map(season => barrier_at(climate, camp, season)).first()
+}
+
+fn barrier_at(climate: Climate, tile: Tile, season: Season) -> Barrier? {
+  place = climate.at(tile)
+  Barrier {
+    tile,
+    season,
+    obstacle: try obstacle(place, season),
+    temperature: place.temperatures[season],
+  }
+}
+
+// Roughly how much it would take to open a tile, where a degree counts as 1.
+fn effort(barrier: Barrier) -> Int {
+  degrees = max(0, max(coldest_mild - barrier.temperature, barrier.temperature - warmest_mild))
+  match barrier.obstacle {
+    :cold | :heat => degrees
+    :hunger => degrees + 1
+    :ice | :sea | :mountain => 1000
+  }
+}

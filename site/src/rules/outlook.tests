@@ -1,0 +1,51 @@
+import ./helpers { climate_in, gentle_climate, tile_at }
+import ./levels { Level }
+import ./solutions { solved }
+import ./terrain { Ground }
+import ./world { World }
+
+fn outlook_for(climate: Climate, camp: Tile) -> Outlook {
+  outlook_of(climate, camp, scouts.find_route(climate, camp))
+}
+
+fn outlook_in(world: World) -> Outlook { outlook_for(climate_in(world), world.camp) }
+
+fn without(level: Level, tile: Tile) -> World {
+  var world = solved(level)
+  world.clear(tile)
+  world
+}
+
+test "the first trouble on each early level is the one that its new piece mends" {
+  expect outlook_in(World(:dewdrop)) is :blocked(Barrier { obstacle: :hunger, .. }, _)
+  expect outlook_in(World(:kiln)) is :blocked(Barrier { obstacle: :heat, .. }, _)
+  expect outlook_in(World(:candle)) is :blocked(Barrier { obstacle: :cold, .. }, _)
+  expect outlook_in(World(:halo)) is :blocked(Barrier { obstacle: :heat, .. }, _)
+  expect outlook_in(solved(:dewdrop)) == :unbroken
+}
+
+test "when the year runs out, the longest wait is blamed" {
+  world = without(:candle, 119)
+  stops = helpers.route_in(world).trail.stops
+  expect stops.size == 25 and stops[8] != stops[9] and stops[11] != stops[12]
+  expect stops[9] == stops[10] and stops[10] == stops[11]
+  expect outlook_in(world) is :held_up(2, Barrier { season: 9, obstacle: :hunger, .. }, _)
+}
+
+test "a camp that's too cold to come home to is blamed, in the last season" {
+  camp = tile_at(30.0, 0.0)
+  peaks = neighbors(camp).sorted_by(tile => -globe.latitude(tile))[..2]
+  climate = gentle_climate(peaks.map(tile => (tile, Ground.mountain)))
+  expect outlook_for(climate, camp) is :camp_unfit(Barrier { season: 23, obstacle: :cold, .. })
+}
+
+test "the barriers are all beside the trail's end, in the season after it" (level: Level) {
+  world = World(level)
+  climate = climate_in(world)
+  route = scouts.find_route(climate, world.camp)
+  barriers = outlook_of(climate, world.camp, route).barriers()
+  expect not barriers.is_empty()
+  for barrier in barriers {
+    expect neighbors(route.trail.end()).has(barrier.tile) and barrier.season == route.trail.length()
+  }
+}

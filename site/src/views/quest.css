@@ -1,0 +1,13 @@
+h2 { font-size: 1.6rem; line-height: 1.1 }
+.story, .outlook { font-size: 0.9rem }
+
+.progress { gap: 0.25rem; font-weight: 400 }
+.progress strong { color: var(--gold); font-size: 1.25rem }
+.progress progress { width: 100% }
+
+.outlook { display: grid; gap: 0.2rem; padding-left: 0.7rem; border-left: 3px solid var(--hot) }
+.outlook.whole { border-color: var(--mild) }
+.verdict { font-weight: 600 }
+
+.actions { display: flex; gap: 0.5rem }
+.actions button { flex: 1 }

@@ -1,0 +1,78 @@
+// The sentences that tell the player where they stand.
+import ../rules/calendar
+import ../rules/levels { Level, stock }
+import ../rules/outlook { Barrier, Outlook }
+import ../rules/trail { Obstacle }
+
+pub table story_of(level: Level) -> Str {
+  :dewdrop => "A kind little world that's only short of water. Dig seas, and the grass will follow."
+  :kiln    => "An ocean lies where the summer pastures should be. Mountains can cool a way round it."
+  :candle  => "The sun is faint, and winter reaches the tropics. Villages keep their hearths lit."
+  :halo    => "The summers scorch. Lean a ring further than the sun climbs, and it shades them."
+  :crown   => "A fierce sun, and dust enough for three rings. Grow forests in their shade."
+  :topple  => "This world lies almost on its side, and spring races from pole to pole."
+  :sandbox => "A bare ball, and no limits. Tilt it, ring it, and pitch the camp where you like."
+}
+
+pub fn degrees(temperature: Int) -> Text {
+  if temperature < 0 { "−{-temperature}°" } else { "{temperature}°" }
+}
+
+pub table trouble_of(obstacle: Obstacle) -> Str {
+  :sea      => "under the sea"
+  :mountain => "too steep"
+  :ice      => "all ice"
+  :hunger   => "too dry to graze"
+  :cold     => "too cold"
+  :heat     => "too hot"
+}
+
+pub fn verdict(outlook: Outlook) -> Text {
+  match outlook {
+    :unbroken => "The circuit is unbroken."
+    :blocked(barrier, _) =>
+      "In {calendar.name(barrier.season)}, the way on is {described(barrier)}."
+    :camp_unfit(barrier) => {
+      "They get round, but in {calendar.name(barrier.season)} the camp is {described(barrier)}."
+    }
+    :held_up(seasons, barrier, _) => {
+      "The year runs out. From {calendar.name(barrier.season)} they wait "
+        + "{seasons.with_noun("season", "seasons")}, as the way on is {described(barrier)}."
+    }
+    :too_far => "The year ends before they're home."
+  }
+}
+
+fn described(barrier: Barrier) -> Text {
+  trouble = trouble_of(barrier.obstacle)
+  if barrier.obstacle is :cold | :heat {
+    "{trouble}, at {degrees(barrier.temperature)}"
+  } else {
+    trouble
+  }
+}
+
+// The advice only names pieces that the level has.
+pub fn advice(outlook: Outlook, level: Level) -> Str {
+  match outlook {
+    :unbroken => "Send the nomads on their way."
+    :too_far => "Find them a shorter way. The world is narrower toward the poles."
+    :blocked(barrier, _) | :held_up(_, barrier, _) | :camp_unfit(barrier) =>
+      remedy(barrier.obstacle, level)
+  }
+}
+
+fn remedy(obstacle: Obstacle, level: Level) -> Str {
+  given = stock(level)
+  match obstacle {
+    :hunger => "Dig a sea near the marked tiles, but off the path."
+    :heat if given.rings > 0 and given.mountains > 0 =>
+      "Shade it with a ring, or raise a mountain beside it."
+    :heat if given.rings > 0 => "Shade it with a ring, or water some cooler land."
+    :heat if given.mountains > 0 => "Raise a mountain beside it, or water some cooler land."
+    :heat => "Water some cooler land, nearer the pole."
+    :cold if given.villages > 0 => "Build a village on it or beside it, or water some warmer land."
+    :cold => "Water some warmer land, nearer the equator."
+    :sea | :mountain | :ice => "Open a way round it."
+  }
+}
