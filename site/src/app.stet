@@ -1,5 +1,7 @@
 import widgets/toasts
 import widgets/tooltips
+import ./state/walk
+import ./views/homecoming { Homecoming }
 import ./views/quest { Quest }
 import ./views/stage { Stage }
 import ./views/toolbar { Toolbar }
@@ -14,6 +16,7 @@ view Page() {
       <YearBar/>
     </div>
     <div class="rail start"><Quest/></div>
+    if walk.is_homecoming { <Homecoming/> }
     <toasts.ToastList/>
     <tooltips.Tooltips/>
   </main>

@@ -29,3 +29,45 @@ test "Show me turns to the marked tile, in the season that it's needed" {
   drop = tab.color_at(css(planet), 646.0, 309.0)
   expect (drop.r, drop.g, drop.b) == (0x6c, 0xc6, 0xf2)
 }
+
+test "on an unbroken circuit, the nomads come home after a year, and are greeted once" {
+  set_time_limit(120s)
+  tab = open_game()
+  var player = Player(tab)
+  player.tap(5)
+  player.tap(27)
+  tab.click("Set out")
+  wait(21s)
+  expect tab.is_visible("Waking") and not tab.is_visible("Home again")
+  wait(1500ms)
+  expect tab.is_visible(
+    "The nomads went round the world in 19 steps, and it was spring all the way."
+  )
+  tab.click("Keep watching")
+  wait(23s)
+  expect tab.is_visible("Back to camp") and not tab.is_visible("Home again")
+}
+
+test "on a broken trail, the year stops where the nomads do" {
+  tab = open_game()
+  tab.click("Set out")
+  wait(10s)
+  expect tab.is_visible("Long Evenings") and tab.is_visible("Play the seasons")
+  expect tab.is_visible("Back to camp") and not tab.is_visible("Home again")
+}
+
+test "changing the world or the season calls off a walk" {
+  tab = open_game()
+  var player = Player(tab)
+  player.tap(5)
+  tab.click("Set out")
+  wait(1s)
+  tab.click("Undo")
+  expect tab.is_visible("Set out")
+  tab.click("Redo")
+  expect tab.is_visible("Set out")
+  tab.click("Set out")
+  expect not tab.is_visible("Set out")
+  tab.type("Season", "23")
+  expect tab.is_visible("Set out")
+}

@@ -19,14 +19,14 @@ pub data Frame { width: F64, height: F64, roll: F64 = 0.0 }
 // `out` points at the viewer, and `radius` is the planet's, in pixels.
 pub data Projection { right: Point, up: Point, out: Point, middle: Pixel, radius: F64 }
 
-// The camera sits a little nearer the equator than the tile, so the rings stay in view.
-pub fn facing(tile: Tile) -> Camera {
-  Camera { latitude: globe.latitude(tile) * 0.75, longitude: sphere.longitude(globe.center(tile)) }
+// The camera sits a little nearer the equator than the point, so the rings stay in view.
+pub fn facing(point: Point) -> Camera {
+  Camera { latitude: sphere.latitude(point) * 0.75, longitude: sphere.longitude(point) }
 }
 
 // The trail comes in from the left, and its end is in view with some of the way ahead.
 pub fn opening_view(trail: Trail) -> Camera {
-  at_camp = facing(trail.stops[0])
+  at_camp = facing(globe.center(trail.stops[0]))
   Camera { ..at_camp, longitude: at_camp.longitude + F64(max(trail.east - 40, 20)) }
 }
 

@@ -1,15 +1,18 @@
 const frame = Frame { width: 1280.0, height: 800.0, roll: 15.0 }
 
 test "a tile is found under the pixel where it's drawn" (faced: Tile) {
-  projection = facing(faced).projection(frame)
+  projection = facing(globe.center(faced)).projection(frame)
   for tile in globe.tiles.filter(it => projection.nearness(globe.center(it)) > 0.05) {
     expect projection.tile_under(projection.pixel(globe.center(tile))) == tile
   }
 }
 
 test "there's no tile out in space, or on a canvas with no size" {
-  expect facing(0).projection(frame).tile_under(vec2(5.0, 5.0)) is none
-  expect facing(0).projection(Frame { width: 0.0, height: 0.0 }).tile_under(vec2(0.0, 0.0)) is none
+  expect facing(globe.center(0)).projection(frame).tile_under(vec2(5.0, 5.0)) is none
+  expect facing(globe.center(0))
+      .projection(Frame { width: 0.0, height: 0.0 })
+      .tile_under(vec2(0.0, 0.0))
+    is none
 }
 
 test "north is up and east is right" {

@@ -1,11 +1,14 @@
-// The nomads' camp.
+// The nomads, their goats and their camp.
 import browser
+import math { tau }
+import vectors { vec2 }
 import ../rules/globe { Tile }
-import ./camera { Projection }
+import ../rules/sphere { Point }
+import ./camera { Pixel, Projection }
 import ./colors { hex }
 import ./models { Cone, draw_cone }
 import ./planet
-import ./shapes { Pen, fill_polygon, stroke_line, stroke_polygon }
+import ./shapes { Pen, fill_circle, fill_polygon, stroke_line, stroke_polygon }
 import ./waymarks { gold }
 
 pub fn draw_camp(pen: Pen, projection: Projection, camp: Tile, seconds: F64) {
@@ -19,4 +22,65 @@ pub fn draw_camp(pen: Pen, projection: Projection, camp: Tile, seconds: F64) {
   flutter = 0.05 * (seconds * 4.0).sin()
   flag = [spot.at(0.0, 0.0, 1.35), spot.at(0.5, 0.0, 1.2 + flutter), spot.at(0.0, 0.0, 1.0)]
   fill_polygon(pen, flag, gold)
+}
+
+// Those behind the leader set off a little later in the season.
+data Walker { delay: F64, place: Pixel, cloak: Text? }
+
+const band: List<Walker> = [
+  Walker { delay: 0.3, place: vec2(-0.1, -0.3), cloak: none },
+  Walker { delay: 0.18, place: vec2(0.36, -0.2), cloak: "#8f6be0" },
+  Walker { delay: 0.36, place: vec2(-0.48, -0.02), cloak: "#2f7fd1" },
+  Walker { delay: 0.0, place: vec2(0.1, 0.1), cloak: "#e2533f" },
+  Walker { delay: 0.1, place: vec2(0.5, 0.28), cloak: none },
+  Walker { delay: 0.24, place: vec2(-0.22, 0.38), cloak: none },
+]
+
+// The share of a season that a step takes. The rest is spent on the new tile.
+const time_on_the_road = 0.62
+
+// Where the nomads are, at a time that's counted in seasons from the new year.
+pub fn position(stops: [Tile], time: F64) -> Point {
+  season = max(time, 0.0).floor()
+  waymarks.point_along(stops, season + ((time - season) / time_on_the_road).clamp(0.0, 1.0))
+}
+
+pub fn draw_band(pen: Pen, projection: Projection, stops: [Tile], time: F64) {
+  unit = projection.radius * 0.13
+  for walker in band {
+    point = position(stops, time - walker.delay)
+    if projection.nearness(point) < 0.05 { continue }
+    bounce = ((time + walker.delay) * 3.0 * tau).sin().abs() * 0.06
+    foot = projection.pixel(point) + (walker.place - vec2(0.0, bounce)) * unit
+    if walker.cloak is some(color) {
+      draw_person(pen, foot, unit, color)
+    } else {
+      draw_goat(pen, foot, unit)
+    }
+  }
+}
+
+fn draw_person(pen: Pen, foot: Pixel, unit: F64, cloak: Str) {
+  body = [vec2(-0.16, 0.0), vec2(0.16, 0.0), vec2(0.05, -0.44), vec2(-0.05, -0.44)]
+  stroke_polygon(pen, body.map(corner => foot + corner * unit), unit * 0.07, "white")
+  fill_polygon(pen, body.map(corner => foot + corner * unit), cloak)
+  fill_circle(pen, foot + vec2(0.0, -0.5) * unit, unit * 0.11, "#f3c9a0")
+  stroke_line(
+    pen,
+    [foot + vec2(0.24, 0.0) * unit, foot + vec2(0.24, -0.6) * unit],
+    unit * 0.04,
+    "#4a3328",
+  )
+}
+
+fn draw_goat(pen: Pen, foot: Pixel, unit: F64) {
+  legs = [vec2(-0.1, 0.0), vec2(-0.1, -0.16), vec2(0.1, -0.16), vec2(0.1, 0.0)]
+  stroke_line(pen, legs.map(joint => foot + joint * unit), unit * 0.045, "#4a3328")
+  stroke_line(
+    pen,
+    [foot + vec2(-0.07, -0.18) * unit, foot + vec2(0.07, -0.18) * unit],
+    unit * 0.21,
+    "white",
+  )
+  fill_circle(pen, foot + vec2(0.19, -0.26) * unit, unit * 0.07, "#4a3328")
 }

@@ -27,6 +27,7 @@ pub data Scene {
   seconds: F64,
   stops: List<Tile>,
   barriers: List<Barrier>,
+  is_band_out: Bool,
 }
 
 pub fn Scene.draw(self, pen: Pen, veil: Veil, landscape: Landscape) {
@@ -52,4 +53,5 @@ fn Scene.draw_journey(self, pen: Pen, ground: Projection) {
   waymarks.draw_trail(pen, ground, @stops, season_at(@time), @seconds)
   nomads.draw_camp(pen, ground, @stops[0], @seconds)
   for barrier in @barriers { waymarks.draw_barrier(pen, ground, barrier) }
+  if @is_band_out { nomads.draw_band(pen, ground, @stops, @time) }
 }

@@ -3,6 +3,7 @@ import vectors { vec2 }
 import extra/gestures
 import ../picture/camera { Camera, Frame, Pixel, facing, opening_view }
 import ../rules/globe { Tile }
+import ../rules/sphere { Point }
 import ./game
 import ./year
 
@@ -21,8 +22,21 @@ var coasting: Pixel = vec2(0.0, 0.0)
 // Where the camera is gliding to, until a hand takes the globe.
 var goal: Camera? = none
 
+var is_following = false
+
+pub fn start_following() {
+  glide_to(game.world.camp)
+  @is_following = true
+}
+
+// Keeps the nomads in view, unless the player has chosen to look elsewhere.
+pub fn follow(nomads: Point) {
+  if @is_following { @goal = facing(nomads) }
+}
+
 pub fn glide_to(tile: Tile) {
-  @goal = facing(tile)
+  @goal = facing(globe.center(tile))
+  @is_following = false
   @coasting = vec2(0.0, 0.0)
 }
 
@@ -39,6 +53,7 @@ pub fn press(event: PointerEvent) {
   @pointers.press(event)
   @flick = gestures.Flick.new()
   @goal = none
+  @is_following = false
   @coasting = vec2(0.0, 0.0)
 }
 
@@ -66,9 +81,7 @@ pub fn zoom_by_wheel(event: PointerEvent) {
 }
 
 pub fn advance(frame: Frame, seconds: F64) {
-  if @goal is some(goal) {
-    @camera.approach(goal, if year.is_calm { 1.0 } else { 1.0 - (-glide_rate * seconds).exp() })
-  }
+  if @goal is some(goal) { @camera.approach(goal, year.easing(glide_rate, seconds)) }
 
   if @coasting.length() < 2.0 { return }
   @camera.drag(frame, @coasting * seconds)

@@ -11,13 +11,25 @@ const calm_query = "(prefers-reduced-motion: reduce)"
 pub var is_calm = Window.matches_media(calm_query)
 pub var is_flowing = not Window.matches_media(calm_query)
 
+// The share of the way that something should move toward its goal in this time. For someone who
+// asks for less motion, it's there at once.
+pub fn easing(rate: F64, seconds: F64) -> F64 {
+  if @is_calm { 1.0 } else { 1.0 - (-rate * seconds).exp() }
+}
+
 pub fn toggle_flow() { @is_flowing = not @is_flowing }
 
-// Stops the year in the middle of a season.
-pub fn hold_at(wanted: Season) {
-  @time = F64(wanted) + 0.5
+pub fn begin() {
+  @time = 0.0
+  @is_flowing = true
+}
+
+pub fn stop_at(moment: F64) {
+  @time = moment
   @is_flowing = false
 }
+
+pub fn hold_at(wanted: Season) { stop_at(F64(wanted) + 0.5) }
 
 pub fn advance(seconds: F64) {
   if @is_flowing {

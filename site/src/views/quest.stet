@@ -2,7 +2,7 @@
 import icons { Icon }
 import ../state/game
 import ../state/viewpoint
-import ../state/year
+import ../state/walk
 import ./wording
 
 pub view Quest() {
@@ -21,6 +21,13 @@ pub view Quest() {
       if not game.route.is_circuit {
         <button on.click={show_the_break()}><Icon name={icons.locate_fixed}/>"Show me"</button>
       }
+      if walk.is_out {
+        <button on.click={walk.call_off()}><Icon name={icons.tent}/>"Back to camp"</button>
+      } else {
+        <button class.primary={game.route.is_circuit} on.click={walk.set_out()}>
+          <Icon name={icons.footprints}/>"Set out"
+        </button>
+      }
     </div>
   </section>
 }
@@ -28,5 +35,5 @@ pub view Quest() {
 fn show_the_break() {
   barrier = game.outlook.barriers().first() else return viewpoint.glide_to(game.route.trail.end())
   viewpoint.glide_to(barrier.tile)
-  year.hold_at(barrier.season)
+  walk.show_season(barrier.season)
 }

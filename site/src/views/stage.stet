@@ -2,14 +2,16 @@
 import browser
 import ../picture/camera { Frame }
 import ../picture/landscape { Landscape }
+import ../picture/nomads
 import ../picture/scene { Scene }
 import ../picture/shading { Veil }
 import ../state/game
 import ../state/viewpoint
+import ../state/walk
 import ../state/year
 
 // How quickly the picture catches up with a change, per second.
-const easing = 6.0
+const change_rate = 6.0
 
 live settled = Landscape.of(game.climate, year.season)
 
@@ -35,6 +37,7 @@ fn animate(canvas: HTMLCanvasElement) {
   pen = canvas.get_context("2d") else return
   veil = Veil()
   var landscape = copy @settled
+  var drawn: (Scene, Landscape)? = none
   var last_frame = await Window.next_frame()
   loop {
     now = await Window.next_frame()
@@ -43,10 +46,19 @@ fn animate(canvas: HTMLCanvasElement) {
     seconds = min(now - last_frame, 500.0) / 1000.0
     last_frame = now
     frame = viewpoint.frame_of(F64(canvas.client_width), F64(canvas.client_height))
-    year.advance(seconds)
+    walk.advance(seconds)
+    if walk.is_out {
+      viewpoint.follow(nomads.position(game.route.trail.stops, year.time))
+    }
+
     viewpoint.advance(frame, seconds)
-    landscape.approach(@settled, 1.0 - (-easing * seconds).exp())
-    current_scene(frame, now / 1000.0).draw(pen, veil, landscape)
+    landscape.approach(@settled, year.easing(change_rate, seconds))
+
+    // With less motion asked for, most frames are the same as the last.
+    scene = current_scene(frame, now / 1000.0)
+    if drawn == (scene, landscape) { continue }
+    scene.draw(pen, veil, landscape)
+    drawn = (scene, landscape)
   }
 }
 
@@ -59,5 +71,6 @@ fn current_scene(frame: Frame, seconds: F64) -> Scene {
     seconds: if year.is_calm { 0.0 } else { seconds },
     stops: game.route.trail.stops,
     barriers: game.outlook.barriers(),
+    is_band_out: walk.is_out,
   }
 }

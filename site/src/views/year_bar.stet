@@ -2,6 +2,7 @@
 import icons
 import ../rules/calendar { season_count, seasons }
 import ../state/game
+import ../state/walk
 import ../state/year
 import ./icon_button { IconButton }
 
@@ -32,7 +33,7 @@ pub view YearBar() {
         min="0"
         max={season_count - 1}
         value={year.season}
-        on.input={year.hold_at(value)}
+        on.input={walk.show_season(value)}
       />
     </div>
   </div>

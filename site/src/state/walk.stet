@@ -1,0 +1,60 @@
+// The nomads' year on the road. They set out from the camp at the new year, and keep to the route.
+import ../rules/calendar { Season, season_count }
+import ./game
+import ./viewpoint
+import ./year
+
+// The seasons pass this much faster while the nomads are out.
+const haste = 2.2
+
+type Phase = camped | first_year | later_years | stranded
+
+var phase = Phase.camped
+pub live is_out = @phase != :camped
+
+// This is true from the end of the first year until the player has seen that.
+pub var is_homecoming = false
+
+// A walk belongs to one route. If the world changed under it, the nomads would have to jump.
+task call_off_on_change {
+  restart on game.world
+
+  call_off()
+}
+
+pub fn set_out() {
+  @phase = :first_year
+  year.begin()
+  viewpoint.start_following()
+}
+
+pub fn call_off() {
+  @phase = :camped
+  @is_homecoming = false
+}
+
+pub fn dismiss_homecoming() { @is_homecoming = false }
+
+// Going to another season ends the walk, for the same reason as a change does.
+pub fn show_season(season: Season) {
+  call_off()
+  year.hold_at(season)
+}
+
+pub fn advance(seconds: F64) {
+  if @phase == :stranded and year.is_flowing { call_off() }
+  if not @is_out { return year.advance(seconds) }
+  if not year.is_flowing { return }
+  before = year.time
+  year.advance(seconds * haste)
+  reached = if year.time < before { F64(season_count) } else { year.time }
+  length = game.route.trail.length()
+  if reached < F64(length) { return }
+  if not game.route.is_circuit {
+    @phase = :stranded
+    year.stop_at(min(F64(length), F64(season_count) - 0.001))
+  } else if @phase == :first_year {
+    @phase = :later_years
+    @is_homecoming = true
+  }
+}
