@@ -43,6 +43,7 @@ test "on an unbroken circuit, the nomads come home after a year, and are greeted
   expect tab.is_visible(
     "The nomads went round the world in 19 steps, and it was spring all the way."
   )
+  expect tab.is_visible("You used 2 pieces. Par is 2.")
   tab.click("Keep watching")
   wait(23s)
   expect tab.is_visible("Back to camp") and not tab.is_visible("Home again")

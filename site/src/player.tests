@@ -20,6 +20,12 @@ pub fn open_game(is_calm: Bool = true) -> BrowserTab {
   tab
 }
 
+pub fn open_level(tab: BrowserTab, level: Level) -> Player {
+  tab.click("Worlds")
+  tab.click(css("dialog button[aria-label=\"{level.title}\"]"))
+  Player(tab, level: level)
+}
+
 // Follows the page's camera, so that a test knows where each tile is drawn.
 pub type Player { pub readonly tab: BrowserTab, camera: Camera, frame: Frame }
 

@@ -1,15 +1,21 @@
 // The world that's being played, and all that follows from it.
+import storage
 import extra/undo
 import widgets/toasts
 import ../rules/climate { Climate }
 import ../rules/globe { Tile }
+import ../rules/levels { Level }
 import ../rules/outlook { outlook_of, percent_done }
+import ../rules/progress { Progress }
 import ../rules/scouts
 import ../rules/sunlight { Sunlight }
 import ../rules/world { Refusal, World }
 import ./tools { Tool, explain }
 
-pub var world = World(:dewdrop)
+live saved = storage.slot("progress", Progress {}, on.outside_change: take_up_other_tabs_work())
+pub live progress = @saved.value
+
+pub var world = @saved.value.world(@saved.value.level)
 pub var tool = Tool.sea
 
 var history = undo.History<World>.new()
@@ -25,6 +31,14 @@ pub live route = scouts.find_route(@climate, @world.camp)
 pub live outlook = outlook_of(@climate, @world.camp, @route)
 pub live percent = percent_done(@route, @world.camp)
 
+pub fn open(level: Level) {
+  if level == @world.level { return }
+  @world = @progress.world(level)
+  @tool = :sea
+  @history.clear()
+  save()
+}
+
 pub fn choose_tool(chosen: Tool) { @tool = chosen }
 
 pub fn use_tool(tile: Tile) {
@@ -34,9 +48,13 @@ pub fn use_tool(tile: Tile) {
 
 pub fn start_over() { change(world => world = World(world.level)) }
 
-pub fn undo() { @history.undo(edit @world) }
+pub fn undo() {
+  if @history.undo(edit @world) { save() }
+}
 
-pub fn redo() { @history.redo(edit @world) }
+pub fn redo() {
+  if @history.redo(edit @world) { save() }
+}
 
 // Makes a change as one step that can be undone, or tells the player why it was refused.
 fn change(make_change: fn(edit World) fails Refusal) {
@@ -48,4 +66,18 @@ fn change(make_change: fn(edit World) fails Refusal) {
 
   if changed == @world { return }
   @history.record(replace(edit @world, changed))
+  save()
+}
+
+fn save() {
+  (current, has_circuit) = (@world, @route.is_circuit)
+  @saved.change(it => it.record(current, has_circuit))
+}
+
+// Undo starts afresh, or it would erase what the other tab did.
+fn take_up_other_tabs_work() {
+  theirs = @progress.world(@world.level)
+  if theirs == @world { return }
+  @world = theirs
+  @history.clear()
 }

@@ -24,6 +24,21 @@ var goal: Camera? = none
 
 var is_following = false
 
+live level = game.world.level
+
+task face_each_new_world {
+  restart on @level
+
+  @camera = opening_view(game.route.trail)
+  let_go()
+}
+
+fn let_go() {
+  @goal = none
+  @is_following = false
+  @coasting = vec2(0.0, 0.0)
+}
+
 pub fn start_following() {
   glide_to(game.world.camp)
   @is_following = true
@@ -35,9 +50,8 @@ pub fn follow(nomads: Point) {
 }
 
 pub fn glide_to(tile: Tile) {
+  let_go()
   @goal = facing(globe.center(tile))
-  @is_following = false
-  @coasting = vec2(0.0, 0.0)
 }
 
 // The axis is drawn at half its tilt, which shows the lean and keeps east to the right.
@@ -52,9 +66,7 @@ pub fn tile_under(event: PointerEvent) -> Tile? {
 pub fn press(event: PointerEvent) {
   @pointers.press(event)
   @flick = gestures.Flick.new()
-  @goal = none
-  @is_following = false
-  @coasting = vec2(0.0, 0.0)
+  let_go()
 }
 
 pub fn move(event: PointerEvent) {

@@ -1,16 +1,31 @@
 // Greets the nomads when they've been all the way round.
 import widgets/dialog
+import ../rules/levels { Level }
+import ../rules/progress { stars_for }
 import ../state/game
 import ../state/walk
+import ./stars { Stars }
 
 pub view Homecoming() {
+  level = game.world.level
+  used = game.world.pieces_used()
+
   <dialog.Dialog aria-label="Home again" on.close={walk.dismiss_homecoming()}>
     <h2>"Home again"</h2>
     <p>
       "The nomads went round the world in {game.route.trail.moves} steps, and it was spring all the way."
     </p>
+    if level.par is some(par) {
+      <p class="result">
+        <Stars count={stars_for(level, used)}/>
+        <span>"You used {used.with_noun("piece", "pieces")}. Par is {par}."</span>
+      </p>
+    }
     <footer>
       <button on.click={walk.dismiss_homecoming()}>"Keep watching"</button>
+      if Level.all.get(Int(level) + 1) is some(next) {
+        <button class="primary" autofocus on.click={game.open(next)}>"Next: {next.title}"</button>
+      }
     </footer>
   </dialog.Dialog>
 }

@@ -1,5 +1,6 @@
-h2 { font-size: 1.6rem; line-height: 1.1 }
-.story, .outlook { font-size: 0.9rem }
+header { display: flex; align-items: center; justify-content: space-between }
+h2 { font-family: var(--font-heading); font-size: 1.6rem; line-height: 1.1 }
+.story, .outlook, .tally { font-size: 0.9rem }
 
 .progress { gap: 0.25rem; font-weight: 400 }
 .progress strong { color: var(--gold); font-size: 1.25rem }

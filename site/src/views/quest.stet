@@ -3,11 +3,15 @@ import icons { Icon }
 import ../state/game
 import ../state/viewpoint
 import ../state/walk
+import ./stars { Stars }
 import ./wording
 
 pub view Quest() {
   <section class="panel quest" aria-label="The nomads' circuit">
-    <h2>{game.world.level.title}</h2>
+    <header>
+      <h2>{game.world.level.title}</h2>
+      if game.world.level.par is not none { <Stars count={game.progress.stars(game.world.level)}/> }
+    </header>
     <p class="muted story">{wording.story_of(game.world.level)}</p>
     <label class="progress">
       <span><strong>"{game.percent}%"</strong>" of the way round"</span>
@@ -17,6 +21,11 @@ pub view Quest() {
       <p class="verdict">{wording.verdict(game.outlook)}</p>
       <p class="muted advice">{wording.advice(game.outlook, game.world.level)}</p>
     </div>
+    if game.world.level.par is some(par) {
+      <p class="muted tally">
+        "{game.world.pieces_used().with_noun("piece", "pieces")} used. Par is {par}."
+      </p>
+    }
     <div class="actions">
       if not game.route.is_circuit {
         <button on.click={show_the_break()}><Icon name={icons.locate_fixed}/>"Show me"</button>
