@@ -33,6 +33,7 @@ main { display: grid; gap: 0.75rem; padding: 0.75rem; background: var(--night) }
   background: var(--panel);
 }
 
+.panel h3 { font-family: var(--font-heading); font-size: 1.15rem }
 .panel :is(h2, h3, p, dl, dd) { margin: 0 }
 
 #planet {
@@ -60,6 +61,7 @@ main { display: grid; gap: 0.75rem; padding: 0.75rem; background: var(--night) }
 
   .masthead { position: absolute; z-index: 1; top: 1rem; left: 1rem; width: 300px; height: 2.25rem }
   .rail { position: absolute; width: 300px; overflow-y: auto; scrollbar-width: thin }
-  .rail.start { top: 3.9rem; left: 1rem; max-height: calc(100% - 4.9rem) }
+  .left-rail { top: 3.9rem; left: 1rem; max-height: calc(100% - 4.9rem) }
+  .right-rail { top: 1rem; right: 1rem; max-height: calc(100% - 2rem) }
   .dock { position: absolute; bottom: 1rem; left: 50%; width: min(640px, 100% - 660px); translate: -50% }
 }

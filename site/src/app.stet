@@ -6,6 +6,7 @@ import ./views/atlas { Atlas }
 import ./views/homecoming { Homecoming }
 import ./views/icon_button { IconButton }
 import ./views/quest { Quest }
+import ./views/sky_panel { SkyPanel }
 import ./views/stage { Stage }
 import ./views/toolbar { Toolbar }
 import ./views/year_bar { YearBar }
@@ -23,7 +24,8 @@ view Page() {
       <Toolbar/>
       <YearBar/>
     </div>
-    <div class="rail start"><Quest/></div>
+    <div class="rail left-rail"><Quest/></div>
+    <div class="rail right-rail"><SkyPanel/></div>
     if @is_choosing { <Atlas on.close={@is_choosing = false}/> }
     if walk.is_homecoming { <Homecoming/> }
     <toasts.ToastList/>

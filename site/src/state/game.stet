@@ -8,6 +8,7 @@ import ../rules/levels { Level }
 import ../rules/outlook { outlook_of, percent_done }
 import ../rules/progress { Progress }
 import ../rules/scouts
+import ../rules/sky { Lean, Orbit, Tilt }
 import ../rules/sunlight { Sunlight }
 import ../rules/world { Refusal, World }
 import ./tools { Tool, explain }
@@ -18,6 +19,9 @@ pub live progress = @saved.value
 pub var world = @saved.value.world(@saved.value.level)
 pub var tool = Tool.sea
 
+type Slider = tilt | ring(Orbit)
+
+var held_slider: Slider? = none
 var history = undo.History<World>.new()
 pub live can_undo = @history.can_undo()
 pub live can_redo = @history.can_redo()
@@ -33,9 +37,8 @@ pub live percent = percent_done(@route, @world.camp)
 
 pub fn open(level: Level) {
   if level == @world.level { return }
-  @world = @progress.world(level)
+  switch_to(@progress.world(level))
   @tool = :sea
-  @history.clear()
   save()
 }
 
@@ -46,18 +49,30 @@ pub fn use_tool(tile: Tile) {
   change(world => held.apply(edit world, tile))
 }
 
+pub fn add_ring(orbit: Orbit) { change(world => world.set_ring(orbit, 0)) }
+
+pub fn remove_ring(orbit: Orbit) { change(world => world.remove_ring(orbit)) }
+
+pub fn slide_ring(orbit: Orbit, lean: Lean) {
+  change(world => world.set_ring(orbit, lean), slider: :ring(orbit))
+}
+
+pub fn slide_tilt(tilt: Tilt) { change(world => world.set_tilt(tilt), slider: :tilt) }
+
+pub fn end_slide() { @held_slider = none }
+
 pub fn start_over() { change(world => world = World(world.level)) }
 
 pub fn undo() {
+  end_slide()
   if @history.undo(edit @world) { save() }
 }
 
-pub fn redo() {
-  if @history.redo(edit @world) { save() }
-}
+pub fn redo() { if @history.redo(edit @world) { save() } }
 
-// Makes a change as one step that can be undone, or tells the player why it was refused.
-fn change(make_change: fn(edit World) fails Refusal) {
+// Makes a change as one step that can be undone, or tells the player why it was refused. All the
+// changes in one drag of a slider are one step.
+fn change(make_change: fn(edit World) fails Refusal, slider: Slider? = none) {
   var changed = copy @world
   make_change(edit changed) catch refusal {
     toasts.show(explain(refusal), duration: 3s)
@@ -65,8 +80,16 @@ fn change(make_change: fn(edit World) fails Refusal) {
   }
 
   if changed == @world { return }
-  @history.record(replace(edit @world, changed))
+  if slider is none or slider != @held_slider { @history.record(@world) }
+  @held_slider = slider
+  @world = changed
   save()
+}
+
+fn switch_to(other: World) {
+  @world = other
+  @history.clear()
+  end_slide()
 }
 
 fn save() {
@@ -77,7 +100,5 @@ fn save() {
 // Undo starts afresh, or it would erase what the other tab did.
 fn take_up_other_tabs_work() {
   theirs = @progress.world(@world.level)
-  if theirs == @world { return }
-  @world = theirs
-  @history.clear()
+  if theirs != @world { switch_to(theirs) }
 }

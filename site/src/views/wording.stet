@@ -2,6 +2,7 @@
 import ../rules/calendar
 import ../rules/levels { Level, stock }
 import ../rules/outlook { Barrier, Outlook }
+import ../rules/sky { Lean, Tilt }
 import ../rules/trail { Obstacle }
 
 pub table story_of(level: Level) -> Str {
@@ -74,5 +75,16 @@ fn remedy(obstacle: Obstacle, level: Level) -> Str {
     :cold if given.villages > 0 => "Build a village on it or beside it, or water some warmer land."
     :cold => "Water some warmer land, nearer the equator."
     :sea | :mountain | :ice => "Open a way round it."
+  }
+}
+
+// At midsummer noon, the shadow is on the same side of the sun as the near edge of the ring is.
+pub fn shadow_of(lean: Lean, tilt: Tilt) -> Str {
+  if lean == tilt {
+    "Edge on to the sun, so it casts no shadow."
+  } else if lean > tilt or lean < tilt - 90 {
+    "Its shadow swings toward the summer pole."
+  } else {
+    "Its shadow swings toward the winter pole."
   }
 }

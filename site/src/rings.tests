@@ -1,0 +1,80 @@
+// Adding rings and leaning them.
+import test_tabs { BrowserTab, TestColor, css, wait }
+import ./player { Player, open_game, open_level, planet }
+
+with test_tabs
+
+const lean = "Lean of the inner ring"
+
+fn brightness(color: TestColor) -> Int { color.r + color.g + color.b }
+
+// Drags the slider's thumb through these shares of its length.
+fn slide(tab: BrowserTab, shares: [F64]) {
+  box = tab.bounding_box(lean)
+  for i, share in shares {
+    tab.point_at(lean, 1.0 + (box.width - 2.0) * share, box.height / 2.0)
+    if i == 0 { tab.pointer_down() }
+  }
+
+  tab.pointer_up()
+}
+
+test "Halo is mended by a sea and a leaning ring" {
+  tab = open_game()
+  var player = open_level(tab, :halo)
+  player.tap(61)
+  tab.click("Add the inner ring")
+  expect tab.is_visible("Its shadow swings toward the winter pole.")
+  expect not tab.is_visible("The circuit is unbroken.") and not tab.is_visible("Add a ring")
+  tab.type(lean, "45")
+  expect tab.is_visible("Its shadow swings toward the summer pole.")
+  expect tab.is_visible("The circuit is unbroken.") and tab.is_visible("2 pieces used. Par is 2.")
+  tab.click("Remove the inner ring")
+  expect not tab.is_visible("The circuit is unbroken.") and tab.is_visible("Add a ring")
+}
+
+test "one drag of a slider is undone in one step, and the next drag is another" {
+  tab = open_game()
+  slide(tab, [0.5, 0.6, 0.8, 1.0])
+  expect tab.value(lean) == "90"
+  slide(tab, [0.9, 0.4, 0.0])
+  expect tab.texts(css(".ring output")) == ["−90°"]
+  tab.click("Undo")
+  expect tab.value(lean) == "90"
+  tab.click("Undo")
+  expect tab.value(lean) == "0" and tab.is_disabled("Undo")
+}
+
+// In Low Sun, the sun is 24 degrees south, and a level inner ring shades from 6 to 15 north.
+test "a ring's shadow is drawn on the winter side of the equator" {
+  tab = open_game()
+  _ = open_level(tab, :sandbox)
+  tab.type("Season", "18")
+
+  // These pixels are at about 10 degrees north and 25 south.
+  spots = [(630.0, 400.0), (600.0, 538.0)]
+  wait(1s)
+  clear = spots.map(((x, y)) => brightness(tab.color_at(css(planet), x, y)))
+  tab.click("Add the inner ring")
+  wait(1s)
+  shaded = spots.map(((x, y)) => brightness(tab.color_at(css(planet), x, y)))
+  expect shaded[0] < clear[0] * 3 / 4 and shaded[1] == clear[1]
+}
+
+test "only the sandbox can be tilted, and its camp moved" {
+  tab = open_game()
+  expect tab.count(css("label.slider")) == 0 and tab.count(css(".tool-camp")) == 0
+  var player = open_level(tab, :sandbox)
+  player.tap(58)
+  tab.click(css(".tool-camp"))
+  player.tap(58)
+  expect tab.is_visible("The camp needs open land.")
+  player.tap(28)
+  tab.click("Sea")
+  player.tap(28)
+  expect tab.is_visible("The nomads' camp is there.")
+  tab.type(css("label.slider input"), "0")
+  tab.click("Add the outer ring")
+  expect tab.is_visible("Tilt 0° · Sun 100%")
+  expect tab.is_visible("Edge on to the sun, so it casts no shadow.")
+}
