@@ -8,6 +8,7 @@ import ./views/icon_button { IconButton }
 import ./views/quest { Quest }
 import ./views/sky_panel { SkyPanel }
 import ./views/stage { Stage }
+import ./views/tile_card { TileCard }
 import ./views/toolbar { Toolbar }
 import ./views/year_bar { YearBar }
 
@@ -25,7 +26,7 @@ view Page() {
       <YearBar/>
     </div>
     <div class="rail left-rail"><Quest/></div>
-    <div class="rail right-rail"><SkyPanel/></div>
+    <div class="rail right-rail"><TileCard/><SkyPanel/></div>
     if @is_choosing { <Atlas on.close={@is_choosing = false}/> }
     if walk.is_homecoming { <Homecoming/> }
     <toasts.ToastList/>

@@ -56,6 +56,11 @@ pub fn Player.tap(edit self, tile: Tile) {
   @tab.pointer_up()
 }
 
+pub fn Player.set_tilt(edit self, tilt: Int) {
+  @tab.type(css("label.slider input"), "{tilt}")
+  @frame.roll = F64(tilt) / 2.0
+}
+
 // The hand rests before it lets go, so the globe doesn't coast.
 fn Player.drag(edit self, from: Pixel, by: Pixel) {
   moved = vec2(by.x.round(), by.y.round())

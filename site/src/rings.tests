@@ -73,7 +73,7 @@ test "only the sandbox can be tilted, and its camp moved" {
   tab.click("Sea")
   player.tap(28)
   expect tab.is_visible("The nomads' camp is there.")
-  tab.type(css("label.slider input"), "0")
+  player.set_tilt(0)
   tab.click("Add the outer ring")
   expect tab.is_visible("Tilt 0° · Sun 100%")
   expect tab.is_visible("Edge on to the sun, so it casts no shadow.")

@@ -6,6 +6,7 @@ import ../rules/terrain { Ground }
 import ../rules/trail
 import ../rules/vegetation { Vegetation }
 import ./colors { Color }
+import ./lens { Lens }
 
 pub const sea_level = 0.972
 
@@ -22,8 +23,8 @@ pub data Look {
 
 pub type Landscape { looks: List<Look> }
 
-pub fn Landscape.of(climate: Climate, season: Season) -> Landscape {
-  Landscape { looks: List.filled_by(tile_count, tile => settled_look(climate, tile, season)) }
+pub fn Landscape.of(climate: Climate, season: Season, lens: Lens) -> Landscape {
+  Landscape { looks: List.filled_by(tile_count, tile => settled_look(climate, tile, season, lens)) }
 }
 
 pub fn Landscape.at(self, tile: Tile) -> read Look { @looks[tile] }
@@ -44,7 +45,7 @@ pub fn Landscape.approach(edit self, goal: Landscape, share: F64) {
   }
 }
 
-fn settled_look(climate: Climate, tile: Tile, season: Season) -> Look {
+fn settled_look(climate: Climate, tile: Tile, season: Season, lens: Lens) -> Look {
   place = climate.at(tile)
   temperature = place.temperatures[season]
   depth = F64(neighbors(tile).count(other => climate.at(other).ground == :sea)) / 6.0
@@ -52,10 +53,10 @@ fn settled_look(climate: Climate, tile: Tile, season: Season) -> Look {
     ground: place.ground,
     vegetation: place.vegetation,
     temperature,
-    color: colors.ground_color(place, temperature, depth) * (0.97 + 0.06 * quirk(tile, 0)),
+    color: lens.color(place, temperature, depth) * (0.97 + 0.06 * quirk(tile, 0)),
     height: if place.ground == :sea { sea_level } else { 0.996 + 0.008 * quirk(tile, 1) },
-    growth: 1.0,
-    bloom: if trail.obstacle(place, season) is none { 1.0 } else { 0.0 },
+    growth: if lens == :land or place.ground != :open { 1.0 } else { 0.0 },
+    bloom: if lens == :land and trail.obstacle(place, season) is none { 1.0 } else { 0.0 },
   }
 }
 

@@ -8,6 +8,7 @@ import ../rules/sphere
 import ./camera { Camera, Frame, Projection }
 import ./heavens
 import ./landscape { Landscape }
+import ./lens { Lens }
 import ./nomads
 import ./planet
 import ./shading { Veil }
@@ -28,6 +29,8 @@ pub data Scene {
   stops: List<Tile>,
   barriers: List<Barrier>,
   is_band_out: Bool,
+  lens: Lens,
+  cursor: Tile?,
 }
 
 pub fn Scene.draw(self, pen: Pen, veil: Veil, landscape: Landscape) {
@@ -37,7 +40,9 @@ pub fn Scene.draw(self, pen: Pen, veil: Veil, landscape: Landscape) {
   space = in_space.projection(@frame)
   shapes.start_afresh(pen, @frame.width, @frame.height)
   planet.draw(pen, ground, landscape, @seconds)
-  veil.draw(pen, space, light)
+
+  // A map's colors have to match its key, so it has no night.
+  if @lens == :land { veil.draw(pen, space, light) }
 
   // These go behind the planet, each further back than the last.
   pen.global_composite_operation = :destination_over
@@ -46,7 +51,16 @@ pub fn Scene.draw(self, pen: Pen, veil: Veil, landscape: Landscape) {
   heavens.draw_stars(pen, space, @frame.width.hypot(@frame.height) * 0.62)
   pen.global_composite_operation = :source_over
   heavens.draw_rings(pen, space, @sky, light.sun, :near)
+  if @lens == :warmth { draw_temperatures(pen, ground, landscape) }
+  if @cursor is some(tile) { waymarks.draw_cursor(pen, ground, tile) }
   @draw_journey(pen, ground)
+}
+
+fn draw_temperatures(pen: Pen, ground: Projection, landscape: Landscape) {
+  for tile in globe.tiles {
+    look = landscape.at(tile)
+    if look.ground is :open | :village { waymarks.draw_temperature(pen, ground, tile, look.temperature) }
+  }
 }
 
 fn Scene.draw_journey(self, pen: Pen, ground: Projection) {

@@ -63,11 +63,7 @@ fn draw_stop(pen: Pen, projection: Projection, tile: Tile, number: Int, is_lit: 
   (at, radius) = badge(projection, tile) else return
   size = radius * (if is_lit { 0.9 } else { 0.68 })
   fill_circle(pen, at, size, if is_lit { gold } else { "rgb(27 24 54 / 0.85)" })
-  pen.fill_style = if is_lit { ink } else { gold }
-  pen.font = "700 {(size * 1.2).round()}px system-ui, sans-serif"
-  pen.text_align = :center
-  pen.text_baseline = :middle
-  pen.fill_text("{number}", at.x, at.y + size * 0.08)
+  write(pen, "{number}", at, size * 1.2, if is_lit { ink } else { gold })
 }
 
 pub fn draw_barrier(pen: Pen, projection: Projection, barrier: Barrier) {
@@ -119,4 +115,20 @@ fn draw_spokes(pen: Pen, at: Pixel, radius: F64, count: Int, color: Str) {
     reach = vec2(angle.cos(), angle.sin()) * radius * 0.62
     stroke_line(pen, [at - reach, at + reach], radius * 0.14, color)
   }
+}
+
+pub fn draw_temperature(pen: Pen, projection: Projection, tile: Tile, temperature: Int) {
+  if projection.nearness(globe.center(tile)) < 0.3 { return }
+  (at, radius) = badge(projection, tile) else return
+
+  // The figure sits low on its tile, clear of any stop on the trail.
+  write(pen, "{temperature}°", at + vec2(0.0, radius * 1.3), radius * 0.85, ink)
+}
+
+fn write(pen: Pen, text: Str, middle: Pixel, size: F64, color: Str) {
+  pen.fill_style = color
+  pen.font = "700 {size.round()}px system-ui, sans-serif"
+  pen.text_align = :center
+  pen.text_baseline = :middle
+  pen.fill_text(text, middle.x, middle.y + size * 0.06)
 }

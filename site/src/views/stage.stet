@@ -6,6 +6,7 @@ import ../picture/nomads
 import ../picture/scene { Scene }
 import ../picture/shading { Veil }
 import ../state/game
+import ../state/survey
 import ../state/viewpoint
 import ../state/walk
 import ../state/year
@@ -13,7 +14,7 @@ import ../state/year
 // How quickly the picture catches up with a change, per second.
 const change_rate = 6.0
 
-live settled = Landscape.of(game.climate, year.season)
+live settled = Landscape.of(game.climate, year.season, survey.lens)
 
 pub view Stage() {
   <canvas
@@ -22,15 +23,24 @@ pub view Stage() {
     aria-label="The planet"
     on.mount={await animate(element)}
     on.pointerdown={if event.button == 0 { viewpoint.press(event) }}
-    on.pointermove={viewpoint.move(event)}
+    on.pointermove={move(event)}
+    on.pointerleave={if not event.touch { survey.point_at(none) }}
     on.pointerup={lift(event)}
     on.pointercancel={viewpoint.cancel(event)}
     on.wheel.prevent={viewpoint.zoom_by_wheel(event)}
   ></canvas>
 }
 
+fn move(event: PointerEvent) {
+  viewpoint.move(event)
+  if not event.touch { survey.point_at(viewpoint.tile_under(event)) }
+}
+
 fn lift(event: PointerEvent) {
-  if viewpoint.lift(event) and viewpoint.tile_under(event) is some(tile) { game.use_tool(tile) }
+  if not viewpoint.lift(event) { return }
+  tile = viewpoint.tile_under(event) else return
+  survey.point_at(tile)
+  game.use_tool(tile)
 }
 
 fn animate(canvas: HTMLCanvasElement) {
@@ -72,5 +82,7 @@ fn current_scene(frame: Frame, seconds: F64) -> Scene {
     stops: game.route.trail.stops,
     barriers: game.outlook.barriers(),
     is_band_out: walk.is_out,
+    lens: survey.lens,
+    cursor: survey.pointed,
   }
 }

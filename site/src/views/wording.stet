@@ -1,8 +1,10 @@
 // The sentences that tell the player where they stand.
 import ../rules/calendar
+import ../rules/climate { Place }
 import ../rules/levels { Level, stock }
 import ../rules/outlook { Barrier, Outlook }
 import ../rules/sky { Lean, Tilt }
+import ../rules/terrain { WaterDistance }
 import ../rules/trail { Obstacle }
 
 pub table story_of(level: Level) -> Str {
@@ -88,3 +90,18 @@ pub fn shadow_of(lean: Lean, tilt: Tilt) -> Str {
     "Its shadow swings toward the winter pole."
   }
 }
+
+pub fn name_of(place: Place) -> Str {
+  if place.ground == :open { place.vegetation.label } else { place.ground.label }
+}
+
+pub fn latitude(north: F64) -> Text { "{north.abs().to_fixed(0)}° {if north < 0.0 { "S" } else { "N" }}" }
+
+pub table water(distance: WaterDistance) -> Str {
+  0 => "Here"
+  1 => "Next to it"
+  2 => "Two tiles away"
+  else => "Out of reach"
+}
+
+pub fn welcome(found: Obstacle?) -> Str { trouble_of(found else return "good for the nomads") }

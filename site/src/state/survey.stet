@@ -1,0 +1,20 @@
+// What the player is studying: one tile, and the lens through which the whole planet is seen.
+import ../picture/lens { Lens }
+import ../rules/globe { Tile }
+import ./game
+
+pub var lens = Lens.land
+
+// This is the tile that a mouse is over, if any.
+pub var pointed: Tile? = none
+var last_pointed: Tile? = none
+
+// The card keeps its tile when the pointer leaves the planet, so that it can be read.
+pub live tile = @last_pointed else game.world.camp
+
+pub fn choose_lens(chosen: Lens) { @lens = chosen }
+
+pub fn point_at(target: Tile?) {
+  @pointed = target
+  if target is not none { @last_pointed = target }
+}
