@@ -5,6 +5,7 @@ import ./state/walk
 import ./views/atlas { Atlas }
 import ./views/homecoming { Homecoming }
 import ./views/icon_button { IconButton }
+import ./views/overview { Overview }
 import ./views/quest { Quest }
 import ./views/sky_panel { SkyPanel }
 import ./views/stage { Stage }
@@ -25,7 +26,7 @@ view Page() {
       <Toolbar/>
       <YearBar/>
     </div>
-    <div class="rail left-rail"><Quest/></div>
+    <div class="rail left-rail"><Quest/><Overview/></div>
     <div class="rail right-rail"><TileCard/><SkyPanel/></div>
     if @is_choosing { <Atlas on.close={@is_choosing = false}/> }
     if walk.is_homecoming { <Homecoming/> }

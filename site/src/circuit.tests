@@ -72,3 +72,23 @@ test "changing the world or the season calls off a walk" {
   tab.type("Season", "23")
   expect tab.is_visible("Set out")
 }
+
+test "the overview draws the trail from the camp, and closes it into a loop" {
+  tab = open_game()
+  var player = Player(tab)
+  open = (tab.attribute(css(".trail"), "points") else "").split(' ').list()
+
+  // The camp is at 27.7 degrees north, and 62.3 degrees of the disc's 130 is 47.9.
+  expect open.size == 5 and open[0] == "0.0,47.9" and open[4] != open[0]
+  player.tap(5)
+  player.tap(27)
+  closed = (tab.attribute(css(".trail"), "points") else "").split(' ').list()
+  expect closed.size == 25 and closed[24] == closed[0]
+}
+
+test "a click on the overview turns the globe to that place" {
+  tab = open_game()
+  tab.click(css(".overview polygon:nth-of-type(53)"))
+  wait(1s)
+  expect (tab.attribute(css(".gaze"), "cx")?.to_float() else 99.0).abs() < 0.01
+}

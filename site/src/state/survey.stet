@@ -1,9 +1,14 @@
 // What the player is studying: one tile, and the lens through which the whole planet is seen.
+import ../picture/landscape { Landscape }
 import ../picture/lens { Lens }
 import ../rules/globe { Tile }
 import ./game
+import ./year
 
 pub var lens = Lens.land
+
+// How the planet will look once it has caught up with the last change.
+pub live landscape = Landscape.of(game.climate, year.season, @lens)
 
 // This is the tile that a mouse is over, if any.
 pub var pointed: Tile? = none

@@ -14,8 +14,6 @@ import ../state/year
 // How quickly the picture catches up with a change, per second.
 const change_rate = 6.0
 
-live settled = Landscape.of(game.climate, year.season, survey.lens)
-
 pub view Stage() {
   <canvas
     id="planet"
@@ -46,7 +44,7 @@ fn lift(event: PointerEvent) {
 fn animate(canvas: HTMLCanvasElement) {
   pen = canvas.get_context("2d") else return
   veil = Veil()
-  var landscape = copy @settled
+  var landscape = copy survey.landscape
   var drawn: (Scene, Landscape)? = none
   var last_frame = await Window.next_frame()
   loop {
@@ -62,7 +60,7 @@ fn animate(canvas: HTMLCanvasElement) {
     }
 
     viewpoint.advance(frame, seconds)
-    landscape.approach(@settled, year.easing(change_rate, seconds))
+    landscape.approach(survey.landscape, year.easing(change_rate, seconds))
 
     // With less motion asked for, most frames are the same as the last.
     scene = current_scene(frame, now / 1000.0)

@@ -1,0 +1,13 @@
+.overview { display: grid; gap: 0.3rem; justify-items: center; margin: 0 }
+figcaption { font-size: 0.8rem }
+
+svg { width: clamp(130px, 100dvh - 590px, 230px); border-radius: 50%; box-shadow: 0 0 0 3px rgb(20 25 54), 0 0 0 4px var(--line) }
+
+polygon { stroke: rgb(20 25 54 / 0.3); stroke-width: 0.5; cursor: pointer; transition: fill 0.5s }
+polyline, circle { fill: none; stroke-linecap: round; stroke-linejoin: round; pointer-events: none }
+.casing { stroke: #1b1836; stroke-width: 5.5 }
+.trail { stroke: var(--gold); stroke-width: 2.5 }
+.camp { fill: #e2533f; stroke: white; stroke-width: 1.5 }
+.gaze { stroke: white; stroke-width: 1.5; stroke-dasharray: 3 3 }
+
+@media (max-width: 999px) { svg { width: 220px } }
