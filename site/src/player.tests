@@ -1,7 +1,7 @@
 // What the page tests share: a window of a known size, and ways to point at a tile.
 import test_tabs { BrowserTab, css, open_blank_tab, wait }
 import vectors { vec2 }
-import ./picture/camera { Camera, Frame, Pixel, opening_view }
+import ./picture/camera { Camera, Frame, Pixel, facing, opening_view }
 import ./rules/globe { Tile }
 import ./rules/levels { Level }
 import ./rules/helpers { route_in }
@@ -59,6 +59,12 @@ pub fn Player.tap(edit self, tile: Tile) {
 pub fn Player.set_tilt(edit self, tilt: Int) {
   @tab.type(css("label.slider input"), "{tilt}")
   @frame.roll = F64(tilt) / 2.0
+}
+
+// Keeps up with a camera that the page has sent to a tile.
+pub fn Player.watch_glide_to(edit self, tile: Tile) {
+  wait(1s)
+  @camera = facing(globe.center(tile))
 }
 
 // The hand rests before it lets go, so the globe doesn't coast.

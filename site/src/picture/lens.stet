@@ -4,9 +4,9 @@ import ../rules/vegetation { Zone, zone_of }
 import ./colors { Color, hex }
 
 pub table Lens | label: Str {
-  land | "Land"
-  warmth | "Warmth"
-  sunlight | "Sunlight"
+  land         | "Land"
+  warmth       | "Warmth"
+  sunlight     | "Sunlight"
 }
 
 const charted_sea = hex(0x24386b)
@@ -14,10 +14,10 @@ const charted_sea = hex(0x24386b)
 // These match the keys in tile_card.css.
 table color_of(zone: Zone) -> Int {
   :frozen => 0x5b56a8
-  :cold => 0x8f6fc0
-  :cool => 0xd886ac
-  :warm => 0xf8ad7c
-  :hot => 0xffe28a
+  :cold   => 0x8f6fc0
+  :cool   => 0xd886ac
+  :warm   => 0xf8ad7c
+  :hot    => 0xffe28a
 }
 
 pub fn Lens.color(self, place: Place, temperature: Int, depth: F64) -> Color {

@@ -1,5 +1,4 @@
-import ../rules/helpers { route_in }
-import ../rules/solutions { solved }
+import ../rules/helpers { route_in, solved }
 
 test "the band is drawn on each season's tile, and is never off the trail in between" {
   stops = route_in(solved(:dewdrop)).trail.stops

@@ -26,7 +26,11 @@ pub fn points_of(points: [Point], camp: Tile) -> Text {
 }
 
 fn from_pole(point: Point, camp: Tile) -> F64 {
-  if globe.latitude(camp) >= 0.0 { 90.0 - sphere.latitude(point) } else { 90.0 + sphere.latitude(point) }
+  if globe.latitude(camp) >= 0.0 {
+    90.0 - sphere.latitude(point)
+  } else {
+    90.0 + sphere.latitude(point)
+  }
 }
 
 test "the pole is in the middle, and east runs counterclockwise from the camp at the bottom" {

@@ -31,6 +31,7 @@ pub data Scene {
   is_band_out: Bool,
   lens: Lens,
   cursor: Tile?,
+  starred: Tile?,
 }
 
 pub fn Scene.draw(self, pen: Pen, veil: Veil, landscape: Landscape) {
@@ -59,7 +60,9 @@ pub fn Scene.draw(self, pen: Pen, veil: Veil, landscape: Landscape) {
 fn draw_temperatures(pen: Pen, ground: Projection, landscape: Landscape) {
   for tile in globe.tiles {
     look = landscape.at(tile)
-    if look.ground is :open | :village { waymarks.draw_temperature(pen, ground, tile, look.temperature) }
+    if look.ground is :open | :village {
+      waymarks.draw_temperature(pen, ground, tile, look.temperature)
+    }
   }
 }
 
@@ -67,5 +70,6 @@ fn Scene.draw_journey(self, pen: Pen, ground: Projection) {
   waymarks.draw_trail(pen, ground, @stops, season_at(@time), @seconds)
   nomads.draw_camp(pen, ground, @stops[0], @seconds)
   for barrier in @barriers { waymarks.draw_barrier(pen, ground, barrier) }
+  if @starred is some(tile) { waymarks.draw_star(pen, ground, tile) }
   if @is_band_out { nomads.draw_band(pen, ground, @stops, @time) }
 }

@@ -88,6 +88,17 @@ pub fn draw_barrier(pen: Pen, projection: Projection, barrier: Barrier) {
   }
 }
 
+pub fn draw_star(pen: Pen, projection: Projection, tile: Tile) {
+  (at, radius) = badge(projection, tile) else return
+  points = List.filled_by(10, i => {
+    angle = tau * F64(i) / 10.0
+    at + vec2(angle.sin(), -angle.cos()) * radius * (if i % 2 == 0 { 1.6 } else { 0.75 })
+  })
+
+  stroke_polygon(pen, points, radius * 0.35, ink)
+  fill_polygon(pen, points, gold)
+}
+
 pub fn draw_cursor(pen: Pen, projection: Projection, tile: Tile) {
   if projection.nearness(globe.center(tile)) < 0.05 { return }
   stroke_polygon(pen, planet.outline(projection, tile, 1.003, 0.04), 2.5, "white")

@@ -1,3 +1,5 @@
+import ./levels { Level }
+import ./solutions { solution }
 import ./scouts { Route }
 import ./world { World }
 import ./climate { Climate }
@@ -34,3 +36,10 @@ pub fn climate_in(world: World) -> Climate {
 }
 
 pub fn route_in(world: World) -> Route { scouts.find_route(climate_in(world), world.camp) }
+
+pub fn solved(level: Level) -> World {
+  var world = World(level)
+  for (tile, piece) in solution(level).pieces { world.place(tile, piece) }
+  for (orbit, lean) in solution(level).rings { world.set_ring(orbit, lean) }
+  world
+}

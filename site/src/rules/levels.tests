@@ -1,5 +1,4 @@
-import ./helpers { climate_in, route_in }
-import ./solutions { solved }
+import ./helpers { climate_in, route_in, solved }
 import ./trail
 import ./world { World }
 

@@ -1,6 +1,5 @@
-import ./helpers { climate_in, gentle_climate, tile_at }
+import ./helpers { climate_in, gentle_climate, tile_at, solved }
 import ./levels { Level }
-import ./solutions { solved }
 import ./terrain { Ground }
 import ./world { World }
 

@@ -1,4 +1,4 @@
-import ./solutions { solved }
+import ./helpers { solved }
 
 type Move =
   | place(Tile, Piece)

@@ -68,7 +68,9 @@ pub fn undo() {
   if @history.undo(edit @world) { save() }
 }
 
-pub fn redo() { if @history.redo(edit @world) { save() } }
+pub fn redo() {
+  if @history.redo(edit @world) { save() }
+}
 
 // Makes a change as one step that can be undone, or tells the player why it was refused. All the
 // changes in one drag of a slider are one step.

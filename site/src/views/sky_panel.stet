@@ -37,7 +37,11 @@ pub view SkyPanel() {
       <div class="add">
         <span class="muted">"Add a ring"</span>
         for orbit in free_orbits {
-          <button class="small ring-{orbit.name}" aria-label="Add the {orbit.name} ring" on.click={game.add_ring(orbit)}>
+          <button
+            class="small ring-{orbit.name}"
+            aria-label="Add the {orbit.name} ring"
+            on.click={game.add_ring(orbit)}
+          >
             {orbit.label}
           </button>
         }
@@ -61,7 +65,11 @@ view Ring(orbit: Orbit, lean: Lean) {
         on.change={game.end_slide()}
       />
       <output>{wording.degrees(lean)}</output>
-      <IconButton label="Remove the {orbit.name} ring" icon={icons.x} on.click={game.remove_ring(orbit)}/>
+      <IconButton
+        label="Remove the {orbit.name} ring"
+        icon={icons.x}
+        on.click={game.remove_ring(orbit)}
+      />
     </div>
     <small>{wording.shadow_of(lean, game.world.sky.tilt)}</small>
   </div>

@@ -6,6 +6,7 @@ import ../picture/nomads
 import ../picture/scene { Scene }
 import ../picture/shading { Veil }
 import ../state/game
+import ../state/hints
 import ../state/survey
 import ../state/viewpoint
 import ../state/walk
@@ -82,5 +83,6 @@ fn current_scene(frame: Frame, seconds: F64) -> Scene {
     is_band_out: walk.is_out,
     lens: survey.lens,
     cursor: survey.pointed,
+    starred: hints.tile,
   }
 }

@@ -25,7 +25,9 @@ pub view TileCard() {
       <dt>"Water"</dt>
       <dd>{wording.water(place.water)}</dd>
       <dt>{calendar.name(year.season)}</dt>
-      <dd>"{wording.degrees(place.temperatures[year.season])}, {wording.welcome(obstacle(place, year.season))}"</dd>
+      <dd>
+        "{wording.degrees(place.temperatures[year.season])}, {wording.welcome(obstacle(place, year.season))}"
+      </dd>
     </dl>
     <WarmthChart place={place}/>
   </section>
@@ -34,7 +36,9 @@ pub view TileCard() {
 view LensPicker() {
   <div class="segmented" role="group" aria-label="Lens">
     for lens in Lens.all {
-      <button aria-pressed={survey.lens == lens} on.click={survey.choose_lens(lens)}>{lens.label}</button>
+      <button aria-pressed={survey.lens == lens} on.click={survey.choose_lens(lens)}>
+        {lens.label}
+      </button>
     }
   </div>
   match survey.lens {
@@ -59,13 +63,25 @@ view WarmthChart(place: Place) {
 
   <figure>
     <svg viewBox="0 0 240 66" aria-hidden="true">
-      <rect class="band" width="240" y={chart_y(warmest_mild)} height={warmest_mild - coldest_mild}/>
+      <rect
+        class="band"
+        width="240"
+        y={chart_y(warmest_mild)}
+        height={warmest_mild - coldest_mild}
+      />
       <rect class="now" x={year.season * 10} width="10" height="66" rx="3"/>
       for season in seasons {
         temperature = place.temperatures[season]
-        <circle class={feel_of(temperature).name} cx={season * 10 + 5} cy={chart_y(temperature)} r="3"/>
+        <circle
+          class={feel_of(temperature).name}
+          cx={season * 10 + 5}
+          cy={chart_y(temperature)}
+          r="3"
+        />
       }
     </svg>
-    <figcaption class="muted">"Mild for {mild_count} of the year's {seasons.size} seasons"</figcaption>
+    <figcaption class="muted">
+      "Mild for {mild_count} of the year's {seasons.size} seasons"
+    </figcaption>
   </figure>
 }

@@ -4,6 +4,7 @@ import ../rules/climate { Place }
 import ../rules/levels { Level, stock }
 import ../rules/outlook { Barrier, Outlook }
 import ../rules/sky { Lean, Tilt }
+import ../rules/solutions { Hint }
 import ../rules/terrain { WaterDistance }
 import ../rules/trail { Obstacle }
 
@@ -80,6 +81,15 @@ fn remedy(obstacle: Obstacle, level: Level) -> Str {
   }
 }
 
+pub fn hint(next: Hint) -> Text {
+  match next {
+    :ring(orbit, lean) => "One way through has the {orbit.name} ring at {degrees(lean)}."
+    :piece(_, piece) => "One way through has a {piece.name} on the starred tile."
+    :clear_the_rest =>
+      "You have all that it takes, and something else is in the way. Take some back."
+  }
+}
+
 // At midsummer noon, the shadow is on the same side of the sun as the near edge of the ring is.
 pub fn shadow_of(lean: Lean, tilt: Tilt) -> Str {
   if lean == tilt {
@@ -95,12 +105,14 @@ pub fn name_of(place: Place) -> Str {
   if place.ground == :open { place.vegetation.label } else { place.ground.label }
 }
 
-pub fn latitude(north: F64) -> Text { "{north.abs().to_fixed(0)}° {if north < 0.0 { "S" } else { "N" }}" }
+pub fn latitude(north: F64) -> Text {
+  "{north.abs().to_fixed(0)}° {if north < 0.0 { "S" } else { "N" }}"
+}
 
 pub table water(distance: WaterDistance) -> Str {
-  0 => "Here"
-  1 => "Next to it"
-  2 => "Two tiles away"
+  0    => "Here"
+  1    => "Next to it"
+  2    => "Two tiles away"
   else => "Out of reach"
 }
 

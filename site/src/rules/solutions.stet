@@ -8,7 +8,7 @@ pub data Solution { pieces: List<(Tile, Piece)>, rings: List<(Orbit, Lean)> = []
 
 pub fn solution(level: Level) -> Solution {
   match level {
-    :dewdrop => Solution { pieces: [(27, :sea), (5, :sea)] }
+    :dewdrop => Solution { pieces: [(27, :sea), (5, :sea)], rings: [(:inner, 0)] }
     :kiln => Solution { pieces: [(27, :sea), (44, :mountain)] }
     :candle => Solution { pieces: [(26, :sea), (119, :sea)] }
     :halo => Solution { pieces: [(61, :sea)], rings: [(:inner, 45)] }
@@ -18,9 +18,19 @@ pub fn solution(level: Level) -> Solution {
   }
 }
 
-pub fn solved(level: Level) -> World {
-  var world = World(level)
-  for (tile, piece) in solution(level).pieces { world.place(tile, piece) }
-  for (orbit, lean) in solution(level).rings { world.set_ring(orbit, lean) }
-  world
+pub type Hint = ring(Orbit, Lean) | piece(Tile, Piece) | clear_the_rest
+
+// The first part of the level's solution that this world lacks. Rings come first, since they move
+// the belts that the pieces are placed for.
+pub fn next_hint(world: World) -> Hint {
+  known = solution(world.level)
+  for (orbit, lean) in known.rings {
+    if world.sky.rings.get(orbit) != lean { return :ring(orbit, lean) }
+  }
+
+  for (tile, piece) in known.pieces {
+    if world.placed.get(tile) != piece { return :piece(tile, piece) }
+  }
+
+  :clear_the_rest
 }
