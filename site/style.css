@@ -14,12 +14,27 @@
   --hot: #f58f5e;
 }
 
+main.dark {
+  --background: #10142f;
+  --card: #171c3e;
+  --popover: #171c3e;
+  --secondary: #2b3366;
+  --muted: #232a56;
+  --accent: #343d78;
+  --border: #333b6e;
+  --muted-foreground: #aab2d8;
+}
+
 body { background: var(--night) }
 
-main { display: grid; gap: 0.75rem; padding: 0.75rem; background: var(--night) }
+dialog h2 { font-family: var(--font-heading); font-size: 1.6rem }
 
-.masthead { display: flex; gap: 0.25rem; align-items: center; justify-content: space-between }
-.masthead h1 { margin: 0; color: var(--gold); font-size: 1.3rem; white-space: nowrap }
+main { display: grid; grid-template-columns: minmax(0, 1fr); gap: 0.75rem; padding: 0.75rem; background: var(--night) }
+
+.masthead { display: flex; gap: 0.25rem; align-items: center }
+.masthead h1 { flex: 1; margin: 0; color: var(--gold); font-size: clamp(1rem, 4.8vw, 1.3rem); white-space: nowrap }
+
+.first-steps { margin: 0; color: #c9d2f5; font-size: 0.9rem; text-align: center; pointer-events: none }
 
 .rail { display: grid; gap: 0.75rem; align-content: start }
 
@@ -59,7 +74,9 @@ main { display: grid; gap: 0.75rem; padding: 0.75rem; background: var(--night) }
     background: radial-gradient(ellipse at 50% 44%, #1c2350, #10142f 45%, var(--night));
   }
 
-  .masthead { position: absolute; z-index: 1; top: 1rem; left: 1rem; width: 300px; height: 2.25rem }
+  .masthead { position: absolute; z-index: 1; top: 1rem; left: 1rem; gap: 0.5rem; height: 2.25rem }
+  .masthead h1 { margin-right: 0.5rem }
+  .first-steps { position: absolute; top: 1.4rem; right: 330px; left: 400px }
   .rail { position: absolute; width: 300px; overflow-y: auto; scrollbar-width: thin }
   .left-rail { top: 3.9rem; left: 1rem; max-height: calc(100% - 4.9rem) }
   .right-rail { top: 1rem; right: 1rem; max-height: calc(100% - 2rem) }

@@ -1,8 +1,13 @@
-import icons
+// The page's layout. The rules are in rules/, what the page knows is in state/, and the drawing is
+// in picture/.
+import icons { Icon }
 import widgets/toasts
 import widgets/tooltips
+import ./state/commands
+import ./state/game
 import ./state/walk
 import ./views/atlas { Atlas }
+import ./views/guide { Guide }
 import ./views/homecoming { Homecoming }
 import ./views/icon_button { IconButton }
 import ./views/overview { Overview }
@@ -14,23 +19,31 @@ import ./views/toolbar { Toolbar }
 import ./views/year_bar { YearBar }
 
 view Page() {
-  var is_choosing = false
-
-  <main class="dark">
-    <header class="masthead">
-      <h1>"A Small Ringed World"</h1>
-      <IconButton label="Worlds" icon={icons.orbit} on.click={@is_choosing = true}/>
-    </header>
+  <main class="dark" on.keydown={commands.press(event)}>
+    <Masthead/>
     <Stage/>
-    <div class="dock panel">
-      <Toolbar/>
-      <YearBar/>
-    </div>
+    if game.world.level == :dewdrop and game.is_untouched {
+      <p class="first-steps">"Drag the world to turn it. Tap a dry tile to dig a sea."</p>
+    }
+    <div class="dock panel"><Toolbar/><YearBar/></div>
     <div class="rail left-rail"><Quest/><Overview/></div>
-    <div class="rail right-rail"><TileCard/><SkyPanel/></div>
-    if @is_choosing { <Atlas on.close={@is_choosing = false}/> }
-    if walk.is_homecoming { <Homecoming/> }
+    <div class="rail right-rail"><SkyPanel/><TileCard/></div>
+    match commands.dialog {
+      some(:worlds) => <Atlas on.close={commands.show(none)}/>
+      some(:guide) => <Guide on.close={commands.show(none)}/>
+      none => if walk.is_homecoming { <Homecoming/> }
+    }
     <toasts.ToastList/>
     <tooltips.Tooltips/>
   </main>
+}
+
+view Masthead() {
+  <header class="masthead">
+    <h1>"A Small Ringed World"</h1>
+    <button class="small" on.click={commands.show(:worlds)}>
+      <Icon name={icons.orbit}/>"Worlds"
+    </button>
+    <IconButton label="How to play" icon={icons.circle_help} on.click={commands.show(:guide)}/>
+  </header>
 }

@@ -1,5 +1,5 @@
 import test_tabs { css, wait }
-import ./player { open_game, planet }
+import ./player { open_game, open_level, planet }
 
 with test_tabs
 
@@ -33,4 +33,47 @@ test "the slider holds a season, and the year comes round from the last to the f
   tab.click("Play the seasons")
   wait(2s)
   expect tab.is_visible("New Grass")
+}
+
+test "a piece can be placed and undone with the keys alone" {
+  tab = open_game()
+  tab.focus(css(planet))
+  tab.press("enter")
+  expect tab.is_disabled("Undo")
+  tab.press("up")
+  expect tab.texts(css(".tile header p")) == ["42° N"]
+  tab.press("enter")
+  expect tab.texts(css(".tile h3")) == ["Sea"]
+  tab.press("ctrl+z")
+  expect tab.texts(css(".tile h3")) == ["Forest"]
+}
+
+test "the shortcuts step through the seasons, and only choose tools that the level has" {
+  tab = open_game()
+  tab.press(",")
+  expect tab.is_visible("Season 24 of 24")
+  tab.press(".")
+  expect tab.is_visible("Season 1 of 24")
+  tab.press("2")
+  expect tab.attribute(css(".tool-sea"), "aria-pressed") == "true"
+  tab.press("5")
+  expect tab.attribute(css(".tool-look"), "aria-pressed") == "true"
+  tab.press("?")
+  expect tab.is_visible("The nomads")
+  tab.press("escape")
+  expect not tab.is_visible("The nomads")
+}
+
+test "the page fits a phone, where a tap places a piece" {
+  tab = open_game()
+  _ = open_level(tab, :sandbox)
+  tab.resize(360, 740)
+  expect not tab.overflows_horizontally(css("html"))
+  tab.tap(css(planet))
+  expect tab.texts(css(".tile h3")) == ["Sea"]
+}
+
+test "clicking at random breaks nothing" {
+  set_time_limit(120s)
+  open_game().run_random_steps(60)
 }

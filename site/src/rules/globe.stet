@@ -36,6 +36,13 @@ pub fn nearest_tile(point: Point) -> Tile {
   tiles.max_by(tile => centers[tile].dot(point)) else panic("the globe has no tiles")
 }
 
+// The neighbor that lies most nearly in a direction, which is given by its parts east and north.
+pub fn neighbor_toward(tile: Tile, east: F64, north: F64) -> Tile {
+  eastward = sphere.north_pole.cross(centers[tile])
+  heading = eastward * east + centers[tile].cross(eastward) * north
+  neighbors(tile).max_by(other => centers[other].dot(heading)) else panic("a tile has no neighbors")
+}
+
 fn find_neighbors(tile: Tile) -> List<Tile> {
   goldberg.neighbors(centers, tile).map(other => Tile(other))
 }

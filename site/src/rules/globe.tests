@@ -38,3 +38,16 @@ test "a step east is undone by the step back, even across longitude 180" {
 test "a tile is the nearest one to its own center" (tile: Tile) {
   expect nearest_tile(center(tile)) == tile
 }
+
+test "steps north, south, east and west can reach every tile" {
+  var seen = Set.of([Tile(0)])
+  for _ in 0..30 {
+    for tile in tiles.filter(it => seen.has(it)) {
+      for (east, north) in [(1.0, 0.0), (-1.0, 0.0), (0.0, 1.0), (0.0, -1.0)] {
+        seen.add(neighbor_toward(tile, east, north))
+      }
+    }
+  }
+
+  expect seen.size == tile_count
+}

@@ -5,6 +5,7 @@ import ../picture/landscape { Landscape }
 import ../picture/nomads
 import ../picture/scene { Scene }
 import ../picture/shading { Veil }
+import ../rules/globe
 import ../state/game
 import ../state/hints
 import ../state/survey
@@ -19,7 +20,9 @@ pub view Stage() {
   <canvas
     id="planet"
     role="application"
-    aria-label="The planet"
+    tabindex="0"
+    aria-label="The planet. The arrows choose a tile, and Enter uses the tool."
+    on.keydown={press_key(event)}
     on.mount={await animate(element)}
     on.pointerdown={if event.button == 0 { viewpoint.press(event) }}
     on.pointermove={move(event)}
@@ -28,6 +31,26 @@ pub view Stage() {
     on.pointercancel={viewpoint.cancel(event)}
     on.wheel.prevent={viewpoint.zoom_by_wheel(event)}
   ></canvas>
+}
+
+fn press_key(event: KeyEvent) {
+  if event.ctrl or event.meta or event.alt { return }
+  match event.key {
+    "ArrowLeft" => step_cursor(-1.0, 0.0)
+    "ArrowRight" => step_cursor(1.0, 0.0)
+    "ArrowUp" => step_cursor(0.0, 1.0)
+    "ArrowDown" => step_cursor(0.0, -1.0)
+    "Enter" | " " => if survey.pointed is some(tile) and not event.repeat { game.use_tool(tile) }
+    else => return
+  }
+
+  event.prevent_default()
+}
+
+fn step_cursor(east: F64, north: F64) {
+  tile = globe.neighbor_toward(survey.tile, east, north)
+  survey.point_at(tile)
+  viewpoint.glide_to(tile)
 }
 
 fn move(event: PointerEvent) {
@@ -65,9 +88,9 @@ fn animate(canvas: HTMLCanvasElement) {
 
     // With less motion asked for, most frames are the same as the last.
     scene = current_scene(frame, now / 1000.0)
-    if drawn == (scene, landscape) { continue }
+    if drawn is some(last) and last.0 == scene and last.1 == landscape { continue }
     scene.draw(pen, veil, landscape)
-    drawn = (scene, landscape)
+    drawn = (scene, copy landscape)
   }
 }
 

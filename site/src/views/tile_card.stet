@@ -15,7 +15,7 @@ pub view TileCard() {
 
   <section class="panel tile" aria-label="Tile">
     <LensPicker/>
-    <header>
+    <header aria-live="polite">
       <h3>{wording.name_of(place)}</h3>
       <p class="muted">{wording.latitude(globe.latitude(survey.tile))}</p>
     </header>
