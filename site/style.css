@@ -36,10 +36,11 @@ main { display: grid; grid-template-columns: minmax(0, 1fr); gap: 0.75rem; paddi
 
 .first-steps { margin: 0; color: #c9d2f5; font-size: 0.9rem; text-align: center; pointer-events: none }
 
-.rail { display: grid; gap: 0.75rem; align-content: start }
+.rail { display: grid; grid-template-columns: minmax(0, 1fr); gap: 0.75rem; align-content: start }
 
 .panel {
   display: grid;
+  grid-template-columns: minmax(0, 1fr);
   gap: 0.7rem;
   align-content: start;
   padding: 0.9rem 1rem;
@@ -48,13 +49,19 @@ main { display: grid; grid-template-columns: minmax(0, 1fr); gap: 0.75rem; paddi
   background: var(--panel);
 }
 
+.dock { container-type: inline-size }
+
 .panel h3 { font-family: var(--font-heading); font-size: 1.15rem }
 .panel :is(h2, h3, p, dl, dd) { margin: 0 }
 
+/* In a narrow window the planet stays in sight, and the panels scroll under it. */
 #planet {
+  position: sticky;
+  top: 0;
+  z-index: 1;
   width: calc(100% + 1.5rem);
   max-width: none;
-  height: min(100vw, 56svh);
+  height: min(100vw, 46svh);
   margin: 0 -0.75rem;
   outline-offset: -3px;
   background: radial-gradient(ellipse closest-side, #1c2350, var(--night));
@@ -68,6 +75,7 @@ main { display: grid; grid-template-columns: minmax(0, 1fr); gap: 0.75rem; paddi
 
   #planet {
     position: absolute;
+    z-index: 0;
     width: 100%;
     height: 100%;
     margin: 0;

@@ -77,3 +77,15 @@ test "clicking at random breaks nothing" {
   set_time_limit(120s)
   open_game().run_random_steps(60)
 }
+
+test "no panel is cut off in a wide window, with every tool and ring showing" {
+  tab = open_game()
+  _ = open_level(tab, :sandbox)
+  for orbit in ["inner", "middle", "outer"] { tab.click("Add the {orbit} ring") }
+  for width in [1000, 1280, 1920] {
+    tab.resize(width, 800)
+    for panel in [".left-rail", ".right-rail", ".dock"] {
+      expect not tab.overflows_horizontally(css(panel))
+    }
+  }
+}

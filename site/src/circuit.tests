@@ -78,8 +78,8 @@ test "the overview draws the trail from the camp, and closes it into a loop" {
   var player = Player(tab)
   open = (tab.attribute(css(".trail"), "points") else "").split(' ').list()
 
-  // The camp is at 27.7 degrees north, and 62.3 degrees of the disc's 130 is 47.9.
-  expect open.size == 5 and open[0] == "0.0,47.9" and open[4] != open[0]
+  // The camp is at 27.7 degrees north, and 62.3 degrees of the disc's 120 is 51.9.
+  expect open.size == 5 and open[0] == "0.0,51.9" and open[4] != open[0]
   player.tap(5)
   player.tap(27)
   closed = (tab.attribute(css(".trail"), "points") else "").split(' ').list()

@@ -9,6 +9,8 @@ pub type Pixel = Vec2<F64>
 // From this width up, style.css floats the panels over the canvas.
 const wide_layout = 1000.0
 const room_for_panels = 660.0
+const room_for_dock = 200.0
+const lift_over_dock = 48.0
 
 // The viewer hangs over this latitude and longitude.
 pub data Camera { latitude: F64, longitude: F64, zoom: F64 = 1.0 }
@@ -37,7 +39,7 @@ pub fn Camera.projection(self, frame: Frame) -> Projection {
   (sine, cosine) = (frame.roll.to_radians().sin(), frame.roll.to_radians().cos())
   is_wide = frame.width >= wide_layout
   radius = if is_wide {
-    min(frame.height * 0.33, (frame.width - room_for_panels) * 0.48)
+    min((frame.height - room_for_dock) * 0.44, (frame.width - room_for_panels) * 0.48)
   } else {
     min(frame.height, frame.width) * 0.4
   }
@@ -46,7 +48,10 @@ pub fn Camera.projection(self, frame: Frame) -> Projection {
     right: east * cosine + north * sine,
     up: north * cosine - east * sine,
     out,
-    middle: vec2(frame.width / 2.0, frame.height * (if is_wide { 0.44 } else { 0.5 })),
+    middle: vec2(
+      frame.width / 2.0,
+      frame.height / 2.0 - (if is_wide { lift_over_dock } else { 0.0 }),
+    ),
     radius: radius * @zoom,
   }
 }

@@ -6,7 +6,7 @@ import ../rules/sphere { Point }
 import ./camera { Pixel }
 
 // The rim is this far from the pole. Beyond it the tiles would be too stretched to read.
-const degrees_to_rim = 130.0
+const degrees_to_rim = 120.0
 
 // The camp is at the bottom of the disc.
 pub fn flatten(point: Point, camp: Tile) -> Pixel {
@@ -37,6 +37,6 @@ test "the pole is in the middle, and east runs counterclockwise from the camp at
   camp = globe.nearest_tile(sphere.point_at(30.0, 40.0))
   longitude = sphere.longitude(globe.center(camp))
   expect flatten(sphere.north_pole, camp).length() < 1e-6
-  expect (flatten(sphere.point_at(25.0, longitude), camp) - vec2(0.0, 50.0)).length() < 1e-6
-  expect (flatten(sphere.point_at(25.0, longitude + 90.0), camp) - vec2(50.0, 0.0)).length() < 1e-6
+  expect (flatten(sphere.point_at(30.0, longitude), camp) - vec2(0.0, 50.0)).length() < 1e-6
+  expect (flatten(sphere.point_at(30.0, longitude + 90.0), camp) - vec2(50.0, 0.0)).length() < 1e-6
 }

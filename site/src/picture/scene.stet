@@ -30,6 +30,7 @@ pub data Scene {
   barriers: List<Barrier>,
   is_band_out: Bool,
   lens: Lens,
+  placed: List<Tile>,
   cursor: Tile?,
   starred: Tile?,
 }
@@ -53,6 +54,10 @@ pub fn Scene.draw(self, pen: Pen, veil: Veil, landscape: Landscape) {
   pen.global_composite_operation = :source_over
   heavens.draw_rings(pen, space, @sky, light.sun, :near)
   if @lens == :warmth { draw_temperatures(pen, ground, landscape) }
+  for tile in @placed {
+    waymarks.draw_stitching(pen, ground, tile, landscape.at(tile).height)
+  }
+
   if @cursor is some(tile) { waymarks.draw_cursor(pen, ground, tile) }
   @draw_journey(pen, ground)
 }

@@ -13,6 +13,7 @@ import ./shapes { Pen, fill_circle, fill_polygon, stroke_line, stroke_polygon }
 pub const gold = "#ffd479"
 const ink = "#1b1836"
 const pieces_in_a_step = 4
+const unbroken: List<F64> = []
 
 // `season` is the one that's showing, and the stop for it is lit.
 pub fn draw_trail(pen: Pen, projection: Projection, stops: [Tile], season: Int, seconds: F64) {
@@ -22,7 +23,7 @@ pub fn draw_trail(pen: Pen, projection: Projection, stops: [Tile], season: Int, 
     pen.set_line_dash([width * 2.0, width * 2.0])
     pen.line_dash_offset = -seconds * width * 4.0
     stroke_line(pen, stretch, width, gold)
-    pen.set_line_dash([0.0; 0])
+    pen.set_line_dash(unbroken)
   }
 
   for index, tile in stops {
@@ -97,6 +98,14 @@ pub fn draw_star(pen: Pen, projection: Projection, tile: Tile) {
 
   stroke_polygon(pen, points, radius * 0.35, ink)
   fill_polygon(pen, points, gold)
+}
+
+// This tells the player's own pieces, which can be taken back, from the old seas and mountains.
+pub fn draw_stitching(pen: Pen, projection: Projection, tile: Tile, height: F64) {
+  if projection.nearness(globe.center(tile)) < 0.25 { return }
+  pen.set_line_dash([3.0, 5.0])
+  stroke_polygon(pen, planet.outline(projection, tile, height, 0.2), 1.5, "rgb(255 255 255 / 0.8)")
+  pen.set_line_dash(unbroken)
 }
 
 pub fn draw_cursor(pen: Pen, projection: Projection, tile: Tile) {

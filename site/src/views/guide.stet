@@ -11,8 +11,8 @@ pub view Guide(on.close) {
     <h2 tabindex="-1" autofocus>"How to play"</h2>
     <p>
       "The nomads follow spring. Give them a way east round the world that brings them back to "
-      "their camp in a year. Drag the planet to turn it, and tap a tile to place a piece. Tap it "
-      "again to take the piece back."
+      "their camp in a year. Drag the planet to turn it, and tap a tile to place a piece. Your own "
+      "pieces have a stitched edge, and another tap with the same tool takes one back."
     </p>
     <h3>"The nomads"</h3>
     <p>

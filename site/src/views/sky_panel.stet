@@ -53,7 +53,7 @@ pub view SkyPanel() {
 view Ring(orbit: Orbit, lean: Lean) {
   <div class="ring ring-{orbit.name}">
     <div class="slider">
-      <span>{orbit.label}</span>
+      <span>"{orbit.label} ring"</span>
       <input
         type="range"
         aria-label="Lean of the {orbit.name} ring"

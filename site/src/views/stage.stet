@@ -105,6 +105,7 @@ fn current_scene(frame: Frame, seconds: F64) -> Scene {
     barriers: game.outlook.barriers(),
     is_band_out: walk.is_out,
     lens: survey.lens,
+    placed: game.world.placed.keys(),
     cursor: survey.pointed,
     starred: hints.tile,
   }

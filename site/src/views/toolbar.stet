@@ -37,8 +37,8 @@ pub view Toolbar() {
         on.click={game.start_over()}
       />
     </div>
+    <p class="hint muted">{game.tool.hint}</p>
   </div>
-  <p class="hint muted">{game.tool.hint}</p>
 }
 
 view ToolButton(tool: Tool) {

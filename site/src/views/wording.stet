@@ -14,7 +14,7 @@ pub table story_of(level: Level) -> Str {
   :candle  => "The sun is faint, and winter reaches the tropics. Villages keep their hearths lit."
   :halo    => "The summers scorch. Lean a ring further than the sun climbs, and it shades them."
   :crown   => "A fierce sun, and dust enough for three rings. Grow forests in their shade."
-  :topple  => "This world lies almost on its side, and spring races from pole to pole."
+  :topple  => "This world leans halfway over, and its seasons are savage. Use all that you know."
   :sandbox => "A bare ball, and no limits. Tilt it, ring it, and pitch the camp where you like."
 }
 
@@ -23,7 +23,7 @@ pub fn degrees(temperature: Int) -> Text {
 }
 
 pub table trouble_of(obstacle: Obstacle) -> Str {
-  :sea      => "under the sea"
+  :sea      => "open water"
   :mountain => "too steep"
   :ice      => "all ice"
   :hunger   => "too dry to graze"
@@ -59,7 +59,7 @@ fn described(barrier: Barrier) -> Text {
 // The advice only names pieces that the level has.
 pub fn advice(outlook: Outlook, level: Level) -> Str {
   match outlook {
-    :unbroken => "Send the nomads on their way."
+    :unbroken => "The nomads can follow spring all year round."
     :too_far => "Find them a shorter way. The world is narrower toward the poles."
     :blocked(barrier, _) | :held_up(_, barrier, _) | :camp_unfit(barrier) =>
       remedy(barrier.obstacle, level)
