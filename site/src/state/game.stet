@@ -2,12 +2,11 @@
 import storage
 import extra/undo
 import widgets/toasts
-import ../rules/climate { Climate }
+import ../rules/forecast { forecast_for }
 import ../rules/globe { Tile }
 import ../rules/levels { Level }
 import ../rules/outlook { outlook_of, percent_done }
 import ../rules/progress { Progress }
-import ../rules/scouts
 import ../rules/sky { Lean, Orbit, Tilt }
 import ../rules/sunlight { Sunlight }
 import ../rules/world { Refusal, World }
@@ -29,9 +28,10 @@ pub live is_untouched = @world == World(@world.level)
 
 // Sunlight is the slow part, and is only worked out again when the sky changes.
 live sky = @world.sky
-pub live sunlight = Sunlight.under(@sky)
-pub live climate = Climate.of(@world.terrain(), @sunlight)
-pub live route = scouts.find_route(@climate, @world.camp)
+live sunlight = Sunlight.under(@sky)
+live forecast = forecast_for(@world, @sunlight)
+pub live climate = @forecast.climate
+pub live route = @forecast.route
 pub live outlook = outlook_of(@climate, @world.camp, @route)
 pub live percent = percent_done(@route, @world.camp)
 
