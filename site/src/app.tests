@@ -89,3 +89,11 @@ test "no panel is cut off in a wide window, with every tool and ring showing" {
     }
   }
 }
+
+test "the wheel zooms out, until the old rim is in space" {
+  tab = open_game()
+  expect tab.color_at(css(planet), 640.0, 130.0).a == 255
+  tab.scroll_by(css(planet), 0.0, 2000.0)
+  wait(1s)
+  expect tab.color_at(css(planet), 640.0, 130.0).a < 255
+}

@@ -55,6 +55,37 @@ test "on a broken trail, the year stops where the nomads do" {
   wait(10s)
   expect tab.is_visible("Long Evenings") and tab.is_visible("Play the seasons")
   expect tab.is_visible("Back to camp") and not tab.is_visible("Home again")
+
+  // The camera has followed them to tile 26, where their leader stands in a red cloak.
+  var player = Player(tab)
+  player.watch_glide_to(26)
+  cloak = player.color_of(26, right: 3.0, up: 3.0)
+  expect (cloak.r, cloak.g, cloak.b) == (0xe2, 0x53, 0x3f)
+}
+
+test "the stop that's lit is the one for the season that's showing" {
+  tab = open_game()
+  var player = Player(tab)
+  tab.type("Season", "1")
+  is_lit = [46, 28, 37].map(tile => {
+    color = player.color_of(tile, up: 9.0)
+    (color.r, color.g, color.b) == (0xff, 0xd4, 0x79)
+  })
+
+  expect is_lit == [false, true, false]
+}
+
+test "the greeting leads on to the next world, with the nomads in camp" {
+  set_time_limit(120s)
+  tab = open_game()
+  var player = Player(tab)
+  for tile in [5, 27, 103] { player.tap(tile) }
+  tab.click("Set out")
+  wait(23s)
+  expect tab.attribute(css("dialog .stars"), "aria-label") == "2 of 3 stars"
+  tab.click("Next: Kiln")
+  expect tab.texts(css(".quest h2")) == ["Kiln"]
+  expect tab.is_visible("Set out") and not tab.is_visible("Home again")
 }
 
 test "changing the world or the season calls off a walk" {

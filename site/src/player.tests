@@ -78,9 +78,14 @@ fn Player.drag(edit self, from: Pixel, by: Pixel) {
   @camera.drag(@frame, moved)
 }
 
-// The color of the ground in the middle of a tile, once the picture has caught up.
-pub fn Player.color_of(edit self, tile: Tile) -> test_tabs.TestColor {
+// The color in the middle of a tile, or so many pixels from it, once the picture has caught up.
+pub fn Player.color_of(
+  edit self,
+  tile: Tile,
+  right: F64 = 0.0,
+  up: F64 = 0.0,
+) -> test_tabs.TestColor {
   pixel = @find(tile)
   wait(1s)
-  @tab.color_at(css(planet), pixel.x, pixel.y)
+  @tab.color_at(css(planet), pixel.x + right, pixel.y - up)
 }

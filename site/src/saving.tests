@@ -17,6 +17,8 @@ test "each world keeps its own pieces, through a reload" {
   tab.click(css(".tool-mountain"))
   player.tap(44)
   player.tap(58)
+  player.tap(49)
+  tab.click("Undo")
   tab.reload()
   expect tab.texts(css(".quest h2")) == ["Kiln"] and tab.is_visible("2 pieces used. Par is 2.")
   tab.click(css(".tool-mountain"))

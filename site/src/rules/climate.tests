@@ -30,6 +30,8 @@ test "hearths add up to six degrees, and stop at mild" {
   (sky, tile) = (Sky { tilt: 23 }, tile_at(50.0, 0.0))
   outdoors = place_with(sky, tile, []).temperatures[18]
   expect place_with(sky, tile, [:village, :village]).temperatures[18] == outdoors + 6
+  village = Climate.of(terrain_with([(tile, :village)]), Sunlight.under(sky)).at(tile)
+  expect village.temperatures[18] == outdoors + 6
 }
 
 test "the north is warmest just after its solstice, when the south is coldest" {

@@ -1,0 +1,25 @@
+fn barrier(obstacle: Obstacle, temperature: Int = 15) -> Barrier {
+  Barrier { tile: 0, season: 19, obstacle, temperature }
+}
+
+test "each outlook names its season and its trouble" {
+  expect verdict(:blocked(barrier(:cold, temperature: -3), []))
+    == "In Deep Snow, the way on is too cold, at −3°."
+  expect verdict(:held_up(3, barrier(:hunger), []))
+    == "The year runs out. From Deep Snow they wait 3 seasons, as the way on is too dry to graze."
+  expect verdict(:camp_unfit(barrier(:heat, temperature: 25)))
+    == "They get round, but in Deep Snow the camp is too hot, at 25°."
+}
+
+test "advice never names a piece that the level lacks" {
+  for level in Level.all {
+    for obstacle in Obstacle.all {
+      (text, given) = (remedy(obstacle, level), stock(level))
+      expect given.villages > 0 or not text.contains("village")
+      expect given.mountains > 0 or not text.contains("mountain")
+      expect given.rings > 0 or not text.contains(" ring")
+    }
+  }
+}
+
+test "latitudes are north or south" { expect [41.6, -14.2].map(latitude) == ["42° N", "14° S"] }
