@@ -29,12 +29,31 @@ body { background: var(--night) }
 
 dialog h2 { font-family: var(--font-heading); font-size: 1.6rem }
 
-main { display: grid; grid-template-columns: minmax(0, 1fr); gap: 0.75rem; padding: 0.75rem; background: var(--night) }
+main {
+  display: grid;
+  grid-template-columns: minmax(0, 1fr);
+  gap: 0.75rem;
+  padding: 0.75rem;
+  background: var(--night);
+}
 
 .masthead { display: flex; gap: 0.25rem; align-items: center }
-.masthead h1 { flex: 1; margin: 0; color: var(--gold); font-size: clamp(1rem, 4.8vw, 1.3rem); white-space: nowrap }
 
-.first-steps { margin: 0; color: #c9d2f5; font-size: 0.9rem; text-align: center; pointer-events: none }
+.masthead h1 {
+  flex: 1;
+  margin: 0;
+  color: var(--gold);
+  font-size: clamp(1rem, 4.8vw, 1.3rem);
+  white-space: nowrap;
+}
+
+.first-steps {
+  margin: 0;
+  color: #c9d2f5;
+  font-size: 0.9rem;
+  text-align: center;
+  pointer-events: none;
+}
 
 .rail { display: grid; grid-template-columns: minmax(0, 1fr); gap: 0.75rem; align-content: start }
 
@@ -71,7 +90,14 @@ main { display: grid; grid-template-columns: minmax(0, 1fr); gap: 0.75rem; paddi
 
 /* In a wide window the canvas fills it, and the panels float. camera.stet leaves room for them. */
 @media (min-width: 1000px) {
-  main { display: block; position: relative; height: 100dvh; min-height: 560px; padding: 0; overflow: hidden }
+  main {
+    display: block;
+    position: relative;
+    height: 100dvh;
+    min-height: 560px;
+    padding: 0;
+    overflow: hidden;
+  }
 
   #planet {
     position: absolute;
@@ -88,5 +114,12 @@ main { display: grid; grid-template-columns: minmax(0, 1fr); gap: 0.75rem; paddi
   .rail { position: absolute; width: 300px; overflow-y: auto; scrollbar-width: thin }
   .left-rail { top: 3.9rem; left: 1rem; max-height: calc(100% - 4.9rem) }
   .right-rail { top: 1rem; right: 1rem; max-height: calc(100% - 2rem) }
-  .dock { position: absolute; bottom: 1rem; left: 50%; width: min(640px, 100% - 660px); translate: -50% }
+
+  .dock {
+    position: absolute;
+    bottom: 1rem;
+    left: 50%;
+    width: min(640px, 100% - 660px);
+    translate: -50%;
+  }
 }

@@ -1,5 +1,15 @@
 ul { display: grid; gap: 0.15rem; margin: 0; padding: 0; list-style: none }
-li button { display: flex; gap: 0.9rem; align-items: center; width: 100%; padding: 0.5rem 0.7rem; border-radius: 12px; text-align: start }
+
+li button {
+  display: flex;
+  gap: 0.9rem;
+  align-items: center;
+  width: 100%;
+  padding: 0.5rem 0.7rem;
+  border-radius: 12px;
+  text-align: start;
+}
+
 li button:hover, li button[aria-current="true"] { background: rgb(255 255 255 / 0.08) }
 small { color: var(--muted-foreground) }
 .about { display: grid; flex: 1; line-height: 1.3 }

@@ -1,7 +1,11 @@
 .overview { display: grid; gap: 0.3rem; justify-items: center; margin: 0 }
 figcaption { font-size: 0.8rem }
 
-svg { width: clamp(130px, 100dvh - 550px, 230px); border-radius: 50%; box-shadow: 0 0 0 3px rgb(20 25 54), 0 0 0 4px var(--line) }
+svg {
+  width: clamp(130px, 100dvh - 550px, 230px);
+  border-radius: 50%;
+  box-shadow: 0 0 0 3px rgb(20 25 54), 0 0 0 4px var(--line);
+}
 
 polygon { stroke: rgb(20 25 54 / 0.3); stroke-width: 0.5; cursor: pointer; transition: fill 0.5s }
 polyline, circle { fill: none; stroke-linecap: round; stroke-linejoin: round; pointer-events: none }

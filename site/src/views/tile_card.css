@@ -13,7 +13,15 @@ svg { display: block; width: 100% }
 .now { fill: white; opacity: 0.14 }
 circle { fill: var(--swatch) }
 
-.key { display: flex; overflow: hidden; border-radius: 6px; color: var(--night); font-size: 0.75rem; font-weight: 600 }
+.key {
+  display: flex;
+  overflow: hidden;
+  border-radius: 6px;
+  color: var(--night);
+  font-size: 0.75rem;
+  font-weight: 600;
+}
+
 .key span { flex: 1; padding: 0.15rem 0; background: var(--swatch); text-align: center }
 
 .cold { --swatch: var(--cold) }

@@ -22,15 +22,37 @@
 .tool-camp { --tint: var(--gold) }
 .tool :global(svg) { color: var(--tint) }
 .tool:hover { background: rgb(255 255 255 / 0.06) }
-.tool[aria-pressed="true"] { border-color: var(--tint); background: color-mix(in srgb, var(--tint) 20%, transparent) }
 
-.left { min-width: 1.35rem; border-radius: 1rem; background: var(--tint); color: var(--night); font-size: 0.8rem; text-align: center }
+.tool[aria-pressed="true"] {
+  border-color: var(--tint);
+  background: color-mix(in srgb, var(--tint) 20%, transparent);
+}
+
+.left {
+  min-width: 1.35rem;
+  border-radius: 1rem;
+  background: var(--tint);
+  color: var(--night);
+  font-size: 0.8rem;
+  text-align: center;
+}
+
 .hint { grid-column: 1 / -1; font-size: 0.85rem }
 
 /* In a narrow dock the tools have a row to themselves, with each name under its icon. */
 @container (max-width: 575px) {
   .tools { grid-column: 1 / -1 }
-  .tool { position: relative; flex: 1; flex-direction: column; gap: 0; justify-content: center; padding: 0.3rem 0; font-size: 0.75rem }
+
+  .tool {
+    position: relative;
+    flex: 1;
+    flex-direction: column;
+    gap: 0;
+    justify-content: center;
+    padding: 0.3rem 0;
+    font-size: 0.75rem;
+  }
+
   .tool :global(svg) { width: 1.15rem; height: 1.15rem }
   .left { position: absolute; top: -0.4rem; right: -0.2rem }
   .hint { grid-area: 2 / 1; font-size: 0.78rem }
