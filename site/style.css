@@ -25,6 +25,9 @@ main.dark {
   --muted-foreground: #aab2d8;
 }
 
+/* What takes the focus is scrolled clear of the planet. */
+html { scroll-padding-top: 48svh }
+
 body { background: var(--night) }
 
 dialog h2 { font-family: var(--font-heading); font-size: 1.6rem }

@@ -1,6 +1,6 @@
 // Placing pieces and taking them back.
 import test_tabs { BrowserTab, css, wait }
-import ./player { Player, open_game, planet }
+import ./player { Player, open_game, open_level, planet }
 import ./rules/helpers { tile_at }
 import ./rules/levels { first_camp }
 
@@ -66,4 +66,23 @@ test "Undo and Redo go one step at a time, and Start over can be undone" {
   expect seas_left(tab) == ["10 left"]
   tab.click("Undo")
   expect seas_left(tab) == ["8 left"]
+}
+
+test "a tap that catches a spinning globe places nothing, and the next one does" {
+  tab = open_game()
+  _ = open_level(tab, :sandbox)
+  tab.point_at(css(planet), 500.0, 450.0)
+  tab.pointer_down()
+  for step in 1..=5 {
+    wait(16ms)
+    tab.point_at(css(planet), 500.0 + 30.0 * F64(step), 450.0)
+  }
+
+  tab.pointer_up()
+  tab.pointer_down()
+  tab.pointer_up()
+  expect tab.is_disabled("Undo")
+  tab.pointer_down()
+  tab.pointer_up()
+  expect tab.is_enabled("Undo")
 }

@@ -16,8 +16,10 @@ pub var camera = opening_view(game.route.trail)
 var pointers = gestures.Pointers.new()
 var flick = gestures.Flick.new()
 
-// This is in pixels a second.
+// Speeds are in pixels a second.
 var coasting: Pixel = vec2(0.0, 0.0)
+const spinning_speed = 100.0
+var was_spinning = false
 
 // Where the camera is gliding to, until a hand takes the globe.
 var goal: Camera? = none
@@ -66,6 +68,7 @@ pub fn tile_under(event: PointerEvent) -> Tile? {
 pub fn press(event: PointerEvent) {
   @pointers.press(event)
   @flick = gestures.Flick.new()
+  @was_spinning = @coasting.length() > spinning_speed
   let_go()
 }
 
@@ -76,14 +79,14 @@ pub fn move(event: PointerEvent) {
   @flick.add(motion, event.time_stamp)
 }
 
-// Returns whether the gesture was a tap.
+// Returns whether the gesture was a tap. One that only catches a spinning globe doesn't count.
 pub fn lift(event: PointerEvent) -> Bool {
   is_tap = @pointers.lift(event)
   if not is_tap and @flick.speed(event.time_stamp) is some((across, down)) {
     @coasting = vec2(across, down) * 1000.0
   }
 
-  is_tap
+  is_tap and not @was_spinning
 }
 
 pub fn cancel(event: PointerEvent) { @pointers.cancel(event) }
