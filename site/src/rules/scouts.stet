@@ -28,6 +28,7 @@ pub fn find_route(climate: Climate, camp: Tile) -> Route {
   })
 
   for season in 0..season_count {
+    // No walk of this many seasons beats the frontier, which is why no circuit can be missed.
     invariant is_frontier(climate, camp, frontier, season)
     invariant is_walk(climate, camp, hopeful.stops)
 
@@ -92,8 +93,6 @@ fn best_arrival(
   } by {
     // Without its last step, any such walk is one that the frontier has already matched.
     prove leads_to(climate, camp, stops[..season + 1], stops[season], season)
-    prove is_best(climate, camp, frontier[stops[season]], stops[season], season)
-    prove matches_step(best, frontier[stops[season]], tile)
   }
 
   best

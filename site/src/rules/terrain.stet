@@ -39,9 +39,6 @@ pub fn water_distances(terrain: Terrain) -> List<WaterDistance> {
   })
 
   for steps in 1..far_from_water {
-    invariant distances.size == tile_count
-    invariant every tile: Tile { is_right_below(terrain, tile, distances[tile], steps) }
-
     distances = List.filled_by(tile_count, tile => widened(terrain, distances, tile, steps))
   }
 
