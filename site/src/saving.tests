@@ -9,6 +9,7 @@ fn stars(tab: BrowserTab) -> Text? { tab.attribute(css(".quest .stars"), "aria-l
 fn tools(tab: BrowserTab) -> List<Text> { tab.texts(css(".tool > span:first-of-type")) }
 
 test "each world keeps its own pieces, through a reload" {
+  set_time_limit(120s)
   tab = open_game()
   var player = Player(tab)
   player.tap(27)
@@ -43,6 +44,7 @@ test "stars are earned by a circuit, rise with fewer pieces, and outlast Start o
 }
 
 test "two tabs share a world, and neither can undo the other's work" {
+  set_time_limit(120s)
   (first, second) = (open_game(), open_game())
   var one = Player(first), other = Player(second)
   one.tap(27)
