@@ -8,6 +8,8 @@ const lean = "Lean of the inner ring"
 
 fn brightness(color: TestColor) -> Int { color.r + color.g + color.b }
 
+fn sentences(tab: BrowserTab) -> List<Text> { tab.texts(css(".ring small")) }
+
 // Drags the slider's thumb through these shares of its length.
 fn slide(tab: BrowserTab, shares: [F64]) {
   box = tab.bounding_box(lean)
@@ -77,4 +79,20 @@ test "only the sandbox can be tilted, and its camp moved" {
   tab.click("Add the outer ring")
   expect tab.is_visible("Tilt 0° · Sun 100%")
   expect tab.is_visible("Edge on to the sun, so it casts no shadow.")
+}
+
+test "on Topple, a ring that leans less than the planet can shade the summer" {
+  tab = open_game()
+  _ = open_level(tab, :topple)
+  tab.click("Add the inner ring")
+  tab.type(lean, "35")
+  expect sentences(tab) == ["It mostly shades the summer."]
+  tab.type(lean, "15")
+  expect sentences(tab) == ["It shades both summer and winter."]
+  tab.click("Remove the inner ring")
+  tab.click("Add the outer ring")
+  for degrees in ["-50", "15"] {
+    tab.type("Lean of the outer ring", degrees)
+    expect sentences(tab) == ["It mostly shades the winter."]
+  }
 }
