@@ -1,6 +1,8 @@
 // Adding rings and leaning them.
 import test_tabs { BrowserTab, TestColor, css, wait }
 import ./player { Player, open_game, open_level, planet }
+import ./rules/helpers { true_sentence }
+import ./rules/sky { Orbit, Sky, Tilt }
 
 with test_tabs
 
@@ -94,5 +96,50 @@ test "on Topple, a ring that leans less than the planet can shade the summer" {
   for degrees in ["-50", "15"] {
     tab.type("Lean of the outer ring", degrees)
     expect sentences(tab) == ["It mostly shades the winter."]
+  }
+}
+
+// A ring's slider stops at every fifth degree.
+type Notch = Int where -18 <= it <= 18
+type Step = lean(Orbit, Notch) | tilt(Tilt) | add_or_remove(Orbit) | undo | redo
+type Steps = List<Step> where it.size <= 8
+
+fn take_step(tab: BrowserTab, step: Step) {
+  match step {
+    :lean(orbit, notch) => if tab.is_visible("Lean of the {orbit.name} ring") {
+      tab.type("Lean of the {orbit.name} ring", "{notch * 5}")
+    }
+    :tilt(tilt) => tab.type(css("label.slider input"), "{tilt}")
+    :add_or_remove(orbit) => {
+      add = "Add the {orbit.name} ring"
+      tab.click(if tab.is_visible(add) { add } else { "Remove the {orbit.name} ring" })
+    }
+    :undo => if not tab.is_disabled("Undo") { tab.click("Undo") }
+    :redo => if not tab.is_disabled("Redo") { tab.click("Redo") }
+  }
+}
+
+// The sandbox's sky, as its sliders show it.
+fn sky_shown(tab: BrowserTab) -> Sky {
+  var sky = Sky { tilt: tab.value(css("label.slider input")).to_int() else panic("no tilt") }
+  for orbit in Orbit.all {
+    slider = "Lean of the {orbit.name} ring"
+    if tab.is_visible(slider) {
+      sky.rings[orbit] = tab.value(slider).to_int() else panic("no lean")
+    }
+  }
+
+  sky
+}
+
+test "whatever is done to the sky, each ring's sentence says what it takes" (steps: Steps) {
+  set_time_limit(120s)
+  tab = open_game()
+  _ = open_level(tab, :sandbox)
+  for orbit in Orbit.all { take_step(tab, :add_or_remove(orbit)) }
+  for step in steps {
+    take_step(tab, step)
+    sky = sky_shown(tab)
+    expect sentences(tab) == sky.rings.keys().map(orbit => Text(true_sentence(sky, orbit)))
   }
 }

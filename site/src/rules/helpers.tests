@@ -3,7 +3,7 @@ import ./solutions { solution }
 import ./scouts { Route }
 import ./world { World }
 import ./climate { Climate }
-import ./sky { Sky }
+import ./sky { Orbit, Sky }
 import ./sunlight { Sunlight }
 import ./globe { Tile, tile_count }
 import ./sphere
@@ -42,4 +42,27 @@ pub fn solved(level: Level) -> World {
   for (tile, piece) in solution(level).pieces { world.place(tile, piece) }
   for (orbit, lean) in solution(level).rings { world.set_ring(orbit, lean) }
   world
+}
+
+// What the player should read under a ring, worked out from README.md's words and from the hours
+// that the climate is given. It counts seasons from 1, as the player does.
+pub fn true_sentence(sky: Sky, orbit: Orbit) -> Str {
+  var alone = copy sky, bare = copy sky
+  alone.rings.retain((other, _) => other == orbit)
+  bare.rings.retain((_, _) => false)
+  (shaded, open) = (Sunlight.under(alone), Sunlight.under(bare))
+  taken = globe.tiles.sum(tile => open.in_year(tile) - shaded.in_year(tile))
+  var in_summer = 0
+  for tile in globe.tiles {
+    (first, last) = if globe.center(tile).z > 0.0 { (1, 12) } else { (13, 24) }
+    for number in first..=last {
+      in_summer += open.in_season(tile, number - 1) - shaded.in_season(tile, number - 1)
+    }
+  }
+
+  if taken == 0 { return "Edge on to the sun, so it casts no shadow." }
+  if sky.tilt == 0 { return "With no tilt, there's no summer or winter." }
+  if in_summer * 3 >= taken * 2 { return "It mostly shades the summer." }
+  if (taken - in_summer) * 3 >= taken * 2 { return "It mostly shades the winter." }
+  "It shades both summer and winter."
 }

@@ -1,3 +1,6 @@
+import ../rules/helpers { true_sentence }
+import ../rules/sky { Orbit, Sky }
+
 fn barrier(obstacle: Obstacle, temperature: Int = 15) -> Barrier {
   Barrier { tile: 0, season: 19, obstacle, temperature }
 }
@@ -23,3 +26,30 @@ test "advice never names a piece that the level lacks" {
 }
 
 test "latitudes are north or south" { expect [41.6, -14.2].map(latitude) == ["42° N", "14° S"] }
+
+fn sentence(sky: Sky, orbit: Orbit) -> Str {
+  shadow_of(sky.rings.get(orbit) else panic("there's no such ring"), sky.tilt)
+}
+
+test "a ring's sentence agrees with the light that the tiles lose to it, under any sky" (
+  others: Sky,
+  orbit: Orbit,
+  lean: Lean,
+) {
+  set_time_limit(120s)
+  var sky = copy others
+  sky.rings[orbit] = lean
+  expect sentence(sky, orbit) == true_sentence(sky, orbit)
+}
+
+test "so it does at every stop of every ring's slider, in each world" {
+  set_time_limit(120s)
+  level = each(Level.all.filter(it => stock(it).rings > 0))
+  for orbit in Orbit.all {
+    for lean in -90..=90 by 5 {
+      var sky = Sky { tilt: level.tilt, brightness: level.brightness }
+      sky.rings[orbit] = lean
+      expect sentence(sky, orbit) == true_sentence(sky, orbit)
+    }
+  }
+}
