@@ -23,6 +23,15 @@ says why. Slide a ring to lean it. When the circuit is unbroken, press **Set out
 - **The globe.** Exactly twelve tiles have five neighbors and the rest have six, with no seam or edge.
 - **Sunlight** comes from the tilt and the rings' shadows. It's totaled over each day, and over the
   year's 24 seasons. The shadow that's drawn comes from the same function.
+- **The sentence under a ring** says what that ring does alone, as if there were no others. The hours
+  of sunlight that it takes from all the tiles are added up over the year. A tile's summer is seasons
+  1 to 12 north of the equator, and 13 to 24 south of it, and the rest is its winter. The first of
+  these that fits is shown:
+  - It takes nothing: "Edge on to the sun, so it casts no shadow."
+  - The tilt is 0°: "With no tilt, there's no summer or winter."
+  - Two thirds or more is taken in summer: "It mostly shades the summer."
+  - Two thirds or more is taken in winter: "It mostly shades the winter."
+  - Otherwise: "It shades both summer and winter."
 - **Vegetation** follows from a tile's sunlight for the year and its distance to water, and from
   nothing else. Water reaches two tiles, or one in the hot zone. Under 1,300 hours of sun, it's ice.
 - **Temperature** follows the last four seasons' sun and the whole year's, and swings less on a
@@ -36,6 +45,8 @@ The brief leaves these open, so they're choices:
 - Mild is 8° to 22°. The nomads also need grazing or a village, and can't cross a mountain.
 - A circuit starts at the camp, goes east right round the planet's axis, and is at the camp for the
   last season. A short loop near a pole counts, if they can get there and back.
+- A tile is north or south of the equator by its center. What a ring takes is counted in the whole
+  hours that the climate uses, so a shadow too thin to cost any tile an hour counts as none.
 - A world's old seas and mountains can't be changed. Each world gives a stock of pieces, with up to
   three rings.
 - Par is the fewest pieces with which a random search found a circuit, so it may be possible to beat.
@@ -53,6 +64,9 @@ The brief leaves these open, so they're choices:
   and has grazing or a village. No route enters a sea or a mountain.
 - The route is called a circuit only if it is one, and if any circuit exists, one is found. The
   progress figure is 100% just then. The degrees east that each step gains are only tested.
+- Given the hours that a ring takes from each half of the year, it's said to mostly shade a half only
+  if that one loses more, and to cast no shadow just when both lose nothing. Adding up those hours,
+  the line at two thirds and the wording are only tested.
 - A world never has more pieces or rings than its stock. Old seas and mountains are never covered,
   and the camp is always on open land. A refused piece changes nothing.
 - Recording a result never loses or worsens an earlier one. Storing it is only tested.
@@ -61,6 +75,8 @@ The brief leaves these open, so they're choices:
 
 - The amounts of sunlight, which are compared with the textbook formula, and where shadows fall,
   which is compared with angles worked out by hand.
+- The sentence under a ring, which is compared with a plain sum of what the tiles lose, under
+  generated skies and at every stop of the sliders in each world as it starts.
 - The temperatures that follow from the sunlight and the pieces.
 - That each world can be solved at par, which broken trail is shown, and the advice about it.
 - Everything on the page: the drawing, the gestures, the keys, Undo, saving and two tabs at once.

@@ -28,10 +28,12 @@ test "Halo is mended by a sea and a leaning ring" {
   var player = open_level(tab, :halo)
   player.tap(61)
   tab.click("Add the inner ring")
-  expect tab.is_visible("Its shadow swings toward the winter pole.")
+  expect tab.is_visible("It mostly shades the winter.")
   expect not tab.is_visible("The circuit is unbroken.") and not tab.is_visible("Add a ring")
+  tab.type(lean, "20")
+  expect tab.is_visible("It mostly shades the summer.")
   tab.type(lean, "45")
-  expect tab.is_visible("Its shadow swings toward the summer pole.")
+  expect tab.is_visible("It mostly shades the summer.")
   expect tab.is_visible("The circuit is unbroken.") and tab.is_visible("2 pieces used. Par is 2.")
   tab.click("Remove the inner ring")
   expect not tab.is_visible("The circuit is unbroken.") and tab.is_visible("Add a ring")
@@ -97,6 +99,48 @@ test "on Topple, a ring that leans less than the planet can shade the summer" {
     tab.type("Lean of the outer ring", degrees)
     expect sentences(tab) == ["It mostly shades the winter."]
   }
+}
+
+test "each of Crown's rings is judged as if it were alone" {
+  tab = open_game()
+  _ = open_level(tab, :crown)
+  for (orbit, degrees) in [("inner", 20), ("middle", 15), ("outer", 10)] {
+    tab.click("Add the {orbit} ring")
+    tab.type("Lean of the {orbit} ring", "{degrees}")
+  }
+
+  expect sentences(tab) == [
+    "It mostly shades the summer.",
+    "It shades both summer and winter.",
+    "It mostly shades the winter.",
+  ]
+  tab.type("Lean of the outer ring", "30")
+  expect sentences(tab)[2] == "Edge on to the sun, so it casts no shadow."
+}
+
+test "a ring's sentence keeps up with the tilt, and with Undo" {
+  tab = open_game()
+  var player = open_level(tab, :sandbox)
+  player.set_tilt(0)
+  tab.click("Add the inner ring")
+  tab.type(lean, "40")
+  expect sentences(tab) == ["With no tilt, there's no summer or winter."]
+  tab.type(lean, "0")
+  expect sentences(tab) == ["Edge on to the sun, so it casts no shadow."]
+  player.set_tilt(30)
+  expect sentences(tab) == ["It mostly shades the winter."]
+  tab.click("Undo")
+  expect sentences(tab) == ["Edge on to the sun, so it casts no shadow."]
+}
+
+// Hours are whole, so the sun's strength can tip a close call. Under Halo's, this ring takes
+// exactly two thirds in winter, and under one of 100% it would take a little less.
+test "a ring is judged under its own world's sun" {
+  tab = open_game()
+  _ = open_level(tab, :halo)
+  tab.click("Add the outer ring")
+  tab.type("Lean of the outer ring", "-65")
+  expect sentences(tab) == ["It mostly shades the winter."]
 }
 
 // A ring's slider stops at every fifth degree.

@@ -7,6 +7,7 @@ import ../rules/globe { Tile }
 import ../rules/levels { Level }
 import ../rules/outlook { outlook_of, percent_done }
 import ../rules/progress { Progress }
+import ../rules/shadow { BareSky }
 import ../rules/sky { Lean, Orbit, Tilt }
 import ../rules/sunlight { Sunlight }
 import ../rules/world { Refusal, World }
@@ -34,6 +35,11 @@ pub live climate = @forecast.climate
 pub live route = @forecast.route
 pub live outlook = outlook_of(@climate, @world.camp, @route)
 pub live percent = percent_done(@route, @world.camp)
+
+// This doesn't follow the rings, so sliding one doesn't work out the others' shadows again.
+live tilt = @sky.tilt
+live brightness = @sky.brightness
+pub live bare_sky = BareSky(@tilt, @brightness)
 
 pub fn open(level: Level) {
   if level == @world.level { return }

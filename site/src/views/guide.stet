@@ -29,7 +29,8 @@ pub view Guide(on.close) {
     <h3>"The rings"</h3>
     <p>
       "The planet spins under a ring's shadow, so the whole belt is cooled, and forest or ice can "
-      "form there. A level ring shades the winter. Lean it past the planet's tilt to shade the summer."
+      "form there. Lean a ring to move its shade between winter and summer. The sentence under its "
+      "slider says which it shades."
     </p>
     <details>
       <summary>"Keys"</summary>

@@ -51,6 +51,8 @@ pub view SkyPanel() {
 }
 
 view Ring(orbit: Orbit, lean: Lean) {
+  live shadow = game.bare_sky.shadow_of(orbit, lean)
+
   <div class="ring ring-{orbit.name}">
     <div class="slider">
       <span>"{orbit.label} ring"</span>
@@ -71,6 +73,6 @@ view Ring(orbit: Orbit, lean: Lean) {
         on.click={game.remove_ring(orbit)}
       />
     </div>
-    <small>{wording.shadow_of(lean, game.world.sky.tilt)}</small>
+    <small>{wording.effect_of(@shadow)}</small>
   </div>
 }

@@ -3,7 +3,7 @@ import ../rules/calendar
 import ../rules/climate { Place }
 import ../rules/levels { Level, stock }
 import ../rules/outlook { Barrier, Outlook }
-import ../rules/sky { Lean, Tilt }
+import ../rules/shadow { Shadow }
 import ../rules/solutions { Hint }
 import ../rules/terrain { WaterDistance }
 import ../rules/trail { Obstacle }
@@ -90,15 +90,12 @@ pub fn hint(next: Hint) -> Text {
   }
 }
 
-// At midsummer noon, the shadow is on the same side of the sun as the near edge of the ring is.
-pub fn shadow_of(lean: Lean, tilt: Tilt) -> Str {
-  if lean == tilt {
-    "Edge on to the sun, so it casts no shadow."
-  } else if lean > tilt or lean < tilt - 90 {
-    "Its shadow swings toward the summer pole."
-  } else {
-    "Its shadow swings toward the winter pole."
-  }
+pub table effect_of(shadow: Shadow) -> Str {
+  :absent        => "Edge on to the sun, so it casts no shadow."
+  :seasonless    => "With no tilt, there's no summer or winter."
+  :mostly_summer => "It mostly shades the summer."
+  :mostly_winter => "It mostly shades the winter."
+  :both          => "It shades both summer and winter."
 }
 
 pub fn name_of(place: Place) -> Str {

@@ -1,5 +1,6 @@
 import ../rules/helpers { true_sentence }
-import ../rules/sky { Orbit, Sky }
+import ../rules/shadow { BareSky }
+import ../rules/sky { Lean, Orbit, Sky }
 
 fn barrier(obstacle: Obstacle, temperature: Int = 15) -> Barrier {
   Barrier { tile: 0, season: 19, obstacle, temperature }
@@ -28,7 +29,8 @@ test "advice never names a piece that the level lacks" {
 test "latitudes are north or south" { expect [41.6, -14.2].map(latitude) == ["42° N", "14° S"] }
 
 fn sentence(sky: Sky, orbit: Orbit) -> Str {
-  shadow_of(sky.rings.get(orbit) else panic("there's no such ring"), sky.tilt)
+  lean = sky.rings.get(orbit) else panic("there's no such ring")
+  effect_of(BareSky(sky.tilt, sky.brightness).shadow_of(orbit, lean))
 }
 
 test "a ring's sentence agrees with the light that the tiles lose to it, under any sky" (
