@@ -1,8 +1,9 @@
 // Adding rings and leaning them.
+import random
 import test_tabs { BrowserTab, TestColor, css, wait }
 import ./player { Player, open_game, open_level, planet }
 import ./rules/helpers { true_sentence }
-import ./rules/sky { Orbit, Sky, Tilt }
+import ./rules/sky { Orbit, Sky }
 
 with test_tabs
 
@@ -143,21 +144,15 @@ test "a ring is judged under its own world's sun" {
   expect sentences(tab) == ["It mostly shades the winter."]
 }
 
-// A ring's slider stops at every fifth degree.
-type Notch = Int where -18 <= it <= 18
-type Step = lean(Orbit, Notch) | tilt(Tilt) | add_or_remove(Orbit) | undo | redo
-type Steps = List<Step> where it.size <= 8
+type Step = lean | tilt | add_or_remove | undo | redo
 
-fn take_step(tab: BrowserTab, step: Step) {
+fn take_step(tab: BrowserTab, step: Step, edit dice: random.Rng) {
+  orbit = Orbit.all[dice.below(Orbit.all.size)].name
+  (slider, add) = ("Lean of the {orbit} ring", "Add the {orbit} ring")
   match step {
-    :lean(orbit, notch) => if tab.is_visible("Lean of the {orbit.name} ring") {
-      tab.type("Lean of the {orbit.name} ring", "{notch * 5}")
-    }
-    :tilt(tilt) => tab.type(css("label.slider input"), "{tilt}")
-    :add_or_remove(orbit) => {
-      add = "Add the {orbit.name} ring"
-      tab.click(if tab.is_visible(add) { add } else { "Remove the {orbit.name} ring" })
-    }
+    :lean => if tab.is_visible(slider) { tab.type(slider, "{dice.below(37) * 5 - 90}") }
+    :tilt => tab.type(css("label.slider input"), "{dice.below(61)}")
+    :add_or_remove => tab.click(if tab.is_visible(add) { add } else { "Remove the {orbit} ring" })
     :undo => if not tab.is_disabled("Undo") { tab.click("Undo") }
     :redo => if not tab.is_disabled("Redo") { tab.click("Redo") }
   }
@@ -176,13 +171,16 @@ fn sky_shown(tab: BrowserTab) -> Sky {
   sky
 }
 
-test "whatever is done to the sky, each ring's sentence says what it takes" (steps: Steps) {
+// Opening the page is slow, so this takes one long walk and not many short ones.
+test "whatever is done to the sky, each ring's sentence says what it takes" {
   set_time_limit(120s)
   tab = open_game()
   _ = open_level(tab, :sandbox)
-  for orbit in Orbit.all { take_step(tab, :add_or_remove(orbit)) }
-  for step in steps {
-    take_step(tab, step)
+  for orbit in Orbit.all { tab.click("Add the {orbit.name} ring") }
+  var dice = random.new(1)
+  for _ in 0..80 {
+    step = Step.all[dice.below(Step.all.size)]
+    take_step(tab, step, edit dice)
     sky = sky_shown(tab)
     expect sentences(tab) == sky.rings.keys().map(orbit => Text(true_sentence(sky, orbit)))
   }
