@@ -35,8 +35,14 @@ says why. Slide a ring to lean it. When the circuit is unbroken, press **Set out
 - **Vegetation** follows from a tile's sunlight for the year and its distance to water, and from
   nothing else. Water reaches two tiles, or one in the hot zone. Under 1,300 hours of sun, it's ice.
 - **Temperature** follows the last four seasons' sun and the whole year's, and swings less on a
-  coast. A mountain takes 5° off each neighbor, and two take 10°. A village adds up to 6° to itself
-  and its neighbors while they're cold.
+  coast. It's worked out in this order, rounding down:
+  1. A tile's *pace* is six times its hours in this season and the three before.
+  2. It *feels* 50% of its pace and 50% of its year's hours. On a sea or next to one, it feels 35%
+     and 65%.
+  3. Feeling 1,400 hours is 0°, and each 45 more or less is a degree.
+  4. A mountain next to it takes off 5°, and two or more take 10°.
+  5. If it's then under 8°, a village on it or next to it adds 6°, but stops at 8°. More villages
+     add nothing.
 - **The nomads** stay put or take one step as each season comes, and only to adjoining land that's
   mild in that season.
 
@@ -60,6 +66,9 @@ The brief leaves these open, so they're choices:
 - Each tile's vegetation is what the table in vegetation.stet gives for its year's sunlight and its
   distance to water. That distance is the true number of steps, up to the point where it stops
   mattering. Nearer water never takes away grazing.
+- Each tile's temperature in each season is what the five steps above give, and its year's hours are
+  the total of its seasons'. Less sun never warms a tile, and a piece changes no temperature beyond
+  its neighbors.
 - Every step of the route is to the same tile or one that touches it, which is mild in that season
   and has grazing or a village. No route enters a sea or a mountain.
 - The route is called a circuit only if it is one, and if any circuit exists, one is found. The
@@ -77,7 +86,6 @@ The brief leaves these open, so they're choices:
   which is compared with angles worked out by hand.
 - The sentence under a ring, which is compared with a plain sum of what the tiles lose, under
   generated skies and at every stop of the sliders in each world as it starts.
-- The temperatures that follow from the sunlight and the pieces.
 - That each world can be solved at par, which broken trail is shown, and the advice about it.
 - Everything on the page: the drawing, the gestures, the keys, Undo, saving and two tabs at once.
   The tests read back figures, and pixels of the canvas. Pinching has no test.

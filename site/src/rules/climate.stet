@@ -1,7 +1,7 @@
 // Each tile's vegetation and its temperature in every season, worked out from the terrain and the
 // sunlight.
 import ./calendar { Season, season_count }
-import ./globe { Tile, tile_count }
+import ./globe { Tile, neighbors, tile_count }
 import ./sunlight { Sunlight }
 import ./terrain { Ground, Terrain, WaterDistance, count_beside, far_from_water, has_sea_within }
 import ./vegetation { Vegetation, vegetation_for }
@@ -48,17 +48,62 @@ pub type Place {
 pub type Climate { places: List<Place> }
   claim @places.size == tile_count
 
-pub fn Climate.of(land: Terrain, sunlight: Sunlight) -> Climate {
-  claim every tile: Tile {
-    place = result.at(tile)
-    place.ground == land[tile] and place.yearly_hours == sunlight.in_year(tile)
+// The rule as README.md gives it. Its figures are written out, and it shares no helper with the
+// code below, so that a slip there can't change both.
+pub spec fn temperature_by_rule(
+  land: Terrain,
+  sunlight: Sunlight,
+  tile: Tile,
+  season: Season,
+) -> Int {
+  recent = hours_in_last_four(sunlight, tile, season)
+  year = sunlight.in_year(tile)
+  felt = if is_on_or_beside(land, tile, :sea) {
+    (35 * 6 * recent + 65 * year) / 100
+  } else {
+    (6 * recent + year) / 2
   }
 
-  claim every tile: Tile {
-    every steps in 0..far_from_water {
-      (result.at(tile).water <= steps) == has_sea_within(land, tile, steps)
-    }
+  mountains = neighbors(tile).count(other => land[other] == :mountain)
+  outdoors = (felt - 1400).floor_div(45) - 5 * min(mountains, 2)
+  if outdoors < 8 and is_on_or_beside(land, tile, :village) {
+    min(outdoors + 6, 8)
+  } else {
+    outdoors
   }
+}
+
+spec fn hours_in_last_four(sunlight: Sunlight, tile: Tile, season: Season) -> Int {
+  sunlight.in_season(tile, season)
+    + sunlight.in_season(tile, (season + 23) % 24)
+    + sunlight.in_season(tile, (season + 22) % 24)
+    + sunlight.in_season(tile, (season + 21) % 24)
+}
+
+spec fn is_on_or_beside(land: Terrain, tile: Tile, ground: Ground) -> Bool {
+  land[tile] == ground or any other in neighbors(tile) { land[other] == ground }
+}
+
+// Whether every figure of a climate is the one that the rules give, for this land in this light.
+pub spec fn is_climate_of(climate: Climate, land: Terrain, sunlight: Sunlight) -> Bool {
+  every tile: Tile { is_place_of(climate.at(tile), land, sunlight, tile) }
+}
+
+spec fn is_place_of(place: Place, land: Terrain, sunlight: Sunlight, tile: Tile) -> Bool {
+  place.ground == land[tile]
+    and place.yearly_hours == sunlight.in_year(tile)
+    and is_distance_to_sea(land, tile, place.water)
+    and every season: Season {
+      place.temperatures[season] == temperature_by_rule(land, sunlight, tile, season)
+    }
+}
+
+spec fn is_distance_to_sea(land: Terrain, tile: Tile, water: WaterDistance) -> Bool {
+  every steps in 0..far_from_water { (water <= steps) == has_sea_within(land, tile, steps) }
+}
+
+pub fn Climate.of(land: Terrain, sunlight: Sunlight) -> Climate {
+  claim is_climate_of(result, land, sunlight)
 
   distances = terrain.water_distances(land)
   Climate {
@@ -69,10 +114,15 @@ pub fn Climate.of(land: Terrain, sunlight: Sunlight) -> Climate {
 pub fn Climate.at(self, tile: Tile) -> read Place { @places[tile] }
 
 fn survey(land: Terrain, sunlight: Sunlight, tile: Tile, water: WaterDistance) -> Place {
+  proved require is_distance_to_sea(land, tile, water)
+  claim is_place_of(result, land, sunlight, tile)
+
   yearly_hours = sunlight.in_year(tile)
   swing = if water <= 1 { coastal_swing } else { inland_swing }
   chill = mountain_chill * min(count_beside(land, tile, :mountain), most_mountains_felt)
   has_hearths = land[tile] == :village or count_beside(land, tile, :village) > 0
+  prove (water <= 1) == is_on_or_beside(land, tile, :sea)
+  prove has_hearths == is_on_or_beside(land, tile, :village)
   temperatures = List.filled_by(season_count, season => {
     outdoors = sun_warmth(yearly_hours, recent_pace(sunlight, tile, season), swing) - chill
     if has_hearths { beside_hearths(outdoors) } else { outdoors }
@@ -84,6 +134,8 @@ fn survey(land: Terrain, sunlight: Sunlight, tile: Tile, water: WaterDistance) -
 
 // The hours of sun that a whole year would have, if it were all like the last few seasons.
 fn recent_pace(sunlight: Sunlight, tile: Tile, season: Season) -> Int {
+  claim result == 6 * hours_in_last_four(sunlight, tile, season)
+
   var hours = 0
   for ago in 0..seasons_remembered {
     hours += sunlight.in_season(tile, calendar.after(season, -ago))
@@ -102,4 +154,33 @@ fn beside_hearths(outdoors: Int) -> Int {
   claim result >= outdoors and (result > warmest_mild) == (outdoors > warmest_mild)
 
   if outdoors >= coldest_mild { outdoors } else { min(outdoors + hearth_warmth, coldest_mild) }
+}
+
+// These are about harm, and have none of the rule's figures. Shade never warms a tile.
+pub proof fn less_sun_never_warms(
+  land: Terrain,
+  dim: Sunlight,
+  bright: Sunlight,
+  tile: Tile,
+  season: Season,
+) {
+  require every it: Season { dim.in_season(tile, it) <= bright.in_season(tile, it) }
+
+  claim temperature_by_rule(land, dim, tile, season)
+    <= temperature_by_rule(land, bright, tile, season)
+}
+
+// A piece changes no temperature but those of its own tile and its neighbors.
+pub proof fn warmth_is_local(
+  before: Terrain,
+  after: Terrain,
+  sunlight: Sunlight,
+  tile: Tile,
+  season: Season,
+) {
+  require before[tile] == after[tile]
+  require every other in neighbors(tile) { before[other] == after[other] }
+
+  claim temperature_by_rule(before, sunlight, tile, season)
+    == temperature_by_rule(after, sunlight, tile, season)
 }

@@ -34,6 +34,26 @@ test "hearths add up to six degrees, and stop at mild" {
   expect village.temperatures[18] == outdoors + 6
 }
 
+test "a lone village warms its own tile and each neighbor, and no other" {
+  (sunlight, village) = (Sunlight.under(Sky { tilt: 23 }), tile_at(65.0, 0.0))
+  before = Climate.of(terrain_with([]), sunlight)
+  after = Climate.of(terrain_with([(village, :village)]), sunlight)
+  for tile in globe.tiles {
+    gain = after.at(tile).temperatures[19] - before.at(tile).temperatures[19]
+    expect gain == if tile == village or neighbors(village).has(tile) { 6 } else { 0 }
+  }
+}
+
+// Tile 31 gets 2,060 hours a year. The four seasons up to Cicadas give 524, a pace of 3,144, and
+// those up to Deep Snow give 160, a pace of 960. Inland it feels 2,602 and 1,510 hours, and on a
+// coast 2,439 and 1,675.
+test "a tile's summer and winter come out as they do by hand, inland and on a coast" {
+  inland = place_with(Sky { tilt: 23 }, 31, []).temperatures
+  coast = place_with(Sky { tilt: 23 }, 31, [:sea]).temperatures
+  expect (inland[7], inland[19]) == (26, 2)
+  expect (coast[7], coast[19]) == (23, 6)
+}
+
 test "the north is warmest just after its solstice, when the south is coldest" {
   sky = Sky { tilt: 23 }
   north = place_with(sky, tile_at(45.0, 0.0), []).temperatures
@@ -44,6 +64,19 @@ test "the north is warmest just after its solstice, when the south is coldest" {
 test "a coast has gentler seasons" {
   (sky, tile) = (Sky { tilt: 23 }, tile_at(45.0, 0.0))
   expect swing_of(place_with(sky, tile, [:sea])) < swing_of(place_with(sky, tile, [])) - 5
+}
+
+test "a sea softens the seasons of its own tile and each neighbor, and no other" {
+  (sunlight, sea) = (Sunlight.under(Sky { tilt: 23 }), tile_at(45.0, 0.0))
+  before = Climate.of(terrain_with([]), sunlight)
+  after = Climate.of(terrain_with([(sea, :sea)]), sunlight)
+  for tile in globe.tiles {
+    if tile == sea or neighbors(sea).has(tile) {
+      expect swing_of(after.at(tile)) < swing_of(before.at(tile))
+    } else {
+      expect after.at(tile).temperatures == before.at(tile).temperatures
+    }
+  }
 }
 
 test "rings' shadows turn palms to forest, and pinewood to ice" {

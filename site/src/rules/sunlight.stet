@@ -35,7 +35,11 @@ pub fn Sunlight.under(sky: Sky) -> Sunlight {
 
 pub fn Sunlight.in_season(self, tile: Tile, season: Season) -> Hours { @hours[tile][season] }
 
-pub fn Sunlight.in_year(self, tile: Tile) -> Int { @hours[tile].sum(hours => Int(hours)) }
+pub fn Sunlight.in_year(self, tile: Tile) -> Int {
+  claim result == range_list(0, 24).sum(season => @in_season(tile, season))
+
+  @hours[tile].sum(hours => Int(hours))
+}
 
 fn belt_samples(belt: Int) -> List<Point> {
   latitude = (F64(belt) + 0.5) * 180.0 / F64(belt_count) - 90.0
