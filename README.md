@@ -63,6 +63,8 @@ The brief leaves these open, so they're choices:
 
 - The globe has twelve pentagons and 180 hexagons, is in one piece, and has no edge: each tile's
   neighbors touch it in return, and form a closed ring. The build checks every tile for this.
+- A world's climate comes from its own pieces and the sunlight of its own sky, and never from sunlight
+  that was kept from another.
 - Each tile's vegetation is what the table in vegetation.stet gives for its year's sunlight and its
   distance to water. That distance is the true number of steps, up to the point where it stops
   mattering. Nearer water never takes away grazing.

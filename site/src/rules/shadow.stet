@@ -7,15 +7,14 @@ import ./sunlight { Sunlight }
 pub type Shadow = absent | seasonless | mostly_summer | mostly_winter | both
 
 // A sky with no rings. Each ring is tried in it alone, so another's shadow can't hide its own.
-pub type BareSky { sky: Sky, sunlight: Sunlight }
+pub type BareSky { sunlight: Sunlight }
 
 pub fn BareSky.new(tilt: Tilt, brightness: Brightness) -> BareSky {
-  sky = Sky { tilt, brightness }
-  BareSky { sky, sunlight: Sunlight.under(sky) }
+  BareSky { sunlight: Sunlight.under(Sky { tilt, brightness }) }
 }
 
 pub fn BareSky.shadow_of(self, orbit: Orbit, lean: Lean) -> Shadow {
-  var ringed = copy @sky
+  var ringed = copy @sunlight.sky
   ringed.rings[orbit] = lean
   shaded = Sunlight.under(ringed)
   var summer: Size = 0, winter: Size = 0
@@ -26,7 +25,7 @@ pub fn BareSky.shadow_of(self, orbit: Orbit, lean: Lean) -> Shadow {
     }
   }
 
-  shadow_taking(summer, winter, @sky.tilt)
+  shadow_taking(summer, winter, @sunlight.sky.tilt)
 }
 
 // No tile is centered on the equator.

@@ -16,10 +16,20 @@ const belts: List<List<Point>> = List.filled_by(belt_count, belt_samples)
 // Light is counted in hours of our own sun, shining from overhead.
 pub type Hours = Int where 0 <= it <= 500
 
-pub type Sunlight { hours: List<[Hours; season_count]> }
+// The hours are kept with the sky that they came from, so they can't be taken for another's.
+pub type Sunlight { pub readonly sky: Sky, hours: List<[Hours; season_count]> }
   claim @hours.size == tile_count
+  claim @hours == hours_under(@sky)
 
 pub fn Sunlight.under(sky: Sky) -> Sunlight {
+  claim identical(result.sky, sky)
+
+  Sunlight { sky, hours: hours_under(sky) }
+}
+
+fn hours_under(sky: Sky) -> List<[Hours; season_count]> {
+  claim result.size == tile_count
+
   var hours = List<[Hours; season_count]>.filled(tile_count, [0; season_count])
   for season in seasons {
     light = sky.light_at(F64(season) + 0.5)
@@ -30,7 +40,7 @@ pub fn Sunlight.under(sky: Sky) -> Sunlight {
     }
   }
 
-  Sunlight { hours }
+  hours
 }
 
 pub fn Sunlight.in_season(self, tile: Tile, season: Season) -> Hours { @hours[tile][season] }

@@ -62,7 +62,11 @@ pub fn World.ground(self, tile: Tile) -> Ground {
   if @placed.get(tile) is some(piece) { piece.ground } else { old_ground(@level, tile) }
 }
 
-pub fn World.terrain(self) -> Terrain { List.filled_by(tile_count, tile => @ground(tile)) }
+pub fn World.terrain(self) -> Terrain {
+  claim every tile: Tile { result[tile] == @ground(tile) }
+
+  List.filled_by(tile_count, tile => @ground(tile))
+}
 
 // Puts a piece on a tile. Any other piece that was there goes back to the stock.
 pub fn World.place(edit self, tile: Tile, piece: Piece) {
