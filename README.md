@@ -74,7 +74,10 @@ The brief leaves these open, so they're choices:
 - Every step of the route is to the same tile or one that touches it, which is mild in that season
   and has grazing or a village. No route enters a sea or a mountain.
 - The route is called a circuit only if it is one, and if any circuit exists, one is found. The
-  progress figure is 100% just then. The degrees east that each step gains are only tested.
+  progress figure is 100% just then.
+- A year's walk that ends at the camp is a circuit just when it crosses longitude 180 more often
+  going east than going west. The degrees that a step gains are within 1° of the angle that it turns
+  about the axis. The build checks every step between neighbors for this.
 - Given the hours that a ring takes from each half of the year, it's said to mostly shade a half only
   if that one loses more, and to cast no shadow just when both lose nothing. Adding up those hours,
   the line at two thirds and the wording are only tested.

@@ -25,6 +25,9 @@ pub fn corners(tile: Tile) -> read List<Point> { outlines[tile] }
 
 pub fn latitude(tile: Tile) -> F64 { sphere.latitude(centers[tile]) }
 
+// This is rounded to whole degrees, so that steps add up exactly.
+pub fn longitude(tile: Tile) -> Int { longitudes[tile] }
+
 // How many degrees east a step goes, by the short way round. West is negative.
 pub fn degrees_east(from: Tile, to: Tile) -> Int {
   claim -180 <= result < 180
@@ -67,6 +70,48 @@ const is_one_piece = reachable_from(0).size == tile_count
 pub proof fn the_globe_is_whole() {
   claim pentagon_count == 12 and hexagon_count == tile_count - 12
   claim has_no_edge and is_one_piece
+}
+
+// The date line runs from pole to pole at longitude 180. This is 1 for a step that crosses it going
+// east, and -1 going west. It goes by the tiles' centers, and not by their rounded longitudes.
+pub fn date_line_crossing(from: Tile, to: Tile) -> Int {
+  claim -1 <= result <= 1
+
+  (a, b) = (centers[from], centers[to])
+  turn = a.cross(b).z
+  if turn > 0.0 and a.y >= 0.0 and b.y < 0.0 { return 1 }
+  if turn < 0.0 and a.y < 0.0 and b.y >= 0.0 { return -1 }
+  0
+}
+
+// The build checks every step that the nomads could take, too.
+const are_steps_true = tiles.all(has_true_steps)
+
+fn has_true_steps(to: Tile) -> Bool {
+  is_step_true(to, to) and neighbors(to).all(from => is_step_true(from, to))
+}
+
+// A step's degrees are within one of the angle that it turns about the axis, and they differ from
+// the change in longitude by a whole turn just where it crosses the date line.
+fn is_step_true(from: Tile, to: Tile) -> Bool {
+  (a, b) = (centers[from], centers[to])
+  angle = a.cross(b).z.atan2(a.x * b.x + a.y * b.y).to_degrees()
+  (F64(degrees_east(from, to)) - angle).abs() <= 1.0
+    and degrees_east(from, to)
+      == longitude(to) - longitude(from) + 360 * date_line_crossing(from, to)
+}
+
+pub proof fn steps_are_true(from: Tile, to: Tile) {
+  require from == to or neighbors(to).has(from)
+
+  claim are_steps_true
+  claim degrees_east(from, to)
+    == longitude(to) - longitude(from) + 360 * date_line_crossing(from, to)
+
+  prove tiles.has(to)
+  prove tiles.all(has_true_steps)
+  prove has_true_steps(to)
+  prove is_step_true(from, to)
 }
 
 // A tile is enclosed if its neighbors are all different, each touches it in return, and each

@@ -35,6 +35,12 @@ test "a step east is undone by the step back, even across longitude 180" {
   expect 15 < degrees_east(before, after) < 45
 }
 
+test "the date line is crossed at longitude 180, and not at longitude 0" {
+  at = [165.0, -165.0, -15.0, 15.0].map(it => nearest_tile(sphere.point_at(0.0, it)))
+  expect date_line_crossing(at[0], at[1]) == 1 and date_line_crossing(at[1], at[0]) == -1
+  expect date_line_crossing(at[2], at[3]) == 0 and date_line_crossing(at[3], at[2]) == 0
+}
+
 test "a tile is the nearest one to its own center" (tile: Tile) {
   expect nearest_tile(center(tile)) == tile
 }

@@ -1,7 +1,7 @@
 // Where the nomads may step, and what makes their year an unbroken circuit.
 import ./calendar { Season, season_count }
 import ./climate { Climate, Place, feel_of }
-import ./globe { Tile, degrees_east, neighbors }
+import ./globe { Tile, date_line_crossing, degrees_east, neighbors }
 
 pub const full_circle = 360
 
@@ -51,6 +51,35 @@ pub spec fn is_circuit(climate: Climate, camp: Tile, stops: [Tile]) -> Bool {
     and stops.size == season_count + 1
     and stops[season_count] == camp
     and degrees_walked(stops) >= 360
+}
+
+// How many more times a walk crosses the date line going east than going west.
+pub spec fn laps(stops: [Tile]) -> Int {
+  if stops.size < 2 { return 0 }
+  laps(stops[..stops.size - 1]) + date_line_crossing(stops[stops.size - 2], stops[stops.size - 1])
+}
+
+// This is about harm, and says what a circuit is without counting degrees. No year is called one
+// unless it really goes east round the axis, and none that does is turned down for a rounding.
+pub proof fn circuits_go_round_the_axis(climate: Climate, camp: Tile, stops: [Tile]) {
+  require is_walk(climate, camp, stops)
+  require stops.size == season_count + 1 and stops[season_count] == camp
+
+  claim is_circuit(climate, camp, stops) == (laps(stops) >= 1)
+
+  degrees_add_up(climate, camp, stops)
+}
+
+proof fn degrees_add_up(climate: Climate, camp: Tile, stops: [Tile]) {
+  require is_walk(climate, camp, stops)
+
+  claim degrees_walked(stops)
+    == globe.longitude(stops[stops.size - 1]) - globe.longitude(camp) + 360 * laps(stops)
+
+  if stops.size >= 2 {
+    degrees_add_up(climate, camp, stops[..stops.size - 1])
+    globe.steps_are_true(stops[stops.size - 2], stops[stops.size - 1])
+  }
 }
 
 pub type Trail { pub readonly stops: List<Tile>, pub readonly east: Int, pub readonly moves: Int }
