@@ -23,6 +23,14 @@ says why. Slide a ring to lean it. When the circuit is unbroken, press **Set out
 - **The globe.** Exactly twelve tiles have five neighbors and the rest have six, with no seam or edge.
 - **Sunlight** comes from the tilt and the rings' shadows. It's totaled over each day, and over the
   year's 24 seasons. The shadow that's drawn comes from the same function.
+  - A season has 365 hours. An hour counts in full under a sun of 100% that's overhead, and otherwise
+    by the sun's strength and the sine of its height.
+  - The year starts at the northern spring's equinox. Each season has the sun of its middle.
+  - A tile gets the mean of the latitudes within 6.25° of its center, to the nearest hour.
+- **A ring** passes 12% of the light that strikes it, and two in line pass 12% of that. Measured from
+  the planet's center in planet radii, the inner ring runs from 1.22 to 1.56, the middle from 1.60 to
+  1.94, and the outer from 1.98 to 2.32. Each leans about the line of the equinoxes, so it's edge on
+  to the sun all year when its lean equals the tilt.
 - **The sentence under a ring** says what that ring does alone, as if there were no others. The hours
   of sunlight that it takes from all the tiles are added up over the year. A tile's summer is seasons
   1 to 12 north of the equator, and 13 to 24 south of it, and the rest is its winter. The first of
