@@ -95,8 +95,20 @@ The brief leaves these open, so they're choices:
 
 ## What's only tested
 
-- The amounts of sunlight, which are compared with the textbook formula, and where shadows fall,
-  which is compared with angles worked out by hand.
+- The amounts of sunlight. They're compared with the textbook formula, and with a separate, much finer
+  sum. Each ring's edges and the light that it passes are compared with figures worked out by hand.
+- How far out the sunlight can be. It's sampled every 2.5° of latitude and 60 times a day, so a thin
+  shadow can be missed or overcounted. The tests hold a tile's hours in a season to these limits:
+
+  | Sky | Out by under | At worst, that adds up to about |
+  |-|-|-|
+  | No rings | 0.6 hours | |
+  | The six worlds, at any stop of the sliders | 13 hours | 45 hours in a year, and 2° |
+  | The sandbox, at any stop of the sliders | 25 hours | 195 hours in a year, and 8° |
+
+  A typical error is under an hour. The tests try generated skies, and the worst ones from a sweep of
+  every tilt and stop, which was run once and also gave the last column. The worst of all is at tilt
+  3°, with the rings at 0°, 5° and 0°, where the tiles by the equator are too cold.
 - The sentence under a ring, which is compared with a plain sum of what the tiles lose, under
   generated skies and at every stop of the sliders in each world as it starts.
 - That each world can be solved at par, which broken trail is shown, and the advice about it.
