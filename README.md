@@ -90,8 +90,12 @@ The brief leaves these open, so they're choices:
   if that one loses more, and to cast no shadow just when both lose nothing. Adding up those hours,
   the line at two thirds and the wording are only tested.
 - A world never has more pieces or rings than its stock. Old seas and mountains are never covered,
-  and the camp is always on open land. A refused piece changes nothing.
-- Recording a result never loses or worsens an earlier one. Storing it is only tested.
+  and the camp is always on open land.
+- Each move, of a piece, a ring, the tilt or the camp, is accepted just when the rules allow it, and
+  changes only what it names. A refused one changes nothing.
+- Recording a result never loses or worsens an earlier one, and touches no other world. A circuit
+  records the fewest pieces so far, and they earn the stars given above. Counting the pieces, storing
+  the result and building a saved world again are only tested.
 
 ## What's only tested
 

@@ -25,6 +25,20 @@ pub fn Progress.record(edit self, world: World, has_circuit: Bool) {
   claim every level, before in old @fewest { @fewest.get(level) is some(now) and now <= before }
   claim has_circuit or identical(@fewest, old @fewest)
 
+  // A circuit earns the result that it deserves, and no better.
+  claim if has_circuit {
+    used = world.pieces_used()
+    @fewest.get(world.level) == min(used, old @fewest.get(world.level) else used)
+  }
+
+  // Work on one level never touches another's.
+  claim every other: Level {
+    if other != world.level {
+      @fewest.get(other) == old @fewest.get(other)
+        and identical(@designs.get(other), old @designs.get(other))
+    }
+  }
+
   @level = world.level
   @designs[world.level] = Design {
     placed: world.placed,
@@ -63,6 +77,12 @@ pub fn Progress.stars(self, level: Level) -> Int {
 }
 
 pub fn stars_for(level: Level, pieces: Int) -> Int {
+  claim if level.par is some(par) {
+    1 <= result <= 3 and (result == 3) == (pieces <= par) and (result == 1) == (pieces > par + 3)
+  } else {
+    result == 0
+  }
+
   par = level.par else return 0
   if pieces <= par { 3 } else if pieces <= par + near_par { 2 } else { 1 }
 }

@@ -59,6 +59,9 @@ pub fn World.pieces_used(self) -> Int {
 }
 
 pub fn World.ground(self, tile: Tile) -> Ground {
+  claim if old_ground(@level, tile) != :open { result == old_ground(@level, tile) }
+  claim if tile == @camp { result == :open }
+
   if @placed.get(tile) is some(piece) { piece.ground } else { old_ground(@level, tile) }
 }
 
@@ -73,6 +76,7 @@ pub fn World.place(edit self, tile: Tile, piece: Piece) {
   claim succeeds == (old_ground(@level, tile) == :open and tile != @camp and old @left(piece) > 0)
   claim if fails { identical(self, old self) } else { @ground(tile) == piece.ground }
   claim every other: Tile { other == tile or @ground(other) == old @ground(other) }
+  claim identical(self, World { ..old self, placed: @placed })
 
   if old_ground(@level, tile) != :open { fail Refusal.old_ground }
   if tile == @camp { fail Refusal.camp_is_there }
@@ -81,24 +85,55 @@ pub fn World.place(edit self, tile: Tile, piece: Piece) {
 }
 
 pub fn World.clear(edit self, tile: Tile) {
+  claim succeeds == (old_ground(@level, tile) == :open)
+  claim if fails { identical(self, old self) } else { @ground(tile) == :open }
+  claim every other: Tile { other == tile or @ground(other) == old @ground(other) }
+  claim identical(self, World { ..old self, placed: @placed })
+
   if old_ground(@level, tile) != :open { fail Refusal.old_ground }
   _ = @placed.swap_remove(tile)
 }
 
 // Adds a ring, or leans the one that's already in this orbit.
 pub fn World.set_ring(edit self, orbit: Orbit, lean: Lean) {
+  claim succeeds == (old @sky.rings.has(orbit) or old @sky.rings.size < stock(@level).rings)
+  claim if fails { identical(self, old self) } else { @sky.rings.get(orbit) == lean }
+  claim differs_only_in_ring(self, old self, orbit)
+
   if not @sky.rings.has(orbit) and @rings_left() <= 0 { fail Refusal.none_left }
   @sky.rings[orbit] = lean
 }
 
-pub fn World.remove_ring(edit self, orbit: Orbit) { _ = @sky.rings.swap_remove(orbit) }
+pub fn World.remove_ring(edit self, orbit: Orbit) {
+  claim not @sky.rings.has(orbit) and differs_only_in_ring(self, old self, orbit)
+
+  _ = @sky.rings.swap_remove(orbit)
+}
+
+spec fn differs_only_in_ring(after: World, before: World, orbit: Orbit) -> Bool {
+  after.level == before.level
+    and after.camp == before.camp
+    and after.sky.tilt == before.sky.tilt
+    and identical(after.placed, before.placed)
+    and every other: Orbit {
+      other == orbit or after.sky.rings.get(other) == before.sky.rings.get(other)
+    }
+}
 
 pub fn World.set_tilt(edit self, tilt: Tilt) {
+  claim succeeds == (@level == :sandbox)
+  claim if fails { identical(self, old self) } else { @sky.tilt == tilt }
+  claim identical(self, World { ..old self, sky: Sky { ..old @sky, tilt: @sky.tilt } })
+
   if @level != :sandbox { fail Refusal.fixed_by_level }
   @sky.tilt = tilt
 }
 
 pub fn World.move_camp(edit self, tile: Tile) {
+  claim succeeds == (@level == :sandbox and old @ground(tile) == :open)
+  claim if fails { identical(self, old self) } else { @camp == tile }
+  claim identical(self, World { ..old self, camp: @camp })
+
   if @level != :sandbox { fail Refusal.fixed_by_level }
   if @ground(tile) != :open { fail Refusal.not_open }
   @camp = tile
