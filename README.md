@@ -41,7 +41,16 @@ says why. Slide a ring to lean it. When the circuit is unbroken, press **Set out
   - Two thirds or more is taken in winter: "It mostly shades the winter."
   - Otherwise: "It shades both summer and winter."
 - **Vegetation** follows from a tile's sunlight for the year and its distance to water, and from
-  nothing else. Water reaches two tiles, or one in the hot zone. Under 1,300 hours of sun, it's ice.
+  nothing else. All but ice, barrens and desert are grazing.
+
+  | Hours of sun | Next to water | Two tiles away | Further |
+  |-|-|-|-|
+  | Frozen, under 1,300 | Ice | Ice | Ice |
+  | Cold, from 1,300 | Pinewood | Tundra | Barrens |
+  | Cool, from 1,650 | Forest | Forest | Desert |
+  | Warm, from 2,150 | Meadow | Steppe | Desert |
+  | Hot, from 2,500 | Palm grove | Desert | Desert |
+
 - **Temperature** follows the last four seasons' sun and the whole year's, and swings less on a
   coast. It's worked out in this order, rounding down:
   1. A tile's *pace* is six times its hours in this season and the three before.
@@ -73,7 +82,7 @@ The brief leaves these open, so they're choices:
   neighbors touch it in return, and form a closed ring. The build checks every tile for this.
 - A world's climate comes from its own pieces and the sunlight of its own sky, and never from sunlight
   that was kept from another.
-- Each tile's vegetation is what the table in vegetation.stet gives for its year's sunlight and its
+- Each tile's vegetation is what the table above gives for its year's sunlight and its
   distance to water. That distance is the true number of steps, up to the point where it stops
   mattering. Nearer water never takes away grazing.
 - Each tile's temperature in each season is what the five steps above give, and its year's hours are
@@ -86,9 +95,9 @@ The brief leaves these open, so they're choices:
 - A year's walk that ends at the camp is a circuit just when it crosses longitude 180 more often
   going east than going west. The degrees that a step gains are within 1° of the angle that it turns
   about the axis. The build checks every step between neighbors for this.
-- Given the hours that a ring takes from each half of the year, it's said to mostly shade a half only
-  if that one loses more, and to cast no shadow just when both lose nothing. Adding up those hours,
-  the line at two thirds and the wording are only tested.
+- Given the hours that a ring takes from each half of the year, its sentence is chosen by the list
+  above. It's said to mostly shade a half only if that one loses more. Adding up those hours and the
+  wording are only tested.
 - A world never has more pieces or rings than its stock. Old seas and mountains are never covered,
   and the camp is always on open land.
 - Each move, of a piece, a ring, the tilt or the camp, is accepted just when the rules allow it, and

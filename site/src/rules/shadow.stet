@@ -42,6 +42,7 @@ fn shadow_taking(summer: Size, winter: Size, tilt: Tilt) -> Shadow {
   claim if result == :mostly_winter { winter > summer }
   claim if result == :both { summer > 0 and winter > 0 }
   claim (result == :absent) == (summer == 0 and winter == 0)
+  claim result == shadow_by_rule(summer, winter, tilt)
 
   total = summer + winter
   if total == 0 { return :absent }
@@ -49,6 +50,19 @@ fn shadow_taking(summer: Size, winter: Size, tilt: Tilt) -> Shadow {
   if 3 * summer >= 2 * total { return :mostly_summer }
   if 3 * winter >= 2 * total { return :mostly_winter }
   :both
+}
+
+// The list in README.md. Two thirds of the whole is twice as much as the rest.
+spec fn shadow_by_rule(summer: Int, winter: Int, tilt: Int) -> Shadow {
+  if summer == 0 and winter == 0 { return :absent }
+  if tilt == 0 { return :seasonless }
+  if summer >= 2 * winter {
+    :mostly_summer
+  } else if winter >= 2 * summer {
+    :mostly_winter
+  } else {
+    :both
+  }
 }
 
 test shadow_taking {

@@ -44,8 +44,26 @@ pub fn vegetation_for(hours: Int, water: WaterDistance) -> Vegetation {
   claim (result == :ice) == (hours < 1300)
   claim if water == far_from_water { not result.feeds_herds }
   claim if water <= 1 and hours >= 1300 { result.feeds_herds }
+  claim result == vegetation_by_rule(hours, water)
+  claim result.feeds_herds == (hours >= 1300 and water <= (if hours >= 2500 { 1 } else { 2 }))
 
   growing_in(zone_of(hours), water)
+}
+
+// The table in README.md, written out again so that a slip in the tables above can't change both.
+spec fn vegetation_by_rule(hours: Int, water: WaterDistance) -> Vegetation {
+  if hours < 1300 { return :ice }
+  if hours < 1650 {
+    return if water <= 1 { :pinewood } else if water == 2 { :tundra } else { :barrens }
+  }
+
+  if water > 2 { return :desert }
+  if hours < 2150 { return :forest }
+  if hours < 2500 {
+    return if water <= 1 { :meadow } else { :steppe }
+  }
+
+  if water <= 1 { :palms } else { :desert }
 }
 
 // Digging a sea never starves the land round it.
