@@ -125,8 +125,8 @@ The brief leaves these open, so they're choices:
 - The sentence under a ring, which is compared with a plain sum of what the tiles lose, under
   generated skies and at every stop of the sliders in each world as it starts.
 - That each world can be solved at par, which broken trail is shown, and the advice about it.
-- Everything on the page: the drawing, the gestures, the keys, Undo, saving and two tabs at once.
-  The tests read back figures, and pixels of the canvas. Pinching has no test.
+- Everything on the page: the drawing, dragging, pinching, the keys, Undo, saving and two tabs at once.
+  The tests read back figures, and pixels of the canvas.
 
 ## The code
 
