@@ -90,6 +90,7 @@ The brief leaves these open, so they're choices:
   its neighbors.
 - Every step of the route is to the same tile or one that touches it, which is mild in that season
   and has grazing or a village. No route enters a sea or a mountain.
+- When a tile is closed to the nomads, the reason that's found for it is true of that tile.
 - The route is called a circuit only if it is one, and if any circuit exists, one is found. The
   progress figure is 100% just then.
 - A year's walk that ends at the camp is a circuit just when it crosses longitude 180 more often

@@ -10,6 +10,7 @@ pub type Obstacle = sea | mountain | ice | hunger | cold | heat
 // What keeps the nomads off a tile in a season, if anything does.
 pub fn obstacle(place: Place, season: Season) -> Obstacle? {
   claim (result is none) == is_welcoming(place, season)
+  claim if result is some(reason) { is_true_of(reason, place, season) }
 
   if place.ground == :sea { return :sea }
   if place.ground == :mountain { return :mountain }
@@ -28,6 +29,18 @@ pub fn obstacle(place: Place, season: Season) -> Obstacle? {
 pub spec fn is_welcoming(place: Place, season: Int) -> Bool {
   is_fed = place.ground == :village or (place.ground == :open and place.vegetation.feeds_herds)
   is_fed and 8 <= place.temperatures[season] <= 22
+}
+
+// The player is never sent to mend something that isn't wrong.
+spec fn is_true_of(reason: Obstacle, place: Place, season: Season) -> Bool {
+  match reason {
+    :sea => place.ground == :sea
+    :mountain => place.ground == :mountain
+    :ice => place.ground == :open and place.vegetation == :ice
+    :hunger => place.ground == :open and place.vegetation is :barrens | :desert
+    :cold => place.temperatures[season] < 8
+    :heat => place.temperatures[season] > 22
+  }
 }
 
 // A walk lists the camp, and then the tile on which each season is spent. So the step to

@@ -38,3 +38,22 @@ test "in the sandbox, the camp moves to any open land" {
   world.move_camp(4)
   expect world.camp == 4
 }
+
+test "each piece and added ring counts once, and Dewdrop's ring not at all" {
+  var crown = World(:crown)
+  for orbit in Orbit.all { crown.set_ring(orbit, 10) }
+  crown.place(43, :sea)
+  crown.place(93, :village)
+  crown.place(93, :mountain)
+  expect crown.pieces_used() == 5
+  var dewdrop = World(:dewdrop)
+  dewdrop.set_ring(:inner, 30)
+  expect dewdrop.pieces_used() == 0
+}
+
+test "the sandbox has enough of each piece to cover all but the camp" {
+  var world = World(:sandbox)
+  piece = each(Piece.all)
+  for tile in globe.tiles.filter(it => it != first_camp(:sandbox)) { world.place(tile, piece) }
+  expect world.placed.size == 191
+}
