@@ -68,6 +68,26 @@ test "a ring's shadow is drawn on the winter side of the equator" {
   expect shaded[0] < clear[0] * 3 / 4 and shaded[1] == clear[1]
 }
 
+// These pixels are at about 37 degrees north and 17 south. They're in the afternoon, since at noon
+// the ring itself is drawn over its shadow.
+fn north_and_south(tab: BrowserTab) -> List<Int> {
+  wait(1s)
+  [(785.0, 290.0), (700.0, 522.0)].map(((x, y)) => brightness(tab.color_at(css(planet), x, y)))
+}
+
+test "in High Sun, the shadow is drawn in the south, until the ring leans past the sun" {
+  tab = open_game()
+  _ = open_level(tab, :sandbox)
+  tab.type("Season", "6")
+  clear = north_and_south(tab)
+  tab.click("Add the inner ring")
+  level = north_and_south(tab)
+  expect level[0] == clear[0] and level[1] < clear[1] * 3 / 4
+  tab.type(lean, "45")
+  leaning = north_and_south(tab)
+  expect leaning[0] < clear[0] * 3 / 4 and leaning[1] == clear[1]
+}
+
 test "only the sandbox can be tilted, and its camp moved" {
   tab = open_game()
   expect tab.count(css("label.slider")) == 0 and tab.count(css(".tool-camp")) == 0

@@ -28,6 +28,17 @@ test "each world keeps its own pieces, through a reload" {
   expect tab.attribute(css(".tool-sea"), "aria-pressed") == "true"
 }
 
+test "a piece that Redo brings back is saved" {
+  set_time_limit(120s)
+  tab = open_game()
+  var player = Player(tab)
+  player.tap(27)
+  tab.click("Undo")
+  tab.click("Redo")
+  tab.reload()
+  expect tab.is_visible("1 piece used. Par is 2.")
+}
+
 test "stars are earned by a circuit, rise with fewer pieces, and outlast Start over" {
   tab = open_game()
   var player = Player(tab)

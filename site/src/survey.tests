@@ -2,7 +2,12 @@
 import test_tabs { BrowserTab, css }
 import ./player { Player, open_game, open_level }
 import ./rules/globe
-import ./rules/helpers { tile_near }
+import ./rules/helpers { climate_in, route_in, tile_near }
+import ./rules/levels { Level }
+import ./rules/outlook { percent_done }
+import ./rules/trail { obstacle }
+import ./rules/world { World }
+import ./views/wording
 
 with test_tabs
 
@@ -34,6 +39,24 @@ test "the card gives a tile's sunlight, water and warmth, and follows each chang
   expect card(tab)[3..] == ["20°, good for the nomads", "Mild for 24 of the year's 24 seasons"]
   expect tab.count(css(".tile circle.mild")) == 24
   expect tab.attribute(css(".tile circle:last-of-type"), "cy") == "27"
+}
+
+// No claim covers what the page passes to the rules, or which of their answers it shows.
+test "each world shows its own climate and progress, in the season that's chosen" {
+  set_time_limit(120s)
+  tab = open_game()
+  for level in Level.all.reversed() {
+    _ = open_level(tab, level)
+    world = World(level)
+    camp = climate_in(world).at(world.camp)
+    expect tab.texts(css(".progress strong")) == ["{percent_done(route_in(world), world.camp)}%"]
+    expect card(tab)[1].starts_with("{camp.yearly_hours.with_commas()} hours a year")
+    for season in [7, 19] {
+      tab.type("Season", "{season}")
+      warmth = wording.degrees(camp.temperatures[season])
+      expect card(tab)[3] == "{warmth}, {wording.welcome(obstacle(camp, season))}"
+    }
+  }
 }
 
 // Tile 12 is at 57 degrees north. Dewdrop gives it about 1,500 hours, a mild summer and a cold
