@@ -138,6 +138,13 @@ fn recent_pace(sunlight: Sunlight, tile: Tile, season: Season) -> Int {
 
   var hours = 0
   for ago in 0..seasons_remembered {
+    // The seasons that have been added so far, newest first.
+    invariant hours
+      == (if ago > 0 { Int(sunlight.in_season(tile, season)) } else { 0 })
+        + (if ago > 1 { Int(sunlight.in_season(tile, (season + 23) % 24)) } else { 0 })
+        + (if ago > 2 { Int(sunlight.in_season(tile, (season + 22) % 24)) } else { 0 })
+        + (if ago > 3 { Int(sunlight.in_season(tile, (season + 21) % 24)) } else { 0 })
+
     hours += sunlight.in_season(tile, calendar.after(season, -ago))
   }
 
