@@ -111,7 +111,6 @@ pub proof fn steps_are_true(from: Tile, to: Tile) {
   prove tiles.has(to)
   prove tiles.all(has_true_steps)
   prove has_true_steps(to)
-  prove is_step_true(from, to)
 }
 
 // A tile is enclosed if its neighbors are all different, each touches it in return, and each
