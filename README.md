@@ -78,21 +78,24 @@ The brief leaves these open, so they're choices:
 
 ## What's proved
 
+The proofs go from a world, and the hours of sun under its sky, to its climate and its route. They
+don't cover working out those hours, which is trigonometry, or anything on the page.
+
 - The globe has twelve pentagons and 180 hexagons, is in one piece, and has no edge: each tile's
   neighbors touch it in return, and form a closed ring. The build checks every tile for this.
-- A world's climate comes from its own pieces and the sunlight of its own sky, and never from sunlight
-  that was kept from another.
-- Each tile's vegetation is what the table above gives for its year's sunlight and its
-  distance to water. That distance is the true number of steps, up to the point where it stops
-  mattering. Nearer water never takes away grazing.
+- A world's climate comes from its own pieces and the sunlight of its own sky, and never from
+  sunlight that was kept from another.
+- Each tile's vegetation is what the table above gives for its year's sunlight and its distance to
+  water. That distance is the true number of steps, up to the point where it stops mattering. Nearer
+  water never takes away grazing.
 - Each tile's temperature in each season is what the five steps above give, and its year's hours are
   the total of its seasons'. Less sun never warms a tile, and a piece changes no temperature beyond
   its neighbors.
 - Every step of the route is to the same tile or one that touches it, which is mild in that season
   and has grazing or a village. No route enters a sea or a mountain.
 - When a tile is closed to the nomads, the reason that's found for it is true of that tile.
-- The route is called a circuit only if it is one, and if any circuit exists, one is found. The
-  progress figure is 100% just then.
+- The route is called a circuit only if it is one, and if the world has any circuit, one is found.
+  The progress figure is 100% just then.
 - A year's walk that ends at the camp is a circuit just when it crosses longitude 180 more often
   going east than going west. The degrees that a step gains are within 1° of the angle that it turns
   about the axis. The build checks every step between neighbors for this.
@@ -104,13 +107,14 @@ The brief leaves these open, so they're choices:
 - Each move, of a piece, a ring, the tilt or the camp, is accepted just when the rules allow it, and
   changes only what it names. A refused one changes nothing.
 - Recording a result never loses or worsens an earlier one, and touches no other world. A circuit
-  records the fewest pieces so far, and they earn the stars given above. Counting the pieces, storing
-  the result and building a saved world again are only tested.
+  records the fewest pieces so far, and a number of pieces earns the stars given above. Counting the
+  pieces, storing the result, looking it up and building a saved world again are only tested.
 
 ## What's only tested
 
 - The amounts of sunlight. They're compared with the textbook formula, and with a separate, much finer
-  sum. Each ring's edges and the light that it passes are compared with figures worked out by hand.
+  sum, in fine_sum.tests. Each ring's edges and the light that it passes are compared with figures
+  worked out by hand.
 - How far out the sunlight can be. It's sampled every 2.5° of latitude and 60 times a day, so a thin
   shadow can be missed or overcounted. The tests hold a tile's hours in a season to these limits:
 
@@ -127,7 +131,10 @@ The brief leaves these open, so they're choices:
   generated skies and at every stop of the sliders in each world as it starts.
 - That each world can be solved at par, which broken trail is shown, and the advice about it.
 - Everything on the page: the drawing, dragging, pinching, the keys, Undo, saving and two tabs at once.
-  The tests read back figures, and pixels of the canvas.
+  The tests read back figures, and pixels of the canvas. One checks that each world shows its own
+  climate and progress.
+
+No rule rests on a check at run time.
 
 ## The code
 
