@@ -48,3 +48,24 @@ test "the barriers are all beside the trail's end, in the season after it" (leve
     expect neighbors(route.trail.end()).has(barrier.tile) and barrier.season == route.trail.length()
   }
 }
+
+fn with_seas(level: Level, seas: [Tile]) -> World {
+  var world = World(level)
+  for tile in seas { world.place(tile, :sea) }
+  world
+}
+
+// The nomads reach tile 87 in 17 steps. Tile 93 is east of it, and is open in the next season.
+test "the trail doesn't stop beside open land that's nearer home" {
+  world = with_seas(:dewdrop, [5, 62, 81, 108])
+  stops = helpers.route_in(world).trail.stops
+  expect stops[17] == 87 and obstacle(climate_in(world).at(93), 17) is none
+  expect stops.get(18) == 93
+}
+
+// They're on tile 16 from the fourth season to the ninth, and then go to 37. That's still mild in
+// the fifth and the sixth, and is at 23 degrees in the next three.
+test "a wait for a tile to cool is blamed on the heat, and not on the sea beside it" {
+  found = outlook_in(with_seas(:kiln, [26, 30, 50]))
+  expect found is :held_up(3, Barrier { tile: 37, season: 6, obstacle: :heat, .. }, _)
+}
