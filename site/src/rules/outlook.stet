@@ -3,7 +3,7 @@ import ./calendar { Season, season_count }
 import ./climate { Climate, coldest_mild, warmest_mild }
 import ./globe { Tile, degrees_east, neighbors }
 import ./scouts { Route, degrees_to_go }
-import ./trail { Obstacle, full_circle, obstacle }
+import ./trail { Obstacle, full_circle, is_welcoming, obstacle }
 
 pub data Barrier { tile: Tile, season: Season, obstacle: Obstacle, temperature: Int }
 
@@ -25,6 +25,7 @@ pub fn percent_done(route: Route, camp: Tile) -> Int {
 
 pub fn outlook_of(climate: Climate, camp: Tile, route: Route) -> Outlook {
   claim (result is :unbroken) == route.is_circuit
+  claim is_fair(result, climate, route.trail.stops)
 
   if route.is_circuit { return :unbroken }
   (stops, length) = (route.trail.stops, route.trail.length())
@@ -45,6 +46,24 @@ pub fn Outlook.barriers(self) -> List<Barrier> {
     :camp_unfit(trouble) => [trouble]
     :unbroken | :too_far => []
   }
+}
+
+// Each sign is true of its tile, and a wait is only blamed from a season in which the tile that the
+// nomads go to next is closed.
+spec fn is_fair(outlook: Outlook, climate: Climate, stops: [Tile]) -> Bool {
+  is_wait_forced = if outlook is :held_up(wait, barrier, _) {
+    if stops.get(barrier.season + wait + 1) is some(next) {
+      not is_welcoming(climate.at(next), barrier.season)
+    }
+  }
+
+  is_wait_forced and every barrier in outlook.barriers() { is_true_in(climate, barrier) }
+}
+
+spec fn is_true_in(climate: Climate, barrier: Barrier) -> Bool {
+  place = climate.at(barrier.tile)
+  obstacle(place, barrier.season) == barrier.obstacle
+    and place.temperatures[barrier.season] == barrier.temperature
 }
 
 // When the year runs out, the best place to save time is where the nomads wait the longest.

@@ -4,7 +4,7 @@ import ./calendar { Season, season_count }
 import ./climate { Climate }
 import ./globe { Tile, degrees_east, neighbors, tile_count }
 import ./sphere
-import ./trail { Trail, degrees_walked, full_circle, is_circuit, is_walk, obstacle }
+import ./trail { Trail, degrees_walked, full_circle, is_circuit, is_walk, is_welcoming, obstacle }
 
 const free_waits = 2
 const degrees_lost_by_a_wait = 25
@@ -21,6 +21,8 @@ pub fn find_route(climate: Climate, camp: Tile) -> Route {
   claim every stops: List<Tile> {
     if is_circuit(climate, camp, stops) { result.is_circuit }
   }
+
+  claim goes_as_far_as_it_can(climate, camp, result.trail)
 
   var hopeful = Trail.from(camp)
   var frontier: Frontier = List.filled_by(tile_count, tile => {
@@ -45,8 +47,22 @@ pub fn find_route(climate: Climate, camp: Tile) -> Route {
 
 // How far a trail's end is from closing the circuit, in degrees.
 pub fn degrees_to_go(camp: Tile, end: Tile, east: Int) -> Int {
-  apart = sphere.degrees_between(globe.center(end), globe.center(camp))
-  max(full_circle - east, apart.round().to_int_clamped(0, 180))
+  max(full_circle - east, degrees_apart(end, camp))
+}
+
+fn degrees_apart(a: Tile, b: Tile) -> Int {
+  sphere.degrees_between(globe.center(a), globe.center(b)).round().to_int_clamped(0, 180)
+}
+
+// A trail only stops before the year's end if every step that's nearer home is closed.
+spec fn goes_as_far_as_it_can(climate: Climate, camp: Tile, trail: Trail) -> Bool {
+  (end, east) = (trail.end(), trail.east)
+  trail.length() == season_count or every tile in neighbors(end) {
+    if is_welcoming(climate.at(tile), trail.length()) {
+      max(360 - east - degrees_east(end, tile), degrees_apart(tile, camp))
+        >= max(360 - east, degrees_apart(end, camp))
+    }
+  }
 }
 
 spec fn is_frontier(climate: Climate, camp: Tile, frontier: Frontier, length: Int) -> Bool {
