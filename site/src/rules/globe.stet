@@ -72,6 +72,15 @@ pub proof fn the_globe_is_whole() {
   claim has_no_edge and is_one_piece
 }
 
+pub proof fn neighbors_touch_in_return(tile: Tile, other: Tile) {
+  require neighbors(tile).has(other)
+
+  claim neighbors(other).has(tile)
+
+  prove has_no_edge and tiles.has(tile)
+  prove is_enclosed(tile)
+}
+
 // The date line runs from pole to pole at longitude 180. This is 1 for a step that crosses it going
 // east, and -1 going west. It goes by the tiles' centers, and not by their rounded longitudes.
 pub fn date_line_crossing(from: Tile, to: Tile) -> Int {

@@ -2,7 +2,7 @@
 import ./calendar { Season, season_count }
 import ./climate { Climate, coldest_mild, warmest_mild }
 import ./globe { Tile, degrees_east, neighbors }
-import ./scouts { Route, degrees_to_go }
+import ./scouts { Route, degrees_to_go, steps_nearer_home }
 import ./trail { Obstacle, full_circle, is_welcoming, obstacle }
 
 pub data Barrier { tile: Tile, season: Season, obstacle: Obstacle, temperature: Int }
@@ -72,6 +72,12 @@ fn longest_wait(climate: Climate, camp: Tile, stops: [Tile]) -> Outlook {
   for season in calendar.seasons {
     wait = stops[season + 1..].find_where(tile => tile != stops[season]) else season_count - season
     if wait <= longest { continue }
+
+    // They may hold back from a tile that's still open, because it's about to close.
+    if stops.get(season + wait + 1) is some(next) and obstacle(climate.at(next), season) is none {
+      continue
+    }
+
     barriers = barriers_ahead(climate, camp, stops, season)
     found = :held_up(wait, barriers.first() else continue, barriers[1..])
     longest = wait
@@ -84,11 +90,7 @@ fn longest_wait(climate: Climate, camp: Tile, stops: [Tile]) -> Outlook {
 fn barriers_ahead(climate: Climate, camp: Tile, stops: [Tile], season: Season) -> List<Barrier> {
   var east = 0
   for step in 0..season { east += degrees_east(stops[step], stops[step + 1]) }
-  here = stops[season]
-  onward = neighbors(here).filter(tile => {
-    degrees_to_go(camp, tile, east + degrees_east(here, tile)) < degrees_to_go(camp, here, east)
-  })
-
+  onward = steps_nearer_home(camp, stops[season], east)
   onward.filter_map(tile => barrier_at(climate, tile, season)).sorted_by(effort)
 }
 

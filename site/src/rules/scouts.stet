@@ -42,7 +42,7 @@ pub fn find_route(climate: Climate, camp: Tile) -> Route {
     return Route { trail: home, is_circuit: true }
   }
 
-  Route { trail: hopeful, is_circuit: false }
+  Route { trail: carried_on(climate, camp, hopeful), is_circuit: false }
 }
 
 // How far a trail's end is from closing the circuit, in degrees.
@@ -52,6 +52,13 @@ pub fn degrees_to_go(camp: Tile, end: Tile, east: Int) -> Int {
 
 fn degrees_apart(a: Tile, b: Tile) -> Int {
   sphere.degrees_between(globe.center(a), globe.center(b)).round().to_int_clamped(0, 180)
+}
+
+// The neighbors that are nearer to closing the circuit, for a trail that has come so far east.
+pub fn steps_nearer_home(camp: Tile, here: Tile, east: Int) -> List<Tile> {
+  neighbors(here).filter(tile => {
+    degrees_to_go(camp, tile, east + degrees_east(here, tile)) < degrees_to_go(camp, here, east)
+  })
 }
 
 // A trail only stops before the year's end if every step that's nearer home is closed.
@@ -164,4 +171,22 @@ fn most_promising(camp: Tile, frontier: Frontier, take earlier: Trail) -> Trail 
 fn shortfall(camp: Tile, trail: Trail) -> Int {
   waits = trail.length() - trail.moves
   degrees_to_go(camp, trail.end(), trail.east) + degrees_lost_by_a_wait * max(waits - free_waits, 0)
+}
+
+// The frontier keeps one trail to each tile, and that may be one with long waits. So the most
+// promising trail can have steps left that the scouts didn't keep.
+fn carried_on(climate: Climate, camp: Tile, take hopeful: Trail) -> Trail {
+  proved require is_walk(climate, camp, hopeful.stops)
+  claim is_walk(climate, camp, result.stops) and goes_as_far_as_it_can(climate, camp, result)
+
+  var trail = hopeful
+  loop {
+    invariant is_walk(climate, camp, trail.stops)
+
+    season = Season.of(trail.length()) else return trail
+    onward = steps_nearer_home(camp, trail.end(), trail.east)
+    next = onward.first_where(tile => obstacle(climate.at(tile), season) is none) else return trail
+    proof globe.neighbors_touch_in_return(trail.end(), next)
+    trail = trail.then(next)
+  }
 }

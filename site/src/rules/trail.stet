@@ -110,7 +110,7 @@ pub fn Trail.then(self, tile: Tile) -> Trail {
   claim result.stops == @stops + [tile] and result.east == @east + degrees_east(@end(), tile)
 
   Trail {
-    stops: @stops + [tile],
+    stops: copy @stops + [tile],
     east: @east + degrees_east(@end(), tile),
     moves: if tile == @end() { @moves } else { @moves + 1 },
   }
