@@ -52,6 +52,17 @@ test "one drag of a slider is undone in one step, and the next drag is another" 
   expect tab.value(lean) == "0" and tab.is_disabled("Undo")
 }
 
+test "a drag that ends where it began is no step, and leaves Redo as it was" {
+  tab = open_game()
+  var player = Player(tab)
+  player.tap(46)
+  tab.click("Undo")
+  slide(tab, [0.5, 0.8, 0.5])
+  expect tab.value(lean) == "0" and tab.is_disabled("Undo")
+  tab.click("Redo")
+  expect tab.is_visible("1 piece used. Par is 2.")
+}
+
 // In Low Sun, the sun is 24 degrees south, and a level inner ring shades from 6 to 15 north.
 test "a ring's shadow is drawn on the winter side of the equator" {
   tab = open_game()
