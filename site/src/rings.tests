@@ -216,3 +216,40 @@ test "whatever is done to the sky, each ring's sentence says what it takes" {
     expect sentences(tab) == sky.rings.keys().map(orbit => Text(true_sentence(sky, orbit)))
   }
 }
+
+// The model lists each sky that a step has led to. The drags have only three places to go, so that
+// many end where they began.
+test "Undo and Redo pass through just the skies that the player stopped at" {
+  set_time_limit(120s)
+  tab = open_game()
+  _ = open_level(tab, :sandbox)
+  var dice = random.new(1), skies: List<Sky> = [sky_shown(tab)], at = 0
+  for _ in 0..60 {
+    match dice.below(6) {
+      0 | 1 => {
+        tab.press("ctrl+z")
+        at = max(at - 1, 0)
+      }
+      2 => {
+        tab.press("ctrl+shift+z")
+        at = min(at + 1, skies.size - 1)
+      }
+      else => {
+        if tab.is_visible(lean) and dice.below(4) > 0 {
+          slide(tab, List.filled_by(3, _ => F64(dice.below(3)) / 2.0))
+        } else {
+          take_step(tab, :add_or_remove, edit dice)
+        }
+
+        if sky_shown(tab) != skies[at] {
+          at += 1
+          skies.truncate(at)
+          skies.push(sky_shown(tab))
+        }
+      }
+    }
+
+    expect sky_shown(tab) == skies[at]
+    expect (tab.is_enabled("Undo"), tab.is_enabled("Redo")) == (at > 0, at < skies.size - 1)
+  }
+}
