@@ -19,12 +19,13 @@ pub live progress = @saved.value
 pub var world = @saved.value.world(@saved.value.level)
 pub var tool = Tool.sea
 
-type Slider = tilt | ring(Orbit)
+// A slider's drag only joins the history when it ends, since it may end where it began.
+var before_slide: World? = none
+live has_slid = @before_slide is some(before) and before != @world
 
-var held_slider: Slider? = none
 var history = undo.History<World>.new()
-pub live can_undo = @history.can_undo()
-pub live can_redo = @history.can_redo()
+pub live can_undo = @has_slid or @history.can_undo()
+pub live can_redo = not @has_slid and @history.can_redo()
 pub live is_untouched = @world == World(@world.level)
 
 // Sunlight is the slow part, and is only worked out again when the sky changes.
@@ -60,12 +61,14 @@ pub fn add_ring(orbit: Orbit) { change(world => world.set_ring(orbit, 0)) }
 pub fn remove_ring(orbit: Orbit) { change(world => world.remove_ring(orbit)) }
 
 pub fn slide_ring(orbit: Orbit, lean: Lean) {
-  change(world => world.set_ring(orbit, lean), slider: :ring(orbit))
+  change(world => world.set_ring(orbit, lean), is_slide: true)
 }
 
-pub fn slide_tilt(tilt: Tilt) { change(world => world.set_tilt(tilt), slider: :tilt) }
+pub fn slide_tilt(tilt: Tilt) { change(world => world.set_tilt(tilt), is_slide: true) }
 
-pub fn end_slide() { @held_slider = none }
+pub fn end_slide() {
+  if @before_slide.take() is some(before) and before != @world { @history.record(before) }
+}
 
 pub fn start_over() { change(world => world = World(world.level)) }
 
@@ -75,12 +78,13 @@ pub fn undo() {
 }
 
 pub fn redo() {
+  end_slide()
   if @history.redo(edit @world) { save() }
 }
 
 // Makes a change as one step that can be undone, or tells the player why it was refused. All the
 // changes in one drag of a slider are one step.
-fn change(make_change: fn(edit World) fails Refusal, slider: Slider? = none) {
+fn change(make_change: fn(edit World) fails Refusal, is_slide: Bool = false) {
   var changed = copy @world
   make_change(edit changed) catch refusal {
     toasts.show(explain(refusal), duration: 3s)
@@ -88,8 +92,13 @@ fn change(make_change: fn(edit World) fails Refusal, slider: Slider? = none) {
   }
 
   if changed == @world { return }
-  if slider is none or slider != @held_slider { @history.record(@world) }
-  @held_slider = slider
+  if not is_slide {
+    end_slide()
+    @history.record(@world)
+  } else if @before_slide is none {
+    @before_slide = @world
+  }
+
   @world = changed
   save()
 }
@@ -97,7 +106,7 @@ fn change(make_change: fn(edit World) fails Refusal, slider: Slider? = none) {
 fn switch_to(other: World) {
   @world = other
   @history.clear()
-  end_slide()
+  @before_slide = none
 }
 
 fn save() {
