@@ -1,6 +1,13 @@
 // Playing on the planet with the keys alone.
+import json
 import test_tabs { BrowserTab, css, wait }
+import vectors { vec2 }
+import ./picture/polar
 import ./player { open_game, open_level, planet }
+import ./rules/globe { Tile }
+import ./rules/progress { Progress }
+import ./rules/sphere
+import ./rules/world { World }
 
 with test_tabs
 
@@ -26,4 +33,50 @@ test "after a hint turns the planet, the first arrow chooses the starred tile" {
   tab.press_in(css(planet), "right")
   tab.press("enter")
   expect tab.is_visible("1 piece used. Par is 2.") and tab.count(css(".outlook .hint")) == 0
+}
+
+type Turn = new_world | show_me | overview | finger | nomads
+
+fn turn_planet(tab: BrowserTab, turn: Turn) {
+  match turn {
+    :new_world => _ = open_level(tab, :sandbox)
+    :show_me => tab.click("Show me")
+    :overview => tab.click(css(".overview polygon:nth-of-type(32)"))
+    :nomads => tab.click("Set out")
+    :finger => {
+      tab.finger_down(css(planet), 340.0, 352.0)
+      tab.finger_move(css(planet), 940.0, 352.0)
+      wait(300ms)
+      tab.finger_up()
+    }
+  }
+
+  wait(1s)
+}
+
+fn saved_world(tab: BrowserTab) -> World {
+  saved = json.decode<Progress>(tab.stored(:local, "progress") else "\{}")
+  saved.world(saved.level)
+}
+
+// The overview marks the place that the planet is turned to.
+fn tile_in_the_middle(tab: BrowserTab, camp: Tile) -> Tile {
+  at = ["cx", "cy"].map(name => tab.attribute(css(".gaze"), name)?.to_float() else panic("no gaze"))
+  globe.tiles.min_by(
+    tile => (polar.flatten(globe.center(tile), camp) - vec2(at[0], at[1])).length()
+  ) else panic("no tiles")
+}
+
+test "however the planet is turned from the cursor, the keys place a piece where it now faces" {
+  set_time_limit(120s)
+  (turn, first_key) = (each(Turn.all), each("enter", "left"))
+  tab = open_game()
+  go_far_east(tab)
+  turn_planet(tab, turn)
+  middle = tile_in_the_middle(tab, saved_world(tab).camp)
+  tab.press_in(css(planet), first_key)
+  expect saved_world(tab).placed.size == 0
+  tab.press("enter")
+  [dug] = saved_world(tab).placed.keys() else panic("no sea was dug")
+  expect sphere.degrees_between(globe.center(dug), globe.center(middle)) < 35.0
 }
