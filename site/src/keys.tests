@@ -35,6 +35,15 @@ test "after a hint turns the planet, the first arrow chooses the starred tile" {
   expect tab.is_visible("1 piece used. Par is 2.") and tab.count(css(".outlook .hint")) == 0
 }
 
+test "arrows that outrun the planet's turning still go a tile each" {
+  tab = open_game(is_calm: false)
+  var tile = World(:dewdrop).camp
+  for _ in 0..11 { tile = globe.neighbor_toward(tile, 1.0, 0.0) }
+  go_far_east(tab)
+  tab.press("enter")
+  expect saved_world(tab).placed.keys() == [tile]
+}
+
 type Turn = new_world | show_me | overview | finger | nomads
 
 fn turn_planet(tab: BrowserTab, turn: Turn) {

@@ -21,9 +21,26 @@ pub data Frame { width: F64, height: F64, roll: F64 = 0.0 }
 // `out` points at the viewer, and `radius` is the planet's, in pixels.
 pub data Projection { right: Point, up: Point, out: Point, middle: Pixel, radius: F64 }
 
-// The camera sits a little nearer the equator than the point, so the rings stay in view.
+// The camera sits a little nearer the equator than the point that it faces, so the rings stay in
+// view.
+const share_of_latitude = 0.75
+
 pub fn facing(point: Point) -> Camera {
-  Camera { latitude: sphere.latitude(point) * 0.75, longitude: sphere.longitude(point) }
+  Camera {
+    latitude: sphere.latitude(point) * share_of_latitude,
+    longitude: sphere.longitude(point),
+  }
+}
+
+pub fn Camera.faced_tile(self) -> Tile {
+  latitude = (@latitude / share_of_latitude).clamp(-90.0, 90.0)
+  globe.nearest_tile(sphere.point_at(latitude, @longitude))
+}
+
+// Whether a tile is well in view: clear of the rim, and not zoomed out of the planet's room.
+pub fn Camera.shows(self, tile: Tile) -> Bool {
+  away = sphere.degrees_between(globe.center(tile), sphere.point_at(@latitude, @longitude))
+  away < 60.0 and away.to_radians().sin() * @zoom <= 1.0
 }
 
 // The trail comes in from the left, and its end is in view with some of the way ahead.

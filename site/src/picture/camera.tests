@@ -15,6 +15,23 @@ test "there's no tile out in space, or on a canvas with no size" {
     is none
 }
 
+test "a camera that's sent to a tile faces it, and shows it at the closest zoom" {
+  for tile in globe.tiles {
+    camera = Camera { ..facing(globe.center(tile)), zoom: 2.0 }
+    expect camera.faced_tile() == tile and camera.shows(tile)
+  }
+}
+
+test "a tile that the camera shows is drawn on the canvas, at any zoom" (faced: Tile) {
+  camera = Camera { ..facing(globe.center(faced)), zoom: each(0.55, 1.0, 1.5, 2.0) }
+  projection = camera.projection(frame)
+  for tile in globe.tiles.filter(it => camera.shows(it)) {
+    pixel = projection.pixel(globe.center(tile))
+    expect projection.tile_under(pixel) == tile
+    expect 0.0 < pixel.x < frame.width and 0.0 < pixel.y < frame.height
+  }
+}
+
 test "north is up and east is right" {
   projection = Camera { latitude: 0.0, longitude: 0.0 }.projection(frame)
   expect projection.pixel(sphere.north_pole).y < projection.middle.y

@@ -56,6 +56,9 @@ pub fn glide_to(tile: Tile) {
   @goal = facing(globe.center(tile))
 }
 
+// Where the camera will be once its glide is over. The keys go by this, since they can outrun it.
+pub fn destination() -> Camera { Camera { ..(@goal else @camera), zoom: @camera.zoom } }
+
 // The axis is drawn at half its tilt, which shows the lean and keeps east to the right.
 pub fn frame_of(width: F64, height: F64) -> Frame {
   Frame { width, height, roll: F64(game.world.sky.tilt) / 2.0 }

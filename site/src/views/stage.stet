@@ -5,7 +5,7 @@ import ../picture/landscape { Landscape }
 import ../picture/nomads
 import ../picture/scene { Scene }
 import ../picture/shading { Veil }
-import ../rules/globe
+import ../rules/globe { Tile }
 import ../state/game
 import ../state/hints
 import ../state/survey
@@ -40,15 +40,27 @@ fn press_key(event: KeyEvent) {
     "ArrowRight" => step_cursor(1.0, 0.0)
     "ArrowUp" => step_cursor(0.0, 1.0)
     "ArrowDown" => step_cursor(0.0, -1.0)
-    "Enter" | " " => if survey.pointed is some(tile) and not event.repeat { game.use_tool(tile) }
+    "Enter" | " " => if survey.pointed is some(tile) and not event.repeat { use_cursor(tile) }
     else => return
   }
 
   event.prevent_default()
 }
 
+// If the planet has turned away from the cursor, a key only brings the cursor back into view.
 fn step_cursor(east: F64, north: F64) {
-  tile = globe.neighbor_toward(survey.tile, east, north)
+  if not viewpoint.destination().shows(survey.tile) { return recall_cursor() }
+  move_cursor(globe.neighbor_toward(survey.tile, east, north))
+}
+
+fn use_cursor(tile: Tile) {
+  if not viewpoint.destination().shows(tile) { return recall_cursor() }
+  game.use_tool(tile)
+}
+
+fn recall_cursor() { move_cursor(viewpoint.destination().faced_tile()) }
+
+fn move_cursor(tile: Tile) {
   survey.point_at(tile)
   viewpoint.glide_to(tile)
 }
