@@ -89,3 +89,14 @@ test "however the planet is turned from the cursor, the keys place a piece where
   [dug] = saved_world(tab).placed.keys() else panic("no sea was dug")
   expect sphere.degrees_between(globe.center(dug), globe.center(middle)) < 35.0
 }
+
+// Only the planet is opaque, and its rim starts 264 pixels right of its middle.
+test "plus and minus zoom, as the wheel does" {
+  tab = open_game()
+  _ = open_level(tab, :sandbox)
+  for (key, is_covered) in [("+", true), ("-", false), ("=", true)] {
+    tab.press_in(css(planet), key)
+    wait(1s)
+    expect (tab.color_at(css(planet), 640.0 + 290.0, 352.0).a == 255) == is_covered
+  }
+}
