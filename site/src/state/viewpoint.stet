@@ -98,6 +98,11 @@ pub fn zoom_by_wheel(event: PointerEvent) {
   @camera.zoom_by(gestures.wheel(event, always_zooms: true).scale)
 }
 
+// The frame's size only matters to the arrows, which don't come here.
+pub fn zoom_by_key(event: KeyEvent) {
+  if gestures.key(event, 0.0, 0.0) is some(motion) { @camera.zoom_by(motion.scale) }
+}
+
 pub fn advance(frame: Frame, seconds: F64) {
   if @goal is some(goal) { @camera.approach(goal, year.easing(glide_rate, seconds)) }
 

@@ -34,7 +34,10 @@ pub view Guide(on.close) {
     </p>
     <details>
       <summary>"Keys"</summary>
-      <p>"With the focus on the planet, the arrows choose a tile and Enter uses the tool."</p>
+      <p>
+        "With the focus on the planet, the arrows choose a tile, Enter uses the tool, and + and − "
+        "zoom."
+      </p>
       <shortcuts.Sheet commands={commands.commands}/>
     </details>
     <footer><button class="primary" on.click={on.close()}>"Close"</button></footer>

@@ -21,7 +21,7 @@ pub view Stage() {
     id="planet"
     role="application"
     tabindex="0"
-    aria-label="The planet. The arrows choose a tile, and Enter uses the tool."
+    aria-label="The planet. The arrows choose a tile, Enter uses the tool, and plus and minus zoom."
     on.keydown={press_key(event)}
     on.mount={await animate(element)}
     on.pointerdown={if event.button == 0 { viewpoint.press(event) }}
@@ -41,6 +41,7 @@ fn press_key(event: KeyEvent) {
     "ArrowUp" => step_cursor(0.0, 1.0)
     "ArrowDown" => step_cursor(0.0, -1.0)
     "Enter" | " " => if survey.pointed is some(tile) and not event.repeat { use_cursor(tile) }
+    "+" | "=" | "-" => viewpoint.zoom_by_key(event)
     else => return
   }
 
