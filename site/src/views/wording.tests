@@ -1,6 +1,8 @@
-import ../rules/helpers { true_sentence }
+import ../rules/helpers { climate_in, route_in, true_sentence }
+import ../rules/outlook { outlook_of }
 import ../rules/shadow { BareSky }
 import ../rules/sky { Lean, Orbit, Sky }
+import ../rules/world { World }
 
 fn barrier(obstacle: Obstacle, temperature: Int = 15) -> Barrier {
   Barrier { tile: 0, season: 19, obstacle, temperature }
@@ -24,6 +26,19 @@ test "advice never names a piece that the level lacks" {
       expect given.rings > 0 or not text.contains(" ring")
     }
   }
+}
+
+test "a player whose camp is too cold isn't told to build on it, or to water other land" {
+  var world = World(:sandbox)
+  world.set_tilt(42)
+  world.set_ring(:middle, 65)
+  world.set_ring(:outer, -85)
+  world.move_camp(26)
+  world.place(0, :village)
+  for tile in [5, 22, 28, 33, 36] { world.place(tile, :sea) }
+  found = outlook_of(climate_in(world), world.camp, route_in(world))
+  expect found is :camp_unfit(Barrier { season: 23, obstacle: :cold, .. })
+  expect advice(found, :sandbox) == "Build a village beside it, or move the camp."
 }
 
 test "latitudes are north or south" { expect [41.6, -14.2].map(latitude) == ["42° N", "14° S"] }
