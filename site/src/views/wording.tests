@@ -41,6 +41,30 @@ test "a player whose camp is too cold isn't told to build on it, or to water oth
   expect advice(found, :sandbox) == "Build a village beside it, or move the camp."
 }
 
+// All that can mend a camp in the last season. A puzzle's camp starts out fit, and can't be moved.
+fn camp_cures(obstacle: Obstacle, level: Level) -> List<Str> {
+  if level != :sandbox { return ["take back what changed it"] }
+  match obstacle {
+    :hunger => ["dig a sea beside it", "move the camp"]
+    :heat => ["shade it with a ring", "raise a mountain beside it", "move the camp"]
+    :cold => ["build a village beside it", "move the camp"]
+    else => ["move the camp"]
+  }
+}
+
+test "whatever keeps the nomads from ending the year at home, each thing advised can mend it" {
+  (level, trouble) = (each(Level.all), each(Obstacle.ice, :hunger, :cold, :heat))
+  text = advice(:camp_unfit(Barrier { ..barrier(trouble), season: 23 }), level).lower_ascii()
+  for part in text.replace(", or ", ", ").replace(".", "").split_text(", ") {
+    expect camp_cures(trouble, level).has(part)
+  }
+}
+
+// A marked tile may be the camp in any season, and nothing can be placed there.
+test "no advice puts a piece on the marked tile" {
+  expect not remedy(each(Obstacle.all), each(Level.all)).contains("on it")
+}
+
 test "latitudes are north or south" { expect [41.6, -14.2].map(latitude) == ["42° N", "14° S"] }
 
 fn sentence(sky: Sky, orbit: Orbit) -> Str {
