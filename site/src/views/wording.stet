@@ -61,6 +61,8 @@ pub fn advice(outlook: Outlook, level: Level) -> Str {
   match outlook {
     :unbroken => "The nomads can follow spring all year round."
     :too_far => "Find them a shorter way. The world is narrower toward the poles."
+    :camp_unfit(barrier) if barrier.season == calendar.season_count - 1 =>
+      camp_remedy(barrier.obstacle, level)
     :blocked(barrier, _) | :held_up(_, barrier, _) | :camp_unfit(barrier) =>
       remedy(barrier.obstacle, level)
   }
@@ -75,9 +77,20 @@ fn remedy(obstacle: Obstacle, level: Level) -> Str {
     :heat if given.rings > 0 => "Shade it with a ring, or water some cooler land."
     :heat if given.mountains > 0 => "Raise a mountain beside it, or water some cooler land."
     :heat => "Water some cooler land, nearer the pole."
-    :cold if given.villages > 0 => "Build a village on it or beside it, or water some warmer land."
+    :cold if given.villages > 0 => "Build a village beside it, or water some warmer land."
     :cold => "Water some warmer land, nearer the equator."
     :sea | :mountain | :ice => "Open a way round it."
+  }
+}
+
+// The year has to end at the camp, so no other way helps. Each puzzle's camp starts out fit for it.
+fn camp_remedy(obstacle: Obstacle, level: Level) -> Str {
+  if level != :sandbox { return "Take back what changed it." }
+  match obstacle {
+    :hunger => "Dig a sea beside it, or move the camp."
+    :heat => "Shade it with a ring, raise a mountain beside it, or move the camp."
+    :cold => "Build a village beside it, or move the camp."
+    :sea | :mountain | :ice => "Move the camp."
   }
 }
 
