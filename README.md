@@ -70,8 +70,18 @@ The brief leaves these open, so they're choices:
   last season. A short loop near a pole counts, if they can get there and back.
 - A tile is north or south of the equator by its center. What a ring takes is counted in the whole
   hours that the climate uses, so a shadow too thin to cost any tile an hour counts as none.
-- A world's old seas and mountains can't be changed. Each world gives a stock of pieces, with up to
-  three rings.
+- A world's old seas and mountains can't be changed. The sandbox has three rings and no other limit,
+  and each puzzle gives a stock of pieces:
+
+  | World | Seas | Mountains | Villages | Rings |
+  |-|-|-|-|-|
+  | Dewdrop | 10 | 0 | 0 | 1 |
+  | Kiln | 8 | 6 | 0 | 0 |
+  | Candle | 8 | 0 | 6 | 0 |
+  | Halo | 8 | 0 | 0 | 1 |
+  | Crown | 8 | 3 | 3 | 3 |
+  | Topple | 8 | 4 | 4 | 1 |
+
 - Par is the fewest pieces with which a random search found a circuit, so it may be possible to beat.
   Added rings count, but not Dewdrop's. Par earns three stars, and up to three more pieces earn two.
 - Changing the world, or jumping to another season, ends a walk. The nomads start again from the camp.

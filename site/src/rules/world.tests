@@ -51,6 +51,34 @@ test "each piece and added ring counts once, and Dewdrop's ring not at all" {
   expect dewdrop.pieces_used() == 0
 }
 
+// How many a player who tries every tile ends up with.
+fn most_placed(level: Level, piece: Piece) -> Int {
+  var world = World(level)
+  for tile in globe.tiles {
+    _ = world.place(tile, piece) catch _ {}
+  }
+
+  world.placed.size
+}
+
+// The claims on World take their limits from the code, so this holds those to README.md's table.
+test "each world takes just the seas, mountains, villages and rings that it's said to give" {
+  (level, given) = each(
+    (Level.dewdrop, [10, 0, 0, 1]),
+    (Level.kiln, [8, 6, 0, 0]),
+    (Level.candle, [8, 0, 6, 0]),
+    (Level.halo, [8, 0, 0, 1]),
+    (Level.crown, [8, 3, 3, 3]),
+    (Level.topple, [8, 4, 4, 1]),
+  )
+  var ringed = World(level)
+  for orbit in Orbit.all {
+    _ = ringed.set_ring(orbit, 0) catch _ {}
+  }
+
+  expect Piece.all.map(piece => most_placed(level, piece)) + [ringed.sky.rings.size] == given
+}
+
 test "the sandbox has enough of each piece to cover all but the camp" {
   var world = World(:sandbox)
   piece = each(Piece.all)
