@@ -16,7 +16,10 @@ It's written in Stet, whose pages are experimental. It has only been tried in Ch
 Drag the planet to turn it, and tap a tile to place a piece. Another tap with the same tool takes
 the piece back. The dotted line is the nomads' best trail. Signs mark where it breaks, and the panel
 says why. Slide a ring to lean it. When the circuit is unbroken, press **Set out** to watch the year.
-**?** opens the guide and lists the keys. Your worlds and stars are kept in the browser.
+**?** opens the guide and lists the keys. If the planet has turned away from the keys' cursor, the
+next arrow or Enter only brings it to the tile that the planet faces.
+
+Your worlds and stars are kept in the browser. Undo lasts until you reload or open another world.
 
 ## The rules
 
@@ -26,7 +29,8 @@ says why. Slide a ring to lean it. When the circuit is unbroken, press **Set out
   - A season has 365 hours. An hour counts in full under a sun of 100% that's overhead, and otherwise
     by the sun's strength and the sine of its height.
   - The year starts at the northern spring's equinox. Each season has the sun of its middle.
-  - A tile gets the mean of the latitudes within 6.25° of its center, to the nearest hour.
+  - A tile gets the mean of the latitudes within 6.25° of its center, in whole hours. That mean is
+    sampled, and "What's only tested" says how far out it can be.
 - **A ring** passes 12% of the light that strikes it, and two in line pass 12% of that. Measured from
   the planet's center in planet radii, the inner ring runs from 1.22 to 1.56, the middle from 1.60 to
   1.94, and the outer from 1.98 to 2.32. Each leans about the line of the equinoxes, so it's edge on
@@ -69,7 +73,8 @@ The brief leaves these open, so they're choices:
 - A circuit starts at the camp, goes east right round the planet's axis, and is at the camp for the
   last season. A short loop near a pole counts, if they can get there and back.
 - A tile is north or south of the equator by its center. What a ring takes is counted in the whole
-  hours that the climate uses, so a shadow too thin to cost any tile an hour counts as none.
+  hours that the climate uses, so a shadow that the samples miss counts as none. That happens at one
+  stop of the sliders: at tilt 1°, the inner ring at 0° is called edge on.
 - A world's old seas and mountains can't be changed. The sandbox has three rings and no other limit,
   and each puzzle gives a stock of pieces:
 
@@ -82,8 +87,9 @@ The brief leaves these open, so they're choices:
   | Crown | 8 | 3 | 3 | 3 |
   | Topple | 8 | 4 | 4 | 1 |
 
-- Par is the fewest pieces with which a random search found a circuit, so it may be possible to beat.
-  Added rings count, but not Dewdrop's. Par earns three stars, and up to three more pieces earn two.
+- Par is the fewest pieces that make a circuit. A search of every smaller design, which was run once
+  on a separate model of these rules, found none. Rings count, except on Dewdrop, whose one ring is
+  free in any orbit. Par earns three stars, and up to three more pieces earn two.
 - Changing the world, or jumping to another season, ends a walk. The nomads start again from the camp.
 
 ## What's proved
@@ -104,6 +110,9 @@ don't cover working out those hours, which is trigonometry, or anything on the p
 - Every step of the route is to the same tile or one that touches it, which is mild in that season
   and has grazing or a village. No route enters a sea or a mountain.
 - When a tile is closed to the nomads, the reason that's found for it is true of that tile.
+- A broken trail only stops before the year's end if every step nearer home is closed. Each tile
+  that's blamed is closed in the season named, for the reason given. If the nomads move on after the
+  wait that's blamed, the tile that they go to is closed in that season too.
 - The route is called a circuit only if it is one, and if the world has any circuit, one is found.
   The progress figure is 100% just then.
 - A year's walk that ends at the camp is a circuit just when it crosses longitude 180 more often
@@ -139,7 +148,8 @@ don't cover working out those hours, which is trigonometry, or anything on the p
   3°, with the rings at 0°, 5° and 0°, where the tiles by the equator are too cold.
 - The sentence under a ring, which is compared with a plain sum of what the tiles lose, under
   generated skies and at every stop of the sliders in each world as it starts.
-- That each world can be solved at par, which broken trail is shown, and the advice about it.
+- Each world's stock, and that it can be solved at par.
+- Which broken trail is shown, which closed tiles are blamed, the length of a wait, and the advice.
 - Everything on the page: the drawing, dragging, pinching, the keys, Undo, saving and two tabs at once.
   The tests read back figures, and pixels of the canvas. One checks that each world shows its own
   climate and progress.
