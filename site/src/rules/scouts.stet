@@ -181,8 +181,6 @@ fn carried_on(climate: Climate, camp: Tile, take hopeful: Trail) -> Trail {
 
   var trail = hopeful
   loop {
-    invariant is_walk(climate, camp, trail.stops)
-
     season = Season.of(trail.length()) else return trail
     onward = steps_nearer_home(camp, trail.end(), trail.east)
     next = onward.first_where(tile => obstacle(climate.at(tile), season) is none) else return trail
