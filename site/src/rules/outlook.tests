@@ -69,3 +69,26 @@ test "a wait for a tile to cool is blamed on the heat, and not on the sea beside
   found = outlook_in(with_seas(:kiln, [26, 30, 50]))
   expect found is :held_up(3, Barrier { tile: 37, season: 6, obstacle: :heat, .. }, _)
 }
+
+fn signs(outlook: Outlook) -> List<(Tile, Obstacle, Int)> {
+  outlook.barriers().map(sign => (sign.tile, sign.obstacle, sign.temperature))
+}
+
+// They wait on tile 39 from White Dew, and then go to 60, which is no nearer home.
+test "the tile that the nomads wait for has a sign, though another is easier to open" {
+  found = outlook_in(with_seas(:dewdrop, [38, 64, 83, 108]))
+  expect found is :held_up(3, Barrier { season: 11, .. }, _)
+  expect signs(found) == [(33, :hunger, 18), (54, :hunger, 24), (60, :heat, 26)]
+}
+
+// They wait on tile 32 from Great Heat, and then go to 53.
+test "the tile that they wait for comes first, if it's the easiest to open" {
+  found = outlook_in(with_seas(:dewdrop, [26, 35, 48, 54, 102]))
+  expect found is :held_up(4, Barrier { season: 8, .. }, _)
+  expect signs(found) == [(53, :heat, 24), (47, :heat, 26)]
+}
+
+test "a tile that they wait for, and that's nearer home too, has just one sign" {
+  found = outlook_in(with_seas(:kiln, [26, 30, 50]))
+  expect signs(found) == [(37, :heat, 23), (26, :sea, 18), (11, :sea, 6)]
+}
