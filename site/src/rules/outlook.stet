@@ -48,16 +48,17 @@ pub fn Outlook.barriers(self) -> List<Barrier> {
   }
 }
 
-// Each sign is true of its tile, and a wait is only blamed from a season in which the tile that the
-// nomads go to next is closed.
+// Each sign is true of its tile. If the nomads move on after a wait that's blamed, the tile that
+// they go to has a sign for the season named, and so is closed in it.
 spec fn is_fair(outlook: Outlook, climate: Climate, stops: [Tile]) -> Bool {
-  is_wait_forced = if outlook is :held_up(wait, barrier, _) {
-    if stops.get(barrier.season + wait + 1) is some(next) {
-      not is_welcoming(climate.at(next), barrier.season)
+  is_wait_explained = if outlook is :held_up(wait, easiest, _) {
+    if stops.get(easiest.season + wait + 1) is some(next) {
+      not is_welcoming(climate.at(next), easiest.season)
+        and any sign in outlook.barriers() { sign.tile == next and sign.season == easiest.season }
     }
   }
 
-  is_wait_forced and every barrier in outlook.barriers() { is_true_in(climate, barrier) }
+  is_wait_explained and every barrier in outlook.barriers() { is_true_in(climate, barrier) }
 }
 
 spec fn is_true_in(climate: Climate, barrier: Barrier) -> Bool {
