@@ -75,6 +75,10 @@ The brief leaves these open, so they're choices:
 - A tile is north or south of the equator by its center. What a ring takes is counted in the whole
   hours that the climate uses, so a shadow that the samples miss counts as none. That happens at one
   stop of the sliders: at tilt 1°, the inner ring at 0° is called edge on.
+- When the year runs out, the longest wait is blamed. The closed tiles that are nearer home get signs,
+  and so does the tile that the nomads move to after the wait, for what closes it in the season named.
+  The panel's sentence and **Show me** go by the marked tile that's easiest to open, and a tie goes to
+  one that's nearer home.
 - A world's old seas and mountains can't be changed. The sandbox has three rings and no other limit,
   and each puzzle gives a stock of pieces:
 
@@ -112,7 +116,7 @@ don't cover working out those hours, which is trigonometry, or anything on the p
 - When a tile is closed to the nomads, the reason that's found for it is true of that tile.
 - A broken trail only stops before the year's end if every step nearer home is closed. Each tile
   that's blamed is closed in the season named, for the reason given. If the nomads move on after the
-  wait that's blamed, the tile that they go to is closed in that season too.
+  wait that's blamed, the tile that they go to is closed in that season too, and is given a sign.
 - The route is called a circuit only if it is one, and if the world has any circuit, one is found.
   The progress figure is 100% just then.
 - A year's walk that ends at the camp is a circuit just when it crosses longitude 180 more often

@@ -71,16 +71,22 @@ spec fn is_true_in(climate: Climate, barrier: Barrier) -> Bool {
 fn longest_wait(climate: Climate, camp: Tile, stops: [Tile]) -> Outlook {
   var found = Outlook.too_far, longest = 0
   for season in calendar.seasons {
+    invariant found is :too_far | :held_up(..) and is_fair(found, climate, stops)
+
     wait = stops[season + 1..].find_where(tile => tile != stops[season]) else season_count - season
     if wait <= longest { continue }
 
-    // They may hold back from a tile that's still open, because it's about to close.
-    if stops.get(season + wait + 1) is some(next) and obstacle(climate.at(next), season) is none {
-      continue
+    var barriers = barriers_ahead(climate, camp, stops, season)
+    if barriers.is_empty() { continue }
+    if stops.get(season + wait + 1) is some(next) {
+      // They may hold back from a tile that's still open, because it's about to close.
+      awaited = barrier_at(climate, next, season) else continue
+
+      // The tile that they wait for needn't be nearer home.
+      if not barriers.has(awaited) { barriers = (barriers + [awaited]).sorted_by(effort) }
     }
 
-    barriers = barriers_ahead(climate, camp, stops, season)
-    found = :held_up(wait, barriers.first() else continue, barriers[1..])
+    found = :held_up(wait, barriers[0], barriers[1..])
     longest = wait
   }
 
@@ -89,6 +95,8 @@ fn longest_wait(climate: Climate, camp: Tile, stops: [Tile]) -> Outlook {
 
 // The tiles that would take the nomads nearer home as this season comes, but are closed to them.
 fn barriers_ahead(climate: Climate, camp: Tile, stops: [Tile], season: Season) -> List<Barrier> {
+  claim every barrier in result { barrier.season == season and is_true_in(climate, barrier) }
+
   var east = 0
   for step in 0..season { east += degrees_east(stops[step], stops[step + 1]) }
   onward = steps_nearer_home(camp, stops[season], east)

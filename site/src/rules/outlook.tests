@@ -92,3 +92,9 @@ test "a tile that they wait for, and that's nearer home too, has just one sign" 
   found = outlook_in(with_seas(:kiln, [26, 30, 50]))
   expect signs(found) == [(37, :heat, 23), (26, :sea, 18), (11, :sea, 6)]
 }
+
+// Tile 54 needs water and 3 degrees off, and 60, which they wait for, needs 4 degrees off.
+test "of two tiles that are as easy to open, the one that's nearer home comes first" {
+  found = outlook_in(with_seas(:dewdrop, [9, 11, 31, 38, 64, 111]))
+  expect signs(found) == [(54, :hunger, 25), (60, :heat, 26)]
+}
