@@ -115,8 +115,9 @@ don't cover working out those hours, which is trigonometry, or anything on the p
   and has grazing or a village. No route enters a sea or a mountain.
 - When a tile is closed to the nomads, the reason that's found for it is true of that tile.
 - A broken trail only stops before the year's end if every step nearer home is closed. Each tile
-  that's blamed is closed in the season named, for the reason given. If the nomads move on after the
-  wait that's blamed, the tile that they go to is closed in that season too, and is given a sign.
+  that's blamed is closed in the season named, for the reason given. A wait that's blamed lasts just
+  as long as is said. If the nomads move on after it, the tile that they go to is blamed too, for
+  that season. Drawing the signs is only tested.
 - The route is called a circuit only if it is one, and if the world has any circuit, one is found.
   The progress figure is 100% just then.
 - A year's walk that ends at the camp is a circuit just when it crosses longitude 180 more often
@@ -153,7 +154,8 @@ don't cover working out those hours, which is trigonometry, or anything on the p
 - The sentence under a ring, which is compared with a plain sum of what the tiles lose, under
   generated skies and at every stop of the sliders in each world as it starts.
 - Each world's stock, and that it can be solved at par.
-- Which broken trail is shown, which closed tiles are blamed, the length of a wait, and the advice.
+- Which broken trail is shown, which wait and which other closed tiles are blamed, which of them is
+  the easiest to open, and the advice.
 - Everything on the page: the drawing, dragging, pinching, the keys, Undo, saving and two tabs at once.
   The tests read back figures, and pixels of the canvas. One checks that each world shows its own
   climate and progress.

@@ -26,6 +26,7 @@ pub fn percent_done(route: Route, camp: Tile) -> Int {
 pub fn outlook_of(climate: Climate, camp: Tile, route: Route) -> Outlook {
   claim (result is :unbroken) == route.is_circuit
   claim is_fair(result, climate, route.trail.stops)
+  claim names_true_wait(result, route.trail.stops)
 
   if route.is_circuit { return :unbroken }
   (stops, length) = (route.trail.stops, route.trail.length())
@@ -61,6 +62,17 @@ spec fn is_fair(outlook: Outlook, climate: Climate, stops: [Tile]) -> Bool {
   is_wait_explained and every barrier in outlook.barriers() { is_true_in(climate, barrier) }
 }
 
+// Whether the nomads stay put for just this many seasons, and then move on or run out of year.
+spec fn is_wait(stops: [Tile], from: Season, wait: Int) -> Bool {
+  0 <= wait < stops.size - from
+    and stops.get(from + wait + 1) != stops[from]
+    and every at in from..=from + wait { stops[at] == stops[from] }
+}
+
+spec fn names_true_wait(outlook: Outlook, stops: [Tile]) -> Bool {
+  if outlook is :held_up(wait, easiest, _) { is_wait(stops, easiest.season, wait) }
+}
+
 spec fn is_true_in(climate: Climate, barrier: Barrier) -> Bool {
   place = climate.at(barrier.tile)
   obstacle(place, barrier.season) == barrier.obstacle
@@ -72,8 +84,9 @@ fn longest_wait(climate: Climate, camp: Tile, stops: [Tile]) -> Outlook {
   var found = Outlook.too_far, longest = 0
   for season in calendar.seasons {
     invariant found is :too_far | :held_up(..) and is_fair(found, climate, stops)
+    invariant names_true_wait(found, stops)
 
-    wait = stops[season + 1..].find_where(tile => tile != stops[season]) else season_count - season
+    wait = wait_from(stops, season)
     if wait <= longest { continue }
 
     var barriers = barriers_ahead(climate, camp, stops, season)
@@ -91,6 +104,15 @@ fn longest_wait(climate: Climate, camp: Tile, stops: [Tile]) -> Outlook {
   }
 
   found
+}
+
+fn wait_from(stops: [Tile], season: Season) -> Int {
+  require season < stops.size
+
+  claim is_wait(stops, season, result)
+
+  later = stops[season + 1..]
+  later.find_where(tile => tile != stops[season]) else later.size
 }
 
 // The tiles that would take the nomads nearer home as this season comes, but are closed to them.
