@@ -19,7 +19,12 @@ says why. Slide a ring to lean it. When the circuit is unbroken, press **Set out
 **?** opens the guide and lists the keys. If the planet has turned away from the keys' cursor, the
 next arrow or Enter only brings it to the tile that the planet faces.
 
-Your worlds and stars are kept in the browser. Undo lasts until you reload or open another world.
+Undo lasts until you reload or open another world. **Start over** acts at once in the six puzzles. In
+your own world it asks first, and "Keep it" or Escape changes nothing. One Undo takes it back.
+
+Your worlds and stars are kept in the browser. Every move is saved as it's made, a slider's too, but
+a browser that's killed may lose the last minute's moves. If the save can't be read, the game starts
+afresh and says so, in a notice that stays until you dismiss it or leave the page.
 
 ## The rules
 
