@@ -104,7 +104,8 @@ The brief leaves these open, so they're choices:
 ## What's proved
 
 The proofs go from a world, and the hours of sun under its sky, to its climate and its route. They
-don't cover working out those hours, which is trigonometry, or anything on the page.
+don't cover working out those hours, which is trigonometry, or anything on the page but the last
+line here.
 
 - The globe has twelve pentagons and 180 hexagons, is in one piece, and has no edge: each tile's
   neighbors touch it in return, and form a closed ring. The build checks every tile for this.
@@ -138,6 +139,8 @@ don't cover working out those hours, which is trigonometry, or anything on the p
 - Recording a result never loses or worsens an earlier one, and touches no other world. A circuit
   records the fewest pieces so far, and a number of pieces earns the stars given above. Counting the
   pieces, storing the result, looking it up and building a saved world again are only tested.
+- Start over only resets your own world after a question has been answered yes. The question's words,
+  and that its buttons and keys give the right answer, are only tested.
 
 ## What's only tested
 

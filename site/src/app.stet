@@ -1,6 +1,7 @@
 // The page's layout. The rules are in rules/, what the page knows is in state/, and the drawing is
 // in picture/.
 import icons { Icon }
+import widgets/dialog
 import widgets/toasts
 import widgets/tooltips
 import ./state/commands
@@ -18,6 +19,9 @@ import ./views/tile_card { TileCard }
 import ./views/toolbar { Toolbar }
 import ./views/year_bar { YearBar }
 
+// The player's own world is never cleared unless they say yes.
+claim before game.reset(level) { level != :sandbox or dialog.confirm returned true }
+
 view Page() {
   <main class="dark" on.keydown={commands.press(event)}>
     <Masthead/>
@@ -31,8 +35,9 @@ view Page() {
     match commands.dialog {
       some(:worlds) => <Atlas on.close={commands.show(none)}/>
       some(:guide) => <Guide on.close={commands.show(none)}/>
-      none => if walk.is_homecoming { <Homecoming/> }
+      none => if walk.is_homecoming and not game.start_over.running { <Homecoming/> }
     }
+    <dialog.ConfirmDialog/>
     <toasts.ToastList/>
     <tooltips.Tooltips/>
   </main>

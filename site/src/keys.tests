@@ -1,11 +1,9 @@
 // Playing on the planet with the keys alone.
-import json
 import test_tabs { BrowserTab, css, wait }
 import vectors { vec2 }
 import ./picture/polar
-import ./player { open_game, open_level, planet }
+import ./player { open_game, open_level, planet, saved_world }
 import ./rules/globe { Tile }
-import ./rules/progress { Progress }
 import ./rules/sphere
 import ./rules/world { World }
 
@@ -61,11 +59,6 @@ fn turn_planet(tab: BrowserTab, turn: Turn) {
   }
 
   wait(1s)
-}
-
-fn saved_world(tab: BrowserTab) -> World {
-  saved = json.decode<Progress>(tab.stored(:local, "progress") else "\{}")
-  saved.world(saved.level)
 }
 
 // The overview marks the place that the planet is turned to.

@@ -1,10 +1,12 @@
 // What the page tests share: a window of a known size, and ways to point at a tile.
+import json
 import test_tabs { BrowserTab, css, open_blank_tab, wait }
 import vectors { vec2 }
 import ./picture/camera { Camera, Frame, Pixel, facing, opening_view }
 import ./rules/globe { Tile }
 import ./rules/levels { Level }
 import ./rules/helpers { route_in }
+import ./rules/progress { Progress }
 import ./rules/world { World }
 
 pub const planet = "#planet"
@@ -24,6 +26,11 @@ pub fn open_level(tab: BrowserTab, level: Level) -> Player {
   tab.click("Worlds")
   tab.click(css("dialog button[aria-label=\"{level.title}\"]"))
   Player(tab, level: level)
+}
+
+pub fn saved_world(tab: BrowserTab) -> World {
+  saved = json.decode<Progress>(tab.stored(:local, "progress") else "\{}")
+  saved.world(saved.level)
 }
 
 // Follows the page's camera, so that a test knows where each tile is drawn.

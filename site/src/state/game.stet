@@ -1,6 +1,7 @@
 // The world that's being played, and all that follows from it.
 import storage
 import extra/undo
+import widgets/dialog
 import widgets/toasts
 import ../rules/forecast { forecast_for }
 import ../rules/globe { Tile }
@@ -70,7 +71,25 @@ pub fn end_slide() {
   if @before_slide.take() is some(before) and before != @world { @history.record(before) }
 }
 
-pub fn start_over() { change(world => world = World(world.level)) }
+// A puzzle is quickly built again, and the player's own world may not be.
+pub action start_over() {
+  skip if running
+
+  level = @world.level
+  if level != :sandbox or await may_clear_own_world() { reset(level) }
+}
+
+fn may_clear_own_world() -> Bool {
+  await dialog.confirm(
+    "Clear your own world?",
+    detail: "Its pieces, rings, tilt and camp all go back to the start.",
+    accept: "Clear it",
+    decline: "Keep it",
+    is_destructive: true,
+  )
+}
+
+fn reset(level: Level) { change(world => world = World(level)) }
 
 pub fn undo() {
   end_slide()
