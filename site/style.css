@@ -118,6 +118,9 @@ main {
   .left-rail { top: 3.9rem; left: 1rem; max-height: calc(100% - 4.9rem) }
   .right-rail { top: 1rem; right: 1rem; max-height: calc(100% - 2rem) }
 
+  /* A notice may stay, so it's no wider than a rail, and keeps off the dock. */
+  .toasts { max-width: 300px }
+
   .dock {
     position: absolute;
     bottom: 1rem;

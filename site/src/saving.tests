@@ -1,6 +1,7 @@
 // Choosing worlds, and coming back to them.
 import test_tabs { BrowserTab, css, open_tab, wait }
 import ./player { Player, open_game, open_level }
+import ./rules/levels { first_camp }
 
 with test_tabs
 
@@ -78,4 +79,62 @@ test "the game goes on when what's saved is damaged, or nothing can be saved" {
   player.tap(27)
   player.tap(5)
   expect tab.is_visible("The circuit is unbroken.")
+}
+
+const notice = "Your saved worlds couldn't be read, so the game has started afresh."
+
+fn open_with_save(text: Str) -> BrowserTab {
+  tab = open_game()
+  tab.store(:local, "progress", text, is_heard: false)
+  tab.reload()
+  tab
+}
+
+test "a save that can't be read is announced, and the game is played under the notice" {
+  set_time_limit(120s)
+  tab = open_with_save(`{"level": "pluto"}`)
+  expect tab.texts(css(".quest h2")) == ["Dewdrop"] and tab.is_visible(notice)
+  expect not tab.bounding_box(css(".toast")).overlaps(tab.bounding_box(css(".dock")))
+  wait(1m)
+  var player = Player(tab)
+  player.tap(27)
+
+  // Each of these is refused in a notice of its own.
+  for _ in 0..4 { player.tap(first_camp(:dewdrop)) }
+  expect tab.is_visible(notice)
+  tab.reload()
+  expect tab.is_visible("1 piece used. Par is 2.") and not tab.is_visible(notice)
+}
+
+test "however the save is damaged, the notice shows once, until it's dismissed" {
+  set_time_limit(120s)
+  tab = open_with_save(
+    each(
+      "",
+      "null",
+      `{"level": "kiln", "desi`,
+      `{"designs": [["kiln", {"placed": [[192, "sea"]], "rings": [], "tilt": 16, "camp": 52}]]}`,
+    )
+  )
+  _ = open_level(tab, :halo)
+  expect tab.is_visible(notice) and tab.count(css(".toast")) == 1
+  tab.click("Dismiss")
+  tab.click("Add the inner ring")
+  wait(1s)
+  expect not tab.is_visible(notice)
+}
+
+test "there's no notice on a first visit, or for a save that can be read" {
+  expect not open_game().is_visible(notice)
+  for text in ["\{}", `{"level": "kiln"}`] { expect not open_with_save(text).is_visible(notice) }
+}
+
+test "a save that's damaged while the page is open loses nothing, so there's no notice" {
+  tab = open_with_save(`{"fewest": [["dewdrop", 2]]}`)
+  tab.store(:local, "progress", `{"level": "pluto"}`)
+  wait(1s)
+  expect stars(tab) == "3 of 3 stars" and not tab.is_visible(notice)
+  tab.click("Remove the inner ring")
+  tab.reload()
+  expect stars(tab) == "3 of 3 stars" and not tab.is_visible(notice)
 }

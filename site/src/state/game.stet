@@ -43,6 +43,17 @@ live tilt = @sky.tilt
 live brightness = @sky.brightness
 pub live bare_sky = BareSky(@tilt, @brightness)
 
+// This only looks once. If the save is damaged later, the slot keeps what it last read, so nothing
+// starts afresh.
+task tell_of_unreadable_save {
+  if not @saved.is_unreadable { return }
+  toasts.show(
+    "Your saved worlds couldn't be read, so the game has started afresh.",
+    kind: :warning,
+    duration: 0s,
+  )
+}
+
 pub fn open(level: Level) {
   if level == @world.level { return }
   switch_to(@progress.world(level))
