@@ -138,3 +138,23 @@ test "a save that's damaged while the page is open loses nothing, so there's no 
   tab.reload()
   expect stars(tab) == "3 of 3 stars" and not tab.is_visible(notice)
 }
+
+test "a ring's lean is saved when it's the last move, with the stars that it earned" {
+  set_time_limit(120s)
+  tab = open_game()
+  var player = open_level(tab, :halo)
+  player.tap(61)
+  tab.click("Add the inner ring")
+  tab.type("Lean of the inner ring", "45")
+  tab.reload()
+  expect tab.value("Lean of the inner ring") == "45" and tab.is_visible("The circuit is unbroken.")
+  expect stars(tab) == "3 of 3 stars"
+}
+
+test "the tilt is saved when it's the only move" {
+  tab = open_game()
+  var player = open_level(tab, :sandbox)
+  player.set_tilt(40)
+  tab.reload()
+  expect tab.is_visible("Tilt 40° · Sun 100%")
+}
