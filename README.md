@@ -167,6 +167,8 @@ line here.
 - Everything on the page: the drawing, dragging, pinching, the keys, Undo, saving and two tabs at once.
   The tests read back figures, and pixels of the canvas. One checks that each world shows its own
   climate and progress.
+- That every move is saved. The tests make each kind of move, and after each event of any test, the
+  world that's showing is compared with the one that's saved. They also open damaged saves.
 
 No rule rests on a check at run time.
 

@@ -1,7 +1,9 @@
 // Choosing worlds, and coming back to them.
 import test_tabs { BrowserTab, css, open_tab, wait }
-import ./player { Player, open_game, open_level }
+import ./player { Player, open_game, open_level, saved_world }
+import ./rules/globe { Tile }
 import ./rules/levels { first_camp }
+import ./rules/world { Piece, World }
 
 with test_tabs
 
@@ -157,4 +159,46 @@ test "the tilt is saved when it's the only move" {
   player.set_tilt(40)
   tab.reload()
   expect tab.is_visible("Tilt 40° · Sun 100%")
+}
+
+// A later move would save an earlier one too, so these two read what's stored after each.
+test "each move on the land is saved at once" {
+  set_time_limit(120s)
+  tab = open_game()
+  var player = open_level(tab, :sandbox), world = World(:sandbox)
+  expect saved_world(tab) == world
+  for (tile, piece) in [(27, Piece.sea), (5, :mountain), (26, :village)] {
+    tab.click(css(".tool-{piece.name}"))
+    player.tap(Tile(tile))
+    world.place(Tile(tile), piece)
+    expect saved_world(tab) == world
+  }
+
+  player.tap(26)
+  world.clear(26)
+  expect saved_world(tab) == world
+  tab.click(css(".tool-camp"))
+  player.tap(28)
+  world.move_camp(28)
+  expect saved_world(tab) == world
+}
+
+test "so is each change to a ring, and Start over, Undo and Redo" {
+  tab = open_game()
+  var world = World(:dewdrop)
+  tab.click("Remove the inner ring")
+  world.remove_ring(:inner)
+  expect saved_world(tab) == world
+  tab.click("Add the outer ring")
+  world.set_ring(:outer, 0)
+  expect saved_world(tab) == world
+  tab.type("Lean of the outer ring", "-35")
+  world.set_ring(:outer, -35)
+  expect saved_world(tab) == world
+  tab.click("Start over")
+  expect saved_world(tab) == World(:dewdrop)
+  tab.click("Undo")
+  expect saved_world(tab) == world
+  tab.click("Redo")
+  expect saved_world(tab) == World(:dewdrop)
 }

@@ -20,6 +20,9 @@ pub live progress = @saved.value
 pub var world = @saved.value.world(@saved.value.level)
 pub var tool = Tool.sea
 
+// No move of any kind is left unsaved. Every test of the page checks this after each event.
+tested claim @progress.world(@world.level) == @world
+
 // A slider's drag only joins the history when it ends, since it may end where it began.
 var before_slide: World? = none
 live has_slid = @before_slide is some(before) and before != @world
