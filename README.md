@@ -80,10 +80,10 @@ The brief leaves these open, so they're choices:
 - A tile is north or south of the equator by its center. What a ring takes is counted in the whole
   hours that the climate uses, so a shadow that the samples miss counts as none. That happens at one
   stop of the sliders: at tilt 1°, the inner ring at 0° is called edge on.
-- When the year runs out, the longest wait is blamed. The closed tiles that are nearer home get signs,
-  and so does the tile that the nomads move to after the wait, for what closes it in the season named.
-  The panel's sentence and **Show me** go by the marked tile that's easiest to open, and a tie goes to
-  one that's nearer home.
+- When the year runs out, the longest wait that closed tiles explain is blamed. Those that are nearer
+  home get signs, and so does the tile that the nomads move to after the wait, for what closes it in
+  the season named. The panel's sentence and **Show me** go by the marked tile that's easiest to
+  open, and a tie goes to one that's nearer home.
 - A world's old seas and mountains can't be changed. The sandbox has three rings and no other limit,
   and each puzzle gives a stock of pieces:
 
@@ -139,8 +139,9 @@ line here.
 - Recording a result never loses or worsens an earlier one, and touches no other world. A circuit
   records the fewest pieces so far, and a number of pieces earns the stars given above. Counting the
   pieces, storing the result, looking it up and building a saved world again are only tested.
-- Start over only resets your own world after a question has been answered yes. The question's words,
-  and that its buttons and keys give the right answer, are only tested.
+- The step that clears a world is only taken on your own world after a question has been answered
+  yes. That Start over clears it in no other way, and the question's words, buttons and keys, are
+  only tested.
 
 ## What's only tested
 
@@ -168,7 +169,8 @@ line here.
   The tests read back figures, and pixels of the canvas. One checks that each world shows its own
   climate and progress.
 - That every move is saved. The tests make each kind of move, and after each event of any test, the
-  world that's showing is compared with the one that's saved. They also open damaged saves.
+  world that's showing is compared with the one that's saved. They also open damaged saves, and one
+  that an earlier version wrote.
 
 No rule rests on a check at run time.
 
