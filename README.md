@@ -19,6 +19,10 @@ says why. Slide a ring to lean it. When the circuit is unbroken, press **Set out
 **?** opens the guide and lists the keys. If the planet has turned away from the keys' cursor, the
 next arrow or Enter only brings it to the tile that the planet faces.
 
+**Hint** gives away one part of a solution. If that needs a ring or a piece that you've run out of, it
+says to take one back first. In your own world, **Second camp** pitches or moves the Herons' camp on
+open land, and a tap on that camp removes the band. So does Start over.
+
 Undo lasts until you reload or open another world. **Start over** acts at once in the six puzzles. In
 your own world it asks first, and "Keep it" or Escape changes nothing. One Undo takes it back.
 
@@ -71,6 +75,24 @@ afresh and says so, in a notice that stays until you dismiss it or leave the pag
      add nothing.
 - **The nomads** stay put or take one step as each season comes, and only to adjoining land that's
   mild in that season.
+- **Two bands.** A world may have two, the Larks and the Herons. Each has its own camp, and keeps the
+  rules for a step and a circuit. They may share any tile. The camps are on different tiles, and no
+  piece goes on either.
+- **A fair** is both bands spending the same season on the same village, each in the course of a
+  circuit. A world with two bands is only solved, and only earns stars or "Home again", with a fair.
+- **What you're told of two bands** is the first of these that fits:
+  1. A circuit is broken. Each band has the trail and progress that it would have alone. The sentence,
+     the signs and Show me are for a broken band, which is named. If both are broken, it's the Larks
+     until you choose the Herons.
+  2. A fair is possible: "The bands meet at the fair in SEASON."
+  3. Both could spend a season on one tile that isn't a camp: "They could meet in SEASON. Build a
+     village on the marked tile."
+  4. Otherwise, the two different tiles where they can come nearest in one season are marked: "They
+     never meet. At their nearest, in SEASON, they're N steps apart." Steps are over any ground.
+
+  In 2 to 4, only circuits count. The trails pass through the fair or the marks in that season, and
+  Show me turns to the place and the season. Ties go to the earliest season, then the lowest tile
+  number, the Larks' first.
 
 The brief leaves these open, so they're choices:
 
@@ -100,6 +122,12 @@ The brief leaves these open, so they're choices:
   on a separate model of these rules, found none. Rings count, except on Dewdrop, whose one ring is
   free in any orbit. Par earns three stars, and up to three more pieces earn two.
 - Changing the world, or jumping to another season, ends a walk. The nomads start again from the camp.
+- A band keeps the trail that it would take alone, if that passes the fair or its mark in the season.
+- A choice of band lasts until you reload, open another world or remove the Herons. A walk keeps that
+  band in view, and the other once it has stopped. If two marks are too far apart to be seen at once,
+  Show me turns to that band's.
+- On a walk, a band stops where its trail breaks. The year then stops too, when the other band has
+  gone as far as it can.
 
 ## What's proved
 
