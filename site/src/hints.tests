@@ -29,3 +29,30 @@ test "a hint says when the player's other pieces are in the way" {
   tab.click("Hint")
   expect tab.has_text(css(".outlook"), "something else is in the way")
 }
+
+test "a hint says to take a ring back, and names the right one once that's done" {
+  tab = open_game()
+  _ = open_level(tab, :halo)
+  tab.click("Add the outer ring")
+  tab.click("Hint")
+  expect tab.texts(css(".outlook .hint"))
+    == ["Take a ring back first. One way through needs another, and you have none left."]
+  tab.click("Remove the outer ring")
+  expect tab.texts(css(".outlook .hint")) == ["One way through has the inner ring at 45°."]
+  tab.click("Add the inner ring")
+  expect tab.texts(css(".outlook .hint")) == ["One way through has the inner ring at 45°."]
+}
+
+test "so it does for a piece that has run out" {
+  set_time_limit(120s)
+  tab = open_game()
+  var player = open_level(tab, :kiln)
+  player.tap(27)
+  tab.click(css(".tool-mountain"))
+  for tile in [46, 31, 28, 49, 37, 34] { player.tap(tile) }
+  tab.click("Hint")
+  expect tab.texts(css(".outlook .hint"))
+    == ["Take a mountain back first. The starred tile needs one, and you have none left."]
+  tab.click("Undo")
+  expect tab.texts(css(".outlook .hint")) == ["One way through has a mountain on the starred tile."]
+}

@@ -34,3 +34,13 @@ pub fn next_hint(world: World) -> Hint {
 
   :clear_the_rest
 }
+
+// Whether something has to be taken back before a hint can be followed. A ring that's already in
+// its orbit only needs leaning.
+pub fn Hint.is_out_of_stock(self, world: World) -> Bool {
+  match self {
+    :ring(orbit, _) => not world.sky.rings.has(orbit) and world.rings_left() <= 0
+    :piece(_, piece) => world.left(piece) <= 0
+    :clear_the_rest => false
+  }
+}

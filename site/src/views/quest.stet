@@ -22,7 +22,7 @@ pub view Quest() {
     <div class="outlook" class.whole={game.route.is_circuit} role="status">
       <p class="verdict">{wording.verdict(game.outlook)}</p>
       if hints.showing is some(hint) {
-        <p class="hint">{wording.hint(hint)}</p>
+        <p class="hint">{wording.hint(hint, game.world)}</p>
       } else {
         <p class="muted advice">{wording.advice(game.outlook, game.world.level)}</p>
       }

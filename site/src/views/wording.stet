@@ -7,6 +7,7 @@ import ../rules/shadow { Shadow }
 import ../rules/solutions { Hint }
 import ../rules/terrain { WaterDistance }
 import ../rules/trail { Obstacle }
+import ../rules/world { World }
 
 pub table story_of(level: Level) -> Str {
   :dewdrop => "A kind little world that's only short of water. Dig seas, and the grass will follow."
@@ -94,8 +95,12 @@ fn camp_remedy(obstacle: Obstacle, level: Level) -> Str {
   }
 }
 
-pub fn hint(next: Hint) -> Text {
+pub fn hint(next: Hint, world: World) -> Text {
   match next {
+    :ring(..) if next.is_out_of_stock(world) =>
+      "Take a ring back first. One way through needs another, and you have none left."
+    :piece(_, piece) if next.is_out_of_stock(world) =>
+      "Take a {piece.name} back first. The starred tile needs one, and you have none left."
     :ring(orbit, lean) => "One way through has the {orbit.name} ring at {degrees(lean)}."
     :piece(_, piece) => "One way through has a {piece.name} on the starred tile."
     :clear_the_rest =>

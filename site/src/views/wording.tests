@@ -2,7 +2,6 @@ import ../rules/helpers { climate_in, route_in, true_sentence }
 import ../rules/outlook { outlook_of }
 import ../rules/shadow { BareSky }
 import ../rules/sky { Lean, Orbit, Sky }
-import ../rules/world { World }
 
 fn barrier(obstacle: Obstacle, temperature: Int = 15) -> Barrier {
   Barrier { tile: 0, season: 19, obstacle, temperature }
