@@ -111,7 +111,20 @@ main {
     background: radial-gradient(ellipse at 50% 44%, #1c2350, #10142f 45%, var(--night));
   }
 
-  .masthead { position: absolute; z-index: 1; top: 1rem; left: 1rem; gap: 0.5rem; height: 2.25rem }
+  /* The title has a panel's backing, since a bright ring may pass behind it. */
+  .masthead {
+    position: absolute;
+    z-index: 1;
+    top: 0.6rem;
+    left: 1rem;
+    gap: 0.5rem;
+    height: 2.8rem;
+    padding: 0 0.3rem 0 1rem;
+    border: 1px solid var(--line);
+    border-radius: 16px;
+    background: var(--panel);
+  }
+
   .masthead h1 { margin-right: 0.5rem }
   .first-steps { position: absolute; top: 1.4rem; right: 330px; left: 400px }
   .rail { position: absolute; width: 300px; overflow-y: auto; scrollbar-width: thin }
