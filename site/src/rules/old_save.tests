@@ -49,6 +49,7 @@ test "an old save opens with the same stars, climates and trails" {
   level = each(Level.all)
   progress = json.decode<Progress>(lines.join(""))
   world = progress.world(level)
+  expect world.second_camp is none
   climate = climate_in(world)
   hours = globe.tiles.sum(tile => climate.at(tile).yearly_hours)
   degrees = globe.tiles.sum(tile => climate.at(tile).temperatures.sum())

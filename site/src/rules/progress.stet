@@ -8,7 +8,14 @@ import ./world { Piece, World }
 // Using no more than this many pieces over par earns a second star.
 pub const near_par = 3
 
-pub data Design { placed: Map<Tile, Piece>, rings: Map<Orbit, Lean>, tilt: Tilt, camp: Tile }
+pub data Design {
+  placed: Map<Tile, Piece>,
+  rings: Map<Orbit, Lean>,
+  tilt: Tilt,
+  camp: Tile,
+  second_camp: Tile? = none,
+}
+
 pub Design is Json
 
 // `fewest` has the fewest pieces with which each level has had a circuit.
@@ -45,6 +52,7 @@ pub fn Progress.record(edit self, world: World, has_circuit: Bool) {
     rings: world.sky.rings,
     tilt: world.sky.tilt,
     camp: world.camp,
+    second_camp: world.second_camp,
   }
 
   if has_circuit {
@@ -61,6 +69,10 @@ pub fn Progress.world(self, level: Level) -> World {
   for orbit in Orbit.all { restored.remove_ring(orbit) }
   _ = restored.set_tilt(design.tilt) catch _ {}
   _ = restored.move_camp(design.camp) catch _ {}
+  if design.second_camp is some(tile) {
+    _ = restored.pitch_second_camp(tile) catch _ {}
+  }
+
   for orbit, lean in design.rings {
     _ = restored.set_ring(orbit, lean) catch _ {}
   }

@@ -7,6 +7,8 @@ type Move =
   | unring(Orbit)
   | tilt(Tilt)
   | camp(Tile)
+  | second_camp(Tile)
+  | no_second_camp
 
 fn play(edit world: World, move: Move) {
   match move {
@@ -16,6 +18,8 @@ fn play(edit world: World, move: Move) {
     :unring(orbit) => world.remove_ring(orbit)
     :tilt(tilt) => world.set_tilt(tilt)
     :camp(tile) => world.move_camp(tile)
+    :second_camp(tile) => world.pitch_second_camp(tile)
+    :no_second_camp => world.remove_second_camp()
   }
 }
 
@@ -27,6 +31,22 @@ test "any world comes back as it was saved" (level: Level, moves: List<Move>) {
 
   progress.record(world, false)
   expect json.decode<Progress>(json.encode(progress)).world(level) == world
+}
+
+test "the Herons come back on the tile where the Larks' camp first stood" {
+  var world = World(:sandbox), progress = Progress {}
+  world.move_camp(7)
+  world.pitch_second_camp(52)
+  progress.record(world, false)
+  expect json.decode<Progress>(json.encode(progress)).world(:sandbox) == world
+}
+
+test "a design can't bring the Herons to a puzzle, or onto the Larks' camp" {
+  var progress = Progress {}
+  design = Design { placed: Map(), rings: Map(), tilt: 22, camp: 7, second_camp: 7 }
+  level = each(Level.halo, :sandbox)
+  progress.designs[level] = design
+  expect progress.world(level).second_camp is none
 }
 
 test "a design that cheats comes back within the rules" {

@@ -21,6 +21,8 @@ test "each refusal says why" {
   expect world.set_ring(:outer, 0) fails Refusal.none_left
   expect world.set_tilt(5) fails Refusal.fixed_by_level
   expect world.move_camp(tile_at(40.0, 90.0)) fails Refusal.fixed_by_level
+  expect world.pitch_second_camp(tile_at(40.0, 90.0)) fails Refusal.fixed_by_level
+  expect world.remove_second_camp() fails Refusal.fixed_by_level
 }
 
 test "the last ring can still be leaned" {
@@ -37,6 +39,21 @@ test "in the sandbox, the camp moves to any open land" {
   expect world.move_camp(3) fails Refusal.not_open
   world.move_camp(4)
   expect world.camp == 4
+}
+
+test "the second camp needs open land of its own, and keeps pieces and the first camp off it" {
+  var world = World(:sandbox)
+  world.place(127, :mountain)
+  world.place(130, :village)
+  world.pitch_second_camp(133)
+  expect world.place(133, :sea) fails Refusal.camp_is_there
+  expect world.move_camp(133) fails Refusal.other_camp_is_there
+  expect world.pitch_second_camp(52) fails Refusal.other_camp_is_there
+  expect world.pitch_second_camp(127) fails Refusal.not_open
+  expect world.pitch_second_camp(130) fails Refusal.not_open
+  expect world.second_camp == 133
+  world.remove_second_camp()
+  world.place(133, :sea)
 }
 
 test "each piece and added ring counts once, and Dewdrop's ring not at all" {

@@ -29,6 +29,7 @@ pub fn Tool.apply(self, edit world: World, tile: Tile) {
 pub table explain(refusal: Refusal) -> Str {
   :old_ground     => "That was here before you, and it stays."
   :camp_is_there  => "The nomads' camp is there."
+  :other_camp_is_there => "The other band's camp is there."
   :none_left      => "You have none left. Choose one that you placed, to take it back."
   :not_open       => "The camp needs open land."
   :fixed_by_level => "That can only be changed in your own world."
