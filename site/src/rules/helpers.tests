@@ -3,7 +3,7 @@ import ./solutions { solution }
 import ./scouts { Route }
 import ./world { World }
 import ./climate { Climate }
-import ./sky { Orbit, Sky }
+import ./sky { Lean, Orbit, Sky, Tilt }
 import ./sunlight { Sunlight }
 import ./globe { Tile, tile_count }
 import ./sphere
@@ -66,3 +66,31 @@ pub fn true_sentence(sky: Sky, orbit: Orbit) -> Str {
   if (taken - in_summer) * 3 >= taken * 2 { return "It mostly shades the winter." }
   "It shades both summer and winter."
 }
+
+// The player's own world, with the Larks' camp on 52 and the Herons' where it's said.
+pub fn with_herons(
+  camp: Tile,
+  tilt: Tilt,
+  inner_ring: Lean? = none,
+  seas: [Tile] = [],
+  mountains: [Tile] = [],
+  villages: [Tile] = [],
+) -> World {
+  var world = World(:sandbox)
+  world.set_tilt(tilt)
+  world.pitch_second_camp(camp)
+  if inner_ring is some(lean) { world.set_ring(:inner, lean) }
+  for tile in seas { world.place(tile, :sea) }
+  for tile in mountains { world.place(tile, :mountain) }
+  for tile in villages { world.place(tile, :village) }
+  world
+}
+
+// Both circuits are unbroken, and could meet on 130 in Deep Snow.
+pub fn nearly_a_fair(villages: [Tile] = []) -> World {
+  seas: List<Tile> = [0, 7, 82, 148, 152, 164, 174]
+  with_herons(133, 24, inner_ring: 45, seas: seas, mountains: [127], villages: villages)
+}
+
+// Both circuits are unbroken, and they come within four steps in Blossom.
+pub fn kept_apart() -> World { with_herons(154, 24, seas: [0, 22, 175, 182, 186]) }

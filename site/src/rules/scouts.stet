@@ -12,7 +12,7 @@ const degrees_lost_by_a_wait = 25
 pub data Route { trail: Trail, is_circuit: Bool }
 
 // The best trail to each tile, among those that last a certain number of seasons.
-type Frontier = List<Trail?> where it.size == tile_count
+pub type Frontier = List<Trail?> where it.size == tile_count
 
 // An unbroken circuit if there is one, and otherwise the most promising trail.
 pub fn find_route(climate: Climate, camp: Tile) -> Route {
@@ -25,10 +25,7 @@ pub fn find_route(climate: Climate, camp: Tile) -> Route {
   claim goes_as_far_as_it_can(climate, camp, result.trail)
 
   var hopeful = Trail.from(camp)
-  var frontier: Frontier = List.filled_by(tile_count, tile => {
-    if tile == camp { Trail.from(camp) } else { none }
-  })
-
+  var frontier: Frontier = first_frontier(camp)
   for season in 0..season_count {
     // No walk of this many seasons beats the frontier, which is why no circuit can be missed.
     invariant is_frontier(climate, camp, frontier, season)
@@ -43,6 +40,20 @@ pub fn find_route(climate: Climate, camp: Tile) -> Route {
   }
 
   Route { trail: carried_on(climate, camp, hopeful), is_circuit: false }
+}
+
+// The frontier after each number of seasons, from none to a whole year's.
+pub fn frontiers(climate: Climate, camp: Tile) -> List<Frontier> {
+  claim result.size == season_count + 1
+  claim every length in 0..=season_count { is_frontier(climate, camp, result[length], length) }
+
+  var found: List<Frontier> = [first_frontier(camp)]
+  for season in 0..season_count { found.push(advanced(climate, camp, found[season], season)) }
+  found
+}
+
+fn first_frontier(camp: Tile) -> Frontier {
+  List.filled_by(tile_count, tile => if tile == camp { Trail.from(camp) } else { none })
 }
 
 // How far a trail's end is from closing the circuit, in degrees.
@@ -72,7 +83,7 @@ spec fn goes_as_far_as_it_can(climate: Climate, camp: Tile, trail: Trail) -> Boo
   }
 }
 
-spec fn is_frontier(climate: Climate, camp: Tile, frontier: Frontier, length: Int) -> Bool {
+pub spec fn is_frontier(climate: Climate, camp: Tile, frontier: Frontier, length: Int) -> Bool {
   every tile: Tile { is_best(climate, camp, frontier[tile], tile, length) }
 }
 
