@@ -12,6 +12,7 @@ const centers: List<Point> = goldberg.centers()
 const adjoining: List<List<Tile>> = tiles.map(find_neighbors)
 const outlines: List<List<Point>> = tiles.map(find_corners)
 const longitudes: List<Longitude> = tiles.map(find_longitude)
+const step_counts: List<List<Size>> = tiles.map(count_steps)
 
 type Longitude = Int where -180 <= it <= 180
 
@@ -34,6 +35,9 @@ pub fn degrees_east(from: Tile, to: Tile) -> Int {
 
   (longitudes[to] - longitudes[from] + 540) % 360 - 180
 }
+
+// The fewest steps from one tile to another, over any ground.
+pub fn steps_between(from: Tile, to: Tile) -> Size { step_counts[from][to] }
 
 pub fn nearest_tile(point: Point) -> Tile {
   tiles.max_by(tile => centers[tile].dot(point)) else panic("the globe has no tiles")
@@ -59,6 +63,20 @@ fn find_corners(tile: Tile) -> List<Point> {
 
 fn find_longitude(tile: Tile) -> Longitude {
   sphere.longitude(centers[tile]).round().to_int_clamped(-180, 180)
+}
+
+fn count_steps(start: Tile) -> List<Size> {
+  var counts = List<Size>.filled(tile_count, 0), waiting = Deque<Tile>()
+  waiting.push_back(start)
+  while waiting.pop_front() is some(tile) {
+    for other in adjoining[tile] {
+      if other == start or counts[other] > 0 { continue }
+      counts[other] = counts[tile] + 1
+      waiting.push_back(other)
+    }
+  }
+
+  counts
 }
 
 // There's just one globe, so the build checks every tile of it, and the proof needs these answers.

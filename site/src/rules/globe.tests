@@ -57,3 +57,13 @@ test "steps north, south, east and west can reach every tile" {
 
   expect seen.size == tile_count
 }
+
+test "a tile is no steps from itself, and one more from any other than its nearest neighbor is" {
+  for from in tiles {
+    for to in tiles {
+      nearest =
+        neighbors(from).map(next => steps_between(next, to)).min() else panic("no neighbors")
+      expect steps_between(from, to) == (if from == to { 0 } else { nearest + 1 })
+    }
+  }
+}

@@ -1,0 +1,45 @@
+import ./helpers { climate_in, kept_apart, nearly_a_fair, with_herons }
+import ./world { Piece, World }
+
+fn meeting_in(world: World) -> Meeting {
+  climate = climate_in(world)
+  second_camp = world.second_camp else panic("there's one band")
+  best_meeting(Circuits(climate, world.camp), Circuits(climate, second_camp))
+}
+
+fn summary(world: World) -> Text {
+  found = meeting_in(world)
+  "{found.prospect.name} in {calendar.name(found.season)}, on {found.larks} and {found.herons}"
+}
+
+test "a village that only one band can reach changes nothing, and one where both can is a fair" {
+  expect summary(nearly_a_fair()) == "needs_village in Deep Snow, on 130 and 130"
+  expect summary(nearly_a_fair(villages: [106])) == "needs_village in Deep Snow, on 130 and 130"
+  expect summary(nearly_a_fair(villages: [130])) == "fair in Deep Snow, on 130 and 130"
+}
+
+// Each band can pass through the village on 115.
+fn crossing_paths() -> World {
+  with_herons(133, 30, inner_ring: 0, seas: [1, 22, 88], mountains: [70, 112], villages: [115])
+}
+
+test "a fair needs one season for both, and goes to the earliest, and then the lowest tile" {
+  var world = crossing_paths()
+  for camp in [52, 133] {
+    circuits = Circuits(climate_in(world), camp)
+    expect seasons.any(season => circuits.reach(season, 115))
+  }
+
+  expect summary(world) == "needs_village in Blossom, on 94 and 94"
+  world.place(100, :village)
+  expect summary(world) == "fair in First Frost, on 100 and 100"
+  world.place(7, :village)
+  expect summary(world) == "fair in High Sun, on 7 and 7"
+  world.place(4, :village)
+  expect summary(world) == "fair in High Sun, on 4 and 4"
+}
+
+test "bands that never meet are placed where they come nearest" {
+  expect summary(kept_apart()) == "apart in Blossom, on 46 and 145"
+  expect meeting_in(kept_apart()).steps() == 4
+}
