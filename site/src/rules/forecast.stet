@@ -1,12 +1,25 @@
-// Goes from the player's world to its climate and the nomads' route.
+// Goes from the player's world to its climate, each band's route, and where two bands meet.
+import ./calendar { Season }
+import ./circuits { Circuits }
 import ./climate { Climate, is_climate_of }
 import ./globe { Tile }
+import ./meeting { Meeting, best_meeting }
 import ./scouts { Route, find_route }
 import ./sunlight { Sunlight }
 import ./trail { is_circuit, is_walk }
 import ./world { World }
 
-pub data Forecast { climate: Climate, route: Route }
+// `second_route` is the Herons'. There's a meeting when two bands both have a circuit.
+pub data Forecast {
+  climate: Climate,
+  route: Route,
+  second_route: Route? = none,
+  meeting: Meeting? = none,
+}
+
+pub fn Forecast.is_solved(self) -> Bool {
+  if @second_route is none { @route.is_circuit } else { @meeting?.prospect == :fair }
+}
 
 // Sunlight is slow to work out, so the caller passes what it last had. That's only used if it's of
 // this world's sky.
@@ -36,5 +49,25 @@ pub fn forecast_for(world: World, known: Sunlight) -> Forecast {
 
   sunlight = if known.sky == world.sky { known } else { Sunlight.under(world.sky) }
   climate = Climate.of(world.terrain(), sunlight)
-  Forecast { climate, route: find_route(climate, world.camp) }
+  route = find_route(climate, world.camp)
+  second_camp = world.second_camp else return Forecast { climate, route }
+  second_route = find_route(climate, second_camp)
+  if not route.is_circuit or not second_route.is_circuit {
+    return Forecast { climate, route, second_route }
+  }
+
+  (larks, herons) = (Circuits(climate, world.camp), Circuits(climate, second_camp))
+  meeting = best_meeting(larks, herons)
+  Forecast {
+    climate,
+    route: by_way_of(route, larks, meeting.season, meeting.larks),
+    second_route: by_way_of(second_route, herons, meeting.season, meeting.herons),
+    meeting,
+  }
+}
+
+// A band only leaves the trail that it would take alone if that misses the meeting.
+fn by_way_of(alone: Route, circuits: Circuits, season: Season, tile: Tile) -> Route {
+  if alone.trail.stops[season + 1] == tile { return alone }
+  Route { trail: circuits.through(season, tile), is_circuit: true }
 }

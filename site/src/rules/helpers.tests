@@ -1,3 +1,4 @@
+import ./forecast { Forecast, forecast_for }
 import ./levels { Level }
 import ./solutions { solution }
 import ./scouts { Route }
@@ -34,6 +35,8 @@ pub fn gentle_climate(pieces: [(Tile, Ground)]) -> Climate {
 pub fn climate_in(world: World) -> Climate {
   Climate.of(world.terrain(), Sunlight.under(world.sky))
 }
+
+pub fn forecast_in(world: World) -> Forecast { forecast_for(world, Sunlight.under(world.sky)) }
 
 pub fn route_in(world: World) -> Route { scouts.find_route(climate_in(world), world.camp) }
 
@@ -90,6 +93,11 @@ pub fn with_herons(
 pub fn nearly_a_fair(villages: [Tile] = []) -> World {
   seas: List<Tile> = [0, 7, 82, 148, 152, 164, 174]
   with_herons(133, 24, inner_ring: 45, seas: seas, mountains: [127], villages: villages)
+}
+
+// Each band can pass through the village on 115, but never in the same season.
+pub fn crossing_paths() -> World {
+  with_herons(133, 30, inner_ring: 0, seas: [1, 22, 88], mountains: [70, 112], villages: [115])
 }
 
 // Both circuits are unbroken, and they come within four steps in Blossom.

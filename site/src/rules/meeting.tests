@@ -1,5 +1,5 @@
-import ./helpers { climate_in, kept_apart, nearly_a_fair, with_herons }
-import ./world { Piece, World }
+import ./helpers { climate_in, crossing_paths, kept_apart, nearly_a_fair }
+import ./world { World }
 
 fn meeting_in(world: World) -> Meeting {
   climate = climate_in(world)
@@ -16,11 +16,6 @@ test "a village that only one band can reach changes nothing, and one where both
   expect summary(nearly_a_fair()) == "needs_village in Deep Snow, on 130 and 130"
   expect summary(nearly_a_fair(villages: [106])) == "needs_village in Deep Snow, on 130 and 130"
   expect summary(nearly_a_fair(villages: [130])) == "fair in Deep Snow, on 130 and 130"
-}
-
-// Each band can pass through the village on 115.
-fn crossing_paths() -> World {
-  with_herons(133, 30, inner_ring: 0, seas: [1, 22, 88], mountains: [70, 112], villages: [115])
 }
 
 test "a fair needs one season for both, and goes to the earliest, and then the lowest tile" {
