@@ -9,6 +9,7 @@
   --panel: rgb(20 25 54 / 0.86);
   --line: rgb(170 185 255 / 0.16);
   --gold: #ffd479;
+  --heron: #9be7ff;
   --cold: #7fb8f5;
   --mild: #86d871;
   --hot: #f58f5e;

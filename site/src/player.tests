@@ -5,7 +5,7 @@ import vectors { vec2 }
 import ./picture/camera { Camera, Frame, Pixel, facing, opening_view }
 import ./rules/globe { Tile }
 import ./rules/levels { Level }
-import ./rules/helpers { route_in }
+import ./rules/helpers { forecast_in }
 import ./rules/progress { Progress }
 import ./rules/world { World }
 
@@ -28,6 +28,17 @@ pub fn open_level(tab: BrowserTab, level: Level) -> Player {
   Player(tab, level: level)
 }
 
+// Opens the game with this world saved, and showing.
+pub fn open_world(world: World) -> Player {
+  var progress = Progress {}
+  progress.record(world, false)
+  tab = open_game()
+  tab.store(:local, "progress", json.encode(progress), is_heard: false)
+  tab.reload()
+  wait(1s)
+  Player.looking_at(tab, world)
+}
+
 pub fn saved_world(tab: BrowserTab) -> World {
   saved = json.decode<Progress>(tab.stored(:local, "progress") else "\{}")
   saved.world(saved.level)
@@ -38,8 +49,12 @@ pub type Player { pub readonly tab: BrowserTab, camera: Camera, frame: Frame }
 
 // The level must have just been opened.
 pub fn Player.new(tab: BrowserTab, level: Level = :dewdrop) -> Player {
-  frame = Frame { width: 1280.0, height: 800.0, roll: F64(level.tilt) / 2.0 }
-  Player { tab, camera: opening_view(route_in(World(level)).trail), frame }
+  Player.looking_at(tab, World(level))
+}
+
+fn Player.looking_at(tab: BrowserTab, world: World) -> Player {
+  frame = Frame { width: 1280.0, height: 800.0, roll: F64(world.sky.tilt) / 2.0 }
+  Player { tab, camera: opening_view(forecast_in(world).featured(:larks).route.trail), frame }
 }
 
 // Drags the globe round until the tile is well in view, and returns where it is.

@@ -7,7 +7,7 @@ import ./meeting { Meeting, best_meeting }
 import ./scouts { Route, find_route }
 import ./sunlight { Sunlight }
 import ./trail { is_circuit, is_walk }
-import ./world { World }
+import ./world { Band, World }
 
 // `second_route` is the Herons'. There's a meeting when two bands both have a circuit.
 pub data Forecast {
@@ -19,6 +19,24 @@ pub data Forecast {
 
 pub fn Forecast.is_solved(self) -> Bool {
   if @second_route is none { @route.is_circuit } else { @meeting?.prospect == :fair }
+}
+
+pub data Journey { key band: Band, route: Route }
+
+pub fn Forecast.journeys(self) -> List<Journey> {
+  larks = Journey { band: :larks, route: @route }
+  [larks, Journey { band: :herons, route: @second_route else return [larks] }]
+}
+
+// The journey that the player is told about. A broken one comes before the band that they chose.
+pub fn Forecast.featured(self, chosen: Band) -> Journey {
+  larks = Journey { band: :larks, route: @route }
+  herons = Journey { band: :herons, route: @second_route else return larks }
+  if larks.route.is_circuit != herons.route.is_circuit {
+    return if larks.route.is_circuit { herons } else { larks }
+  }
+
+  if chosen == :larks { larks } else { herons }
 }
 
 // Sunlight is slow to work out, so the caller passes what it last had. That's only used if it's of

@@ -3,6 +3,7 @@ import ./calendar { Season, season_count, seasons }
 import ./circuits { Circuits, can_spend }
 import ./climate { Climate }
 import ./globe { Tile, steps_between, tiles }
+import ./world { Band }
 
 // The best comes first.
 pub type Prospect = fair | needs_village | apart
@@ -11,6 +12,8 @@ pub type Prospect = fair | needs_village | apart
 pub data Meeting { prospect: Prospect, season: Season, larks: Tile, herons: Tile }
 
 pub fn Meeting.steps(self) -> Size { steps_between(@larks, @herons) }
+
+pub fn Meeting.tile_of(self, band: Band) -> Tile { if band == :larks { @larks } else { @herons } }
 
 // Both bands must have a circuit.
 pub fn best_meeting(larks: Circuits, herons: Circuits) -> Meeting {

@@ -18,7 +18,7 @@ pub data Design {
 
 pub Design is Json
 
-// `fewest` has the fewest pieces with which each level has had a circuit.
+// `fewest` has the fewest pieces with which each level has been solved.
 pub data Progress {
   level: Level = :dewdrop,
   designs: Map<Level, Design> = Map(),
@@ -27,13 +27,13 @@ pub data Progress {
 
 pub Progress is Json
 
-pub fn Progress.record(edit self, world: World, has_circuit: Bool) {
+pub fn Progress.record(edit self, world: World, is_solved: Bool) {
   // A result that has been earned is never lost or made worse.
   claim every level, before in old @fewest { @fewest.get(level) is some(now) and now <= before }
-  claim has_circuit or identical(@fewest, old @fewest)
+  claim is_solved or identical(@fewest, old @fewest)
 
-  // A circuit earns the result that it deserves, and no better.
-  claim if has_circuit {
+  // A solved world earns the result that it deserves, and no better.
+  claim if is_solved {
     used = world.pieces_used()
     @fewest.get(world.level) == min(used, old @fewest.get(world.level) else used)
   }
@@ -55,7 +55,7 @@ pub fn Progress.record(edit self, world: World, has_circuit: Bool) {
     second_camp: world.second_camp,
   }
 
-  if has_circuit {
+  if is_solved {
     used = world.pieces_used()
     @fewest[world.level] = min(used, @fewest.get(world.level) else used)
   }

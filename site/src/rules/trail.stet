@@ -100,6 +100,8 @@ pub type Trail { pub readonly stops: List<Tile>, pub readonly east: Int, pub rea
 
 pub fn Trail.from(camp: Tile) -> Trail { Trail { stops: [camp], east: 0, moves: 0 } }
 
+pub fn Trail.camp(self) -> Tile { @stops[0] }
+
 pub fn Trail.end(self) -> Tile { @stops[@stops.size - 1] }
 
 // How many seasons the trail lasts.

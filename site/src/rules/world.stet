@@ -14,6 +14,11 @@ pub table Piece | ground: Ground {
 
 pub Piece is Json
 
+pub table Band | label: Str {
+  larks | "Larks"
+  herons | "Herons"
+}
+
 pub type Refusal =
   | old_ground
   | camp_is_there

@@ -17,7 +17,7 @@ var listener = shortcuts.Listener()
 
 live tool_commands = Tool.all
   .filter(tool => tool.is_offered(game.world.level))
-  .map(tool => Command { id: Action.tool(tool), label: tool.label, keys: "{Int(tool) + 1}" })
+  .map(tool => Command { id: Action.tool(tool), label: tool.label, keys: "{tool.digit}" })
 
 pub live commands = @tool_commands + [
   Command { id: Action.undo, label: "Undo", keys: "mod+z" },

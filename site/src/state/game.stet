@@ -6,12 +6,12 @@ import widgets/toasts
 import ../rules/forecast { forecast_for }
 import ../rules/globe { Tile }
 import ../rules/levels { Level }
-import ../rules/outlook { outlook_of, percent_done }
+import ../rules/outlook { outlook_of }
 import ../rules/progress { Progress }
 import ../rules/shadow { BareSky }
 import ../rules/sky { Lean, Orbit, Tilt }
 import ../rules/sunlight { Sunlight }
-import ../rules/world { Refusal, World }
+import ../rules/world { Band, Refusal, World }
 import ./tools { Tool, explain }
 
 live saved = storage.slot("progress", Progress {}, on.outside_change: take_up_other_tabs_work())
@@ -37,9 +37,17 @@ live sky = @world.sky
 live sunlight = Sunlight.under(@sky)
 live forecast = forecast_for(@world, @sunlight)
 pub live climate = @forecast.climate
-pub live route = @forecast.route
-pub live outlook = outlook_of(@climate, @world.camp, @route)
-pub live percent = percent_done(@route, @world.camp)
+pub live journeys = @forecast.journeys()
+pub live meeting = @forecast.meeting
+pub live is_solved = @forecast.is_solved()
+pub live has_two_bands = @world.second_camp is not none
+
+// The panel's sentence, the signs and the camera go by one band at a time.
+var chosen_band = Band.larks
+live featured = @forecast.featured(@chosen_band)
+pub live band = @featured.band
+pub live route = @featured.route
+pub live outlook = outlook_of(@climate, @route.trail.camp(), @route)
 
 // This doesn't follow the rings, so sliding one doesn't work out the others' shadows again.
 live tilt = @sky.tilt
@@ -57,14 +65,23 @@ task tell_of_unreadable_save {
   )
 }
 
+task forget_choice_of_band {
+  restart on @has_two_bands
+
+  @chosen_band = :larks
+}
+
 pub fn open(level: Level) {
   if level == @world.level { return }
   switch_to(@progress.world(level))
   @tool = :sea
+  @chosen_band = :larks
   save()
 }
 
 pub fn choose_tool(chosen: Tool) { @tool = chosen }
+
+pub fn choose_band(chosen: Band) { @chosen_band = chosen }
 
 pub fn use_tool(tile: Tile) {
   held = @tool
@@ -94,9 +111,10 @@ pub action start_over() {
 }
 
 fn may_clear_own_world() -> Bool {
+  farewell = if @has_two_bands { " The Herons leave." } else { "" }
   await dialog.confirm(
     "Clear your own world?",
-    detail: "Its pieces, rings, tilt and camp all go back to the start.",
+    detail: "Its pieces, rings, tilt and camp all go back to the start.{farewell}",
     accept: "Clear it",
     decline: "Keep it",
     is_destructive: true,
@@ -143,8 +161,8 @@ fn switch_to(other: World) {
 }
 
 fn save() {
-  (current, has_circuit) = (@world, @route.is_circuit)
-  @saved.change(it => it.record(current, has_circuit))
+  (current, is_won) = (@world, @is_solved)
+  @saved.change(it => it.record(current, is_won))
 }
 
 // Undo starts afresh, or it would erase what the other tab did.

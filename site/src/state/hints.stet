@@ -7,7 +7,7 @@ import ./viewpoint
 var asked: Hint? = none
 
 // A hint stays until it has been followed, so the player can turn the globe and choose a tool.
-pub live showing = if @asked == next_hint(game.world) and not game.route.is_circuit {
+pub live showing = if @asked == next_hint(game.world) and not game.is_solved {
   @asked
 } else {
   none

@@ -3,12 +3,13 @@ import ../rules/globe { Tile }
 import ../rules/levels { Level }
 import ../rules/world { Piece, Refusal, World, allowance }
 
-pub table Tool | label: Str | piece: Piece? | hint: Str {
-  sea          | "Sea"      | :sea          | "A sea waters the land for two tiles round, or one where it's hot."
-  mountain     | "Mountain" | :mountain     | "A mountain cools the tiles beside it by 5°. Nobody can cross it."
-  village      | "Village"  | :village      | "A village feeds the herds, and warms itself and its neighbors by up to 6°."
-  camp         | "Camp"     | none          | "The camp is where the nomads' year begins and ends."
-  look         | "Look"     | none          | "Choose a tile to see its climate, without changing it."
+pub table Tool | label: Str | digit: Int | piece: Piece? | hint: Str {
+  sea          | "Sea"      | 1 | :sea          | "A sea waters the land for two tiles round, or one where it's hot."
+  mountain     | "Mountain" | 2 | :mountain     | "A mountain cools the tiles beside it by 5°. Nobody can cross it."
+  village      | "Village"  | 3 | :village      | "A village feeds the herds, and warms itself and its neighbors by up to 6°."
+  camp         | "Camp"     | 4 | none          | "The camp is where the nomads' year begins and ends."
+  second_camp  | "Second camp" | 6 | none       | "Pitch or move the Herons' camp. Tap it again, and they leave."
+  look         | "Look"     | 5 | none          | "Choose a tile to see its climate, without changing it."
 }
 
 pub fn Tool.is_offered(self, level: Level) -> Bool {
@@ -19,9 +20,14 @@ pub fn Tool.is_offered(self, level: Level) -> Bool {
   }
 }
 
-// A piece's own tool takes it back again.
+// A piece's own tool takes it back again, and so does the second camp's.
 pub fn Tool.apply(self, edit world: World, tile: Tile) {
   if self == :camp { return world.move_camp(tile) }
+  if self == :second_camp {
+    if world.second_camp == tile { return world.remove_second_camp() }
+    return world.pitch_second_camp(tile)
+  }
+
   piece = @piece else return
   if world.placed.get(tile) == piece { world.clear(tile) } else { world.place(tile, piece) }
 }

@@ -1,5 +1,7 @@
 // The level's aim, how near the player is to it, and what to try next.
 import icons { Icon }
+import ../rules/forecast { Journey }
+import ../rules/outlook { percent_done }
 import ../state/game
 import ../state/hints
 import ../state/viewpoint
@@ -14,22 +16,56 @@ pub view Quest() {
       if game.world.level.par is not none { <Stars count={game.progress.stars(game.world.level)}/> }
     </header>
     <p class="muted story">{wording.story_of(game.world.level)}</p>
-    <p class="aim">"Give the nomads a way east round the world, and home again in a year."</p>
-    <label class="progress">
-      <span><strong>"{game.percent}%"</strong>" of the way round"</span>
-      <progress max="100" value={game.percent}></progress>
-    </label>
-    <div class="outlook" class.whole={game.route.is_circuit} role="status">
-      <p class="verdict">{wording.verdict(game.outlook)}</p>
-      if hints.showing is some(hint) {
-        <p class="hint">{wording.hint(hint, game.world)}</p>
-      } else {
-        <p class="muted advice">{wording.advice(game.outlook, game.world.level)}</p>
-      }
-    </div>
+    if game.has_two_bands {
+      <p class="aim">"Give each band a circuit, and a fair where they meet."</p>
+      <div class="bands" role="group" aria-label="Bands">
+        for journey in game.journeys { <BandButton journey={journey}/> }
+      </div>
+    } else {
+      percent = percent_done(game.route, game.world.camp)
+      <p class="aim">"Give the nomads a way east round the world, and home again in a year."</p>
+      <label class="progress">
+        <span><strong>"{percent}%"</strong>" of the way round"</span>
+        <progress max="100" value={percent}></progress>
+      </label>
+    }
+    <Verdict/>
     if game.world.level.par is some(par) { <Tally par={par}/> }
     <Actions/>
   </section>
+}
+
+// A band whose circuit is whole can't be chosen while the other's needs mending.
+view BandButton(journey: Journey) {
+  percent = percent_done(journey.route, journey.route.trail.camp())
+
+  <button
+    class="plain band progress band-{journey.band.name}"
+    aria-pressed={game.band == journey.band}
+    disabled={journey.route.is_circuit and not game.route.is_circuit}
+    on.click={game.choose_band(journey.band)}
+  >
+    <span>"{journey.band.label} "<strong>"{percent}%"</strong></span>
+    <progress max="100" value={percent} aria-hidden="true"></progress>
+  </button>
+}
+
+view Verdict() {
+  <div class="outlook" class.whole={game.is_solved} role="status">
+    if game.meeting is some(meeting) {
+      <p class="verdict">{wording.meeting_verdict(meeting)}</p>
+    } else {
+      if game.has_two_bands { <p class="whose">"The {game.band.label}' circuit is broken."</p> }
+      <p class="verdict">{wording.verdict(game.outlook)}</p>
+    }
+    if hints.showing is some(hint) {
+      <p class="hint">{wording.hint(hint, game.world)}</p>
+    } else if game.meeting is some(meeting) {
+      <p class="muted advice">{wording.meeting_advice(meeting, game.world)}</p>
+    } else {
+      <p class="muted advice">{wording.advice(game.outlook, game.world.level)}</p>
+    }
+  </div>
 }
 
 view Tally(par: Int) {
@@ -37,7 +73,7 @@ view Tally(par: Int) {
     <p class="muted">
       "{game.world.pieces_used().with_noun("piece", "pieces")} used. Par is {par}."
     </p>
-    if not game.route.is_circuit {
+    if not game.is_solved {
       <button class="link" on.click={hints.ask()}>"Hint"</button>
     }
   </div>
@@ -49,7 +85,7 @@ view Actions() {
       <button on.click={show_the_break()}><Icon name={icons.locate_fixed}/>"Show me"</button>
     }
     <button
-      class.primary={game.route.is_circuit and not walk.is_out}
+      class.primary={game.is_solved and not walk.is_out}
       on.click={if walk.is_out { walk.call_off() } else { walk.set_out() }}
     >
       <Icon name={if walk.is_out { icons.tent } else { icons.footprints }}/>

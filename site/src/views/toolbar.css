@@ -20,6 +20,7 @@
 .tool-mountain { --tint: #cbb8f0 }
 .tool-village { --tint: #ff9d80 }
 .tool-camp { --tint: var(--gold) }
+.tool-second_camp { --tint: var(--heron) }
 .tool :global(svg) { color: var(--tint) }
 .tool:hover { background: rgb(255 255 255 / 0.06) }
 
@@ -39,6 +40,13 @@
 
 .hint { grid-column: 1 / -1; font-size: 0.85rem }
 
+/* The sandbox's six tools fill a row. */
+@container (width > 575px) {
+  .tools:has(.tool-second_camp) { grid-column: 1 / -1 }
+  .tools:has(.tool-second_camp) .tool { flex: auto; justify-content: center; padding-inline: 0 }
+  .tools:has(.tool-second_camp) ~ .hint { grid-area: 2 / 1 }
+}
+
 /* In a narrow dock the tools have a row to themselves, with each name under its icon. */
 @container (max-width: 575px) {
   .tools { grid-column: 1 / -1 }
@@ -51,8 +59,11 @@
     justify-content: center;
     padding: 0.3rem 0;
     font-size: 0.75rem;
+    text-align: center;
+    white-space: normal;
   }
 
+  .tool-second_camp { line-height: 1 }
   .tool :global(svg) { width: 1.15rem; height: 1.15rem }
   .left { position: absolute; top: -0.4rem; right: -0.2rem }
   .hint { grid-area: 2 / 1; font-size: 0.78rem }

@@ -9,6 +9,7 @@ table icon_of(tool: Tool) -> Drawing {
   :mountain => icons.mountain_snow
   :village  => icons.house
   :camp     => icons.tent
+  :second_camp => icons.tent_tree
   :look     => icons.search
 }
 

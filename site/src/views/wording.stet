@@ -2,6 +2,7 @@
 import ../rules/calendar
 import ../rules/climate { Place }
 import ../rules/levels { Level, stock }
+import ../rules/meeting { Meeting }
 import ../rules/outlook { Barrier, Outlook }
 import ../rules/shadow { Shadow }
 import ../rules/solutions { Hint }
@@ -92,6 +93,28 @@ fn camp_remedy(obstacle: Obstacle, level: Level) -> Str {
     :heat => "Shade it with a ring, raise a mountain beside it, or move the camp."
     :cold => "Build a village beside it, or move the camp."
     :sea | :mountain | :ice => "Move the camp."
+  }
+}
+
+pub fn meeting_verdict(meeting: Meeting) -> Text {
+  season = calendar.name(meeting.season)
+  match meeting.prospect {
+    :fair => "The bands meet at the fair in {season}."
+    :needs_village => "They could meet in {season}. Build a village on the marked tile."
+    :apart => {
+      steps = meeting.steps().with_noun("step", "steps")
+      "They never meet. At their nearest, in {season}, they're {steps} apart."
+    }
+  }
+}
+
+pub fn meeting_advice(meeting: Meeting, world: World) -> Str {
+  match meeting.prospect {
+    :fair => "Set out, and watch them gather."
+    :needs_village if world.left(:village) <= 0 =>
+      "You have none left, so take a village back first."
+    :needs_village => "Both circuits are unbroken, and only a fair is missing."
+    :apart => "Open a way between the marked tiles, or draw the trails together elsewhere."
   }
 }
 

@@ -93,3 +93,19 @@ test "so it does at every stop of every ring's slider, in each world" {
     }
   }
 }
+
+test "bands on tiles that touch are 1 step apart" {
+  expect meeting_verdict(Meeting { prospect: :apart, season: 23, larks: 52, herons: 46 })
+    == "They never meet. At their nearest, in Waking, they're 1 step apart."
+}
+
+test "a player who's told to build a village, and has none, is told to take one back" {
+  meeting = Meeting { prospect: :needs_village, season: 3, larks: 46, herons: 46 }
+  var world = World(:candle)
+  for tile in [46, 28, 37, 26, 52, 31] {
+    expect not meeting_advice(meeting, world).contains("take a village back first")
+    world.place(tile, :village)
+  }
+
+  expect meeting_advice(meeting, world).contains("take a village back first")
+}
