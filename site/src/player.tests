@@ -7,6 +7,7 @@ import ./rules/globe { Tile }
 import ./rules/levels { Level }
 import ./rules/helpers { forecast_in }
 import ./rules/progress { Progress }
+import ./rules/sphere
 import ./rules/world { World }
 
 pub const planet = "#planet"
@@ -83,10 +84,20 @@ pub fn Player.set_tilt(edit self, tilt: Int) {
   @frame.roll = F64(tilt) / 2.0
 }
 
+pub fn Player.zoom_right_in(edit self) {
+  for _ in 0..4 { @tab.scroll_by(css(planet), 0.0, -2000.0) }
+  @camera.zoom = 2.0
+}
+
 // Keeps up with a camera that the page has sent to a tile.
 pub fn Player.watch_glide_to(edit self, tile: Tile) {
   wait(1s)
-  @camera = facing(globe.center(tile))
+  @camera = Camera { ..facing(globe.center(tile)), zoom: @camera.zoom }
+}
+
+pub fn Player.watch_glide_between(edit self, first: Tile, second: Tile) {
+  wait(1s)
+  @camera = facing(sphere.between(globe.center(first), globe.center(second), 0.5))
 }
 
 // The hand rests before it lets go, so the globe doesn't coast.

@@ -4,30 +4,44 @@ import math { tau }
 import vectors { vec2 }
 import ../rules/globe { Tile }
 import ../rules/sphere { Point }
+import ../rules/world { Band }
 import ./camera { Pixel, Projection }
 import ./colors { hex }
 import ./models { Cone, draw_cone }
 import ./planet
 import ./shapes { Pen, fill_circle, fill_polygon, stroke_line, stroke_polygon }
-import ./waymarks { gold }
+import ./waymarks { color_of }
 
-pub fn draw_camp(pen: Pen, projection: Projection, camp: Tile, seconds: F64) {
+// The Larks have a round tent and a pennant, and the Herons a square tent and a swallowtail.
+pub fn draw_camp(pen: Pen, projection: Projection, band: Band, camp: Tile, seconds: F64) {
   if projection.nearness(globe.center(camp)) < 0.02 { return }
-  stroke_polygon(pen, planet.outline(projection, camp, 1.003, 0.1), projection.radius * 0.01, gold)
+  color = color_of(band)
+  stroke_polygon(pen, planet.outline(projection, camp, 1.003, 0.1), projection.radius * 0.01, color)
   spot = models.spot_at(projection, globe.center(camp), 1.0)
-  tent = Cone { radius: 0.46, height: 0.85, sides: 7 }
+  tent = Cone { radius: 0.46, height: 0.85, sides: if band == :larks { 7 } else { 4 } }
   draw_cone(pen, spot, tent, hex(0xfff3dc))
-  draw_cone(pen, spot.raised(0.47).scaled(0.45), tent, hex(0xe2533f))
+  draw_cone(
+    pen,
+    spot.raised(0.47).scaled(0.45),
+    tent,
+    hex(if band == :larks { 0xe2533f } else { 0x2f7fd1 }),
+  )
   stroke_line(pen, [spot.at(0.0, 0.0, 0.8), spot.at(0.0, 0.0, 1.35)], spot.unit * 0.05, "#4a3328")
   flutter = 0.05 * (seconds * 4.0).sin()
-  flag = [spot.at(0.0, 0.0, 1.35), spot.at(0.5, 0.0, 1.2 + flutter), spot.at(0.0, 0.0, 1.0)]
-  fill_polygon(pen, flag, gold)
+  fly: List<(F64, F64)> = if band == :larks {
+    [(0.5, 1.2)]
+  } else {
+    [(0.6, 1.35), (0.35, 1.18), (0.6, 1.0)]
+  }
+
+  tips = fly.map(((out, up)) => spot.at(out, 0.0, up + flutter))
+  fill_polygon(pen, [spot.at(0.0, 0.0, 1.0), spot.at(0.0, 0.0, 1.35)] + tips, color)
 }
 
 // Those behind the leader set off a little later in the season.
 data Walker { delay: F64, place: Pixel, cloak: Text? }
 
-const band: List<Walker> = [
+const walkers: List<Walker> = [
   Walker { delay: 0.3, place: vec2(-0.1, -0.3), cloak: none },
   Walker { delay: 0.18, place: vec2(0.36, -0.2), cloak: "#8f6be0" },
   Walker { delay: 0.36, place: vec2(-0.48, -0.02), cloak: "#2f7fd1" },
@@ -47,7 +61,7 @@ pub fn position(stops: [Tile], time: F64) -> Point {
 
 pub fn draw_band(pen: Pen, projection: Projection, stops: [Tile], time: F64) {
   unit = projection.radius * 0.13
-  for walker in band {
+  for walker in walkers {
     point = position(stops, time - walker.delay)
     if projection.nearness(point) < 0.05 { continue }
     bounce = ((time + walker.delay) * 3.0 * tau).sin().abs() * 0.06

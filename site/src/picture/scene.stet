@@ -1,10 +1,14 @@
 // Puts the whole picture together.
 import browser
+import vectors { vec2 }
 import ../rules/calendar { season_at }
+import ../rules/forecast { Journey }
 import ../rules/globe { Tile }
+import ../rules/meeting { Meeting }
 import ../rules/outlook { Barrier }
 import ../rules/sky { Sky }
 import ../rules/sphere
+import ../rules/world { Band }
 import ./camera { Camera, Frame, Projection }
 import ./heavens
 import ./landscape { Landscape }
@@ -26,7 +30,8 @@ pub data Scene {
   sky: Sky,
   time: F64,
   seconds: F64,
-  stops: List<Tile>,
+  journeys: List<Journey>,
+  meeting: Meeting?,
   barriers: List<Barrier>,
   is_band_out: Bool,
   lens: Lens,
@@ -59,7 +64,7 @@ pub fn Scene.draw(self, pen: Pen, veil: Veil, landscape: Landscape) {
   }
 
   if @cursor is some(tile) { waymarks.draw_cursor(pen, ground, tile) }
-  @draw_journey(pen, ground)
+  @draw_journeys(pen, ground)
 }
 
 fn draw_temperatures(pen: Pen, ground: Projection, landscape: Landscape) {
@@ -71,10 +76,33 @@ fn draw_temperatures(pen: Pen, ground: Projection, landscape: Landscape) {
   }
 }
 
-fn Scene.draw_journey(self, pen: Pen, ground: Projection) {
-  waymarks.draw_trail(pen, ground, @stops, season_at(@time), @seconds)
-  nomads.draw_camp(pen, ground, @stops[0], @seconds)
+// The Larks' dashes go on top, so that the Herons' line shows between them where the two cross.
+fn Scene.draw_journeys(self, pen: Pen, ground: Projection) {
+  for journey in reverse @journeys {
+    (band, stops) = (journey.band, journey.route.trail.stops)
+    waymarks.draw_trail(pen, @lane_of(band, ground), band, stops, season_at(@time), @seconds)
+  }
+
+  for journey in @journeys {
+    nomads.draw_camp(pen, ground, journey.band, journey.route.trail.camp(), @seconds)
+  }
+
   for barrier in @barriers { waymarks.draw_barrier(pen, ground, barrier) }
+  if @meeting is some(meeting) and meeting.prospect != :fair {
+    waymarks.draw_marks(pen, ground, meeting)
+  }
+
   if @starred is some(tile) { waymarks.draw_star(pen, ground, tile) }
-  if @is_band_out { nomads.draw_band(pen, ground, @stops, @time) }
+  if not @is_band_out { return }
+  for journey in @journeys {
+    nomads.draw_band(pen, @lane_of(journey.band, ground), journey.route.trail.stops, @time)
+  }
+}
+
+// Two bands may share a tile, so the Larks are drawn a little above its middle, and the Herons
+// below.
+fn Scene.lane_of(self, band: Band, ground: Projection) -> Projection {
+  if @journeys.size == 1 { return ground }
+  offset = max(ground.radius * 0.042, 8.0)
+  Projection { ..ground, middle: ground.middle + vec2(0.0, if band == :larks { -offset } else { offset }) }
 }

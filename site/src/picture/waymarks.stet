@@ -1,38 +1,54 @@
-// What's drawn over the planet to guide the player: the trail, and signs on the tiles that block
-// it.
+// What's drawn over the planet to guide the player: the trails, signs on the tiles that
+// block them, and marks where two bands could meet.
 import browser
 import math { pi, tau }
 import vectors { vec2 }
 import ../rules/globe { Tile }
+import ../rules/meeting { Meeting }
 import ../rules/outlook { Barrier }
 import ../rules/sphere { Point }
+import ../rules/world { Band }
 import ./camera { Pixel, Projection }
 import ./planet
 import ./shapes { Pen, fill_circle, fill_polygon, stroke_line, stroke_polygon }
 
 pub const gold = "#ffd479"
 const ink = "#1b1836"
+const rose = "#ff7ac8"
 const pieces_in_a_step = 4
 const unbroken: List<F64> = []
 
+// These match --gold and --heron in style.css.
+pub fn color_of(band: Band) -> Str {
+  if band == :larks { gold } else { "#9be7ff" }
+}
+
+// The Larks' line is dashed and their stops are round. The Herons' is solid, with square stops.
 // `season` is the one that's showing, and the stop for it is lit.
-pub fn draw_trail(pen: Pen, projection: Projection, stops: [Tile], season: Int, seconds: F64) {
+pub fn draw_trail(
+  pen: Pen,
+  projection: Projection,
+  band: Band,
+  stops: [Tile],
+  season: Int,
+  seconds: F64,
+) {
   width = projection.radius * 0.013
   for stretch in visible_stretches(projection, stops) {
     stroke_line(pen, stretch, width * 2.0, "rgb(27 24 54 / 0.55)")
-    pen.set_line_dash([width * 2.0, width * 2.0])
+    if band == :larks { pen.set_line_dash([width * 2.0, width * 2.0]) }
     pen.line_dash_offset = -seconds * width * 4.0
-    stroke_line(pen, stretch, width, gold)
+    stroke_line(pen, stretch, width, color_of(band))
     pen.set_line_dash(unbroken)
   }
 
   for index, tile in stops {
     is_arrival = index > 0 and tile != stops[index - 1] and tile != stops[0]
-    if is_arrival { draw_stop(pen, projection, tile, index, is_lit: false) }
+    if is_arrival { draw_stop(pen, projection, band, tile, index, is_lit: false) }
   }
 
   if stops.get(season + 1) is some(tile) and tile != stops[0] {
-    draw_stop(pen, projection, tile, season + 1, is_lit: true)
+    draw_stop(pen, projection, band, tile, season + 1, is_lit: true)
   }
 }
 
@@ -60,11 +76,53 @@ pub fn point_along(stops: [Tile], steps: F64) -> Point {
 }
 
 // A stop has the number of the season in which the nomads are there.
-fn draw_stop(pen: Pen, projection: Projection, tile: Tile, number: Int, is_lit: Bool = false) {
+fn draw_stop(
+  pen: Pen,
+  projection: Projection,
+  band: Band,
+  tile: Tile,
+  number: Int,
+  is_lit: Bool = false,
+) {
   (at, radius) = badge(projection, tile) else return
   size = radius * (if is_lit { 0.9 } else { 0.68 })
-  fill_circle(pen, at, size, if is_lit { gold } else { "rgb(27 24 54 / 0.85)" })
-  write(pen, "{number}", at, size * 1.2, if is_lit { ink } else { gold })
+  fill_token(pen, band, at, size, if is_lit { color_of(band) } else { "rgb(27 24 54 / 0.85)" })
+  write(pen, "{number}", at, size * 1.2, if is_lit { ink } else { color_of(band) })
+}
+
+fn fill_token(pen: Pen, band: Band, at: Pixel, size: F64, color: Str) {
+  if band == :larks { return fill_circle(pen, at, size, color) }
+  square = [vec2(-0.9, -0.9), vec2(0.9, -0.9), vec2(0.9, 0.9), vec2(-0.9, 0.9)]
+  fill_polygon(pen, square.map(corner => at + corner * size), color)
+}
+
+// Each mark is an outline, and a pin that stands clear of the stops. The pin shows a house where a
+// village is wanted, and otherwise the band that comes there.
+pub fn draw_marks(pen: Pen, projection: Projection, meeting: Meeting) {
+  for band in Band.all {
+    tile = meeting.tile_of(band)
+    (foot, radius) = badge(projection, tile) else continue
+    edge = planet.outline(projection, tile, 1.003, 0.08)
+    stroke_polygon(pen, edge, radius * 0.55, ink)
+    stroke_polygon(pen, edge, radius * 0.3, rose)
+    at = foot - vec2(0.0, radius * 3.2)
+    point = [vec2(-0.7, 0.85), vec2(0.7, 0.85), vec2(0.0, 1.75)]
+    fill_polygon(pen, point.map(corner => at + corner * radius), rose)
+    fill_circle(pen, at, radius * 1.14, rose)
+    fill_circle(pen, at, radius * 0.96, ink)
+    if meeting.prospect == :apart {
+      fill_token(pen, band, at, radius * 0.55, color_of(band))
+    } else {
+      return draw_house(pen, at, radius)
+    }
+  }
+}
+
+fn draw_house(pen: Pen, at: Pixel, radius: F64) {
+  right = [vec2(0.0, -0.66), vec2(0.64, -0.04), vec2(0.42, -0.04), vec2(0.42, 0.52)]
+  corners = right.map(corner => corner * radius)
+  left = corners.reversed().map(corner => vec2(-corner.x, corner.y))
+  fill_polygon(pen, (corners + left).map(corner => at + corner), "#fff0d6")
 }
 
 pub fn draw_barrier(pen: Pen, projection: Projection, barrier: Barrier) {

@@ -13,7 +13,9 @@ pub data Meeting { prospect: Prospect, season: Season, larks: Tile, herons: Tile
 
 pub fn Meeting.steps(self) -> Size { steps_between(@larks, @herons) }
 
-pub fn Meeting.tile_of(self, band: Band) -> Tile { if band == :larks { @larks } else { @herons } }
+pub fn Meeting.tile_of(self, band: Band) -> Tile {
+  if band == :larks { @larks } else { @herons }
+}
 
 // Both bands must have a circuit.
 pub fn best_meeting(larks: Circuits, herons: Circuits) -> Meeting {

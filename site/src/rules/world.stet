@@ -15,8 +15,8 @@ pub table Piece | ground: Ground {
 pub Piece is Json
 
 pub table Band | label: Str {
-  larks | "Larks"
-  herons | "Herons"
+  larks        | "Larks"
+  herons       | "Herons"
 }
 
 pub type Refusal =

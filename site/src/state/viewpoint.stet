@@ -42,7 +42,7 @@ fn let_go() {
 }
 
 pub fn start_following() {
-  glide_to(game.world.camp)
+  glide_to(game.route.trail.camp())
   @is_following = true
 }
 
@@ -54,6 +54,13 @@ pub fn follow(nomads: Point) {
 pub fn glide_to(tile: Tile) {
   let_go()
   @goal = facing(globe.center(tile))
+}
+
+// Brings two tiles into view, or the first if they're too far apart for that.
+pub fn glide_to_both(first: Tile, second: Tile) {
+  let_go()
+  @goal = facing(sphere.between(globe.center(first), globe.center(second), 0.5))
+  if not destination().shows(first) or not destination().shows(second) { glide_to(first) }
 }
 
 // Where the camera will be once its glide is over. The keys go by this, since they can outrun it.

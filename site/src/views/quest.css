@@ -19,7 +19,7 @@ h2 { font-family: var(--font-heading); font-size: 1.6rem; line-height: 1.1 }
   text-align: start;
 }
 
-.band-herons { --tint: var(--heron); --primary: var(--heron) }
+.band-herons { --tint: var(--heron) }
 .band:disabled { opacity: 1; cursor: default }
 .band span { display: flex; align-items: baseline; justify-content: space-between }
 .band strong { color: var(--tint); font-size: 1.1rem }

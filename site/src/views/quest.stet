@@ -1,6 +1,7 @@
 // The level's aim, how near the player is to it, and what to try next.
 import icons { Icon }
 import ../rules/forecast { Journey }
+import ../rules/meeting { Meeting }
 import ../rules/outlook { percent_done }
 import ../state/game
 import ../state/hints
@@ -55,7 +56,9 @@ view Verdict() {
     if game.meeting is some(meeting) {
       <p class="verdict">{wording.meeting_verdict(meeting)}</p>
     } else {
-      if game.has_two_bands { <p class="whose">"The {game.band.label}' circuit is broken."</p> }
+      if game.has_two_bands {
+        <p class="whose">"The {game.band.label}' circuit is broken."</p>
+      }
       <p class="verdict">{wording.verdict(game.outlook)}</p>
     }
     if hints.showing is some(hint) {
@@ -81,8 +84,14 @@ view Tally(par: Int) {
 
 view Actions() {
   <div class="actions">
-    if not game.route.is_circuit {
-      <button on.click={show_the_break()}><Icon name={icons.locate_fixed}/>"Show me"</button>
+    if not game.route.is_circuit or game.meeting is not none {
+      <button
+        on.click={
+          if game.meeting is some(meeting) { show_meeting(meeting) } else { show_the_break() }
+        }
+      >
+        <Icon name={icons.locate_fixed}/>"Show me"
+      </button>
     }
     <button
       class.primary={game.is_solved and not walk.is_out}
@@ -98,4 +107,10 @@ fn show_the_break() {
   barrier = game.outlook.barriers().first() else return viewpoint.glide_to(game.route.trail.end())
   viewpoint.glide_to(barrier.tile)
   walk.show_season(barrier.season)
+}
+
+fn show_meeting(meeting: Meeting) {
+  other = if game.band == :larks { meeting.herons } else { meeting.larks }
+  viewpoint.glide_to_both(meeting.tile_of(game.band), other)
+  walk.show_season(meeting.season)
 }

@@ -114,7 +114,8 @@ fn current_scene(frame: Frame, seconds: F64) -> Scene {
     sky: game.world.sky,
     time: year.time,
     seconds: if year.is_calm { 0.0 } else { seconds },
-    stops: game.route.trail.stops,
+    journeys: game.journeys,
+    meeting: game.meeting,
     barriers: game.outlook.barriers(),
     is_band_out: walk.is_out,
     lens: survey.lens,

@@ -5,12 +5,12 @@ import ../state/tools { Tool }
 import ./icon_button { IconButton }
 
 table icon_of(tool: Tool) -> Drawing {
-  :sea      => icons.waves
-  :mountain => icons.mountain_snow
-  :village  => icons.house
-  :camp     => icons.tent
+  :sea         => icons.waves
+  :mountain    => icons.mountain_snow
+  :village     => icons.house
+  :camp        => icons.tent
   :second_camp => icons.tent_tree
-  :look     => icons.search
+  :look        => icons.search
 }
 
 pub view Toolbar() {

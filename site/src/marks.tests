@@ -1,0 +1,92 @@
+// Two bands' trails and marks on the planet, and where Show me turns.
+import test_tabs { css }
+import ./player { Player, open_world, planet }
+import ./rules/globe { Tile }
+import ./rules/helpers { kept_apart, nearly_a_fair }
+import ./rules/outlook
+
+with test_tabs
+
+const gold = (0xff, 0xd4, 0x79)
+const pale_blue = (0x9b, 0xe7, 0xff)
+const house = (0xff, 0xf0, 0xd6)
+const drop = (0x6c, 0xc6, 0xf2)
+
+fn rgb(edit player: Player, tile: Tile, right: F64 = 0.0, up: F64 = 0.0) -> (Int, Int, Int) {
+  color = player.color_of(tile, right: right, up: up)
+  (color.r, color.g, color.b)
+}
+
+// A pin's head is about 42 pixels above its tile.
+fn pin(edit player: Player, tile: Tile) -> (Int, Int, Int) { rgb(edit player, tile, up: 42.0) }
+
+// The Larks' stop is 11 pixels above a tile's middle, and the Herons' as far below. This reads
+// beside each one's number.
+fn stops(edit player: Player, tile: Tile) -> List<(Int, Int, Int)> {
+  [rgb(edit player, tile, right: -9.5, up: 11.0), rgb(edit player, tile, right: -9.5, up: -11.0)]
+}
+
+test "Show me turns to where they could meet, which is marked and has both trails on it" {
+  set_time_limit(120s)
+  var player = open_world(nearly_a_fair(villages: each([], [106])))
+  player.tab.click("Show me")
+  player.watch_glide_to(130)
+  expect player.tab.is_visible("Deep Snow") and pin(edit player, 130) == house
+  expect stops(edit player, 130) == [gold, pale_blue]
+
+  // Only a square stop reaches into its corner.
+  expect rgb(edit player, 130, right: 9.5, up: -20.5) == pale_blue
+  expect rgb(edit player, 130, right: 9.5, up: 20.5) != gold
+}
+
+test "bands that never meet each have a mark, on their trail in that season" {
+  set_time_limit(120s)
+  var player = open_world(kept_apart())
+  player.tab.click("Show me")
+  player.watch_glide_between(46, 145)
+  expect player.tab.is_visible("Blossom")
+  expect pin(edit player, 46) == gold and stops(edit player, 46)[0] == gold
+  expect pin(edit player, 145) == pale_blue and stops(edit player, 145)[1] == pale_blue
+}
+
+// Zoomed right in, the planet's room can't take in marks that are five steps apart.
+test "when the marks can't both be seen, Show me turns to the chosen band's" {
+  set_time_limit(120s)
+  var world = kept_apart()
+  world.pitch_second_camp(168)
+  meeting = helpers.forecast_in(world).meeting else panic("a circuit is broken")
+  expect meeting.steps() == 5
+  var player = open_world(world)
+  player.zoom_right_in()
+  for (band, tile, color) in [
+    ("larks", meeting.larks, gold),
+    ("herons", meeting.herons, pale_blue),
+  ] {
+    player.tab.click(css(".band-{band}"))
+    player.tab.click("Show me")
+    player.watch_glide_to(tile)
+    expect rgb(edit player, tile, up: 87.0) == color
+  }
+}
+
+test "the signs and Show me are for the band that's named" {
+  set_time_limit(120s)
+  var world = nearly_a_fair(villages: [130])
+  for tile in [164, 0] { world.clear(tile) }
+  forecast = helpers.forecast_in(world)
+  signs = forecast.journeys().map(journey => {
+    outlook.outlook_of(forecast.climate, journey.route.trail.camp(), journey.route)
+      .barriers()[0].tile
+  })
+
+  var player = open_world(world)
+  player.tab.click("Show me")
+  player.watch_glide_to(signs[0])
+  expect player.tab.is_visible("Hay") and rgb(edit player, signs[0]) == drop
+  expect rgb(edit player, signs[1]) != drop
+  player.tab.click(css(".band-herons"))
+  player.tab.click("Show me")
+  player.watch_glide_to(signs[1])
+  expect player.tab.is_visible("Great Heat") and rgb(edit player, signs[1]) == drop
+  expect rgb(edit player, signs[0]) != drop
+}
