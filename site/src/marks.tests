@@ -90,3 +90,23 @@ test "the signs and Show me are for the band that's named" {
   expect player.tab.is_visible("Great Heat") and rgb(edit player, signs[1]) == drop
   expect rgb(edit player, signs[0]) != drop
 }
+
+// These are the points of the last stretch, if the trail leaves the disc.
+fn points(player: Player, disc: Int, band: Str) -> List<Text> {
+  found = player.tab.attribute(
+    css(".overview figure:nth-child({disc}) .{band} polyline:last-of-type"),
+    "points",
+  )
+  (found else "").split(' ').list().map(point => Text(point))
+}
+
+test "the overview shows both trails from both poles, and they touch at the fair" {
+  player = open_world(nearly_a_fair(villages: [130]))
+  expect player.tab.texts(css(".overview figcaption")) == ["From the north", "From the south"]
+  (larks, herons) = (points(player, 1, "larks"), points(player, 2, "herons"))
+  expect larks.size == 25 and larks[0] == "0.0,51.9" and larks[24] == larks[0]
+  expect herons.size == 25 and herons[24] == herons[0]
+  expect points(player, 2, "larks").has(herons[20])
+    and not points(player, 2, "larks").has(herons[19])
+  expect player.tab.count(css("circle.camp")) == 2 and player.tab.count(css("rect.camp")) == 2
+}

@@ -104,5 +104,8 @@ fn Scene.draw_journeys(self, pen: Pen, ground: Projection) {
 fn Scene.lane_of(self, band: Band, ground: Projection) -> Projection {
   if @journeys.size == 1 { return ground }
   offset = max(ground.radius * 0.042, 8.0)
-  Projection { ..ground, middle: ground.middle + vec2(0.0, if band == :larks { -offset } else { offset }) }
+  Projection {
+    ..ground,
+    middle: ground.middle + vec2(0.0, if band == :larks { -offset } else { offset }),
+  }
 }

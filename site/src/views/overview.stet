@@ -1,27 +1,64 @@
 // The whole trail at once, from above the pole. A click turns the globe to that place.
 import ../picture/polar { flatten, points_of }
+import ../rules/forecast { Journey }
 import ../rules/globe { Tile }
 import ../rules/sphere
 import ../state/game
 import ../state/survey
 import ../state/viewpoint
 
+// Two bands use the whole ball, so they're shown from both poles.
 pub view Overview() {
   live camp = game.world.camp
-  live shown = polar.tiles_shown(@camp)
-  live trail = points_of(game.route.trail.stops.map(globe.center), @camp)
-  live home = flatten(globe.center(@camp), @camp)
 
-  <figure class="overview">
-    <svg viewBox="-100 -100 200 200" role="img" aria-label="The trail, from above the pole">
-      for tile in @shown { <Patch tile={tile} camp={@camp}/> }
-      <polyline class="casing" points={@trail}/>
-      <polyline class="trail" points={@trail}/>
-      <circle class="camp" cx={@home.x} cy={@home.y} r="5"/>
-      <Gaze camp={@camp}/>
+  <div class="overview" class.pair={game.has_two_bands}>
+    <Disc camp={@camp}/>
+    if game.has_two_bands { <Disc camp={polar.mirror_of(@camp)}/> }
+  </div>
+}
+
+view Disc(camp: Tile) {
+  live shown = polar.tiles_shown(camp)
+  live side = if globe.latitude(camp) >= 0.0 { "north" } else { "south" }
+  live label = if game.has_two_bands {
+    "Both trails, from the {@side}"
+  } else {
+    "The trail, from above the pole"
+  }
+
+  <figure>
+    <svg viewBox="-100 -100 200 200" role="img" aria-label={@label}>
+      for tile in @shown { <Patch tile={tile} camp={camp}/> }
+      for journey in game.journeys.reversed() { <Track journey={journey} camp={camp}/> }
+      if game.meeting is some(meeting) {
+        for i, tile in [meeting.larks, meeting.herons] key i {
+          at = flatten(globe.center(tile), camp)
+          <circle class="meeting" cx={at.x} cy={at.y} r="9"/>
+        }
+      }
+      <Gaze camp={camp}/>
     </svg>
-    <figcaption class="muted">"From above the pole"</figcaption>
+    <figcaption class="muted">
+      if game.has_two_bands { "From the {@side}" } else { "From above the pole" }
+    </figcaption>
   </figure>
+}
+
+view Track(journey: Journey, camp: Tile) {
+  live stretches = polar.stretches_shown(journey.route.trail.stops, camp)
+  live home = flatten(globe.center(journey.route.trail.camp()), camp)
+
+  <g class={journey.band.name}>
+    for i, stretch in @stretches key i {
+      points = points_of(stretch.map(globe.center), camp)
+      <polyline class="casing" points={points}/>
+      <polyline class="trail" points={points}/>
+    }
+    match journey.band {
+      :larks => <circle class="camp" cx={@home.x} cy={@home.y} r="5"/>
+      :herons => <rect class="camp" x={@home.x - 6.0} y={@home.y - 6.0} width="12" height="12"/>
+    }
+  </g>
 }
 
 view Patch(tile: Tile, camp: Tile) {

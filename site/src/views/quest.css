@@ -24,6 +24,15 @@ h2 { font-family: var(--font-heading); font-size: 1.6rem; line-height: 1.1 }
 .band span { display: flex; align-items: baseline; justify-content: space-between }
 .band strong { color: var(--tint); font-size: 1.1rem }
 
+.band span:has(.sample) { gap: 0.6rem; align-items: center; margin-top: 0.15rem }
+.band progress { min-width: 0 }
+
+/* A piece of the band's trail, with one of its stops. */
+.sample { position: relative; flex: none; width: 2.2rem; border-top: 2px solid var(--tint) }
+.sample::after { content: ""; position: absolute; top: -6px; width: 10px; height: 10px; background: var(--tint) }
+.band-larks .sample { border-top-style: dashed }
+.band-larks .sample::after { border-radius: 50% }
+
 .band[aria-pressed="true"] {
   border-color: var(--tint);
   background: color-mix(in srgb, var(--tint) 14%, transparent);

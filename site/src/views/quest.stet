@@ -47,7 +47,9 @@ view BandButton(journey: Journey) {
     on.click={game.choose_band(journey.band)}
   >
     <span>"{journey.band.label} "<strong>"{percent}%"</strong></span>
-    <progress max="100" value={percent} aria-hidden="true"></progress>
+    <span aria-hidden="true">
+      <i class="sample"></i><progress max="100" value={percent}></progress>
+    </span>
   </button>
 }
 
