@@ -59,26 +59,34 @@ pub fn position(stops: [Tile], time: F64) -> Point {
   waymarks.point_along(stops, season + ((time - season) / time_on_the_road).clamp(0.0, 1.0))
 }
 
-pub fn draw_band(pen: Pen, projection: Projection, stops: [Tile], time: F64) {
+// A band whose trail has ended stands still there.
+pub fn draw_band(pen: Pen, projection: Projection, band: Band, stops: [Tile], time: F64) {
   unit = projection.radius * 0.13
   for walker in walkers {
     point = position(stops, time - walker.delay)
     if projection.nearness(point) < 0.05 { continue }
-    bounce = ((time + walker.delay) * 3.0 * tau).sin().abs() * 0.06
+    bounce = ((min(time, F64(stops.size - 1)) + walker.delay) * 3.0 * tau).sin().abs() * 0.06
     foot = projection.pixel(point) + (walker.place - vec2(0.0, bounce)) * unit
     if walker.cloak is some(color) {
-      draw_person(pen, foot, unit, color)
+      draw_person(pen, foot, unit, band, color)
     } else {
       draw_goat(pen, foot, unit)
     }
   }
 }
 
-fn draw_person(pen: Pen, foot: Pixel, unit: F64, cloak: Str) {
+// The Herons wear pale cloaks, with a colored edge and a tall hat.
+fn draw_person(pen: Pen, foot: Pixel, unit: F64, band: Band, color: Str) {
+  (cloak, edge) = if band == :larks { (color, "white") } else { (color_of(band), color) }
   body = [vec2(-0.16, 0.0), vec2(0.16, 0.0), vec2(0.05, -0.44), vec2(-0.05, -0.44)]
-  stroke_polygon(pen, body.map(corner => foot + corner * unit), unit * 0.07, "white")
+  stroke_polygon(pen, body.map(corner => foot + corner * unit), unit * 0.07, edge)
   fill_polygon(pen, body.map(corner => foot + corner * unit), cloak)
   fill_circle(pen, foot + vec2(0.0, -0.5) * unit, unit * 0.11, "#f3c9a0")
+  if band == :herons {
+    hat = [vec2(-0.15, -0.54), vec2(0.15, -0.54), vec2(0.0, -0.84)]
+    fill_polygon(pen, hat.map(corner => foot + corner * unit), color)
+  }
+
   stroke_line(
     pen,
     [foot + vec2(0.24, 0.0) * unit, foot + vec2(0.24, -0.6) * unit],

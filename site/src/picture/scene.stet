@@ -95,7 +95,8 @@ fn Scene.draw_journeys(self, pen: Pen, ground: Projection) {
   if @starred is some(tile) { waymarks.draw_star(pen, ground, tile) }
   if not @is_band_out { return }
   for journey in @journeys {
-    nomads.draw_band(pen, @lane_of(journey.band, ground), journey.route.trail.stops, @time)
+    (band, stops) = (journey.band, journey.route.trail.stops)
+    nomads.draw_band(pen, @lane_of(band, ground), band, stops, @time)
   }
 }
 

@@ -1,4 +1,5 @@
-// The nomads' year on the road. They set out from the camp at the new year, and keep to the route.
+// The nomads' year on the road. Each band sets out from its camp at the new year, and keeps to its
+// route.
 import ../rules/calendar { Season, season_count }
 import ./game
 import ./viewpoint
@@ -14,6 +15,16 @@ pub live is_out = @phase != :camped
 
 // This is true from the end of the first year until the player has seen that.
 pub var is_homecoming = false
+
+// The camera keeps with the band that the panel speaks of, except while only the other walks on.
+pub live followed = if @phase == :stranded or year.season < game.route.trail.length() {
+  game.route.trail
+} else {
+  @longest
+}
+
+live longest =
+  game.journeys.map(it => it.route.trail).max_by(it => it.length()) else panic("no band")
 
 // A walk belongs to one route. If the world changed under it, the nomads would have to jump.
 task call_off_on_change {
@@ -48,13 +59,15 @@ pub fn advance(seconds: F64) {
   before = year.time
   year.advance(seconds * haste)
   reached = if year.time < before { F64(season_count) } else { year.time }
-  length = game.route.trail.length()
+  length = @longest.length()
   if reached < F64(length) { return }
+
+  // If either circuit is broken, this one is.
   if not game.route.is_circuit {
     @phase = :stranded
     year.stop_at(min(F64(length), F64(season_count) - 0.001))
   } else if @phase == :first_year {
     @phase = :later_years
-    @is_homecoming = true
+    @is_homecoming = game.is_solved
   }
 }

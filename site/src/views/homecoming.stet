@@ -1,5 +1,6 @@
 // Greets the nomads when they've been all the way round.
 import widgets/dialog
+import ../rules/calendar
 import ../rules/levels { Level }
 import ../rules/progress { stars_for }
 import ../state/game
@@ -13,7 +14,13 @@ pub view Homecoming() {
   <dialog.Dialog aria-label="Home again" on.close={walk.dismiss_homecoming()}>
     <h2>"Home again"</h2>
     <p>
-      "The nomads went round the world in {game.route.trail.moves} steps, and it was spring all the way."
+      if game.meeting is some(fair) {
+        steps = game.journeys.map(it => "the {it.band.label} in {it.route.trail.moves} steps")
+        "Both bands went round the world, {steps.join(" and ")}. "
+        "They met at the fair in {calendar.name(fair.season)}."
+      } else {
+        "The nomads went round the world in {game.route.trail.moves} steps, and it was spring all the way."
+      }
     </p>
     if level.par is some(par) {
       <p class="result">

@@ -93,7 +93,7 @@ fn animate(canvas: HTMLCanvasElement) {
     frame = viewpoint.frame_of(F64(canvas.client_width), F64(canvas.client_height))
     walk.advance(seconds)
     if walk.is_out {
-      viewpoint.follow(nomads.position(game.route.trail.stops, year.time))
+      viewpoint.follow(nomads.position(walk.followed.stops, year.time))
     }
 
     viewpoint.advance(frame, seconds)
