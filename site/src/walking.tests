@@ -60,11 +60,25 @@ test "when both trails break, the year stops at the later break" {
   expect leaders_cloak(edit player, end, 11.0) == red_cloak
 }
 
-test "a year with a fair ends with Home again" {
+test "the bands linger at the fair, under its lanterns, and the year ends with Home again" {
   set_time_limit(120s)
-  tab = open_world(nearly_a_fair(villages: [130])).tab
+  var player = open_world(nearly_a_fair(villages: [130]))
+  tab = player.tab
+
+  // The maypole has a pink top. The desert on 87 is far enough off to be in the dusk.
+  tab.click("Show me")
+  player.watch_glide_to(130)
+  top = player.color_of(130, up: 72.0)
+  expect tab.is_visible("Deep Snow") and (top.r, top.g, top.b) == (0xff, 0x7a, 0xc8)
+  by_day = player.color_of(87)
   tab.click("Set out")
-  wait(23s)
+  wait(18s)
+  expect tab.is_visible("Deep Snow")
+  wait(2s)
+  expect player.color_of(87).r < by_day.r / 2
+  wait(2s)
+  expect tab.is_visible("Deep Snow") and not tab.is_visible("Home again")
+  wait(6s)
   expect tab.is_visible("Home again")
   expect tab.texts(css("dialog p")) == [
     "Both bands went round the world, the Larks in 22 steps and the Herons in 24 steps. "

@@ -59,14 +59,25 @@ pub fn position(stops: [Tile], time: F64) -> Point {
   waymarks.point_along(stops, season + ((time - season) / time_on_the_road).clamp(0.0, 1.0))
 }
 
-// A band whose trail has ended stands still there.
-pub fn draw_band(pen: Pen, projection: Projection, band: Band, stops: [Tile], time: F64) {
+// A band whose trail has ended stands still there. As `revelry` goes from 0 to 1, the walkers leave
+// their places for a ring that turns with `seconds`, in which the two bands alternate.
+pub fn draw_band(
+  pen: Pen,
+  projection: Projection,
+  band: Band,
+  stops: [Tile],
+  time: F64,
+  revelry: F64,
+  seconds: F64,
+) {
   unit = projection.radius * 0.13
-  for walker in walkers {
+  for i, walker in walkers {
     point = position(stops, time - walker.delay)
     if projection.nearness(point) < 0.05 { continue }
     bounce = ((min(time, F64(stops.size - 1)) + walker.delay) * 3.0 * tau).sin().abs() * 0.06
-    foot = projection.pixel(point) + (walker.place - vec2(0.0, bounce)) * unit
+    angle = tau * F64(2 * i + Int(band) * 7) / F64(2 * walkers.size) + seconds * 1.2
+    in_ring = vec2(angle.cos() * 1.5, angle.sin() * 1.1 + 0.25 - (angle * 6.0).sin().abs() * 0.16)
+    foot = projection.pixel(point) + (walker.place - vec2(0.0, bounce)).mix(in_ring, revelry) * unit
     if walker.cloak is some(color) {
       draw_person(pen, foot, unit, band, color)
     } else {

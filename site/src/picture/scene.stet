@@ -10,6 +10,7 @@ import ../rules/sky { Sky }
 import ../rules/sphere
 import ../rules/world { Band }
 import ./camera { Camera, Frame, Projection }
+import ./fair
 import ./heavens
 import ./landscape { Landscape }
 import ./lens { Lens }
@@ -76,8 +77,12 @@ fn draw_temperatures(pen: Pen, ground: Projection, landscape: Landscape) {
   }
 }
 
-// The Larks' dashes go on top, so that the Herons' line shows between them where the two cross.
 fn Scene.draw_journeys(self, pen: Pen, ground: Projection) {
+  if @meeting is some(meeting) and meeting.prospect == :fair {
+    fair.draw_maypole(pen, ground, meeting.larks)
+  }
+
+  // The Larks' dashes go on top, so that the Herons' line shows between them where the two cross.
   for journey in reverse @journeys {
     (band, stops) = (journey.band, journey.route.trail.stops)
     waymarks.draw_trail(pen, @lane_of(band, ground), band, stops, season_at(@time), @seconds)
@@ -93,20 +98,26 @@ fn Scene.draw_journeys(self, pen: Pen, ground: Projection) {
   }
 
   if @starred is some(tile) { waymarks.draw_star(pen, ground, tile) }
-  if not @is_band_out { return }
+  if @is_band_out { @draw_walk(pen, ground) }
+}
+
+fn Scene.draw_walk(self, pen: Pen, ground: Projection) {
+  season = @meeting?.fair_season()
+  (time, revelry) = (fair.time_afoot(season, @time), fair.revelry(season, @time))
+  if @meeting is some(meeting) {
+    fair.draw_revels(pen, ground, meeting.larks, revelry, @seconds)
+  }
+
   for journey in @journeys {
-    (band, stops) = (journey.band, journey.route.trail.stops)
-    nomads.draw_band(pen, @lane_of(band, ground), band, stops, @time)
+    lane = @lane_of(journey.band, ground, apart: 1.0 - revelry)
+    nomads.draw_band(pen, lane, journey.band, journey.route.trail.stops, time, revelry, @seconds)
   }
 }
 
 // Two bands may share a tile, so the Larks are drawn a little above its middle, and the Herons
-// below.
-fn Scene.lane_of(self, band: Band, ground: Projection) -> Projection {
+// below. They're drawn together as `apart` falls to 0.
+fn Scene.lane_of(self, band: Band, ground: Projection, apart: F64 = 1.0) -> Projection {
   if @journeys.size == 1 { return ground }
-  offset = max(ground.radius * 0.042, 8.0)
-  Projection {
-    ..ground,
-    middle: ground.middle + vec2(0.0, if band == :larks { -offset } else { offset }),
-  }
+  offset = max(ground.radius * 0.042, 8.0) * (if band == :larks { -apart } else { apart })
+  Projection { ..ground, middle: ground.middle + vec2(0.0, offset) }
 }

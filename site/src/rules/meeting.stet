@@ -13,6 +13,10 @@ pub data Meeting { prospect: Prospect, season: Season, larks: Tile, herons: Tile
 
 pub fn Meeting.steps(self) -> Size { steps_between(@larks, @herons) }
 
+pub fn Meeting.fair_season(self) -> Season? {
+  if @prospect == :fair { @season } else { none }
+}
+
 pub fn Meeting.tile_of(self, band: Band) -> Tile {
   if band == :larks { @larks } else { @herons }
 }

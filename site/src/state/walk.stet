@@ -1,6 +1,9 @@
 // The nomads' year on the road. Each band sets out from its camp at the new year, and keeps to its
 // route.
+import ../picture/fair
+import ../picture/nomads
 import ../rules/calendar { Season, season_count }
+import ../rules/sphere { Point }
 import ./game
 import ./viewpoint
 import ./year
@@ -16,8 +19,11 @@ pub live is_out = @phase != :camped
 // This is true from the end of the first year until the player has seen that.
 pub var is_homecoming = false
 
+live fair_season = game.meeting?.fair_season()
+live is_at_fair = @fair_season == year.season
+
 // The camera keeps with the band that the panel speaks of, except while only the other walks on.
-pub live followed = if @phase == :stranded or year.season < game.route.trail.length() {
+live followed = if @phase == :stranded or year.season < game.route.trail.length() {
   game.route.trail
 } else {
   @longest
@@ -44,6 +50,10 @@ pub fn call_off() {
   @is_homecoming = false
 }
 
+pub fn followed_position() -> Point {
+  nomads.position(@followed.stops, fair.time_afoot(@fair_season, year.time))
+}
+
 pub fn dismiss_homecoming() { @is_homecoming = false }
 
 // Going to another season ends the walk, for the same reason as a change does.
@@ -56,8 +66,11 @@ pub fn advance(seconds: F64) {
   if @phase == :stranded and year.is_flowing { call_off() }
   if not @is_out { return year.advance(seconds) }
   if not year.is_flowing { return }
-  before = year.time
-  year.advance(seconds * haste)
+  (before, was_at_fair) = (year.time, @is_at_fair)
+  year.advance(seconds * (if was_at_fair { haste / fair.lingering } else { haste }))
+
+  // A slow frame would otherwise skip the first half of the fair.
+  if @is_at_fair and not was_at_fair { year.restart_season() }
   reached = if year.time < before { F64(season_count) } else { year.time }
   length = @longest.length()
   if reached < F64(length) { return }

@@ -29,6 +29,8 @@ pub fn stop_at(moment: F64) {
   @is_flowing = false
 }
 
+pub fn restart_season() { @time = F64(@season) }
+
 pub fn hold_at(wanted: Season) { stop_at(F64(wanted) + 0.5) }
 
 pub fn advance(seconds: F64) {

@@ -2,7 +2,6 @@
 import browser
 import ../picture/camera { Frame }
 import ../picture/landscape { Landscape }
-import ../picture/nomads
 import ../picture/scene { Scene }
 import ../picture/shading { Veil }
 import ../rules/globe { Tile }
@@ -92,10 +91,7 @@ fn animate(canvas: HTMLCanvasElement) {
     last_frame = now
     frame = viewpoint.frame_of(F64(canvas.client_width), F64(canvas.client_height))
     walk.advance(seconds)
-    if walk.is_out {
-      viewpoint.follow(nomads.position(walk.followed.stops, year.time))
-    }
-
+    if walk.is_out { viewpoint.follow(walk.followed_position()) }
     viewpoint.advance(frame, seconds)
     landscape.approach(survey.landscape, year.easing(change_rate, seconds))
 
