@@ -191,3 +191,32 @@ pub proof fn warmth_is_local(
   claim temperature_by_rule(before, sunlight, tile, season)
     == temperature_by_rule(after, sunlight, tile, season)
 }
+
+// A village on open land spoils no grazing and no mild season, on any tile.
+pub proof fn a_village_closes_nothing(
+  before: Climate,
+  after: Climate,
+  land: Terrain,
+  built: Terrain,
+  sunlight: Sunlight,
+  site: Tile,
+  tile: Tile,
+) {
+  require is_climate_of(before, land, sunlight) and is_climate_of(after, built, sunlight)
+  require land[site] == :open
+  require every it: Tile {
+    built[it] == (if it == site { :village } else { land[it] })
+  }
+
+  claim after.at(tile).vegetation == before.at(tile).vegetation
+  claim every season: Season {
+    temperature = before.at(tile).temperatures[season]
+    if temperature >= 8 { after.at(tile).temperatures[season] == temperature }
+  }
+
+  prove every steps in 0..far_from_water {
+    has_sea_within(land, tile, steps) == has_sea_within(built, tile, steps)
+  } by {
+    terrain.only_seas_give_water(land, built, tile, steps)
+  }
+}

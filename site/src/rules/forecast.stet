@@ -3,10 +3,10 @@ import ./calendar { Season }
 import ./circuits { Circuits }
 import ./climate { Climate, is_climate_of }
 import ./globe { Tile }
-import ./meeting { Meeting, best_meeting }
+import ./meeting { Meeting, best_meeting, is_as_said, is_unbeaten }
 import ./scouts { Route, find_route }
 import ./sunlight { Sunlight }
-import ./trail { is_circuit, is_walk }
+import ./trail { is_circuit, is_walk, is_welcoming }
 import ./world { Band, World }
 
 // `second_route` is the Herons'. There's a meeting when two bands both have a circuit.
@@ -30,6 +30,13 @@ pub fn Forecast.journeys(self) -> List<Journey> {
 
 // The journey that the player is told about. A broken one comes before the band that they chose.
 pub fn Forecast.featured(self, chosen: Band) -> Journey {
+  claim identical(
+    some(result.route),
+    if result.band == :larks { some(@route) } else { @second_route },
+  )
+  claim result.route.is_circuit == (@route.is_circuit and @second_route?.is_circuit != false)
+  claim if @second_route?.is_circuit == @route.is_circuit { result.band == chosen }
+
   larks = Journey { band: :larks, route: @route }
   herons = Journey { band: :herons, route: @second_route else return larks }
   if larks.route.is_circuit != herons.route.is_circuit {
@@ -46,23 +53,35 @@ pub fn forecast_for(world: World, known: Sunlight) -> Forecast {
     sunlight.sky == world.sky and is_climate_of(result.climate, world.terrain(), sunlight)
   }
 
-  claim is_walk(result.climate, world.camp, result.route.trail.stops)
-  claim result.route.is_circuit == is_circuit(result.climate, world.camp, result.route.trail.stops)
-  claim every stops: List<Tile> {
-    if is_circuit(result.climate, world.camp, stops) { result.route.is_circuit }
+  claim if known.sky == world.sky { is_climate_of(result.climate, world.terrain(), known) }
+  claim is_route_from(world.camp, result.route, result.climate)
+  claim is_harmless(result.route, world, result.climate)
+  claim (result.second_route is none) == (world.second_camp is none)
+  claim if world.second_camp is some(second_camp) and result.second_route is some(herons) {
+    is_route_from(second_camp, herons, result.climate)
+      and is_harmless(herons, world, result.climate)
   }
 
-  // These two are about harm, and don't use the rule in trail.stet, in case that has a slip in it.
-  // Nobody is led into the sea or up a mountain.
-  claim every stop in result.route.trail.stops {
-    world.ground(stop) != :sea and world.ground(stop) != :mountain
+  claim (result.meeting is not none)
+    == (result.route.is_circuit and result.second_route?.is_circuit == true)
+  claim if result.meeting is some(meeting) { is_best_meeting(meeting, result, world) }
+
+  // With no meeting, each band goes as it would alone.
+  claim if result.meeting is none {
+    identical(result.route, find_route(result.climate, world.camp))
+      and identical(
+        result.second_route,
+        world.second_camp.map(it => find_route(result.climate, it)),
+      )
   }
 
-  // Nobody freezes, bakes or starves.
-  claim every season in 0..result.route.trail.length() {
-    place = result.climate.at(result.route.trail.stops[season + 1])
-    is_waste = place.vegetation is :ice | :barrens | :desert
-    0 < place.temperatures[season] < 30 and (place.ground == :village or not is_waste)
+  claim if world.second_camp is none { result.is_solved() == result.route.is_circuit }
+
+  // A world with two bands is solved if any fair is possible, and only if the trails show one.
+  claim misses_no_fair(result, world)
+  claim if result.is_solved() and result.second_route is some(herons) {
+    result.meeting is some(fair)
+      and is_fair(world, result.climate, result.route.trail.stops, herons.trail.stops, fair.season)
   }
 
   sunlight = if known.sky == world.sky { known } else { Sunlight.under(world.sky) }
@@ -70,22 +89,151 @@ pub fn forecast_for(world: World, known: Sunlight) -> Forecast {
   route = find_route(climate, world.camp)
   second_camp = world.second_camp else return Forecast { climate, route }
   second_route = find_route(climate, second_camp)
+  proof walks_are_harmless(second_route, second_camp, world, climate, sunlight)
   if not route.is_circuit or not second_route.is_circuit {
     return Forecast { climate, route, second_route }
   }
 
   (larks, herons) = (Circuits(climate, world.camp), Circuits(climate, second_camp))
+  proof circuits.none_is_missed(larks, route.trail.stops, 23)
+  proof circuits.none_is_missed(herons, second_route.trail.stops, 23)
   meeting = best_meeting(larks, herons)
-  Forecast {
-    climate,
-    route: by_way_of(route, larks, meeting.season, meeting.larks),
-    second_route: by_way_of(second_route, herons, meeting.season, meeting.herons),
-    meeting,
-  }
+  first = by_way_of(route, larks, meeting.season, meeting.larks)
+  second = by_way_of(second_route, herons, meeting.season, meeting.herons)
+  proof walks_are_harmless(first, world.camp, world, climate, sunlight)
+  proof walks_are_harmless(second, second_camp, world, climate, sunlight)
+  Forecast { climate, route: first, second_route: second, meeting }
 }
 
 // A band only leaves the trail that it would take alone if that misses the meeting.
 fn by_way_of(alone: Route, circuits: Circuits, season: Season, tile: Tile) -> Route {
+  proved require circuits.cover(season, tile) and alone.is_circuit
+  proved require is_circuit(circuits.climate, circuits.camp, alone.trail.stops)
+  claim result.is_circuit and is_circuit(circuits.climate, circuits.camp, result.trail.stops)
+  claim result.trail.stops[season + 1] == tile
+
   if alone.trail.stops[season + 1] == tile { return alone }
   Route { trail: circuits.through(season, tile), is_circuit: true }
+}
+
+// A route is a true walk. It's called a circuit only if it is one, and always if there's any.
+spec fn is_route_from(camp: Tile, route: Route, climate: Climate) -> Bool {
+  is_walk(climate, camp, route.trail.stops)
+    and route.is_circuit == is_circuit(climate, camp, route.trail.stops)
+    and every stops: List<Tile> {
+      if is_circuit(climate, camp, stops) { route.is_circuit }
+    }
+}
+
+// This is about harm, and doesn't use the rule in trail.stet, in case that has a slip in it. Nobody
+// is led into the sea or up a mountain, and nobody freezes, bakes or starves.
+spec fn is_harmless(route: Route, world: World, climate: Climate) -> Bool {
+  is_on_land = every stop in route.trail.stops {
+    world.ground(stop) != :sea and world.ground(stop) != :mountain
+  }
+
+  is_on_land and every season in 0..route.trail.length() {
+    place = climate.at(route.trail.stops[season + 1])
+    is_waste = place.vegetation is :ice | :barrens | :desert
+    0 < place.temperatures[season] < 30 and (place.ground == :village or not is_waste)
+  }
+}
+
+proof fn walks_are_harmless(
+  route: Route,
+  camp: Tile,
+  world: World,
+  climate: Climate,
+  sunlight: Sunlight,
+) {
+  require is_climate_of(climate, world.terrain(), sunlight)
+  require world.is_camp(camp) and is_walk(climate, camp, route.trail.stops)
+
+  claim is_harmless(route, world, climate)
+}
+
+// Both bands spend this season on the same village, each in the course of a circuit.
+spec fn is_fair(
+  world: World,
+  climate: Climate,
+  larks: [Tile],
+  herons: [Tile],
+  season: Season,
+) -> Bool {
+  world.second_camp is some(second_camp)
+    and is_circuit(climate, world.camp, larks)
+    and is_circuit(climate, second_camp, herons)
+    and larks[season + 1] == herons[season + 1]
+    and world.ground(larks[season + 1]) == :village
+}
+
+// The trails are circuits that pass through the meeting, and no two circuits come to a better one.
+spec fn is_best_meeting(meeting: Meeting, forecast: Forecast, world: World) -> Bool {
+  second_camp = world.second_camp else return false
+  second_route = forecast.second_route else return false
+  climate = forecast.climate
+  is_as_said(meeting, climate, world.camp, second_camp)
+    and is_circuit(climate, world.camp, forecast.route.trail.stops)
+    and is_circuit(climate, second_camp, second_route.trail.stops)
+    and forecast.route.trail.stops[meeting.season + 1] == meeting.larks
+    and second_route.trail.stops[meeting.season + 1] == meeting.herons
+    and is_unbeaten(meeting, climate, world.camp, second_camp)
+}
+
+spec fn misses_no_fair(forecast: Forecast, world: World) -> Bool {
+  every larks: List<Tile> {
+    every herons: List<Tile> {
+      every season: Season {
+        if is_fair(world, forecast.climate, larks, herons, season) { forecast.is_solved() }
+      }
+    }
+  }
+}
+
+// A village on the tile where the bands could meet is allowed there, and always makes a fair.
+// What's required of the two forecasts is what `forecast_for` claims.
+pub proof fn a_village_there_makes_a_fair(
+  world: World,
+  built: World,
+  before: Forecast,
+  after: Forecast,
+  sunlight: Sunlight,
+  meeting: Meeting,
+) {
+  require is_climate_of(before.climate, world.terrain(), sunlight)
+  require is_best_meeting(meeting, before, world) and meeting.prospect == :needs_village
+  require built.camp == world.camp and built.second_camp == world.second_camp
+  require every tile: Tile {
+    built.ground(tile) == (if tile == meeting.larks { :village } else { world.ground(tile) })
+  }
+
+  require is_climate_of(after.climate, built.terrain(), sunlight) and misses_no_fair(after, built)
+
+  claim world.ground(meeting.larks) == :open and not world.is_camp(meeting.larks)
+  claim after.is_solved()
+
+  prove world.ground(meeting.larks) == :open
+  prove every tile: Tile {
+    every season: Season {
+      if is_welcoming(before.climate.at(tile), season) {
+        is_welcoming(after.climate.at(tile), season)
+      }
+    }
+  } by {
+    climate.a_village_closes_nothing(
+      before.climate,
+      after.climate,
+      world.terrain(),
+      built.terrain(),
+      sunlight,
+      meeting.larks,
+      tile,
+    )
+  }
+
+  if before.second_route is some(herons) {
+    prove is_fair(
+      built, after.climate, before.route.trail.stops, herons.trail.stops, meeting.season,
+    )
+  }
 }

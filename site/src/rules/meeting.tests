@@ -1,3 +1,4 @@
+import ./calendar { seasons }
 import ./helpers { climate_in, crossing_paths, kept_apart, nearly_a_fair }
 import ./world { World }
 

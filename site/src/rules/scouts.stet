@@ -97,7 +97,7 @@ spec fn is_best(climate: Climate, camp: Tile, found: Trail?, tile: Tile, length:
   }
 }
 
-spec fn leads_to(climate: Climate, camp: Tile, stops: [Tile], tile: Tile, length: Int) -> Bool {
+pub spec fn leads_to(climate: Climate, camp: Tile, stops: [Tile], tile: Tile, length: Int) -> Bool {
   is_walk(climate, camp, stops) and stops.size == length + 1 and stops[length] == tile
 }
 

@@ -25,6 +25,20 @@ pub spec fn has_sea_within(terrain: Terrain, tile: Tile, steps: Int) -> Bool {
     or any other in neighbors(tile) { has_sea_within(terrain, other, steps - 1) }
 }
 
+pub proof fn only_seas_give_water(one: Terrain, other: Terrain, tile: Tile, steps: Int) {
+  require every it: Tile { (one[it] == :sea) == (other[it] == :sea) }
+
+  claim has_sea_within(one, tile, steps) == has_sea_within(other, tile, steps)
+
+  if steps >= 0 {
+    prove every next in neighbors(tile) {
+      has_sea_within(one, next, steps - 1) == has_sea_within(other, next, steps - 1)
+    } by {
+      only_seas_give_water(one, other, next, steps - 1)
+    }
+  }
+}
+
 // The fewest steps from each tile to a sea.
 pub fn water_distances(terrain: Terrain) -> List<WaterDistance> {
   claim result.size == tile_count
