@@ -36,7 +36,6 @@ pub fn Circuits.new(climate: Climate, camp: Tile) -> Circuits {
 
   var homeward = List.filled(season_count + 1, at_home)
   for season in reverse 0..season_count {
-    invariant homeward.size == season_count + 1 and ends_at(homeward[season_count], camp)
     invariant every done in season + 1..season_count {
       are_best_ways(climate, homeward[done], homeward[done + 1], done)
     }

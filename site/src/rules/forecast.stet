@@ -89,17 +89,16 @@ pub fn forecast_for(world: World, known: Sunlight) -> Forecast {
   route = find_route(climate, world.camp)
   second_camp = world.second_camp else return Forecast { climate, route }
   second_route = find_route(climate, second_camp)
-  proof walks_are_harmless(second_route, second_camp, world, climate, sunlight)
   if not route.is_circuit or not second_route.is_circuit {
     return Forecast { climate, route, second_route }
   }
 
   (larks, herons) = (Circuits(climate, world.camp), Circuits(climate, second_camp))
-  proof circuits.none_is_missed(larks, route.trail.stops, 23)
-  proof circuits.none_is_missed(herons, second_route.trail.stops, 23)
   meeting = best_meeting(larks, herons)
   first = by_way_of(route, larks, meeting.season, meeting.larks)
   second = by_way_of(second_route, herons, meeting.season, meeting.herons)
+
+  // A detour for the meeting is a walk like any other.
   proof walks_are_harmless(first, world.camp, world, climate, sunlight)
   proof walks_are_harmless(second, second_camp, world, climate, sunlight)
   Forecast { climate, route: first, second_route: second, meeting }

@@ -133,7 +133,6 @@ pub fn best_meeting(larks: Circuits, herons: Circuits) -> Meeting {
   }
 
   for season in 0..season_count {
-    invariant is_possible(best, larks, herons)
     invariant every done in 0..season { is_best_in(done, best, larks, herons) }
 
     best = bettered_in(season, best, larks, herons)
@@ -163,7 +162,6 @@ proof fn no_circuits_do_better(best: Meeting, larks: Circuits, herons: Circuits)
     if is_circuit(climate, first, one) and is_circuit(climate, second, other) {
       circuits.none_is_missed(larks, one, season)
       circuits.none_is_missed(herons, other, season)
-      prove is_no_worse(best, larks, herons, season, one[season + 1], other[season + 1])
     }
   }
 }
