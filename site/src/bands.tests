@@ -130,3 +130,12 @@ test "one Undo brings back the Herons and the fair, after a tap on their camp or
   tab.click("Undo")
   expect verdict(tab) == [fair]
 }
+
+test "the guide explains two bands and the fair, and lists the second camp's key" {
+  tab = open_game()
+  _ = open_level(tab, :sandbox)
+  tab.click("How to play")
+  expect tab.is_visible("Two bands") and tab.is_visible("The fair")
+  tab.click("Keys")
+  expect tab.has_text(css("details"), "Second camp")
+}

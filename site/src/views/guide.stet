@@ -32,6 +32,25 @@ pub view Guide(on.close) {
       "form there. Lean a ring to move its shade between winter and summer. The sentence under its "
       "slider says which it shades."
     </p>
+    <h3>"Two bands"</h3>
+    <p>
+      "Some worlds have two bands, and each needs a circuit from its own camp. The Larks' trail is "
+      "dashed, with round stops, and the Herons' is solid, with square ones. They may share any "
+      "tile, and no piece goes on either camp. While a circuit is broken, the panel, the signs and "
+      "Show me are for that band. If both are, it's the Larks until you choose the Herons."
+    </p>
+    <h3>"The fair"</h3>
+    <p>
+      "A world with two bands is only solved, and only earns stars, with a fair: both spend the "
+      "same season on the same village, each in the course of a circuit. They'll leave their own "
+      "trails to get there. Once both circuits are unbroken, a pin marks where a village would make "
+      "a fair. If they never meet, two pins mark where they come nearest. Set out walks both bands, "
+      "and each stops where its trail breaks."
+    </p>
+    <p>
+      "In your own world, Second camp pitches or moves the Herons' camp on open land. Tap that camp "
+      "with it, or start over, and they leave."
+    </p>
     <details>
       <summary>"Keys"</summary>
       <p>
