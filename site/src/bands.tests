@@ -139,3 +139,12 @@ test "the guide explains two bands and the fair, and lists the second camp's key
   tab.click("Keys")
   expect tab.has_text(css("details"), "Second camp")
 }
+
+test "another world starts with the Larks, whichever band was chosen in the last" {
+  tab = open_game()
+  _ = open_level(tab, :tryst)
+  tab.click(css(".band-herons"))
+  expect verdict(tab)[0] == "The Herons' circuit is broken."
+  _ = open_level(tab, :sash)
+  expect verdict(tab)[0] == "The Larks' circuit is broken."
+}

@@ -1,5 +1,7 @@
-import test_tabs { css, wait }
-import ./player { open_game, open_level, planet }
+import test_tabs { css }
+import ./player { Player, open_game, open_level }
+import ./rules/levels { Level }
+import ./rules/solutions { solution }
 
 with test_tabs
 
@@ -55,4 +57,65 @@ test "so it does for a piece that has run out" {
     == ["Take a mountain back first. The starred tile needs one, and you have none left."]
   tab.click("Undo")
   expect tab.texts(css(".outlook .hint")) == ["One way through has a mountain on the starred tile."]
+}
+
+fn stars(player: Player) -> Text? { player.tab.attribute(css(".quest .stars"), "aria-label") }
+
+test "with two bands, the hints go on until there's a fair, and only that earns stars" {
+  set_time_limit(120s)
+  level = each(Level.tryst, :sash)
+  tab = open_game()
+  var player = open_level(tab, level)
+  for (orbit, lean) in solution(level).rings {
+    tab.click("Hint")
+    expect tab.is_visible("One way through has the {orbit.name} ring at {lean}°.")
+    tab.click("Add the {orbit.name} ring")
+    tab.type("Lean of the {orbit.name} ring", "{lean}")
+  }
+
+  for i, (tile, piece) in solution(level).pieces {
+    if i == solution(level).pieces.size - 1 {
+      expect tab.texts(css(".progress strong")) == ["100%", "100%"]
+    }
+
+    expect stars(player) == "0 of 3 stars"
+    tab.click("Hint")
+    expect tab.is_visible("One way through has a {piece.name} on the starred tile.")
+    player.watch_glide_to(tile)
+    tab.click(css(".tool-{piece.name}"))
+    player.tap(tile)
+  }
+
+  par = level.par else panic("a puzzle has a par")
+  expect tab.has_text(css(".verdict"), "The bands meet at the fair in")
+    and not tab.is_visible("Hint")
+  expect tab.is_visible("{par} pieces used. Par is {par}.") and stars(player) == "3 of 3 stars"
+}
+
+test "Halo's old save keeps its trail and stars, and its hint says to take a ring back" {
+  set_time_limit(120s)
+  design = `{"placed":[[61,"sea"]],"rings":[["inner",45]],"tilt":22,"camp":31}`
+  tab = open_game()
+  tab.store(
+    :local,
+    "progress",
+    `{"level":"halo","designs":[["halo",` + design + `]],"fewest":[["halo",2]]}`,
+    is_heard: false,
+  )
+  tab.reload()
+  expect tab.texts(css(".progress strong")) == ["100%"]
+    and tab.is_visible("The circuit is unbroken.")
+  tab.click("Worlds")
+  for level in [Level.halo, :tryst, :sash] {
+    shown = tab.attribute(css("dialog button[aria-label=\"{level.title}\"] .stars"), "aria-label")
+    expect shown == "{if level == :halo { 3 } else { 0 }} of 3 stars"
+  }
+
+  tab.click("Close")
+  tab.click("Start over")
+  tab.click("Add the outer ring")
+  tab.click("Hint")
+  expect tab.has_text(css(".outlook .hint"), "Take a ring back first.")
+  tab.click("Remove the outer ring")
+  expect tab.texts(css(".outlook .hint")) == ["One way through has the inner ring at 45°."]
 }

@@ -2,7 +2,7 @@
 import test_tabs { BrowserTab, css }
 import ./player { Player, open_game, open_level }
 import ./rules/globe
-import ./rules/helpers { climate_in, route_in, tile_near }
+import ./rules/helpers { climate_in, forecast_in, tile_near }
 import ./rules/levels { Level }
 import ./rules/outlook { percent_done }
 import ./rules/trail { obstacle }
@@ -49,7 +49,9 @@ test "each world shows its own climate and progress, in the season that's chosen
     _ = open_level(tab, level)
     world = World(level)
     camp = climate_in(world).at(world.camp)
-    expect tab.texts(css(".progress strong")) == ["{percent_done(route_in(world), world.camp)}%"]
+    percents =
+      forecast_in(world).journeys().map(it => percent_done(it.route, it.route.trail.camp()))
+    expect tab.texts(css(".progress strong")) == percents.map(percent => "{percent}%")
     expect card(tab)[1].starts_with("{camp.yearly_hours.with_commas()} hours a year")
     for season in [7, 19] {
       tab.type("Season", "{season}")

@@ -123,7 +123,7 @@ test "under any sky in the sandbox, a tile is out by under 25 hours, and the mea
   expect worst(found) < 25.0 and mean_size(found) < 5.0
 }
 
-test "in the six worlds, a tile is out by under 13 hours" (
+test "in the puzzles, a tile is out by under 13 hours" (
   level: Level,
   stops: Map<Orbit, Stop>,
   season: Season,
@@ -140,7 +140,7 @@ test "in the six worlds, a tile is out by under 13 hours" (
 
 // Generated skies seldom come near those limits. So each of these has its own, just above its error
 // today, for a season and for the year. The first was reported. The rest are the worst that a sweep
-// of the sliders found with one ring, with two, with three, and in the six worlds.
+// of the sliders found with one ring, with two, with three, and in the puzzles.
 test "the thinnest shadows are no further out than they're known to be" {
   for (sky, season_limit, year_limit) in [
     (sky_with(6, [(:inner, 0), (:outer, 90)]), 15.0, 43.0),

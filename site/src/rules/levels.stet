@@ -5,7 +5,7 @@ import ./sky { Brightness, Tilt }
 import ./sphere
 import ./terrain { Ground, Terrain }
 
-// Par is the fewest pieces that are known to make a circuit, counting added rings.
+// Par is the fewest pieces that are known to solve a world, counting added rings.
 pub table Level | title: Str       | tilt: Tilt | brightness: Brightness | par: Int? {
   dewdrop       | "Dewdrop"        | 16         | 97                     | 2
   kiln          | "Kiln"           | 16         | 103                    | 2
@@ -13,6 +13,8 @@ pub table Level | title: Str       | tilt: Tilt | brightness: Brightness | par: 
   halo          | "Halo"           | 22         | 110                    | 2
   crown         | "Crown"          | 30         | 120                    | 4
   topple        | "Topple"         | 44         | 100                    | 3
+  tryst         | "Tryst"          | 12         | 92                     | 3
+  sash          | "Sash"           | 22         | 96                     | 4
   sandbox       | "Your own world" | 24         | 100                    | none
 }
 
@@ -27,6 +29,8 @@ pub table stock(level: Level) -> Stock {
   :halo    => Stock { seas: 8, rings: 1 }
   :crown   => Stock { seas: 8, mountains: 3, villages: 3, rings: 3 }
   :topple  => Stock { seas: 8, mountains: 4, villages: 4, rings: 1 }
+  :tryst   => Stock { seas: 8, villages: 2 }
+  :sash    => Stock { seas: 8, villages: 3, rings: 1 }
   :sandbox => Stock { seas: tile_count, mountains: tile_count, villages: tile_count, rings: 3 }
 }
 
@@ -59,6 +63,16 @@ fn features(level: Level) -> List<Feature> {
       :sea((90, 0), 26), :sea((-90, 0), 34), :sea((22, -15), 14), :sea((-25, 170), 18),
       :sea((-30, -100), 14), :ridge((15, 100), (-15, 110)),
     ]
+    :tryst => [
+      :sea((-4, -55), 18), :sea((2, -15), 14), :sea((-6, 25), 20), :sea((0, 80), 20),
+      :sea((6, 120), 18), :sea((-6, 175), 18), :sea((55, -65), 22), :sea((-80, 20), 14),
+      :ridge((5, 130), (-10, 130)), :ridge((5, 5), (0, 35)),
+    ]
+    :sash => [
+      :sea((10, 165), 20), :sea((40, 165), 18), :sea((5, -15), 10), :sea((-55, 20), 18),
+      :sea((-45, -60), 18), :sea((0, 100), 16), :sea((40, -120), 22), :sea((0, -40), 20),
+      :ridge((35, -100), (40, -100)), :ridge((-15, -60), (-5, -30)),
+    ]
     :sandbox => []
   }
 }
@@ -70,21 +84,39 @@ table camp_site(level: Level) -> (Int, Int) {
   :halo    => (38, 0)
   :crown   => (38, 0)
   :topple  => (10, 5)
+  :tryst   => (25, 0)
+  :sash    => (30, 0)
   :sandbox => (32, 0)
+}
+
+table second_camp_site(level: Level) -> (Int, Int)? {
+  :tryst => (-25, -20)
+  :sash  => (-35, -30)
+  else   => none
 }
 
 const old_terrains: List<Terrain> = Level.all.map(lay_out)
 const camps: List<Tile> = Level.all.map(level => globe.nearest_tile(point(camp_site(level))))
 
+const second_camps: List<Tile?> = Level.all.map(level => {
+  second_camp_site(level).map(site => globe.nearest_tile(point(site)))
+})
+
 // The seas and mountains that were there before the player, and can't be moved.
 pub fn old_ground(level: Level, tile: Tile) -> Ground {
-  if tile == first_camp(level) { :open } else { old_terrains[Int(level)][tile] }
+  if tile == first_camp(level) or herons_camp(level) == tile {
+    :open
+  } else {
+    old_terrains[Int(level)][tile]
+  }
 }
 
 // The first world comes with a ring, so that its shadow is there to be seen from the start.
 pub fn has_first_ring(level: Level) -> Bool { level == :dewdrop }
 
 pub fn first_camp(level: Level) -> Tile { camps[Int(level)] }
+
+pub fn herons_camp(level: Level) -> Tile? { second_camps[Int(level)] }
 
 fn lay_out(level: Level) -> Terrain {
   var land = List.filled(tile_count, Ground.open)

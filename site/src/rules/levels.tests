@@ -1,21 +1,49 @@
-import ./helpers { climate_in, route_in, solved }
+import ./helpers { climate_in, forecast_in, solved }
 import ./trail
 import ./world { World }
 
+fn camps_of(level: Level) -> List<Tile> { globe.tiles.filter(tile => World(level).is_camp(tile)) }
+
 test "every level starts broken, and can be mended at par" {
   for level in Level.all {
-    expect not route_in(World(level)).is_circuit
+    expect forecast_in(World(level)).journeys().all(it => not it.route.is_circuit)
     par = level.par else continue
-    expect route_in(solved(level)).is_circuit and solved(level).pieces_used() == par
+    expect forecast_in(solved(level)).is_solved() and solved(level).pieces_used() == par
   }
 }
 
 test "every level's camp starts out fit to come home to" {
   for level in Level.all.filter(it => it != :sandbox) {
-    expect trail.obstacle(climate_in(World(level)).at(first_camp(level)), 23) is none
+    for camp in camps_of(level) {
+      expect trail.obstacle(climate_in(World(level)).at(camp), 23) is none
+    }
   }
 }
 
 test "no camp site is under an old sea or mountain" {
-  for level in Level.all { expect old_terrains[Int(level)][first_camp(level)] == :open }
+  for level in Level.all {
+    expect camps_of(level).all(camp => old_terrains[Int(level)][camp] == :open)
+  }
+}
+
+test "the worlds after Topple have a camp either side of the equator, and each a higher par" {
+  paired = Level.all.filter(level => herons_camp(level) is not none)
+  expect paired == Level.all[Int(Level.topple) + 1..Int(Level.sandbox)]
+  expect paired.map(level => level.par else 0) == [3, 4]
+  for level in paired {
+    expect camps_of(level).map(camp => globe.latitude(camp) > 0.0) == [true, false]
+  }
+}
+
+test "at par on Tryst, each band spends all but the fair's season on its own side" {
+  forecast = forecast_in(solved(:tryst))
+  north = forecast.journeys()
+    .map(it => it.route.trail.stops[1..].count(tile => globe.latitude(tile) > 0.0))
+  expect north == [23, 0]
+}
+
+test "at par on Sash, both circuits need the ring" {
+  var world = solved(:sash)
+  world.remove_ring(:inner)
+  expect forecast_in(world).journeys().map(it => it.route.is_circuit) == [false, false]
 }

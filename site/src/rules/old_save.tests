@@ -5,6 +5,7 @@ import ./helpers { climate_in, route_in }
 import ./globe
 import ./levels { Level }
 import ./progress { Progress }
+import ./world { World }
 
 const lines: List<Text> = [
   `{"level":"sandbox","designs":[`,
@@ -25,7 +26,7 @@ const lines: List<Text> = [
 
 // A world's stars, its hours of sun and its degrees over all tiles and seasons, and how many tiles
 // have grazing.
-table figures(level: Level) -> (Int, Int, Int, Int) {
+table figures(level: Level) -> (Int, Int, Int, Int)? {
   :dewdrop => (3, 392844, 59671, 150)
   :kiln    => (3, 432540, 80895, 106)
   :candle  => (3, 310932, 15821, 127)
@@ -33,9 +34,10 @@ table figures(level: Level) -> (Int, Int, Int, Int) {
   :crown   => (3, 457860, 95105, 125)
   :topple  => (3, 394788, 61573, 140)
   :sandbox => (0, 412584, 74151, 50)
+  else     => none
 }
 
-table trail_of(level: Level) -> Str {
+table trail_of(level: Level) -> Str? {
   :dewdrop => "52 46 28 37 44 41 35 32 29 17 24 39 39 39 39 60 81 99 87 93 96 102 91 85 82"
   :kiln    => "52 46 28 37 26 41 35 32 29 17 24 18 21 30 30 45 48 36 43 40 55 52 52 52 52"
   :candle  => "67 70 76 58 44 41 35 32 29 38 42 63 84 105 126 132 141 120 123 102 91 85 82 73 67"
@@ -43,10 +45,11 @@ table trail_of(level: Level) -> Str {
   :crown   => "31 28 37 26 20 23 14 17 17 9 9 18 18 33 33 51 45 48 57 64 61 55 52 31 31"
   :topple  => "67 70 49 37 26 20 23 14 17 24 24 18 21 12 27 36 43 61 82 100 88 67 67 67 67"
   :sandbox => "28 28 28 13 4 2 0 0 0 0 0 1 4 16 28"
+  else     => none
 }
 
 test "an old save opens with the same stars, climates and trails" {
-  level = each(Level.all)
+  level = each(Level.dewdrop, :kiln, :candle, :halo, :crown, :topple, :sandbox)
   progress = json.decode<Progress>(lines.join(""))
   world = progress.world(level)
   expect world.second_camp is none
@@ -56,4 +59,10 @@ test "an old save opens with the same stars, climates and trails" {
   grazing = globe.tiles.count(tile => climate.at(tile).vegetation.feeds_herds)
   expect (progress.stars(level), hours, degrees, grazing) == figures(level)
   expect route_in(world).trail.stops.map(tile => "{tile}").join(" ") == trail_of(level)
+}
+
+test "the worlds with two bands came later, so they open untouched and with no stars" {
+  level = each(Level.tryst, :sash)
+  progress = json.decode<Progress>(lines.join(""))
+  expect progress.world(level) == World(level) and progress.stars(level) == 0
 }

@@ -41,6 +41,13 @@ test "the Herons come back on the tile where the Larks' camp first stood" {
   expect json.decode<Progress>(json.encode(progress)).world(:sandbox) == world
 }
 
+test "a design can't move the Herons in a puzzle, or send them away" {
+  var progress = Progress {}
+  second_camp: Tile? = each(none, some(7))
+  progress.designs[:tryst] = Design { placed: Map(), rings: Map(), tilt: 12, camp: 52, second_camp }
+  expect progress.world(:tryst) == World(:tryst)
+}
+
 test "a design can't bring the Herons to a puzzle, or onto the Larks' camp" {
   var progress = Progress {}
   design = Design { placed: Map(), rings: Map(), tilt: 22, camp: 7, second_camp: 7 }

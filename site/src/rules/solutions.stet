@@ -14,6 +14,8 @@ pub fn solution(level: Level) -> Solution {
     :halo => Solution { pieces: [(61, :sea)], rings: [(:inner, 45)] }
     :crown => Solution { pieces: [(43, :sea), (93, :sea)], rings: [(:inner, -10), (:outer, 45)] }
     :topple => Solution { pieces: [(38, :mountain), (32, :mountain)], rings: [(:inner, 75)] }
+    :tryst => Solution { pieces: [(4, :sea), (87, :sea), (98, :village)] }
+    :sash => Solution { pieces: [(2, :sea), (5, :village), (81, :village)], rings: [(:inner, 10)] }
     :sandbox => Solution { pieces: [] }
   }
 }

@@ -1,4 +1,4 @@
-import ./helpers { route_in }
+import ./helpers { forecast_in }
 import ./world { Refusal }
 
 fn follow(edit world: World, hint: Hint) {
@@ -13,8 +13,8 @@ test "following the hints mends each world, even from a ring that leans the wron
   level = each(Level.all.filter(it => it != :sandbox))
   var world = World(level)
   for (orbit, _) in solution(level).rings { world.set_ring(orbit, -90) }
-  for _ in 0..4 { follow(edit world, next_hint(world)) }
-  expect next_hint(world) == :clear_the_rest and route_in(world).is_circuit
+  for _ in 0..5 { follow(edit world, next_hint(world)) }
+  expect next_hint(world) == :clear_the_rest and forecast_in(world).is_solved()
 }
 
 test "a hint is out of stock just when following it would be refused" (

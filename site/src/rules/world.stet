@@ -2,7 +2,7 @@
 // hold whatever the page does.
 import json { Json }
 import ./globe { Tile, tile_count }
-import ./levels { Level, first_camp, has_first_ring, old_ground, stock }
+import ./levels { Level, first_camp, has_first_ring, herons_camp, old_ground, stock }
 import ./sky { Lean, Orbit, Sky, Tilt }
 import ./terrain { Ground, Terrain }
 
@@ -50,12 +50,12 @@ pub type World {
   }
   claim @sky.brightness == @level.brightness
   claim @level == :sandbox or (@sky.tilt == @level.tilt and @camp == first_camp(@level))
-  claim @level == :sandbox or @second_camp is none
+  claim @level == :sandbox or @second_camp == herons_camp(@level)
 
 pub fn World.new(level: Level) -> World {
   var sky = Sky { tilt: level.tilt, brightness: level.brightness }
   if has_first_ring(level) { sky.rings[:inner] = 0 }
-  World { level, placed: Map(), sky, camp: first_camp(level), second_camp: none }
+  World { level, placed: Map(), sky, camp: first_camp(level), second_camp: herons_camp(level) }
 }
 
 pub fn allowance(level: Level, piece: Piece) -> Size {

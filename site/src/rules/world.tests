@@ -87,6 +87,8 @@ test "each world takes just the seas, mountains, villages and rings that it's sa
     (Level.halo, [8, 0, 0, 1]),
     (Level.crown, [8, 3, 3, 3]),
     (Level.topple, [8, 4, 4, 1]),
+    (Level.tryst, [8, 0, 2, 0]),
+    (Level.sash, [8, 0, 3, 1]),
   )
   var ringed = World(level)
   for orbit in Orbit.all {

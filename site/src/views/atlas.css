@@ -32,4 +32,6 @@ small { color: var(--muted-foreground) }
 .orb-halo { --ground: #ffd479 }
 .orb-crown { --pole: #f0a0ae; --belt: #e6bf85; --ground: #58a957 }
 .orb-topple { --lean: 235deg; --pole: #3fa9d6 }
+.orb-tryst { --lean: 186deg; --belt: #6fbf5a; --ground: #3fa9d6; --pole: #6fbf5a }
+.orb-sash { --belt: #ffe8b0; --ground: #4f9670 }
 .orb-sandbox { --pole: #e6bf85; --belt: #e6bf85 }

@@ -17,6 +17,8 @@ pub table story_of(level: Level) -> Str {
   :halo    => "The summers scorch. Lean a ring further than the sun climbs, and it shades them."
   :crown   => "A fierce sun, and dust enough for three rings. Grow forests in their shade."
   :topple  => "This world leans halfway over, and its seasons are savage. Use all that you know."
+  :tryst   => "A chain of seas parts two bands. See each of them round, and find them a place to meet."
+  :sash    => "The tropics are too hot to cross. One ring has to shade the way for both bands."
   :sandbox => "A bare ball, and no limits. Tilt it, ring it, and pitch the camp where you like."
 }
 
