@@ -132,6 +132,8 @@ main {
   .left-rail { top: 3.9rem; left: 1rem; max-height: calc(100% - 4.9rem) }
   .right-rail { top: 1rem; right: 1rem; max-height: calc(100% - 2rem) }
 
+  dialog[aria-label="Worlds"] { width: 56rem; max-width: none }
+
   /* A notice may stay, so it's no wider than a rail, and keeps off the dock. */
   .toasts { max-width: 300px }
 

@@ -63,7 +63,7 @@ fn stars(player: Player) -> Text? { player.tab.attribute(css(".quest .stars"), "
 
 test "with two bands, the hints go on until there's a fair, and only that earns stars" {
   set_time_limit(120s)
-  level = each(Level.tryst, :sash)
+  level = each(Level.tryst, :sash, :reel)
   tab = open_game()
   var player = open_level(tab, level)
   for (orbit, lean) in solution(level).rings {
@@ -106,7 +106,7 @@ test "Halo's old save keeps its trail and stars, and its hint says to take a rin
   expect tab.texts(css(".progress strong")) == ["100%"]
     and tab.is_visible("The circuit is unbroken.")
   tab.click("Worlds")
-  for level in [Level.halo, :tryst, :sash] {
+  for level in [Level.halo, :tryst, :sash, :reel] {
     shown = tab.attribute(css("dialog button[aria-label=\"{level.title}\"] .stars"), "aria-label")
     expect shown == "{if level == :halo { 3 } else { 0 }} of 3 stars"
   }

@@ -15,6 +15,7 @@ pub table Level | title: Str       | tilt: Tilt | brightness: Brightness | par: 
   topple        | "Topple"         | 44         | 100                    | 3
   tryst         | "Tryst"          | 12         | 92                     | 3
   sash          | "Sash"           | 22         | 96                     | 4
+  reel          | "Reel"           | 38         | 96                     | 5
   sandbox       | "Your own world" | 24         | 100                    | none
 }
 
@@ -31,6 +32,7 @@ pub table stock(level: Level) -> Stock {
   :topple  => Stock { seas: 8, mountains: 4, villages: 4, rings: 1 }
   :tryst   => Stock { seas: 8, villages: 2 }
   :sash    => Stock { seas: 8, villages: 3, rings: 1 }
+  :reel    => Stock { seas: 8, mountains: 3, villages: 3, rings: 1 }
   :sandbox => Stock { seas: tile_count, mountains: tile_count, villages: tile_count, rings: 3 }
 }
 
@@ -73,6 +75,11 @@ fn features(level: Level) -> List<Feature> {
       :sea((-45, -60), 18), :sea((0, 100), 16), :sea((40, -120), 22), :sea((0, -40), 20),
       :ridge((35, -100), (40, -100)), :ridge((-15, -60), (-5, -30)),
     ]
+    :reel => [
+      :sea((-40, 60), 14), :sea((-60, -160), 16), :sea((-60, -90), 20), :sea((-45, -120), 20),
+      :sea((10, -30), 22), :sea((15, -45), 18), :sea((-30, 155), 16),
+      :ridge((-35, -100), (-20, -80)), :ridge((40, -20), (50, 0)),
+    ]
     :sandbox => []
   }
 }
@@ -86,12 +93,14 @@ table camp_site(level: Level) -> (Int, Int) {
   :topple  => (10, 5)
   :tryst   => (25, 0)
   :sash    => (30, 0)
+  :reel    => (25, 0)
   :sandbox => (32, 0)
 }
 
 table second_camp_site(level: Level) -> (Int, Int)? {
   :tryst => (-25, -20)
   :sash  => (-35, -30)
+  :reel  => (-20, 50)
   else   => none
 }
 

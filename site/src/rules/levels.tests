@@ -29,7 +29,7 @@ test "no camp site is under an old sea or mountain" {
 test "the worlds after Topple have a camp either side of the equator, and each a higher par" {
   paired = Level.all.filter(level => herons_camp(level) is not none)
   expect paired == Level.all[Int(Level.topple) + 1..Int(Level.sandbox)]
-  expect paired.map(level => level.par else 0) == [3, 4]
+  expect paired.map(level => level.par else 0) == [3, 4, 5]
   for level in paired {
     expect camps_of(level).map(camp => globe.latitude(camp) > 0.0) == [true, false]
   }
@@ -42,8 +42,8 @@ test "at par on Tryst, each band spends all but the fair's season on its own sid
   expect north == [23, 0]
 }
 
-test "at par on Sash, both circuits need the ring" {
-  var world = solved(:sash)
-  world.remove_ring(:inner)
+test "at par on Sash and on Reel, both circuits need the ring" {
+  var world = solved(each(Level.sash, :reel))
+  for orbit in sky.Orbit.all { world.remove_ring(orbit) }
   expect forecast_in(world).journeys().map(it => it.route.is_circuit) == [false, false]
 }

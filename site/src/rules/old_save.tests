@@ -62,7 +62,7 @@ test "an old save opens with the same stars, climates and trails" {
 }
 
 test "the worlds with two bands came later, so they open untouched and with no stars" {
-  level = each(Level.tryst, :sash)
+  level = each(Level.tryst, :sash, :reel)
   progress = json.decode<Progress>(lines.join(""))
   expect progress.world(level) == World(level) and progress.stars(level) == 0
 }

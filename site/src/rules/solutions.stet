@@ -16,6 +16,10 @@ pub fn solution(level: Level) -> Solution {
     :topple => Solution { pieces: [(38, :mountain), (32, :mountain)], rings: [(:inner, 75)] }
     :tryst => Solution { pieces: [(4, :sea), (87, :sea), (98, :village)] }
     :sash => Solution { pieces: [(2, :sea), (5, :village), (81, :village)], rings: [(:inner, 10)] }
+    :reel => Solution {
+      pieces: [(2, :sea), (58, :sea), (46, :village), (103, :mountain)],
+      rings: [(:middle, 60)],
+    }
     :sandbox => Solution { pieces: [] }
   }
 }

@@ -89,6 +89,7 @@ test "each world takes just the seas, mountains, villages and rings that it's sa
     (Level.topple, [8, 4, 4, 1]),
     (Level.tryst, [8, 0, 2, 0]),
     (Level.sash, [8, 0, 3, 1]),
+    (Level.reel, [8, 3, 3, 1]),
   )
   var ringed = World(level)
   for orbit in Orbit.all {

@@ -14,6 +14,9 @@ li button:hover, li button[aria-current="true"] { background: rgb(255 255 255 / 
 small { color: var(--muted-foreground) }
 .about { display: grid; flex: 1; line-height: 1.3 }
 
+/* In a wide window two columns show every world at once. style.css makes room for them. */
+@media (min-width: 1000px) { ul { grid-template-columns: 1fr 1fr } }
+
 .orb {
   flex: none;
   width: 2.4rem;
@@ -34,4 +37,5 @@ small { color: var(--muted-foreground) }
 .orb-topple { --lean: 235deg; --pole: #3fa9d6 }
 .orb-tryst { --lean: 186deg; --belt: #6fbf5a; --ground: #3fa9d6; --pole: #6fbf5a }
 .orb-sash { --belt: #ffe8b0; --ground: #4f9670 }
+.orb-reel { --lean: 228deg; --belt: #e6bf85; --ground: #3fa9d6 }
 .orb-sandbox { --pole: #e6bf85; --belt: #e6bf85 }

@@ -19,6 +19,7 @@ pub table story_of(level: Level) -> Str {
   :topple  => "This world leans halfway over, and its seasons are savage. Use all that you know."
   :tryst   => "A chain of seas parts two bands. See each of them round, and find them a place to meet."
   :sash    => "The tropics are too hot to cross. One ring has to shade the way for both bands."
+  :reel    => "Wild seasons, and a dry north. One band has to cross half the world to the fair."
   :sandbox => "A bare ball, and no limits. Tilt it, ring it, and pitch the camp where you like."
 }
 
