@@ -148,3 +148,28 @@ test "another world starts with the Larks, whichever band was chosen in the last
   _ = open_level(tab, :sash)
   expect verdict(tab)[0] == "The Larks' circuit is broken."
 }
+
+test "another tab that sends the Herons away ends a walk, and leaves one band" {
+  set_time_limit(120s)
+  first = open_world(nearly_a_fair(villages: [130])).tab
+  second = open_game()
+  first.click("Set out")
+  second.click("Start over")
+  second.click("Clear it")
+  wait(1s)
+  expect progress(first).is_empty() and first.is_visible("Set out")
+  second.click("Undo")
+  wait(1s)
+  expect verdict(first) == [fair]
+}
+
+test "two bands fit a phone and a narrow rail, and clicking at random breaks nothing" {
+  set_time_limit(120s)
+  tab = open_world(nearly_a_fair(villages: [130])).tab
+  for (width, panel) in [(360, "html"), (360, ".dock"), (1000, ".left-rail"), (1280, ".dock")] {
+    tab.resize(width, 800)
+    expect not tab.overflows_horizontally(css(panel))
+  }
+
+  tab.run_random_steps(40)
+}
