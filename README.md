@@ -2,8 +2,8 @@
 
 A puzzle on a pocket planet of 192 tiles. Its nomads follow spring, and you give them a way east
 round the world that brings them home in a year. Seas water the land, mountains cool it, villages
-warm it, and rings throw moving shadows that make cool belts. There are six worlds, each with a par,
-and a sandbox in which you set the tilt.
+warm it, and rings throw moving shadows that make cool belts. There are nine worlds, each with a par,
+and a sandbox in which you set the tilt. The last three have two bands, who must also meet at a fair.
 
     stet run --watch    # serves it at http://127.0.0.1:8080
     stet test           # needs Node 22.15 or later, and Chromium
@@ -19,11 +19,15 @@ says why. Slide a ring to lean it. When the circuit is unbroken, press **Set out
 **?** opens the guide and lists the keys. If the planet has turned away from the keys' cursor, the
 next arrow or Enter only brings it to the tile that the planet faces.
 
+With two bands, the Larks' trail is dashed with round stops, and the Herons' is solid with square ones.
+The overview then shows the world from both poles. Press a band in the panel to choose it. A pin
+marks where they could meet, and a maypole marks the fair, where a walk slows down for the dancing.
+
 **Hint** gives away one part of a solution. If that needs a ring or a piece that you've run out of, it
 says to take one back first. In your own world, **Second camp** pitches or moves the Herons' camp on
 open land, and a tap on that camp removes the band. So does Start over.
 
-Undo lasts until you reload or open another world. **Start over** acts at once in the six puzzles. In
+Undo lasts until you reload or open another world. **Start over** acts at once in the nine puzzles. In
 your own world it asks first, and "Keep it" or Escape changes nothing. One Undo takes it back.
 
 Your worlds and stars are kept in the browser. Every move is saved as it's made, a slider's too, but
@@ -117,10 +121,18 @@ The brief leaves these open, so they're choices:
   | Halo | 8 | 0 | 0 | 1 |
   | Crown | 8 | 3 | 3 | 3 |
   | Topple | 8 | 4 | 4 | 1 |
+  | Tryst | 8 | 0 | 2 | 0 |
+  | Sash | 8 | 0 | 3 | 1 |
+  | Reel | 8 | 3 | 3 | 1 |
 
-- Par is the fewest pieces that make a circuit. A search of every smaller design, which was run once
+- Par is the fewest pieces that solve a world. A search of every smaller design, which was run once
   on a separate model of these rules, found none. Rings count, except on Dewdrop, whose one ring is
   free in any orbit. Par earns three stars, and up to three more pieces earn two.
+  - With two bands, that search went up to two pieces on Tryst, three on Sash and four on Reel, with
+    no ring and with one at each stop of each slider. On Reel it skipped the designs that leave a
+    broken band no new tile to step to.
+  - At par on Tryst, each band keeps to its own side of the equator but for the fair. At par on Sash
+    and on Reel, both circuits need the ring.
 - Changing the world, or jumping to another season, ends a walk. The nomads start again from the camp.
 - A band keeps the trail that it would take alone, if that passes the fair or its mark in the season.
 - A choice of band lasts until you reload, open another world or remove the Herons. A walk keeps that
@@ -131,7 +143,7 @@ The brief leaves these open, so they're choices:
 
 ## What's proved
 
-The proofs go from a world, and the hours of sun under its sky, to its climate and its route. They
+The proofs go from a world, and the hours of sun under its sky, to its climate and its routes. They
 don't cover working out those hours, which is trigonometry, or anything on the page but the last
 line here.
 
@@ -145,15 +157,24 @@ line here.
 - Each tile's temperature in each season is what the five steps above give, and its year's hours are
   the total of its seasons'. Less sun never warms a tile, and a piece changes no temperature beyond
   its neighbors.
-- Every step of the route is to the same tile or one that touches it, which is mild in that season
+- Every step of a band's route is to the same tile or one that touches it, which is mild in that season
   and has grazing or a village. No route enters a sea or a mountain.
 - When a tile is closed to the nomads, the reason that's found for it is true of that tile.
 - A broken trail only stops before the year's end if every step nearer home is closed. Each tile
   that's blamed is closed in the season named, for the reason given. A wait that's blamed lasts just
   as long as is said. If the nomads move on after it, the tile that they go to is blamed too, for
   that season. Drawing the signs is only tested.
-- The route is called a circuit only if it is one, and if the world has any circuit, one is found.
+- A band's route is called a circuit only if it is one, and if the band has any circuit, one is found.
   The progress figure is 100% just then.
+- A world with two bands is called solved just when a fair is possible. The routes are then two true
+  circuits that meet at it. With one band, it's solved just when there's a circuit.
+- While a circuit is broken, each band has the route that it would have alone, and the band that's
+  picked for the panel is a broken one. If both are broken, it's the one that was chosen.
+- When both have circuits, the routes pass through the fair or the marks in the season named, and no
+  two circuits do better by the list above, ties included. Counting the steps between two tiles is
+  only tested.
+- The tile where "they could meet" is open land and no camp, and a village there makes a fair, if
+  nothing else changes.
 - A year's walk that ends at the camp is a circuit just when it crosses longitude 180 more often
   going east than going west. The degrees that a step gains are within 1° of the angle that it turns
   about the axis. The build checks every step between neighbors for this.
@@ -161,12 +182,13 @@ line here.
   above. It's said to mostly shade a half only if that one loses more. Adding up those hours and the
   wording are only tested.
 - A world never has more pieces or rings than its stock. Old seas and mountains are never covered,
-  and the camp is always on open land.
-- Each move, of a piece, a ring, the tilt or the camp, is accepted just when the rules allow it, and
+  and each camp is always on open land of its own.
+- Each move, of a piece, a ring, the tilt or either camp, is accepted just when the rules allow it, and
   changes only what it names. A refused one changes nothing.
-- Recording a result never loses or worsens an earlier one, and touches no other world. A circuit
-  records the fewest pieces so far, and a number of pieces earns the stars given above. Counting the
-  pieces, storing the result, looking it up and building a saved world again are only tested.
+- Recording a result never loses or worsens an earlier one, and touches no other world. A solved
+  world records the fewest pieces so far, and a number of pieces earns the stars given above. That the
+  page records just the solved ones is only tested, and so are counting the pieces, storing the
+  result, looking it up and building a saved world again.
 - The step that clears a world is only taken on your own world after a question has been answered
   yes. That Start over clears it in no other way, and the question's words, buttons and keys, are
   only tested.
@@ -182,7 +204,7 @@ line here.
   | Sky | Out by under | At worst, that adds up to about |
   |-|-|-|
   | No rings | 0.6 hours | |
-  | The six worlds, at any stop of the sliders | 13 hours | 45 hours in a year, and 2° |
+  | The nine worlds, at any stop of the sliders | 13 hours | 45 hours in a year, and 2° |
   | The sandbox, at any stop of the sliders | 25 hours | 195 hours in a year, and 8° |
 
   A typical error is under an hour. The tests try generated skies, and the worst ones from a sweep of
@@ -190,7 +212,9 @@ line here.
   3°, with the rings at 0°, 5° and 0°, where the tiles by the equator are too cold.
 - The sentence under a ring, which is compared with a plain sum of what the tiles lose, under
   generated skies and at every stop of the sliders in each world as it starts.
-- Each world's stock, and that it can be solved at par.
+- Each world's stock, that it can be solved at par, and the hints.
+- That a band keeps its own trail when that passes the meeting. This and the meeting itself are
+  compared with a slow model, in fair_model.tests.
 - Which broken trail is shown, which wait and which other closed tiles are blamed, which of them is
   the easiest to open, and the advice.
 - Everything on the page: the drawing, dragging, pinching, the keys, Undo, saving and two tabs at once.
