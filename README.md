@@ -128,9 +128,9 @@ The brief leaves these open, so they're choices:
 - Par is the fewest pieces that solve a world. A search of every smaller design, which was run once
   on a separate model of these rules, found none. Rings count, except on Dewdrop, whose one ring is
   free in any orbit. Par earns three stars, and up to three more pieces earn two.
-  - With two bands, that search went up to two pieces on Tryst, three on Sash and four on Reel, with
-    no ring and with one at each stop of each slider. On Reel it skipped the designs that leave a
-    broken band no new tile to step to.
+  - With two bands, that search went up to two pieces on Tryst, three on Sash and four on Reel, with a
+    ring at every stop of its slider. On Reel it skipped the designs that can't give a broken band
+    anywhere new to step.
   - At par on Tryst, each band keeps to its own side of the equator but for the fair. At par on Sash
     and on Reel, both circuits need the ring.
 - Changing the world, or jumping to another season, ends a walk. The nomads start again from the camp.
