@@ -24,8 +24,11 @@ The overview then shows the world from both poles. Press a band in the panel to 
 marks where they could meet, and a maypole marks the fair, where a walk slows down for the dancing.
 
 **Hint** gives away one part of a solution. If that needs a ring or a piece that you've run out of, it
-says to take one back first. In your own world, **Second camp** pitches or moves the Herons' camp on
-open land, and a tap on that camp removes the band. So does Start over.
+says to take one back first. Except on Dewdrop, it costs the world's third star, so the first one there
+asks first, and "Keep trying" or Escape changes nothing.
+
+In your own world, **Second camp** pitches or moves the Herons' camp on open land, and a tap on that
+camp removes the band. So does Start over.
 
 Undo lasts until you reload or open another world. **Start over** acts at once in the nine puzzles. In
 your own world it asks first, and "Keep it" or Escape changes nothing. One Undo takes it back.
@@ -97,6 +100,12 @@ afresh and says so, in a notice that stays until you dismiss it or leave the pag
   In 2 to 4, only circuits count. The trails pass through the fair or the marks in that season, and
   Show me turns to the place and the season. Ties go to the earliest season, then the lowest tile
   number, the Larks' first.
+- **A hint** makes its world *helped*, for good. That's saved at once and holds in other tabs. It isn't
+  a move, so Undo and Start over don't take it back, and it changes nothing on any other world.
+  - No solution that's reached on a helped world earns more than two stars. In the panel and in "Home
+    again", the line that gives par ends with "Helped by a hint."
+  - Dewdrop's hints are free, and it's never helped. Nor is any world in a save from before hints had a
+    cost. The advice, the signs, Show me and the pins are free everywhere.
 
 The brief leaves these open, so they're choices:
 
@@ -127,12 +136,18 @@ The brief leaves these open, so they're choices:
 
 - Par is the fewest pieces that solve a world. A search of every smaller design, which was run once
   on a separate model of these rules, found none. Rings count, except on Dewdrop, whose one ring is
-  free in any orbit. Par earns three stars, and up to three more pieces earn two.
+  free in any orbit. Par earns three stars, or two on a helped world. Up to three more pieces earn two,
+  and any more earn one.
   - With two bands, that search went up to two pieces on Tryst, three on Sash and four on Reel, with a
     ring at every stop of its slider. On Reel it skipped the designs that can't give a broken band
     anywhere new to step.
   - At par on Tryst, each band keeps to its own side of the equator but for the fair. At par on Sash
     and on Reel, both circuits need the ring.
+- Stars that have been earned are never lost, even to a hint. A world that had three before its first
+  hint keeps them in the panel and in Worlds, and the question says so. It's still helped, so "Home
+  again", which rates the solution that was walked, gives two at most.
+- If another tab solves the world while "Take a hint?" is open, there's no hint to show, so a yes costs
+  nothing.
 - Changing the world, or jumping to another season, ends a walk. The nomads start again from the camp.
 - A band keeps the trail that it would take alone, if that passes the fair or its mark in the season.
 - A choice of band lasts until you reload, open another world or remove the Herons. A walk keeps that
