@@ -66,3 +66,8 @@ test "the worlds with two bands came later, so they open untouched and with no s
   progress = json.decode<Progress>(lines.join(""))
   expect progress.world(level) == World(level) and progress.stars(level) == 0
 }
+
+test "no world in an old save is helped" {
+  progress = json.decode<Progress>(lines.join(""))
+  expect not Level.all.any(level => progress.is_helped(level))
+}

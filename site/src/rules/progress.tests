@@ -65,7 +65,7 @@ test "a design that cheats comes back within the rules" {
 }
 
 test "stars go by the fewest pieces that ever made a circuit" {
-  expect [1, 2, 3, 5, 6].map(pieces => stars_for(:dewdrop, pieces)) == [3, 3, 2, 2, 1]
+  expect [1, 2, 3, 5, 6].map(pieces => stars_for(:dewdrop, pieces, false)) == [3, 3, 2, 2, 1]
   var progress = Progress {}, world = solved(:dewdrop)
   progress.record(World(:dewdrop), false)
   expect progress.stars(:dewdrop) == 0
@@ -73,4 +73,45 @@ test "stars go by the fewest pieces that ever made a circuit" {
   world.place(100, :sea)
   progress.record(world, true)
   expect progress.stars(:dewdrop) == 3 and progress.stars(:kiln) == 0
+}
+
+test "a hint costs the third star, and no other" {
+  expect [1, 2, 3, 5, 6].map(pieces => stars_for(:kiln, pieces, true)) == [2, 2, 2, 2, 1]
+  var progress = Progress {}
+  for level in [Level.dewdrop, :kiln] { progress.record_hint(level) }
+  expect progress.stars(:kiln) == 0 and Level.all.filter(it => progress.is_helped(it)) == [:kiln]
+  for level in [Level.dewdrop, :kiln, :candle] { progress.record(solved(level), true) }
+  expect [Level.dewdrop, :kiln, :candle].map(level => progress.stars(level)) == [3, 2, 3]
+}
+
+type Puzzle = Int where 0 <= it <= 2
+type Spare = Int where 0 <= it <= 5
+type Turn = hint(Puzzle) | solve(Puzzle, Spare) | start_over(Puzzle)
+
+// The model rates each solution as it's reached, and keeps the best.
+test "the stars match a plain model, through any hints, solutions and reloads" (turns: List<Turn>) {
+  levels = [Level.dewdrop, :kiln, :candle]
+  var progress = Progress {}, best = [0, 0, 0], is_helped = [false, false, false]
+  for turn in turns {
+    match turn {
+      :hint(at) => {
+        progress.record_hint(levels[at])
+        is_helped[at] = at != 0
+      }
+      :solve(at, spare) => {
+        var world = solved(levels[at])
+        open = globe.tiles.filter(tile => world.ground(tile) == :open and not world.is_camp(tile))
+        for tile in open[..spare] { world.place(tile, :sea) }
+        progress.record(world, true)
+        earned = if spare > 3 { 1 } else if spare > 0 or is_helped[at] { 2 } else { 3 }
+        best[at] = max(best[at], earned)
+      }
+      :start_over(at) => progress.record(World(levels[at]), false)
+    }
+
+    progress = json.decode<Progress>(json.encode(progress))
+    for at, level in levels {
+      expect progress.stars(level) == best[at] and progress.is_helped(level) == is_helped[at]
+    }
+  }
 }

@@ -24,7 +24,7 @@ pub view Homecoming() {
     </p>
     if level.par is some(par) {
       <p class="result">
-        <Stars count={stars_for(level, used)}/>
+        <Stars count={stars_for(level, used, game.progress.is_helped(level))}/>
         <span>"You used {used.with_noun("piece", "pieces")}. Par is {par}."</span>
       </p>
     }
