@@ -22,6 +22,9 @@ import ./views/year_bar { YearBar }
 // The player's own world is never cleared unless they say yes.
 claim before game.reset(level) { level != :sandbox or dialog.confirm returned true }
 
+// Nor is a world marked as helped.
+claim before game.record_hint(_) { dialog.confirm returned true }
+
 view Page() {
   <main class="dark" on.keydown={commands.press(event)}>
     <Masthead/>

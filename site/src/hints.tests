@@ -1,5 +1,5 @@
 import test_tabs { css }
-import ./player { Player, open_game, open_level }
+import ./player { Player, open_game, open_level, take_first_hint }
 import ./rules/levels { Level }
 import ./rules/solutions { solution }
 
@@ -8,7 +8,7 @@ with test_tabs
 test "following the hints mends a world, one step for each" {
   tab = open_game()
   var player = open_level(tab, :halo)
-  tab.click("Hint")
+  take_first_hint(tab)
   expect tab.texts(css(".outlook .hint")) == ["One way through has the inner ring at 45°."]
   tab.click("Add the inner ring")
   tab.type("Lean of the inner ring", "45")
@@ -28,7 +28,7 @@ test "a hint says when the player's other pieces are in the way" {
   for tile in [27, 46, 31, 28, 49] { player.tap(tile) }
   tab.click(css(".tool-mountain"))
   player.tap(44)
-  tab.click("Hint")
+  take_first_hint(tab)
   expect tab.has_text(css(".outlook"), "something else is in the way")
 }
 
@@ -36,7 +36,7 @@ test "a hint says to take a ring back, and names the right one once that's done"
   tab = open_game()
   _ = open_level(tab, :halo)
   tab.click("Add the outer ring")
-  tab.click("Hint")
+  take_first_hint(tab)
   expect tab.texts(css(".outlook .hint"))
     == ["Take a ring back first. One way through needs another, and you have none left."]
   tab.click("Remove the outer ring")
@@ -52,7 +52,7 @@ test "so it does for a piece that has run out" {
   player.tap(27)
   tab.click(css(".tool-mountain"))
   for tile in [46, 31, 28, 49, 37, 34] { player.tap(tile) }
-  tab.click("Hint")
+  take_first_hint(tab)
   expect tab.texts(css(".outlook .hint"))
     == ["Take a mountain back first. The starred tile needs one, and you have none left."]
   tab.click("Undo")
@@ -66,6 +66,7 @@ test "with two bands, the hints go on until there's a fair, and only that earns 
   level = each(Level.tryst, :sash, :reel)
   tab = open_game()
   var player = open_level(tab, level)
+  take_first_hint(tab)
   for (orbit, lean) in solution(level).rings {
     tab.click("Hint")
     expect tab.is_visible("One way through has the {orbit.name} ring at {lean}°.")
@@ -89,7 +90,11 @@ test "with two bands, the hints go on until there's a fair, and only that earns 
   par = level.par else panic("a puzzle has a par")
   expect tab.has_text(css(".verdict"), "The bands meet at the fair in")
     and not tab.is_visible("Hint")
-  expect tab.is_visible("{par} pieces used. Par is {par}.") and stars(player) == "3 of 3 stars"
+  expect tab.is_visible("{par} pieces used. Par is {par}. Helped by a hint.")
+  expect stars(player) == "2 of 3 stars"
+  if level == :tryst {
+    expect tab.is_visible("The bands meet at the fair in Thunder.")
+  }
 }
 
 test "Halo's old save keeps its trail and stars, and its hint says to take a ring back" {
@@ -114,7 +119,7 @@ test "Halo's old save keeps its trail and stars, and its hint says to take a rin
   tab.click("Close")
   tab.click("Start over")
   tab.click("Add the outer ring")
-  tab.click("Hint")
+  take_first_hint(tab)
   expect tab.has_text(css(".outlook .hint"), "Take a ring back first.")
   tab.click("Remove the outer ring")
   expect tab.texts(css(".outlook .hint")) == ["One way through has the inner ring at 45°."]

@@ -29,6 +29,12 @@ pub fn open_level(tab: BrowserTab, level: Level) -> Player {
   Player(tab, level: level)
 }
 
+// The first hint on any world but Dewdrop has to be agreed to.
+pub fn take_first_hint(tab: BrowserTab) {
+  tab.click("Hint")
+  tab.click("Show the hint")
+}
+
 // Opens the game with this world saved, and showing.
 pub fn open_world(world: World) -> Player {
   var progress = Progress {}

@@ -31,6 +31,7 @@ var history = undo.History<World>.new()
 pub live can_undo = @has_slid or @history.can_undo()
 pub live can_redo = not @has_slid and @history.can_redo()
 pub live is_untouched = @world == World(@world.level)
+pub live is_helped = @progress.is_helped(@world.level)
 
 // Sunlight is the slow part, and is only worked out again when the sky changes.
 live sky = @world.sky
@@ -101,6 +102,9 @@ pub fn slide_tilt(tilt: Tilt) { change(world => world.set_tilt(tilt), is_slide: 
 pub fn end_slide() {
   if @before_slide.take() is some(before) and before != @world { @history.record(before) }
 }
+
+// This isn't a move, so it stays out of the history.
+pub fn record_hint(level: Level) { @saved.change(it => it.record_hint(level)) }
 
 // A puzzle is quickly built again, and the player's own world may not be.
 pub action start_over() {

@@ -1,4 +1,5 @@
 // Gives away one part of a solution at a time, and only when it's asked to.
+import widgets/dialog
 import ../rules/globe { Tile }
 import ../rules/solutions { Hint, next_hint }
 import ./game
@@ -17,13 +18,39 @@ pub live tile: Tile? = if @showing is some(:piece(at, _)) { at } else { none }
 
 live level = game.world.level
 
+// No hint shows until it has been paid for. Every test of the page checks this after each event.
+tested claim @showing is none or @level == :dewdrop or game.is_helped
+
 task forget_on_leaving {
   restart on @level
 
   @asked = none
 }
 
-pub fn ask() {
+pub action ask() {
+  skip if running
+
+  if not game.progress.is_hint_free(@level) {
+    // Another tab may solve the world while the question is open, and leave no hint to pay for.
+    if not await is_worth_a_star() or game.is_solved { return }
+    game.record_hint(@level)
+  }
+
   @asked = next_hint(game.world)
   if @tile is some(at) { viewpoint.glide_to(at) }
+}
+
+// A yes can't be taken back, so the focus starts on the other button.
+fn is_worth_a_star() -> Bool {
+  await dialog.confirm(
+    "Take a hint?",
+    detail: if game.progress.stars(@level) == 3 {
+      "You keep your three stars here, but a new solution will earn two at most."
+    } else {
+      "This world will have two stars at most."
+    },
+    accept: "Show the hint",
+    decline: "Keep trying",
+    is_destructive: true,
+  )
 }

@@ -6,6 +6,7 @@ import ../rules/progress { stars_for }
 import ../state/game
 import ../state/walk
 import ./stars { Stars }
+import ./wording
 
 pub view Homecoming() {
   level = game.world.level
@@ -24,8 +25,8 @@ pub view Homecoming() {
     </p>
     if level.par is some(par) {
       <p class="result">
-        <Stars count={stars_for(level, used, game.progress.is_helped(level))}/>
-        <span>"You used {used.with_noun("piece", "pieces")}. Par is {par}."</span>
+        <Stars count={stars_for(level, used, game.is_helped)}/>
+        <span>"You used {used.with_noun("piece", "pieces")}. {wording.par_line(par, game.is_helped)}"</span>
       </p>
     }
     <footer>

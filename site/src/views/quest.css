@@ -43,7 +43,7 @@ h2 { font-family: var(--font-heading); font-size: 1.6rem; line-height: 1.1 }
 .verdict { font-weight: 600 }
 
 .hint { color: var(--gold) }
-.tally { display: flex; align-items: baseline; justify-content: space-between }
+.tally { display: flex; gap: 0.6rem; align-items: baseline; justify-content: space-between }
 
 .actions { display: flex; gap: 0.5rem }
 .actions button { flex: 1 }

@@ -74,9 +74,11 @@ view Verdict() {
 }
 
 view Tally(par: Int) {
+  used = game.world.pieces_used()
+
   <div class="tally">
     <p class="muted">
-      "{game.world.pieces_used().with_noun("piece", "pieces")} used. Par is {par}."
+      "{used.with_noun("piece", "pieces")} used. {wording.par_line(par, game.is_helped)}"
     </p>
     if not game.is_solved {
       <button class="link" on.click={hints.ask()}>"Hint"</button>

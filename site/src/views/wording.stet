@@ -121,6 +121,10 @@ pub fn meeting_advice(meeting: Meeting, world: World) -> Str {
   }
 }
 
+pub fn par_line(par: Int, is_helped: Bool) -> Text {
+  if is_helped { "Par is {par}. Helped by a hint." } else { "Par is {par}." }
+}
+
 pub fn hint(next: Hint, world: World) -> Text {
   match next {
     :ring(..) if next.is_out_of_stock(world) =>
