@@ -1,7 +1,9 @@
 // The question before a world's first hint, and the third star that a yes costs.
+import json
 import test_tabs { BrowserTab, css, wait }
 import ./player { Player, open_game, open_level, take_first_hint }
 import ./rules/levels { Level }
+import ./rules/progress { Progress }
 
 with test_tabs
 
@@ -151,4 +153,76 @@ test "Show me and the pin where two bands could meet are free" {
   tab.click(css(".tool-village"))
   player.tap(98)
   expect stars(tab) == "3 of 3 stars" and tally(tab) == ["3 pieces used. Par is 3."]
+}
+
+test "a hint in one tab holds in another, and leaves its Undo alone" {
+  set_time_limit(120s)
+  first = open_level(open_game(), :kiln).tab
+  second = open_game()
+  var player = Player(second, level: :kiln)
+  player.tap(191)
+  wait(1s)
+  take_first_hint(first)
+  wait(1s)
+  second.click("Undo")
+  expect tally(second) == ["0 pieces used. Par is 2. Helped by a hint."]
+  second.click("Hint")
+  expect not second.is_visible(question) and hint(second) == [sea_hint]
+  player.watch_glide_to(27)
+  solve_kiln(edit player)
+  wait(1s)
+  expect stars(first) == "2 of 3 stars" and stars(second) == "2 of 3 stars"
+}
+
+test "it holds even in a tab that hasn't heard of it yet" {
+  set_time_limit(120s)
+  tab = open_game()
+  var player = open_level(tab, :kiln)
+  var theirs = json.decode<Progress>(tab.stored(:local, "progress") else "")
+  theirs.record_hint(:kiln)
+  tab.store(:local, "progress", json.encode(theirs), is_heard: false)
+  solve_kiln(edit player)
+  expect stars(tab) == "2 of 3 stars"
+}
+
+test "a yes costs nothing if another tab has solved the world meanwhile" {
+  set_time_limit(120s)
+  first = open_level(open_game(), :kiln).tab
+  var player = Player(open_game(), level: :kiln)
+  first.click("Hint")
+  solve_kiln(edit player)
+  wait(1s)
+  first.click("Show the hint")
+  expect hint(first).is_empty() and tally(first) == ["2 pieces used. Par is 2."]
+  expect stars(first) == "3 of 3 stars"
+}
+
+test "a hint costs the star even when nothing can be saved" {
+  set_time_limit(120s)
+  tab = open_game()
+  var player = open_level(tab, :kiln)
+  tab.set_storage_full(true)
+  take_first_hint(tab)
+  player.watch_glide_to(27)
+  solve_kiln(edit player)
+  expect stars(tab) == "2 of 3 stars"
+}
+
+test "three stars from before a hint are kept, but a solution after it earns two" {
+  set_time_limit(120s)
+  tab = open_game()
+  var player = open_level(tab, :kiln)
+  solve_kiln(edit player)
+  tab.click("Start over")
+  tab.click("Hint")
+  expect tab.is_visible("You keep your three stars here, but a new solution will earn two at most.")
+  tab.click("Show the hint")
+  player.watch_glide_to(27)
+  solve_kiln(edit player)
+  tab.reload()
+  expect stars(tab) == "3 of 3 stars" and stars_in_worlds(tab, :kiln) == "3 of 3 stars"
+  tab.click("Set out")
+  wait(23s)
+  expect tab.attribute(css("dialog .stars"), "aria-label") == "2 of 3 stars"
+  expect tab.is_visible("You used 2 pieces. Par is 2. Helped by a hint.")
 }

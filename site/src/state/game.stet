@@ -167,6 +167,9 @@ fn switch_to(other: World) {
 fn save() {
   (current, is_won) = (@world, @is_solved)
   @saved.change(it => it.record(current, is_won))
+
+  // If that came upon another tab's save, such as a hint, it took up their world but saved ours.
+  if @world != current { @world = current }
 }
 
 // Undo starts afresh, or it would erase what the other tab did.
