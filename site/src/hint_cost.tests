@@ -226,3 +226,13 @@ test "three stars from before a hint are kept, but a solution after it earns two
   expect tab.attribute(css("dialog .stars"), "aria-label") == "2 of 3 stars"
   expect tab.is_visible("You used 2 pieces. Par is 2. Helped by a hint.")
 }
+
+test "the guide says how stars are earned, and what a hint costs" {
+  tab = open_game()
+  tab.click("How to play")
+  expect tab.has_text(
+    css("dialog"),
+    "three stars. Up to 3 more pieces earn two, and any more earn one.",
+  )
+  expect tab.has_text(css("dialog"), "A hint costs the third star.")
+}

@@ -3,6 +3,7 @@ import widgets/dialog
 import widgets/shortcuts
 import ../rules/calendar { season_count }
 import ../rules/climate { coldest_mild, warmest_mild }
+import ../rules/progress { near_par }
 import ../state/commands
 import ../state/tools { Tool }
 
@@ -50,6 +51,17 @@ pub view Guide(on.close) {
     <p>
       "In your own world, Second camp pitches or moves the Herons' camp on open land. Tap that camp "
       "with it, or start over, and they leave."
+    </p>
+    <h3>"Stars and hints"</h3>
+    <p>
+      "Solve a world with par's number of pieces to earn three stars. Up to {near_par} more pieces "
+      "earn two, and any more earn one. Rings count as pieces, except on Dewdrop. A world keeps the "
+      "most stars that it has earned."
+    </p>
+    <p>
+      "A hint costs the third star. Once you've taken one on a world, a solution there earns two "
+      "stars at most, even after Undo or Start over. Dewdrop's hints are free, and so are the "
+      "panel's advice, the signs, the pins and Show me."
     </p>
     <details>
       <summary>"Keys"</summary>
