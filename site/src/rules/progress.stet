@@ -127,8 +127,8 @@ pub fn Progress.record_hint(edit self, level: Level) {
 }
 
 pub fn Progress.stars(self, level: Level) -> StarCount {
-  pieces = @fewest.get(level) else return 0
   before_hint = @helped.get(level) else 0
+  pieces = @fewest.get(level) else return before_hint
   max(before_hint, stars_for(level, pieces, @is_helped(level)))
 }
 
