@@ -24,8 +24,8 @@ The overview then shows the world from both poles. Press a band in the panel to 
 marks where they could meet, and a maypole marks the fair, where a walk slows down for the dancing.
 
 **Hint** gives away one part of a solution. If that needs a ring or a piece that you've run out of, it
-says to take one back first. Except on Dewdrop, it costs the world's third star, so the first one there
-asks first, and "Keep trying" or Escape changes nothing.
+says to take one back first. Except on Dewdrop, it costs the world's third star, so a world's first hint
+comes after a question, and "Keep trying" or Escape changes nothing.
 
 In your own world, **Second camp** pitches or moves the Herons' camp on open land, and a tap on that
 camp removes the band. So does Start over.
@@ -35,7 +35,8 @@ your own world it asks first, and "Keep it" or Escape changes nothing. One Undo 
 
 Your worlds and stars are kept in the browser. Every move is saved as it's made, a slider's too, but
 a browser that's killed may lose the last minute's moves. If the save can't be read, the game starts
-afresh and says so, in a notice that stays until you dismiss it or leave the page.
+afresh and says so, in a notice that stays until you dismiss it or leave the page. A version from before
+hints had a cost, as in a tab left open since then, forgets which worlds were helped when it saves.
 
 ## The rules
 
@@ -160,7 +161,7 @@ The brief leaves these open, so they're choices:
 
 The proofs go from a world, and the hours of sun under its sky, to its climate and its routes. They
 don't cover working out those hours, which is trigonometry, or anything on the page but the last
-line here.
+two lines here.
 
 - The globe has twelve pentagons and 180 hexagons, is in one piece, and has no edge: each tile's
   neighbors touch it in return, and form a closed ring. The build checks every tile for this.
@@ -204,8 +205,14 @@ line here.
   world records the fewest pieces so far, and a number of pieces earns the stars given above. That the
   page records just the solved ones is only tested, and so are counting the pieces, storing the
   result, looking it up and building a saved world again.
+- Recording a hint makes its world helped, unless that's Dewdrop. It changes no world's stars or pieces,
+  and nothing of any other world. No move that's recorded takes it back.
+- A world's stars are those of its best solution, as that was rated when it was recorded. A helped
+  world that lacks the third star never gains it. That the page records a hint before it shows one,
+  and which stars it draws, are only tested.
+- The step that marks a world as helped is only taken after a question has been answered yes.
 - The step that clears a world is only taken on your own world after a question has been answered
-  yes. That Start over clears it in no other way, and the question's words, buttons and keys, are
+  yes. That Start over clears it in no other way, and both questions' words, buttons and keys, are
   only tested.
 
 ## What's only tested
@@ -238,6 +245,8 @@ line here.
 - That every move is saved. The tests make each kind of move, and after each event of any test, the
   world that's showing is compared with the one that's saved. They also open damaged saves, and one
   that an earlier version wrote.
+- That no hint shows on a world that isn't helped, except Dewdrop. That too is checked after each event
+  of any test.
 
 No rule rests on a check at run time.
 
