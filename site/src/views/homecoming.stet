@@ -26,7 +26,9 @@ pub view Homecoming() {
     if level.par is some(par) {
       <p class="result">
         <Stars count={stars_for(level, used, game.is_helped)}/>
-        <span>"You used {used.with_noun("piece", "pieces")}. {wording.par_line(par, game.is_helped)}"</span>
+        <span>
+          "You used {used.with_noun("piece", "pieces")}. {wording.par_line(par, game.is_helped)}"
+        </span>
       </p>
     }
     <footer>
