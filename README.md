@@ -159,61 +159,78 @@ The brief leaves these open, so they're choices:
 
 ## What's proved
 
-The proofs go from a world, and the hours of sun under its sky, to its climate and its routes. They
-don't cover working out those hours, which is trigonometry, or anything on the page but the last
-two lines here.
+The proofs are about the rules. They start from a world and the hours of sun under its sky. Working
+out those hours is only tested. So is the page: which move a tap makes, what's drawn and said, and
+what's stored in the browser and read back. Its one proved part is under "The two questions".
 
-- The globe has twelve pentagons and 180 hexagons, is in one piece, and has no edge: each tile's
-  neighbors touch it in return, and form a closed ring. The build checks every tile for this.
-- A world's climate comes from its own pieces and the sunlight of its own sky, and never from
-  sunlight that was kept from another.
-- Each tile's vegetation is what the table above gives for its year's sunlight and its distance to
-  water. That distance is the true number of steps, up to the point where it stops mattering. Nearer
-  water never takes away grazing.
+**The land**
+
+- The globe has twelve pentagons and 180 hexagons, and is in one piece with no seam or edge. The build
+  checks every tile for this.
+- A world's climate comes from its own pieces and its own sky, and never from another's sunlight.
+- Each tile's vegetation is what the table above gives for its year's sunlight and its true distance
+  to water. Nearer water never takes away grazing.
 - Each tile's temperature in each season is what the five steps above give, and its year's hours are
   the total of its seasons'. Less sun never warms a tile, and a piece changes no temperature beyond
   its neighbors.
-- Every step of a band's route is to the same tile or one that touches it, which is mild in that season
+- Given the hours that a ring takes from summer and from winter, its sentence is chosen by the list
+  above. It's never said to mostly shade the half that loses less. Adding up those hours is only tested.
+
+**A band's route**
+
+- A band only stays put or steps to a tile that touches its own. Where it spends a season is mild then,
   and has grazing or a village. No route enters a sea or a mountain.
-- When a tile is closed to the nomads, the reason that's found for it is true of that tile.
-- A broken trail only stops before the year's end if every step nearer home is closed. Each tile
-  that's blamed is closed in the season named, for the reason given. A wait that's blamed lasts just
-  as long as is said. If the nomads move on after it, the tile that they go to is blamed too, for
-  that season. Drawing the signs is only tested.
-- A band's route is called a circuit only if it is one, and if the band has any circuit, one is found.
-  The progress figure is 100% just then.
-- A world with two bands is called solved just when a fair is possible. The routes are then two true
-  circuits that meet at it. With one band, it's solved just when there's a circuit.
-- While a circuit is broken, each band has the route that it would have alone, and the band that's
-  picked for the panel is a broken one. If both are broken, it's the one that was chosen.
-- When both have circuits, the routes pass through the fair or the marks in the season named, and no
-  two circuits do better by the list above, ties included. Counting the steps between two tiles is
-  only tested.
+- A route is called a circuit only if it is one, and if the band has any circuit, one is found. The
+  progress figure is 100% just then.
+- A year's walk that ends at the camp counts as a circuit just when it really goes east round the
+  planet's axis. Rounding never changes that answer.
+- A broken trail only stops before the year's end if every step nearer home is closed. Measuring the
+  distance to home is only tested.
+- Each tile that's blamed for a broken trail is closed in the season named, for the reason given.
+- If a wait is blamed, the nomads stay put just as long as is said, counting from the season named. If
+  they then move on, the tile that they go to is blamed too.
+- It isn't proved that any tile is blamed at all, that the panel names the easiest to open, or that its
+  advice helps. REVIEWS.md has cases where the last two fail.
+
+**Two bands**
+
+- A world with two bands is called solved just when a fair is possible, and its routes are then two
+  true circuits that meet at it. With one band, it's solved just when there's a circuit.
+- While a circuit is broken, each band has the route that it would have alone, and the panel is given
+  a broken band. If both are broken, it's the one that was chosen.
+- When both have circuits, the routes pass through the fair or the marks in the season named. No two
+  circuits do better by the list under "What you're told of two bands", ties included. Counting the
+  steps between two tiles is only tested.
 - The tile where "they could meet" is open land and no camp, and a village there makes a fair, if
   nothing else changes.
-- A year's walk that ends at the camp is a circuit just when it crosses longitude 180 more often
-  going east than going west. The degrees that a step gains are within 1° of the angle that it turns
-  about the axis. The build checks every step between neighbors for this.
-- Given the hours that a ring takes from each half of the year, its sentence is chosen by the list
-  above. It's said to mostly shade a half only if that one loses more. Adding up those hours and the
-  wording are only tested.
+
+**Moves**
+
 - A world never has more pieces or rings than its stock. Old seas and mountains are never covered,
   and each camp is always on open land of its own.
-- Each move, of a piece, a ring, the tilt or either camp, is accepted just when the rules allow it, and
-  changes only what it names. A refused one changes nothing.
-- Recording a result never loses or worsens an earlier one, and touches no other world. A solved
-  world records the fewest pieces so far, and a number of pieces earns the stars given above. That the
-  page records just the solved ones is only tested, and so are counting the pieces, storing the
-  result, looking it up and building a saved world again.
-- Recording a hint makes its world helped, unless that's Dewdrop. It changes no world's stars or pieces,
-  and nothing of any other world. No move that's recorded takes it back.
-- A world's stars are those of its best solution, as that was rated when it was recorded. A helped
-  world that lacks the third star never gains it. That the page records a hint before it shows one,
-  and which stars it draws, are only tested.
-- The step that marks a world as helped is only taken after a question has been answered yes.
-- The step that clears a world is only taken on your own world after a question has been answered
-  yes. That Start over clears it in no other way, and both questions' words, buttons and keys, are
-  only tested.
+- A move of a piece, a ring, the tilt or a camp is accepted just when the rules allow it, and changes
+  nothing else. A refused one changes nothing. Counting how many pieces are left is only tested, and
+  so is Undo.
+
+**Stars and hints**
+
+These hold only while the save does. A browser that's killed or whose storage is full can forget a
+hint or a result. A tab that still runs the version from before hints had a cost erases every hint
+when it saves. A world whose hint is forgotten can have three stars.
+
+- A world keeps the stars of its best solution, by the rule for par above. No move loses a star, or
+  changes another world. Counting the pieces used, and that the page records just the worlds that are
+  solved, are only tested.
+- Recording a hint makes its world helped, and no move takes that back. It changes no stars, no pieces
+  and no other world. On Dewdrop it changes nothing.
+- A helped world that lacks the third star never gains it. That a hint is recorded before it shows,
+  and that a world with no hint counts as unhelped, are only tested.
+
+**The two questions**
+
+- The page only records a hint, and only clears your own world, after a question has been answered yes.
+  That's proved of the one step that does each. That nothing else does the same, and that it was the
+  right question, are only tested.
 
 ## What's only tested
 
