@@ -74,3 +74,58 @@ Each of these was seen, and may be deliberate.
 - In Chromium: shortcuts and a held Enter at the hint's question, two tabs, a frozen tab, Back to a
   cached page, Undo after a slider, a drag that ends on a panel, a right click, "Home again" after a
   hint, a sandbox that's all sea or all villages, and four sizes of window. Nothing panicked.
+
+## 2027-01-09, a second look, of 8a860b5
+
+No code has changed since the review above, so its two bugs are still open.
+
+### Bug
+
+**1. On Reel, the advice says to take back the ring that the par solution needs.**
+
+Input: on Reel, follow the first three hints, which are the middle ring at 60°, a sea on 2 and a sea on
+58. Or make the same moves with no hint.
+
+Right answer: advice that leads on, such as "Build a village beside it", which the sandbox gives for a
+cold camp. The camp is one degree short, and all three villages are in stock. One on 46, beside the
+camp, takes the Larks to 100%. It's part of the par solution, and it's the next hint.
+
+What it did: with the Larks at 99% and the Herons at 100%, it said "They get round, but in Waking the
+camp is too cold, at 7°. Take back what changed it." That's the only advice given. What changed the camp
+is the ring. Taking it back breaks both circuits, to 30% and 70%, and the panel then says "Shade it with
+a ring, or raise a mountain beside it."
+
+It says the same with the mountain on 103 as well, when that village is the one move left to win at
+par. So the free advice turns a player away from three stars, and the hint that corrects it costs one.
+
+### For the owner to decide
+
+Each of these was seen, and may be deliberate.
+
+- **On a phone, a scroll that starts on a slider moves it, and that's saved.** At 390 by 844, on Halo
+  solved by a sea on 61 and the inner ring at 45°, an upward swipe from the left of the slider scrolled
+  the page, leaned the ring to −60° and broke the circuit. The sandbox's tilt goes the same way. A plain
+  slider does this in Chromium too, and Undo takes it back.
+- **A double click on "Add a ring" also leans the ring,** whose slider comes up under the pointer. On
+  Halo at 1280 by 800, Middle gave a ring at 85° and Inner one at −15°, in place of 0°.
+- **A village is advised where it can't be enough.** On Reel with the middle ring at 60° and a sea on 2,
+  the panel says "too cold, at −10°. Build a village beside it, or water some warmer land." A village
+  adds 6° at most.
+
+### What was tried, and held
+
+- Reel's par, which the last review left open. A new model searched every design of up to four pieces,
+  with the ring in each orbit at every stop, and found no solution. It skipped only villages that give
+  a broken band nowhere new to step.
+- That model found 279 solutions at par on Tryst, and 160 on Sash, all of which have a ring. The built
+  page agreed on a sample of 20 from each.
+- The advice for each puzzle's par rings with every subset of its par pieces, which found the bug.
+- README.md's gap, that no tile may be blamed. Of 59,500 routes in random worlds, 405 had no sign. All
+  of those lasted the whole year, so "The year ends before they're home" was true.
+- A tap goes to the tile that's drawn under it, to within 4 pixels at 1280 by 800. That was worked out
+  from the tiles' outlines.
+- In Chromium: "Home again" or Worlds opening in the middle of a drag, two mouse buttons at once, Undo
+  in the middle of a slide, shortcuts on a slider and after the focused button has gone, and a double
+  tap on Hint. With storage blocked, the game plays and says that it can't save.
+- Every control can be reached in seven sizes of window, from 320 by 568 up, and the seasons run on
+  after a window of one pixel. Memory stayed level over a walk of nearly five minutes. Nothing panicked.
