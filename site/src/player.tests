@@ -23,6 +23,21 @@ pub fn open_game(is_calm: Bool = true) -> BrowserTab {
   tab
 }
 
+// The same on a phone, with this world saved and showing.
+pub fn open_on_phone(world: World) -> BrowserTab {
+  var progress = Progress {}
+  progress.record(world, forecast_in(world).is_solved())
+  tab = open_blank_tab()
+  tab.add_touch_screen()
+  tab.resize(390, 844)
+  tab.set_frame_rate(2)
+  tab.set_reduced_motion(true)
+  tab.store(:local, "progress", json.encode(progress))
+  tab.visit("/")
+  wait(1s)
+  tab
+}
+
 pub fn open_level(tab: BrowserTab, level: Level) -> Player {
   tab.click("Worlds")
   tab.click(css("dialog button[aria-label=\"{level.title}\"]"))
