@@ -1,7 +1,9 @@
 // A finger on a slider, which may have come to set it or to scroll the page.
+import random
 import test_tabs { BrowserTab, css, wait }
 import ./player { open_on_phone, saved_world }
 import ./rules/helpers { solved }
+import ./rules/sky { Orbit }
 import ./rules/world { World }
 
 with test_tabs
@@ -58,4 +60,56 @@ test "a sideways drag or a tap sets a slider, is saved, and is one step to undo"
     tab.press("ctrl+z")
     expect tab.value(slider) == first and saved_world(tab) == world and tab.is_disabled("Undo")
   }
+}
+
+// All that the player can see of the game, and all that's kept of it.
+fn state(tab: BrowserTab) -> (Text, Text?) { (tab.screen(), tab.stored(:local, "progress")) }
+
+// This finds the sliders on the page, so it covers one that's added later. Putting a value back
+// afterward wouldn't pass, since the walk and what Redo holds would have gone.
+test "no scroll from any part of any slider changes anything" {
+  set_time_limit(120s)
+  var world = World(:sandbox), dice = random.new(1)
+  for orbit in Orbit.all { world.set_ring(orbit, 45) }
+  tab = open_on_phone(world)
+  tab.type(tilt, "40")
+  tab.click("Undo")
+  tab.click("Set out")
+  wait(2s)
+  before = state(tab)
+  expect tab.is_enabled("Redo") and tab.is_visible("Back to camp")
+
+  sliders = css("input[type=range]")
+  expect tab.count(sliders) == 5
+  for index in 0..tab.count(sliders) {
+    for down in [-90.0, 90.0, -40.0, 40.0] {
+      tab.scroll_by(css(".dock"), 0.0, tab.bounding_boxes(sliders)[index].y - 500.0)
+      wait(1s)
+      (box, page) = (tab.bounding_boxes(sliders)[index], tab.bounding_box(css("html")))
+      (x, y) = (box.x + 1.0 + dice.float() * (box.width - 2.0), box.y - page.y + box.height / 2.0)
+
+      // A thumb wobbles as it lands, and doesn't go straight.
+      tab.finger_down(css("html"), x, y)
+      tab.finger_move(css("html"), x + dice.float() * 24.0 - 12.0, y)
+      tab.finger_move(css("html"), x + (dice.float() - 0.5) * down, y + down)
+      tab.finger_up()
+      wait(1s)
+      expect state(tab) == before
+      expect tab.bounding_box(css("html")).y != page.y
+    }
+  }
+}
+
+test "a scroll earns no stars, though it starts where the ring would solve the world" {
+  var world = solved(:halo)
+  world.set_ring(:inner, 0)
+  tab = open_on_phone(world)
+  bring_up(tab, lean)
+  at_45 = 8.0 + (tab.bounding_box(lean).width - 16.0) * 0.75
+  before = state(tab)
+  swipe(tab, lean, at_45, down: 100.0)
+  expect state(tab) == before
+  bring_up(tab, lean)
+  swipe(tab, lean, at_45)
+  expect tab.attribute(css(".quest .stars"), "aria-label") == "3 of 3 stars"
 }
