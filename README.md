@@ -30,6 +30,9 @@ comes after a question, and "Keep trying" or Escape changes nothing.
 In your own world, **Second camp** pitches or moves the Herons' camp on open land, and a tap on that
 camp removes the band. So does Start over.
 
+On a touch screen, a tap or a sideways drag sets a slider. A swipe up or down from any slider, the
+seasons' too, scrolls the page and changes nothing else. If it sets off sideways, the browser may not scroll.
+
 Undo lasts until you reload or open another world. **Start over** acts at once in the nine puzzles. In
 your own world it asks first, and "Keep it" or Escape changes nothing. One Undo takes it back.
 

@@ -89,13 +89,17 @@ test "no scroll from any part of any slider changes anything" {
       (x, y) = (box.x + 1.0 + dice.float() * (box.width - 2.0), box.y - page.y + box.height / 2.0)
 
       // A thumb wobbles as it lands, and doesn't go straight.
+      (wobble, drift) = (dice.float() * 24.0 - 12.0, (dice.float() - 0.5) * down)
       tab.finger_down(css("html"), x, y)
-      tab.finger_move(css("html"), x + dice.float() * 24.0 - 12.0, y)
-      tab.finger_move(css("html"), x + (dice.float() - 0.5) * down, y + down)
+      tab.finger_move(css("html"), x + wobble, y)
+      tab.finger_move(css("html"), x + drift, y + down)
       tab.finger_up()
       wait(1s)
       expect state(tab) == before
-      expect tab.bounding_box(css("html")).y != page.y
+
+      // The browser itself won't scroll if the first 15 pixels are mostly sideways.
+      is_hooked = wobble.abs() > 9.0 and wobble * drift > 0.0
+      expect is_hooked or tab.bounding_box(css("html")).y != page.y
     }
   }
 }

@@ -9,7 +9,7 @@ header { display: flex; align-items: baseline; justify-content: space-between }
 .ring small { color: var(--muted-foreground) }
 .slider { display: flex; gap: 0.4rem; align-items: center }
 .slider span { flex: none; width: 4.9rem; color: var(--dust, inherit); font-weight: 600 }
-.slider input { flex: 1; min-width: 0; --primary: var(--dust, var(--gold)) }
+.slider :global(input) { flex: 1; min-width: 0; --primary: var(--dust, var(--gold)) }
 .slider output { width: 2.3rem; font-variant-numeric: tabular-nums; text-align: end }
 .slider :global(button) { width: 1.75rem; height: 1.75rem; min-height: 0; margin-right: -0.4rem }
 

@@ -4,6 +4,7 @@ import ../rules/levels { stock }
 import ../rules/sky { Lean, Orbit }
 import ../state/game
 import ./icon_button { IconButton }
+import ./slider { Slider }
 import ./wording
 
 pub view SkyPanel() {
@@ -18,13 +19,12 @@ pub view SkyPanel() {
     if world.level == :sandbox {
       <label class="slider">
         <span>"Tilt"</span>
-        <input
-          type="range"
+        <Slider
           min="0"
           max="60"
-          value={world.sky.tilt}
-          on.input={game.slide_tilt(value)}
-          on.change={game.end_slide()}
+          at={world.sky.tilt}
+          on.slide={game.slide_tilt(value)}
+          on.settle={game.end_slide()}
         />
       </label>
     }
@@ -56,15 +56,14 @@ view Ring(orbit: Orbit, lean: Lean) {
   <div class="ring ring-{orbit.name}">
     <div class="slider">
       <span>"{orbit.label} ring"</span>
-      <input
-        type="range"
+      <Slider
         aria-label="Lean of the {orbit.name} ring"
         min="-90"
         max="90"
         step="5"
-        value={lean}
-        on.input={game.slide_ring(orbit, value)}
-        on.change={game.end_slide()}
+        at={lean}
+        on.slide={game.slide_ring(orbit, value)}
+        on.settle={game.end_slide()}
       />
       <output>{wording.degrees(lean)}</output>
       <IconButton

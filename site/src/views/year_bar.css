@@ -12,7 +12,7 @@
 }
 
 /* The slider can't be seen. It lies over the cells, and takes the pointer and the keys for them. */
-.timeline input {
+.timeline :global(input) {
   position: absolute;
   inset: -10px 0;
   width: 100%;

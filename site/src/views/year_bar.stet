@@ -5,6 +5,7 @@ import ../state/game
 import ../state/walk
 import ../state/year
 import ./icon_button { IconButton }
+import ./slider { Slider }
 
 pub view YearBar() {
   <div class="year">
@@ -26,14 +27,13 @@ pub view YearBar() {
           ></span>
         }
       </div>
-      <input
-        type="range"
+      <Slider
         aria-label="Season"
         aria-valuetext={calendar.name(year.season)}
         min="0"
         max={season_count - 1}
-        value={year.season}
-        on.input={walk.show_season(value)}
+        at={year.season}
+        on.slide={walk.show_season(value)}
       />
     </div>
   </div>
