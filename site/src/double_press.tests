@@ -1,7 +1,8 @@
 // The second half of a double click or tap, when the first has changed what's under the pointer.
 import test_tabs { BrowserTab, css, wait }
-import ./player { open_game, open_level, open_on_phone, open_world, planet, saved_world }
+import ./player { open_game, open_level, open_on_phone, open_world, planet, saved_world, state }
 import ./rules/helpers { solved }
+import ./rules/levels { Level }
 import ./rules/world { World }
 
 with test_tabs
@@ -111,4 +112,111 @@ test "two quick presses on the planet, or on Undo, both count" {
   expect tab.is_visible("2 pieces used. Par is 2.")
   tab.double_click("Undo")
   expect saved_world(tab) == World(:kiln)
+}
+
+// Each screen is reached from a saved world, by one button or by none.
+table Screen     | level: Level | opener: Str? {
+  first_world    | :dewdrop     | none
+  rings          | :crown       | none
+  worlds         | :halo        | "Worlds"
+  guide          | :halo        | "How to play"
+  hint_question  | :halo        | "Hint"
+  clear_question | :sandbox     | "Start over"
+  homecoming     | :kiln        | "Set out"
+}
+
+// Each has something to take back, and only the homecoming's needs to be solved.
+fn world_for(screen: Screen) -> World {
+  if screen == :homecoming { return solved(screen.level) }
+  var world = World(screen.level)
+  world.place(61, :sea)
+  world.set_ring(:inner, 0)
+  world
+}
+
+fn go_to(tab: BrowserTab, screen: Screen, save: Text?) {
+  tab.store(:local, "progress", save, is_heard: false)
+  tab.visit("/")
+  if screen.opener is some(button) { tab.click(button) }
+  wait(if screen == :homecoming { 23s } else { 1s })
+}
+
+fn press_at(tab: BrowserTab, x: F64, y: F64, is_phone: Bool) {
+  if is_phone {
+    tap_at(tab, x, y)
+  } else {
+    box = tab.bounding_box(css(front(tab)))
+    tab.point_at(css(front(tab)), x - box.x, y - box.y)
+    press(tab)
+  }
+
+  wait(120ms)
+}
+
+// A hand doesn't come down twice on just the same spot.
+fn is_second_press_idle(tab: BrowserTab, x: F64, y: F64, is_phone: Bool) -> Bool {
+  press_at(tab, x, y, is_phone)
+  after_one = state(tab)
+  slip = if is_phone { 8.0 } else { 2.0 }
+  press_at(tab, x + slip, y - slip / 2.0, is_phone)
+  state(tab) == after_one
+}
+
+// Only these do something new each time that they're pressed.
+const repeaters = "[aria-label=Undo], [aria-label=Redo], .year button, .actions button:last-child"
+
+// This finds the buttons on each screen, so it covers one that's added later.
+test "on every button of every screen, two quick presses do just what one does" {
+  set_time_limit(120s)
+  (screen, is_phone) = (each(Screen.all), each(false, true))
+  tab = if is_phone { open_on_phone(world_for(screen)) } else { open_world(world_for(screen)).tab }
+  save = tab.stored(:local, "progress")
+  go_to(tab, screen, save)
+  expect (front(tab) == "dialog") == (screen.opener is not none)
+  buttons = css("{front(tab)} button:enabled:not({repeaters})")
+  for index in 0..tab.bounding_boxes(buttons).size {
+    if is_phone {
+      scroller = if front(tab) == "dialog" { "dialog" } else { ".dock" }
+      tab.scroll_by(css(scroller), 0.0, tab.bounding_boxes(buttons)[index].y - 600.0)
+    }
+
+    box = tab.bounding_boxes(buttons)[index]
+    expect is_second_press_idle(tab, box.x + box.width / 2.0, box.y + box.height / 2.0, is_phone)
+    go_to(tab, screen, save)
+  }
+}
+
+test "a double press outside a dialog only closes it, whatever is behind" {
+  set_time_limit(120s)
+  tab = open_world(world_for(:guide)).tab
+  for behind in [css(planet), "Start over", "Lean of the inner ring", "Remove the inner ring"] {
+    box = tab.bounding_box(behind)
+    tab.click("How to play")
+    wait(1s)
+    (x, y) = if behind == css(planet) {
+      (box.x + 900.0, 352.0)
+    } else {
+      (box.x + box.width - 12.0, box.y + 12.0)
+    }
+
+    expect is_second_press_idle(tab, x, y, false) and front(tab) == "main"
+  }
+}
+
+// The focus goes back to the planet, where the same key uses the tool.
+test "a key that closes a dialog digs nothing if it's pressed twice, and does a second later" {
+  key = each("enter", "space")
+  tab = open_game()
+  tab.press_in(css(planet), "up")
+  tab.press("w")
+  wait(1s)
+  for _ in 0..2 {
+    tab.press(key)
+    wait(120ms)
+  }
+
+  expect front(tab) == "main" and tab.is_disabled("Undo")
+  wait(1s)
+  tab.press(key)
+  expect tab.is_visible("1 piece used. Par is 2.")
 }

@@ -66,6 +66,9 @@ pub fn saved_world(tab: BrowserTab) -> World {
   saved.world(saved.level)
 }
 
+// All that the player can see of the game, and all that's kept of it.
+pub fn state(tab: BrowserTab) -> (Text, Text?) { (tab.screen(), tab.stored(:local, "progress")) }
+
 // Follows the page's camera, so that a test knows where each tile is drawn.
 pub type Player { pub readonly tab: BrowserTab, camera: Camera, frame: Frame }
 

@@ -1,7 +1,7 @@
 // A finger on a slider, which may have come to set it or to scroll the page.
 import random
 import test_tabs { BrowserTab, css, wait }
-import ./player { open_on_phone, saved_world }
+import ./player { open_on_phone, saved_world, state }
 import ./rules/helpers { solved }
 import ./rules/sky { Orbit }
 import ./rules/world { World }
@@ -61,9 +61,6 @@ test "a sideways drag or a tap sets a slider, is saved, and is one step to undo"
     expect tab.value(slider) == first and saved_world(tab) == world and tab.is_disabled("Undo")
   }
 }
-
-// All that the player can see of the game, and all that's kept of it.
-fn state(tab: BrowserTab) -> (Text, Text?) { (tab.screen(), tab.stored(:local, "progress")) }
 
 // This finds the sliders on the page, so it covers one that's added later. Putting a value back
 // afterward wouldn't pass, since the walk and what Redo holds would have gone.
