@@ -31,7 +31,13 @@ In your own world, **Second camp** pitches or moves the Herons' camp on open lan
 camp removes the band. So does Start over.
 
 On a touch screen, a tap or a sideways drag sets a slider. A swipe up or down from any slider, the
-seasons' too, scrolls the page and changes nothing else. If it sets off sideways, the browser may not scroll.
+seasons' too, scrolls the page and changes nothing else. If it sets off with a sideways hook, the
+browser may not scroll.
+
+When a press closes a dialog, or brings another control under the pointer, a second press there does
+nothing for 0.7 seconds. That's within 10 pixels for a mouse, and 32 for a finger. Nor does a second
+Enter or Space, after one that closes a dialog. Quick presses on the planet, or on one button such as
+Undo, all count.
 
 Undo lasts until you reload or open another world. **Start over** acts at once in the nine puzzles. In
 your own world it asks first, and "Keep it" or Escape changes nothing. One Undo takes it back.
@@ -277,4 +283,5 @@ has what the page knows, picture/ draws on the canvas, and views/ has the panels
 
 Of Stet's parts, it uses the look, icons, dialog, toasts, tooltips, shortcuts, extra/gestures and
 extra/undo. It leaves extra/zoomable, which pans a flat picture with edges and can't turn a ball,
-and widgets/tabs, since a lens recolors the planet and has no panel of its own.
+and widgets/tabs, since a lens recolors the planet and has no panel of its own. It also leaves
+gestures.Taps, which knows a double tap only once it has lifted, when a slider has already moved.

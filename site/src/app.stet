@@ -6,6 +6,7 @@ import widgets/toasts
 import widgets/tooltips
 import ./state/commands
 import ./state/game
+import ./state/presses
 import ./state/walk
 import ./views/atlas { Atlas }
 import ./views/guide { Guide }
@@ -26,7 +27,7 @@ claim before game.reset(level) { level != :sandbox or dialog.confirm returned tr
 claim before game.record_hint(_) { dialog.confirm returned true }
 
 view Page() {
-  <main class="dark" on.keydown={commands.press(event)}>
+  <main class="dark" on.mount={presses.watch()} on.keydown={commands.press(event)}>
     <Masthead/>
     <Stage/>
     if game.world.level == :dewdrop and game.is_untouched {

@@ -1,6 +1,8 @@
 // The second half of a double click or tap, when the first has changed what's under the pointer.
 import test_tabs { BrowserTab, css, wait }
-import ./player { open_game, open_level, open_on_phone, open_world, planet, saved_world, state }
+import ./player {
+  Player, open_game, open_level, open_on_phone, open_world, planet, saved_world, state,
+}
 import ./rules/helpers { solved }
 import ./rules/levels { Level }
 import ./rules/world { World }
@@ -22,8 +24,9 @@ fn front(tab: BrowserTab) -> Str {
 
 // The point is measured from the window's corner.
 fn tap_at(tab: BrowserTab, x: F64, y: F64) {
-  box = tab.bounding_box(css(front(tab)))
-  tab.finger_down(css(front(tab)), x - box.x, y - box.y)
+  target = css(front(tab))
+  box = tab.bounding_box(target)
+  tab.finger_down(target, x - box.x, y - box.y)
   tab.finger_up()
 }
 
@@ -135,55 +138,86 @@ fn world_for(screen: Screen) -> World {
 }
 
 fn go_to(tab: BrowserTab, screen: Screen, save: Text?) {
-  tab.store(:local, "progress", save, is_heard: false)
-  tab.visit("/")
+  tab.store(:local, "progress", save)
+  if screen == :homecoming { tab.reload() } else { tab.press("escape") }
   if screen.opener is some(button) { tab.click(button) }
   wait(if screen == :homecoming { 23s } else { 1s })
 }
 
-fn press_at(tab: BrowserTab, x: F64, y: F64, is_phone: Bool) {
-  if is_phone {
-    tap_at(tab, x, y)
-  } else {
-    box = tab.bounding_box(css(front(tab)))
-    tab.point_at(css(front(tab)), x - box.x, y - box.y)
-    press(tab)
-  }
-
-  wait(120ms)
+fn point_at(tab: BrowserTab, x: F64, y: F64) {
+  target = css(front(tab))
+  box = tab.bounding_box(target)
+  tab.point_at(target, x - box.x, y - box.y)
 }
 
-// A hand doesn't come down twice on just the same spot.
-fn is_second_press_idle(tab: BrowserTab, x: F64, y: F64, is_phone: Bool) -> Bool {
-  press_at(tab, x, y, is_phone)
+// A hand doesn't come down twice on just the same spot. The tile's card follows the mouse, so
+// that's moved before the page is read.
+fn is_second_click_idle(tab: BrowserTab, x: F64, y: F64) -> Bool {
+  point_at(tab, x, y)
+  press(tab)
+  wait(120ms)
+  point_at(tab, x + 2.0, y - 1.0)
   after_one = state(tab)
-  slip = if is_phone { 8.0 } else { 2.0 }
-  press_at(tab, x + slip, y - slip / 2.0, is_phone)
+  press(tab)
+  state(tab) == after_one
+}
+
+fn is_second_tap_idle(tab: BrowserTab, x: F64, y: F64) -> Bool {
+  tap_at(tab, x, y)
+  wait(120ms)
+  after_one = state(tab)
+  tap_at(tab, x + 8.0, y - 4.0)
   state(tab) == after_one
 }
 
 // Only these do something new each time that they're pressed.
 const repeaters = "[aria-label=Undo], [aria-label=Redo], .year button, .actions button:last-child"
 
-// This finds the buttons on each screen, so it covers one that's added later.
-test "on every button of every screen, two quick presses do just what one does" {
-  set_time_limit(120s)
-  (screen, is_phone) = (each(Screen.all), each(false, true))
-  tab = if is_phone { open_on_phone(world_for(screen)) } else { open_world(world_for(screen)).tab }
+// This finds a screen's buttons for itself, so it covers one that's added later.
+fn press_each_twice(tab: BrowserTab, screen: Screen, is_phone: Bool) {
   save = tab.stored(:local, "progress")
   go_to(tab, screen, save)
   expect (front(tab) == "dialog") == (screen.opener is not none)
   buttons = css("{front(tab)} button:enabled:not({repeaters})")
   for index in 0..tab.bounding_boxes(buttons).size {
-    if is_phone {
-      scroller = if front(tab) == "dialog" { "dialog" } else { ".dock" }
-      tab.scroll_by(css(scroller), 0.0, tab.bounding_boxes(buttons)[index].y - 600.0)
+    if index > 0 { go_to(tab, screen, save) }
+    if is_phone or screen == :guide {
+      tab.scroll_by(css(front(tab)), 0.0, tab.bounding_boxes(buttons)[index].y - 600.0)
     }
 
     box = tab.bounding_boxes(buttons)[index]
-    expect is_second_press_idle(tab, box.x + box.width / 2.0, box.y + box.height / 2.0, is_phone)
-    go_to(tab, screen, save)
+    (x, y) = (box.x + box.width / 2.0, box.y + box.height / 2.0)
+    expect if is_phone { is_second_tap_idle(tab, x, y) } else { is_second_click_idle(tab, x, y) }
   }
+}
+
+test "on every button of every screen, two quick clicks do just what one does" {
+  set_time_limit(120s)
+  screen = each(Screen.all)
+  press_each_twice(open_world(world_for(screen)).tab, screen, false)
+}
+
+test "so do two quick taps on a phone" {
+  set_time_limit(120s)
+  screen = each(Screen.all)
+  press_each_twice(open_on_phone(world_for(screen)), screen, true)
+}
+
+test "a quick press elsewhere plays as usual" {
+  tab = open_game()
+  tab.click("Worlds")
+  tab.click(css(kiln))
+  var player = Player(tab, level: :kiln)
+  player.tap(27)
+  expect tab.is_visible("1 piece used. Par is 2.")
+
+  // These two spots are 4 pixels apart.
+  tab.point_at("Undo", tab.bounding_box("Undo").width - 2.0, 18.0)
+  press(tab)
+  expect tab.is_visible("0 pieces used. Par is 2.")
+  tab.point_at("Redo", 2.0, 18.0)
+  press(tab)
+  expect tab.is_visible("1 piece used. Par is 2.")
 }
 
 test "a double press outside a dialog only closes it, whatever is behind" {
@@ -199,7 +233,7 @@ test "a double press outside a dialog only closes it, whatever is behind" {
       (box.x + box.width - 12.0, box.y + 12.0)
     }
 
-    expect is_second_press_idle(tab, x, y, false) and front(tab) == "main"
+    expect is_second_click_idle(tab, x, y) and front(tab) == "main"
   }
 }
 

@@ -1,6 +1,7 @@
 // A slider that a finger can scroll the page from. The browser moves a slider as soon as a finger
 // lands on it, so that value is held back until the finger lifts or goes sideways.
 import browser
+import ../state/presses
 
 // A finger that has gone no further than this, in pixels, may still be a tap.
 const tap_slack = 15.0
@@ -34,10 +35,11 @@ pub view Slider(at: Int, on.slide: Int, on.settle, ...input) {
   }
 
   fn hear(wanted: Int) {
+    if presses.is_stray_down { return put_thumb_back() }
     if edit @finger is some(waiting) {
       match waiting.heading {
         :unclear => waiting.held = wanted
-        :up_or_down => give_way()
+        :up_or_down => put_thumb_back()
         :sideways => @finger = none
       }
     }
@@ -51,10 +53,14 @@ pub view Slider(at: Int, on.slide: Int, on.settle, ...input) {
     on.settle()
   }
 
-  // Leaves the rest of this touch to scroll the page, and puts the thumb back.
+  // Leaves the rest of this touch to scroll the page.
   fn give_way() {
     swiping = @finger else return
     @finger = Finger { ..swiping, heading: :up_or_down, held: none }
+    put_thumb_back()
+  }
+
+  fn put_thumb_back() {
     if @field is some(field) { field.value = "{at}" }
   }
 
