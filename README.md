@@ -92,6 +92,13 @@ hints had a cost, as in a tab left open since then, forgets which worlds were he
      add nothing.
 - **The nomads** stay put or take one step as each season comes, and only to adjoining land that's
   mild in that season.
+- **The advice.** A piece *opens* a tile if adding just that one, on empty land, lets the nomads be
+  there in the season named. It's a sea, mountain or village of a kind that the world gives, even if
+  you have none left. Rings, taking pieces back and what the piece does elsewhere don't count. So a
+  tile that no piece opens may still be mended, and a piece that opens one may close another.
+  - A puzzle's camp that's unfit in Waking gets the first of these that opens it: "Build a village
+    beside it.", "Raise a mountain beside it.", "Dig a sea beside it." If none does, it gets "Take
+    back what changed it."
 - **Two bands.** A world may have two, the Larks and the Herons. Each has its own camp, and keeps the
   rules for a step and a circuit. They may share any tile. The camps are on different tiles, and no
   piece goes on either.

@@ -75,8 +75,7 @@ test "the signs and Show me are for the band that's named" {
   for tile in [164, 0] { world.clear(tile) }
   forecast = helpers.forecast_in(world)
   signs = forecast.journeys().map(journey => {
-    outlook.outlook_of(forecast.climate, journey.route.trail.camp(), journey.route)
-      .barriers()[0].tile
+    outlook.outlook_of(forecast, journey.route).barriers()[0].tile
   })
 
   var player = open_world(world)

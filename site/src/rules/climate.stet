@@ -113,6 +113,13 @@ pub fn Climate.of(land: Terrain, sunlight: Sunlight) -> Climate {
 
 pub fn Climate.at(self, tile: Tile) -> read Place { @places[tile] }
 
+// One tile's climate, without working out the rest.
+pub fn place_in(land: Terrain, sunlight: Sunlight, tile: Tile) -> Place {
+  claim is_place_of(result, land, sunlight, tile)
+
+  survey(land, sunlight, tile, terrain.water_distance(land, tile))
+}
+
 fn survey(land: Terrain, sunlight: Sunlight, tile: Tile, water: WaterDistance) -> Place {
   proved require is_distance_to_sea(land, tile, water)
   claim is_place_of(result, land, sunlight, tile)

@@ -10,12 +10,15 @@ import ./trail { is_circuit, is_walk, is_welcoming }
 import ./world { Band, World }
 
 // `second_route` is the Herons'. There's a meeting when two bands both have a circuit.
-pub data Forecast {
-  climate: Climate,
-  route: Route,
-  second_route: Route? = none,
-  meeting: Meeting? = none,
+pub type Forecast {
+  pub readonly world: World,
+  pub readonly sunlight: Sunlight,
+  pub readonly climate: Climate,
+  pub readonly route: Route,
+  pub readonly second_route: Route? = none,
+  pub readonly meeting: Meeting? = none,
 }
+  claim @sunlight.sky == @world.sky and is_climate_of(@climate, @world.terrain(), @sunlight)
 
 pub fn Forecast.is_solved(self) -> Bool {
   if @second_route is none { @route.is_circuit } else { @meeting?.prospect == :fair }
@@ -49,6 +52,7 @@ pub fn Forecast.featured(self, chosen: Band) -> Journey {
 // Sunlight is slow to work out, so the caller passes what it last had. That's only used if it's of
 // this world's sky.
 pub fn forecast_for(world: World, known: Sunlight) -> Forecast {
+  claim identical(result.world, world)
   claim any sunlight: Sunlight {
     sunlight.sky == world.sky and is_climate_of(result.climate, world.terrain(), sunlight)
   }
@@ -87,10 +91,10 @@ pub fn forecast_for(world: World, known: Sunlight) -> Forecast {
   sunlight = if known.sky == world.sky { known } else { Sunlight.under(world.sky) }
   climate = Climate.of(world.terrain(), sunlight)
   route = find_route(climate, world.camp)
-  second_camp = world.second_camp else return Forecast { climate, route }
+  second_camp = world.second_camp else return Forecast { world, sunlight, climate, route }
   second_route = find_route(climate, second_camp)
   if not route.is_circuit or not second_route.is_circuit {
-    return Forecast { climate, route, second_route }
+    return Forecast { world, sunlight, climate, route, second_route }
   }
 
   (larks, herons) = (Circuits(climate, world.camp), Circuits(climate, second_camp))
@@ -101,7 +105,7 @@ pub fn forecast_for(world: World, known: Sunlight) -> Forecast {
   // A detour for the meeting is a walk like any other.
   proof walks_are_harmless(first, world.camp, world, climate, sunlight)
   proof walks_are_harmless(second, second_camp, world, climate, sunlight)
-  Forecast { climate, route: first, second_route: second, meeting }
+  Forecast { world, sunlight, climate, route: first, second_route: second, meeting }
 }
 
 // A band only leaves the trail that it would take alone if that misses the meeting.

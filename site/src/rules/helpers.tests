@@ -1,5 +1,6 @@
 import ./forecast { Forecast, forecast_for }
 import ./levels { Level }
+import ./outlook { Outlook, outlook_of }
 import ./solutions { solution }
 import ./scouts { Route }
 import ./world { World }
@@ -39,6 +40,8 @@ pub fn climate_in(world: World) -> Climate {
 pub fn forecast_in(world: World) -> Forecast { forecast_for(world, Sunlight.under(world.sky)) }
 
 pub fn route_in(world: World) -> Route { scouts.find_route(climate_in(world), world.camp) }
+
+pub fn outlook_in(world: World) -> Outlook { outlook_of(forecast_in(world), route_in(world)) }
 
 pub fn solved(level: Level) -> World {
   var world = World(level)

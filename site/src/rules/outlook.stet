@@ -1,11 +1,24 @@
 // Says how near a route is to a circuit, and what stands in its way.
 import ./calendar { Season, season_count }
 import ./climate { Climate, coldest_mild, warmest_mild }
+import ./forecast { Forecast }
 import ./globe { Tile, degrees_east, neighbors }
+import ./openings { Opening, openings_of }
 import ./scouts { Route, degrees_to_go, steps_nearer_home }
 import ./trail { Obstacle, full_circle, is_welcoming, obstacle }
+import ./world { Piece }
 
-pub data Barrier { tile: Tile, season: Season, obstacle: Obstacle, temperature: Int }
+pub data Barrier {
+  tile: Tile,
+  season: Season,
+  obstacle: Obstacle,
+  temperature: Int,
+  openings: List<Opening>,
+}
+
+pub fn Barrier.is_opened_beside(self, piece: Piece) -> Bool {
+  @openings.any(it => it.piece == piece and neighbors(@tile).has(it.site))
+}
 
 // Barriers come with the easiest to remove first.
 pub type Outlook =
@@ -23,21 +36,21 @@ pub fn percent_done(route: Route, camp: Tile) -> Int {
   (done * 100 / full_circle).clamp(0, 99)
 }
 
-pub fn outlook_of(climate: Climate, camp: Tile, route: Route) -> Outlook {
+pub fn outlook_of(forecast: Forecast, route: Route) -> Outlook {
   claim (result is :unbroken) == route.is_circuit
-  claim is_fair(result, climate, route.trail.stops)
+  claim is_fair(result, forecast.climate, route.trail.stops)
   claim names_true_wait(result, route.trail.stops)
 
   if route.is_circuit { return :unbroken }
-  (stops, length) = (route.trail.stops, route.trail.length())
+  (camp, stops, length) = (route.trail.camp(), route.trail.stops, route.trail.length())
   is_nearly_home = route.trail.east > full_circle / 2
     and (stops[length] == camp or neighbors(camp).has(stops[length]))
-  if is_nearly_home and trouble_at_camp(climate, camp, length) is some(trouble) {
+  if is_nearly_home and trouble_at_camp(forecast, camp, length) is some(trouble) {
     return :camp_unfit(trouble)
   }
 
-  coming = Season.of(length) else return longest_wait(climate, camp, stops)
-  barriers = barriers_ahead(climate, camp, stops, coming)
+  coming = Season.of(length) else return longest_wait(forecast, camp, stops)
+  barriers = barriers_ahead(forecast, camp, stops, coming)
   :blocked(barriers.first() else return :too_far, barriers[1..])
 }
 
@@ -80,20 +93,20 @@ spec fn is_true_in(climate: Climate, barrier: Barrier) -> Bool {
 }
 
 // When the year runs out, the best place to save time is where the nomads wait the longest.
-fn longest_wait(climate: Climate, camp: Tile, stops: [Tile]) -> Outlook {
+fn longest_wait(forecast: Forecast, camp: Tile, stops: [Tile]) -> Outlook {
   var found = Outlook.too_far, longest = 0
   for season in calendar.seasons {
-    invariant found is :too_far | :held_up(..) and is_fair(found, climate, stops)
+    invariant found is :too_far | :held_up(..) and is_fair(found, forecast.climate, stops)
     invariant names_true_wait(found, stops)
 
     wait = wait_from(stops, season)
     if wait <= longest { continue }
 
-    var barriers = barriers_ahead(climate, camp, stops, season)
+    var barriers = barriers_ahead(forecast, camp, stops, season)
     if barriers.is_empty() { continue }
     if stops.get(season + wait + 1) is some(next) {
       // They may hold back from a tile that's still open, because it's about to close.
-      awaited = barrier_at(climate, next, season) else continue
+      awaited = barrier_at(forecast, next, season) else continue
 
       // The tile that they wait for needn't be nearer home.
       if not barriers.has(awaited) { barriers = (barriers + [awaited]).sorted_by(effort) }
@@ -116,28 +129,31 @@ fn wait_from(stops: [Tile], season: Season) -> Int {
 }
 
 // The tiles that would take the nomads nearer home as this season comes, but are closed to them.
-fn barriers_ahead(climate: Climate, camp: Tile, stops: [Tile], season: Season) -> List<Barrier> {
-  claim every barrier in result { barrier.season == season and is_true_in(climate, barrier) }
+fn barriers_ahead(forecast: Forecast, camp: Tile, stops: [Tile], season: Season) -> List<Barrier> {
+  claim every barrier in result {
+    barrier.season == season and is_true_in(forecast.climate, barrier)
+  }
 
   var east = 0
   for step in 0..season { east += degrees_east(stops[step], stops[step + 1]) }
   onward = steps_nearer_home(camp, stops[season], east)
-  onward.filter_map(tile => barrier_at(climate, tile, season)).sorted_by(effort)
+  onward.filter_map(tile => barrier_at(forecast, tile, season)).sorted_by(effort)
 }
 
 // The camp has to be fit in the last season, whatever the route, so that's looked at first.
-fn trouble_at_camp(climate: Climate, camp: Tile, from: Int) -> Barrier? {
-  if barrier_at(climate, camp, season_count - 1) is some(trouble) { return trouble }
-  calendar.seasons[from..].filter_map(season => barrier_at(climate, camp, season)).first()
+fn trouble_at_camp(forecast: Forecast, camp: Tile, from: Int) -> Barrier? {
+  if barrier_at(forecast, camp, season_count - 1) is some(trouble) { return trouble }
+  calendar.seasons[from..].filter_map(season => barrier_at(forecast, camp, season)).first()
 }
 
-fn barrier_at(climate: Climate, tile: Tile, season: Season) -> Barrier? {
-  place = climate.at(tile)
+fn barrier_at(forecast: Forecast, tile: Tile, season: Season) -> Barrier? {
+  place = forecast.climate.at(tile)
   Barrier {
     tile,
     season,
     obstacle: try obstacle(place, season),
     temperature: place.temperatures[season],
+    openings: openings_of(forecast.world, forecast.sunlight, tile, season),
   }
 }
 

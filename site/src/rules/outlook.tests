@@ -1,13 +1,6 @@
-import ./helpers { climate_in, gentle_climate, tile_at, solved }
+import ./helpers { climate_in, outlook_in, tile_at, solved }
 import ./levels { Level }
-import ./terrain { Ground }
 import ./world { World }
-
-fn outlook_for(climate: Climate, camp: Tile) -> Outlook {
-  outlook_of(climate, camp, scouts.find_route(climate, camp))
-}
-
-fn outlook_in(world: World) -> Outlook { outlook_for(climate_in(world), world.camp) }
 
 fn without(level: Level, tile: Tile) -> World {
   var world = solved(level)
@@ -32,17 +25,20 @@ test "when the year runs out, the longest wait is blamed" {
 }
 
 test "a camp that's too cold to come home to is blamed, in the last season" {
-  camp = tile_at(30.0, 0.0)
-  peaks = neighbors(camp).sorted_by(tile => -globe.latitude(tile))[..2]
-  climate = gentle_climate(peaks.map(tile => (tile, Ground.mountain)))
-  expect outlook_for(climate, camp) is :camp_unfit(Barrier { season: 23, obstacle: :cold, .. })
+  var world = World(:sandbox)
+  world.set_tilt(0)
+  world.move_camp(tile_at(42.0, 0.0))
+  for tile in globe.tiles.filter(tile => globe.latitude(tile) > 55.0) { world.place(tile, :sea) }
+  expect outlook_in(world) == :unbroken
+  peaks = neighbors(world.camp).sorted_by(tile => globe.latitude(tile))[..2]
+  for tile in peaks { world.place(tile, :mountain) }
+  expect outlook_in(world) is :camp_unfit(Barrier { season: 23, obstacle: :cold, .. })
 }
 
 test "the barriers are all beside the trail's end, in the season after it" (level: Level) {
   world = World(level)
-  climate = climate_in(world)
-  route = scouts.find_route(climate, world.camp)
-  barriers = outlook_of(climate, world.camp, route).barriers()
+  route = helpers.route_in(world)
+  barriers = outlook_in(world).barriers()
   expect not barriers.is_empty()
   for barrier in barriers {
     expect neighbors(route.trail.end()).has(barrier.tile) and barrier.season == route.trail.length()

@@ -59,6 +59,21 @@ pub fn water_distances(terrain: Terrain) -> List<WaterDistance> {
   distances
 }
 
+// The same for just one tile.
+pub fn water_distance(terrain: Terrain, tile: Tile) -> WaterDistance {
+  claim every steps in 0..far_from_water {
+    (result <= steps) == has_sea_within(terrain, tile, steps)
+  }
+
+  if terrain[tile] == :sea { return 0 }
+  if count_beside(terrain, tile, :sea) > 0 { return 1 }
+  if neighbors(tile).any(other => count_beside(terrain, other, :sea) > 0) {
+    2
+  } else {
+    far_from_water
+  }
+}
+
 // Whether a tile's distance is right, if it's less than `limit`, and is otherwise marked as far.
 spec fn is_right_below(terrain: Terrain, tile: Tile, distance: Int, limit: Int) -> Bool {
   (distance < limit or distance == far_from_water)

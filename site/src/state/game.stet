@@ -48,7 +48,7 @@ var chosen_band = Band.larks
 live featured = @forecast.featured(@chosen_band)
 pub live band = @featured.band
 pub live route = @featured.route
-pub live outlook = outlook_of(@climate, @route.trail.camp(), @route)
+pub live outlook = outlook_of(@forecast, @route)
 
 // This doesn't follow the rings, so sliding one doesn't work out the others' shadows again.
 live tilt = @sky.tilt

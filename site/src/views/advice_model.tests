@@ -18,7 +18,7 @@ data Told { world: World, sunlight: Sunlight, outlook: Outlook, advice: Text }
 
 fn told_of(world: World, route: Route) -> Told {
   sunlight = Sunlight.under(world.sky)
-  outlook = outlook_of(forecast_for(world, sunlight).climate, route.trail.camp(), route)
+  outlook = outlook_of(forecast_for(world, sunlight), route)
   Told { world, sunlight, outlook, advice: advice(outlook, world.level) }
 }
 

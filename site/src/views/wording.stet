@@ -66,8 +66,11 @@ pub fn advice(outlook: Outlook, level: Level) -> Str {
   match outlook {
     :unbroken => "The nomads can follow spring all year round."
     :too_far => "Find them a shorter way. The world is narrower toward the poles."
-    :camp_unfit(barrier) if barrier.season == calendar.season_count - 1 =>
-      camp_remedy(barrier.obstacle, level)
+    :camp_unfit(barrier) if barrier.season == calendar.season_count - 1 => if level == :sandbox {
+      own_camp_remedy(barrier.obstacle)
+    } else {
+      puzzle_camp_remedy(barrier)
+    }
     :blocked(barrier, _) | :held_up(_, barrier, _) | :camp_unfit(barrier) =>
       remedy(barrier.obstacle, level)
   }
@@ -88,9 +91,16 @@ fn remedy(obstacle: Obstacle, level: Level) -> Str {
   }
 }
 
-// The year has to end at the camp, so no other way helps. Each puzzle's camp starts out fit for it.
-fn camp_remedy(obstacle: Obstacle, level: Level) -> Str {
-  if level != :sandbox { return "Take back what changed it." }
+// The year has to end at the camp, so no other way helps. Each puzzle's camp starts out fit for it,
+// but what changed that may be needed for the rest of the circuit.
+fn puzzle_camp_remedy(camp: Barrier) -> Str {
+  if camp.is_opened_beside(:village) { return "Build a village beside it." }
+  if camp.is_opened_beside(:mountain) { return "Raise a mountain beside it." }
+  if camp.is_opened_beside(:sea) { return "Dig a sea beside it." }
+  "Take back what changed it."
+}
+
+fn own_camp_remedy(obstacle: Obstacle) -> Str {
   match obstacle {
     :hunger => "Dig a sea beside it, or move the camp."
     :heat => "Shade it with a ring, raise a mountain beside it, or move the camp."

@@ -1,10 +1,13 @@
-import ../rules/helpers { climate_in, route_in, true_sentence }
-import ../rules/outlook { outlook_of }
+import ../rules/helpers { outlook_in, true_sentence }
+import ../rules/openings { Opening }
 import ../rules/shadow { BareSky }
 import ../rules/sky { Lean, Orbit, Sky }
+import ../rules/world { Piece }
 
-fn barrier(obstacle: Obstacle, temperature: Int = 15) -> Barrier {
-  Barrier { tile: 0, season: 19, obstacle, temperature }
+// Each piece opens it from the tile beside it.
+fn barrier(obstacle: Obstacle, temperature: Int = 15, opened_by: [Piece] = []) -> Barrier {
+  openings = opened_by.map(piece => Opening { piece, site: 46 })
+  Barrier { tile: 52, season: 19, obstacle, temperature, openings }
 }
 
 test "each outlook names its season and its trouble" {
@@ -35,12 +38,26 @@ test "a player whose camp is too cold isn't told to build on it, or to water oth
   world.move_camp(26)
   world.place(0, :village)
   for tile in [5, 22, 28, 33, 36] { world.place(tile, :sea) }
-  found = outlook_of(climate_in(world), world.camp, route_in(world))
+  found = outlook_in(world)
   expect found is :camp_unfit(Barrier { season: 23, obstacle: :cold, .. })
   expect advice(found, :sandbox) == "Build a village beside it, or move the camp."
 }
 
-// All that can mend a camp in the last season. A puzzle's camp starts out fit, and can't be moved.
+test "a puzzle's camp is given a village, then a mountain, then a sea, if it opens from beside it" {
+  for (pieces, text) in [
+    (Piece.all.list(), "Build a village beside it."),
+    ([:sea, :mountain], "Raise a mountain beside it."),
+    ([:sea], "Dig a sea beside it."),
+  ] {
+    camp = Barrier { ..barrier(:heat, opened_by: pieces), season: 23 }
+    expect advice(:camp_unfit(camp), :crown) == text
+
+    // Tile 46 is two steps from 37.
+    expect advice(:camp_unfit(Barrier { ..camp, tile: 37 }), :crown) == "Take back what changed it."
+  }
+}
+
+// All that can mend a camp in the last season, if no piece opens it. A puzzle's can't be moved.
 fn camp_cures(obstacle: Obstacle, level: Level) -> List<Str> {
   if level != :sandbox { return ["take back what changed it"] }
   match obstacle {
