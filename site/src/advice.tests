@@ -1,8 +1,11 @@
 // What the panel advises for a closed tile, and which tile it goes by.
-import test_tabs { BrowserTab, css }
-import ./player { open_world }
+import test_tabs { BrowserTab, css, wait }
+import ./picture/polar
+import ./player { Player, open_world }
 import ./rules/globe { Tile }
-import ./rules/world { World }
+import ./rules/helpers { outlook_in }
+import ./rules/levels { Level }
+import ./rules/world { Piece, World }
 
 with test_tabs
 
@@ -37,4 +40,71 @@ test "on Reel, a cold camp is mended by a village, and the ring stays" {
   player.tap(46)
   expect tab.is_visible("The bands meet at the fair in Geese.")
   expect tab.attribute(css(".quest .stars"), "aria-label") == "3 of 3 stars"
+}
+
+fn with_piece(level: Level, tile: Tile, piece: Piece) -> World {
+  var world = World(level)
+  world.place(tile, piece)
+  world
+}
+
+fn marked(world: World) -> List<Tile> { outlook_in(world).barriers().map(it => it.tile).sorted() }
+
+// Presses Show me, and reads from the overview's ring which tile the planet turns to.
+fn shown(edit player: Player, world: World) -> Tile {
+  player.tab.click("Show me")
+  wait(1s)
+  [x, y] = ["cx", "cy"].map(name => {
+    player.tab.attribute(css(".overview figure:first-child .gaze"), name)?.to_float()
+      else panic("no ring")
+  }) else panic("no place")
+
+  tile = marked(world).min_by(tile => {
+    at = polar.flatten(globe.center(tile), world.camp)
+    (at.x - x).hypot(at.y - y)
+  }) else panic("nothing is marked")
+
+  player.watch_glide_to(tile)
+  tile
+}
+
+test "on Sash, the panel goes by the ice that a village opens, and not by an old sea" {
+  set_time_limit(120s)
+  world = with_piece(:sash, 2, :sea)
+  var player = open_world(world)
+  tab = player.tab
+  expect marked(world) == [5, 17, 29]
+  expect panel(tab) == ["In Thunder, the way on is all ice.", "Build a village on it."]
+  expect shown(edit player, world) == 5 and tab.is_visible("Thunder")
+  expect tab.texts(css(".band-larks")) == ["Larks 38%"]
+  tab.click(css(".tool-village"))
+  player.tap(5)
+  expect tab.texts(css(".band-larks")) == ["Larks 61%"]
+}
+
+test "on Kiln, it goes by the dry tile that a sea opens" {
+  world = with_piece(:kiln, 37, :mountain)
+  var player = open_world(world)
+  expect marked(world) == [24, 42, 59]
+  expect panel(player.tab) == [
+    "In Woodsmoke, the way on is too dry to graze.",
+    "Dig a sea near the marked tiles, but off the path.",
+  ]
+  expect shown(edit player, world) == 42
+}
+
+test "when no piece opens a marked tile, it goes by the one that's nearest to mild" {
+  world = with_piece(:kiln, 35, :mountain)
+  var player = open_world(world)
+  expect shown(edit player, world) == 56
+}
+
+test "dry land that only a village opens is given one" {
+  var world = World(:sandbox)
+  world.set_tilt(12)
+  world.move_camp(187)
+  var player = open_world(world)
+  expect panel(player.tab)
+    == ["In New Grass, the way on is too dry to graze.", "Build a village on it."]
+  expect shown(edit player, world) == 178
 }
