@@ -3,7 +3,7 @@ import ./calendar { Season, season_count }
 import ./climate { Climate, coldest_mild, warmest_mild }
 import ./forecast { Forecast }
 import ./globe { Tile, degrees_east, neighbors }
-import ./openings { Opening, openings_of }
+import ./openings { Opening, openings_of, opens }
 import ./scouts { Route, degrees_to_go, steps_nearer_home }
 import ./trail { Obstacle, full_circle, is_welcoming, obstacle }
 import ./world { Piece }
@@ -40,6 +40,12 @@ pub fn outlook_of(forecast: Forecast, route: Route) -> Outlook {
   claim (result is :unbroken) == route.is_circuit
   claim is_fair(result, forecast.climate, route.trail.stops)
   claim names_true_wait(result, route.trail.stops)
+  claim every sign in result.barriers() { lists_its_openings(sign, forecast) }
+
+  // The player isn't sent to a tile that no piece opens, while one opens another that's marked.
+  claim every sign in result.barriers() {
+    if can_be_opened(sign, forecast) { can_be_opened(result.barriers()[0], forecast) }
+  }
 
   if route.is_circuit { return :unbroken }
   (camp, stops, length) = (route.trail.camp(), route.trail.stops, route.trail.length())
@@ -90,6 +96,16 @@ spec fn is_true_in(climate: Climate, barrier: Barrier) -> Bool {
   place = climate.at(barrier.tile)
   obstacle(place, barrier.season) == barrier.obstacle
     and place.temperatures[barrier.season] == barrier.temperature
+}
+
+spec fn lists_its_openings(sign: Barrier, forecast: Forecast) -> Bool {
+  every opening: Opening {
+    sign.openings.has(opening) == opens(opening, forecast.world, forecast.sunlight, sign.tile, sign.season)
+  }
+}
+
+spec fn can_be_opened(sign: Barrier, forecast: Forecast) -> Bool {
+  any opening: Opening { opens(opening, forecast.world, forecast.sunlight, sign.tile, sign.season) }
 }
 
 // When the year runs out, the best place to save time is where the nomads wait the longest.

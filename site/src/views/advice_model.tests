@@ -9,7 +9,7 @@ import ../rules/outlook { Barrier, Outlook, outlook_of }
 import ../rules/scouts { Route }
 import ../rules/sky { Orbit }
 import ../rules/sunlight { Sunlight }
-import ../rules/trail { Trail, obstacle }
+import ../rules/trail { Obstacle, Trail, obstacle }
 import ../rules/world { Piece, World }
 import ./wording { advice }
 
@@ -102,4 +102,56 @@ test "a puzzle's camp that's unfit in Waking is given the first piece that opens
   }
 
   expect heard.has("Build a village beside it.") and heard.has("Take back what changed it.")
+}
+
+// What each broken band is told, in some hundreds of worlds.
+fn drawn_breaks() -> List<Told> {
+  var dice = random.new(2), found = List<Told>()
+  for _ in 0..400 {
+    world = drawn_world(Level.all[dice.below(Level.all.size)], edit dice)
+    for journey in helpers.forecast_in(world).journeys() {
+      found.push(told_of(world, journey.route))
+    }
+  }
+
+  found.filter(told => not told.outlook.barriers().is_empty())
+}
+
+test "the tiles that a piece opens come first, and then those that are nearest to mild" {
+  set_time_limit(120s)
+  var mixed = 0
+  for told in drawn_breaks() {
+    ranks = told.outlook.barriers().map(sign => {
+      degrees = (sign.temperature - sign.temperature.clamp(8, 22)).abs()
+      rank = match sign.obstacle {
+        :cold | :heat => degrees
+        :hunger => degrees + 1
+        else => 1000
+      }
+
+      (not Piece.all.any(piece => told.opens(piece, sign)), rank)
+    })
+
+    expect ranks == ranks.sorted()
+    if ranks[0].0 != ranks[ranks.size - 1].0 { mixed += 1 }
+  }
+
+  expect mixed > 50
+}
+
+test "a village is advised on ice or dry land just when nothing else opens it" {
+  set_time_limit(120s)
+  var heard = Set<(Obstacle, Bool)>()
+  for told in drawn_breaks() {
+    sign = told.outlook.barriers()[0]
+    needs_village = sign.obstacle is :ice | :hunger
+      and told.opens(:village, sign)
+      and not told.opens(:sea, sign)
+      and not told.opens(:mountain, sign)
+    expect (told.advice == "Build a village on it.") == needs_village
+    if needs_village { expect told.opens(:village, sign, steps: 0) }
+    heard.add((sign.obstacle, needs_village))
+  }
+
+  expect [Obstacle.ice, :hunger].all(it => heard.has((it, true))) and heard.has((:hunger, false))
 }
