@@ -96,6 +96,8 @@ hints had a cost, as in a tab left open since then, forgets which worlds were he
   there in the season named. It's a sea, mountain or village of a kind that the world gives, even if
   you have none left. Rings, taking pieces back and what the piece does elsewhere don't count. So a
   tile that no piece opens may still be mended, and a piece that opens one may close another.
+  - The panel's sentence and **Show me** go by a marked tile that a piece opens, if there is one.
+  - For ice or dry land that only a village opens, it's "Build a village on it."
   - A puzzle's camp that's unfit in Waking gets the first of these that opens it: "Build a village
     beside it.", "Raise a mountain beside it.", "Dig a sea beside it." If none does, it gets "Take
     back what changed it."
@@ -134,8 +136,10 @@ The brief leaves these open, so they're choices:
   stop of the sliders: at tilt 1°, the inner ring at 0° is called edge on.
 - When the year runs out, the longest wait that closed tiles explain is blamed. Those that are nearer
   home get signs, and so does the tile that the nomads move to after the wait, for what closes it in
-  the season named. The panel's sentence and **Show me** go by the marked tile that's easiest to
-  open, and a tie goes to one that's nearer home.
+  the season named.
+- Among the marked tiles that a piece opens, or among them all if none does, the sentence and Show me
+  go by the one that's fewest degrees from mild. Dryness counts as one more, and ice, seas and
+  mountains come last. A tie goes to one that's nearer home.
 - A world's old seas and mountains can't be changed. The sandbox has three rings and no other limit,
   and each puzzle gives a stock of pieces:
 

@@ -1,10 +1,12 @@
 // What the panel advises for a closed tile, and which tile it goes by.
 import test_tabs { BrowserTab, css, wait }
+import ./picture/camera { facing }
 import ./picture/polar
 import ./player { Player, open_world }
 import ./rules/globe { Tile }
 import ./rules/helpers { outlook_in }
 import ./rules/levels { Level }
+import ./rules/sphere
 import ./rules/world { Piece, World }
 
 with test_tabs
@@ -60,7 +62,8 @@ fn shown(edit player: Player, world: World) -> Tile {
   }) else panic("no place")
 
   tile = marked(world).min_by(tile => {
-    at = polar.flatten(globe.center(tile), world.camp)
+    camera = facing(globe.center(tile))
+    at = polar.flatten(sphere.point_at(camera.latitude, camera.longitude), world.camp)
     (at.x - x).hypot(at.y - y)
   }) else panic("nothing is marked")
 

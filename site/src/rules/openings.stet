@@ -11,7 +11,13 @@ import ./world { Piece, World, allowance }
 pub data Opening { piece: Piece, site: Tile }
 
 // The rule as README.md gives it, for a piece on any tile of the world.
-pub spec fn opens(opening: Opening, world: World, sunlight: Sunlight, tile: Tile, season: Season) -> Bool {
+pub spec fn opens(
+  opening: Opening,
+  world: World,
+  sunlight: Sunlight,
+  tile: Tile,
+  season: Season,
+) -> Bool {
   allowance(world.level, opening.piece) > 0
     and world.ground(opening.site) == :open
     and not world.is_camp(opening.site)

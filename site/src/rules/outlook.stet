@@ -16,6 +16,8 @@ pub data Barrier {
   openings: List<Opening>,
 }
 
+pub fn Barrier.is_opened_by(self, piece: Piece) -> Bool { @openings.any(it => it.piece == piece) }
+
 pub fn Barrier.is_opened_beside(self, piece: Piece) -> Bool {
   @openings.any(it => it.piece == piece and neighbors(@tile).has(it.site))
 }
@@ -100,12 +102,15 @@ spec fn is_true_in(climate: Climate, barrier: Barrier) -> Bool {
 
 spec fn lists_its_openings(sign: Barrier, forecast: Forecast) -> Bool {
   every opening: Opening {
-    sign.openings.has(opening) == opens(opening, forecast.world, forecast.sunlight, sign.tile, sign.season)
+    sign.openings.has(opening)
+      == opens(opening, forecast.world, forecast.sunlight, sign.tile, sign.season)
   }
 }
 
 spec fn can_be_opened(sign: Barrier, forecast: Forecast) -> Bool {
-  any opening: Opening { opens(opening, forecast.world, forecast.sunlight, sign.tile, sign.season) }
+  any opening: Opening {
+    opens(opening, forecast.world, forecast.sunlight, sign.tile, sign.season)
+  }
 }
 
 // When the year runs out, the best place to save time is where the nomads wait the longest.
@@ -125,7 +130,7 @@ fn longest_wait(forecast: Forecast, camp: Tile, stops: [Tile]) -> Outlook {
       awaited = barrier_at(forecast, next, season) else continue
 
       // The tile that they wait for needn't be nearer home.
-      if not barriers.has(awaited) { barriers = (barriers + [awaited]).sorted_by(effort) }
+      if not barriers.has(awaited) { barriers = (barriers + [awaited]).sorted_by(difficulty) }
     }
 
     found = :held_up(wait, barriers[0], barriers[1..])
@@ -153,7 +158,7 @@ fn barriers_ahead(forecast: Forecast, camp: Tile, stops: [Tile], season: Season)
   var east = 0
   for step in 0..season { east += degrees_east(stops[step], stops[step + 1]) }
   onward = steps_nearer_home(camp, stops[season], east)
-  onward.filter_map(tile => barrier_at(forecast, tile, season)).sorted_by(effort)
+  onward.filter_map(tile => barrier_at(forecast, tile, season)).sorted_by(difficulty)
 }
 
 // The camp has to be fit in the last season, whatever the route, so that's looked at first.
@@ -172,6 +177,9 @@ fn barrier_at(forecast: Forecast, tile: Tile, season: Season) -> Barrier? {
     openings: openings_of(forecast.world, forecast.sunlight, tile, season),
   }
 }
+
+// A tile that one piece opens is easier than any that none does.
+fn difficulty(barrier: Barrier) -> (Bool, Int) { (barrier.openings.is_empty(), effort(barrier)) }
 
 // Roughly how much it would take to open a tile, where a degree counts as 1.
 fn effort(barrier: Barrier) -> Int {

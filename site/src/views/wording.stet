@@ -71,14 +71,15 @@ pub fn advice(outlook: Outlook, level: Level) -> Str {
     } else {
       puzzle_camp_remedy(barrier)
     }
-    :blocked(barrier, _) | :held_up(_, barrier, _) | :camp_unfit(barrier) =>
-      remedy(barrier.obstacle, level)
+    :blocked(barrier, _) | :held_up(_, barrier, _) | :camp_unfit(barrier) => remedy(barrier, level)
   }
 }
 
-fn remedy(obstacle: Obstacle, level: Level) -> Str {
+fn remedy(barrier: Barrier, level: Level) -> Str {
   given = stock(level)
-  match obstacle {
+  match barrier.obstacle {
+    :ice | :hunger if barrier.is_opened_by(:village) and not barrier.is_opened_by(:sea) =>
+      "Build a village on it."
     :hunger => "Dig a sea near the marked tiles, but off the path."
     :heat if given.rings > 0 and given.mountains > 0 =>
       "Shade it with a ring, or raise a mountain beside it."

@@ -22,7 +22,7 @@ test "each outlook names its season and its trouble" {
 test "advice never names a piece that the level lacks" {
   for level in Level.all {
     for obstacle in Obstacle.all {
-      (text, given) = (remedy(obstacle, level), stock(level))
+      (text, given) = (remedy(barrier(obstacle), level), stock(level))
       expect given.villages > 0 or not text.contains("village")
       expect given.mountains > 0 or not text.contains("mountain")
       expect given.rings > 0 or not text.contains(" ring")
@@ -77,8 +77,9 @@ test "whatever keeps the nomads from ending the year at home, each thing advised
 }
 
 // A marked tile may be the camp in any season, and nothing can be placed there.
-test "no advice puts a piece on the marked tile" {
-  expect not remedy(each(Obstacle.all), each(Level.all)).contains("on it")
+test "no advice puts a piece on the marked tile, unless a village opens it" {
+  sign = barrier(each(Obstacle.all), opened_by: each([], [Piece.sea], [Piece.sea, :mountain]))
+  expect not remedy(sign, each(Level.all)).contains("on it")
 }
 
 test "latitudes are north or south" { expect [41.6, -14.2].map(latitude) == ["42° N", "14° S"] }
