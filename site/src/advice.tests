@@ -111,3 +111,22 @@ test "dry land that only a village opens is given one" {
     == ["In New Grass, the way on is too dry to graze.", "Build a village on it."]
   expect shown(edit player, world) == 178
 }
+
+const warmer_land = "Water some warmer land, nearer the equator."
+
+test "on Candle, a village is advised until the cold tile has one beside it" {
+  var player = open_world(World(:candle))
+  tab = player.tab
+  expect panel(tab) == [
+    "In Lambing, the way on is too cold, at 7°.",
+    "Build a village beside it, or water some warmer land.",
+  ]
+  tab.click(css(".tool-village"))
+  player.tap(124)
+  expect panel(tab) == ["In Long Evenings, the way on is too cold, at 3°.", warmer_land]
+}
+
+test "on Reel, no village is advised for a tile that's too cold for one" {
+  expect panel(open_world(reel_with_ring([2])).tab)
+    == ["In Falling Leaves, the way on is too cold, at −10°.", warmer_land]
+}
