@@ -155,3 +155,29 @@ test "a village is advised on ice or dry land just when nothing else opens it" {
 
   expect [Obstacle.ice, :hunger].all(it => heard.has((it, true))) and heard.has((:hunger, false))
 }
+
+// Each camp is also tried as if the nomads had got round to it.
+test "a village is only advised if one opens the tile, and always for a cold one that it opens" {
+  set_time_limit(120s)
+  breaks = drawn_breaks()
+  var heard = Set<Text>()
+  for told in breaks + breaks.map(it => told_of(it.world, stride_round(it.world.camp))) {
+    sign = told.outlook.barriers().first() else continue
+    is_opened = told.opens(:village, sign)
+    expect is_opened or not told.advice.contains("village")
+    if sign.obstacle != :cold { continue }
+
+    is_last_camp = told.outlook is :camp_unfit(_) and sign.season == 23
+    if is_last_camp and told.world.level != :sandbox { continue }
+    expect told.advice == match (is_last_camp, is_opened) {
+      (false, true) => "Build a village beside it, or water some warmer land."
+      (false, false) => "Water some warmer land, nearer the equator."
+      (true, true) => "Build a village beside it, or move the camp."
+      (true, false) => "Move the camp."
+    }
+
+    heard.add(told.advice)
+  }
+
+  expect heard.size == 4
+}

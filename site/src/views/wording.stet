@@ -63,6 +63,11 @@ fn described(barrier: Barrier) -> Text {
 
 // The advice only names pieces that the level has.
 pub fn advice(outlook: Outlook, level: Level) -> Str {
+  // Whatever the words, nobody is told to spend a village that wouldn't open the tile.
+  claim if result.contains("village") {
+    outlook.barriers().first() is some(named) and named.is_opened_by(:village)
+  }
+
   match outlook {
     :unbroken => "The nomads can follow spring all year round."
     :too_far => "Find them a shorter way. The world is narrower toward the poles."
