@@ -98,6 +98,8 @@ hints had a cost, as in a tab left open since then, forgets which worlds were he
   tile that no piece opens may still be mended, and a piece that opens one may close another.
   - The panel's sentence and **Show me** go by a marked tile that a piece opens, if there is one.
   - For ice or dry land that only a village opens, it's "Build a village on it."
+  - A village is only advised for a cold tile if one opens it. Otherwise it's "Water some warmer land,
+    nearer the equator.", or "Move the camp." for a camp that's too cold in Waking in your own world.
   - A puzzle's camp that's unfit in Waking gets the first of these that opens it: "Build a village
     beside it.", "Raise a mountain beside it.", "Dig a sea beside it." If none does, it gets "Take
     back what changed it."

@@ -72,7 +72,7 @@ pub fn advice(outlook: Outlook, level: Level) -> Str {
     :unbroken => "The nomads can follow spring all year round."
     :too_far => "Find them a shorter way. The world is narrower toward the poles."
     :camp_unfit(barrier) if barrier.season == calendar.season_count - 1 => if level == :sandbox {
-      own_camp_remedy(barrier.obstacle)
+      own_camp_remedy(barrier)
     } else {
       puzzle_camp_remedy(barrier)
     }
@@ -91,7 +91,8 @@ fn remedy(barrier: Barrier, level: Level) -> Str {
     :heat if given.rings > 0 => "Shade it with a ring, or water some cooler land."
     :heat if given.mountains > 0 => "Raise a mountain beside it, or water some cooler land."
     :heat => "Water some cooler land, nearer the pole."
-    :cold if given.villages > 0 => "Build a village beside it, or water some warmer land."
+    :cold if barrier.is_opened_by(:village) =>
+      "Build a village beside it, or water some warmer land."
     :cold => "Water some warmer land, nearer the equator."
     :sea | :mountain | :ice => "Open a way round it."
   }
@@ -106,12 +107,12 @@ fn puzzle_camp_remedy(camp: Barrier) -> Str {
   "Take back what changed it."
 }
 
-fn own_camp_remedy(obstacle: Obstacle) -> Str {
-  match obstacle {
+fn own_camp_remedy(camp: Barrier) -> Str {
+  match camp.obstacle {
     :hunger => "Dig a sea beside it, or move the camp."
     :heat => "Shade it with a ring, raise a mountain beside it, or move the camp."
-    :cold => "Build a village beside it, or move the camp."
-    :sea | :mountain | :ice => "Move the camp."
+    :cold if camp.is_opened_by(:village) => "Build a village beside it, or move the camp."
+    :cold | :sea | :mountain | :ice => "Move the camp."
   }
 }
 

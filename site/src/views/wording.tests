@@ -2,7 +2,7 @@ import ../rules/helpers { outlook_in, true_sentence }
 import ../rules/openings { Opening }
 import ../rules/shadow { BareSky }
 import ../rules/sky { Lean, Orbit, Sky }
-import ../rules/world { Piece }
+import ../rules/world { Piece, allowance }
 
 // Each piece opens it from the tile beside it.
 fn barrier(obstacle: Obstacle, temperature: Int = 15, opened_by: [Piece] = []) -> Barrier {
@@ -20,9 +20,11 @@ test "each outlook names its season and its trouble" {
 }
 
 test "advice never names a piece that the level lacks" {
+  is_opened = each(false, true)
   for level in Level.all {
     for obstacle in Obstacle.all {
-      (text, given) = (remedy(barrier(obstacle), level), stock(level))
+      pieces = Piece.all.filter(piece => is_opened and allowance(level, piece) > 0)
+      (text, given) = (remedy(barrier(obstacle, opened_by: pieces), level), stock(level))
       expect given.villages > 0 or not text.contains("village")
       expect given.mountains > 0 or not text.contains("mountain")
       expect given.rings > 0 or not text.contains(" ring")
@@ -39,8 +41,8 @@ test "a player whose camp is too cold isn't told to build on it, or to water oth
   world.place(0, :village)
   for tile in [5, 22, 28, 33, 36] { world.place(tile, :sea) }
   found = outlook_in(world)
-  expect found is :camp_unfit(Barrier { season: 23, obstacle: :cold, .. })
-  expect advice(found, :sandbox) == "Build a village beside it, or move the camp."
+  expect found is :camp_unfit(Barrier { season: 23, obstacle: :cold, temperature: -2, .. })
+  expect advice(found, :sandbox) == "Move the camp."
 }
 
 test "a puzzle's camp is given a village, then a mountain, then a sea, if it opens from beside it" {
@@ -57,7 +59,7 @@ test "a puzzle's camp is given a village, then a mountain, then a sea, if it ope
   }
 }
 
-// All that can mend a camp in the last season, if no piece opens it. A puzzle's can't be moved.
+// All that can mend a camp in the last season. No piece opens the puzzle's, which can't be moved.
 fn camp_cures(obstacle: Obstacle, level: Level) -> List<Str> {
   if level != :sandbox { return ["take back what changed it"] }
   match obstacle {
@@ -70,7 +72,8 @@ fn camp_cures(obstacle: Obstacle, level: Level) -> List<Str> {
 
 test "whatever keeps the nomads from ending the year at home, each thing advised can mend it" {
   (level, trouble) = (each(Level.all), each(Obstacle.ice, :hunger, :cold, :heat))
-  text = advice(:camp_unfit(Barrier { ..barrier(trouble), season: 23 }), level).lower_ascii()
+  camp = barrier(trouble, opened_by: if level == :sandbox { Piece.all } else { [] })
+  text = advice(:camp_unfit(Barrier { ..camp, season: 23 }), level).lower_ascii()
   for part in text.replace(", or ", ", ").replace(".", "").split_text(", ") {
     expect camp_cures(trouble, level).has(part)
   }
