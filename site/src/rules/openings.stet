@@ -2,7 +2,7 @@
 // elsewhere don't count.
 import ./calendar { Season }
 import ./climate { place_in, temperature_by_rule }
-import ./globe { Tile, neighbors }
+import ./globe { Tile, neighbors, tile_count }
 import ./sunlight { Sunlight }
 import ./terrain { Terrain, has_sea_within }
 import ./trail { obstacle }
@@ -35,19 +35,43 @@ pub spec fn is_open(land: Terrain, sunlight: Sunlight, tile: Tile, season: Seaso
 // Each piece that would let the nomads be on this tile in this season, and where it would go.
 pub fn openings_of(world: World, sunlight: Sunlight, tile: Tile, season: Season) -> List<Opening> {
   proved require not is_open(world.terrain(), sunlight, tile, season)
+  claim every opening in result { opens(opening, world, sunlight, tile, season) }
   claim every opening: Opening {
-    result.has(opening) == opens(opening, world, sunlight, tile, season)
+    if opens(opening, world, sunlight, tile, season) { result.has(opening) }
   }
 
   land = world.terrain()
-  sites = globe.tiles.filter(site => {
-    is_in_reach(site, tile) and land[site] == :open and not world.is_camp(site)
-  })
+  prove every opening: Opening {
+    if opens(opening, world, sunlight, tile, season) { is_in_reach(opening.site, tile) }
+  } by {
+    if opens(opening, world, sunlight, tile, season) {
+      far_pieces_open_nothing(opening, land, sunlight, tile, season)
+    }
+  }
 
-  Piece.all
-    .filter(piece => allowance(world.level, piece) > 0)
-    .flat_map(piece => sites.map(site => Opening { piece, site }))
-    .filter(it => obstacle(place_in(it.added_to(land), sunlight, tile), season) is none)
+  var found = List<Opening>()
+  for site in 0..tile_count {
+    invariant every it in found { opens(it, world, sunlight, tile, season) }
+    invariant every it: Opening {
+      if it.site < site and opens(it, world, sunlight, tile, season) { found.has(it) }
+    }
+
+    if not is_in_reach(site, tile) or land[site] != :open or world.is_camp(site) { continue }
+    found += Piece.all
+      .map(piece => Opening { piece, site })
+      .filter(
+        it => allowance(world.level, it.piece) > 0
+          and lets_in(it.added_to(land), sunlight, tile, season)
+      )
+  }
+
+  found
+}
+
+fn lets_in(land: Terrain, sunlight: Sunlight, tile: Tile, season: Season) -> Bool {
+  claim result == is_open(land, sunlight, tile, season)
+
+  obstacle(place_in(land, sunlight, tile), season) is none
 }
 
 // A sea reaches furthest, and that's two steps.
@@ -56,7 +80,24 @@ fn is_in_reach(site: Tile, tile: Tile) -> Bool {
 }
 
 fn Opening.added_to(self, land: Terrain) -> Terrain {
+  claim every tile: Tile {
+    result[tile] == (if tile == @site { @piece.ground } else { land[tile] })
+  }
+
   var built = copy land
   built[@site] = @piece.ground
   built
+}
+
+proof fn far_pieces_open_nothing(
+  opening: Opening,
+  land: Terrain,
+  sunlight: Sunlight,
+  tile: Tile,
+  season: Season,
+) {
+  require not is_open(land, sunlight, tile, season)
+  require is_open(opening.added_to(land), sunlight, tile, season)
+
+  claim is_in_reach(opening.site, tile)
 }

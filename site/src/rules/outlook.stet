@@ -42,12 +42,7 @@ pub fn outlook_of(forecast: Forecast, route: Route) -> Outlook {
   claim (result is :unbroken) == route.is_circuit
   claim is_fair(result, forecast.climate, route.trail.stops)
   claim names_true_wait(result, route.trail.stops)
-  claim every sign in result.barriers() { lists_its_openings(sign, forecast) }
-
-  // The player isn't sent to a tile that no piece opens, while one opens another that's marked.
-  claim every sign in result.barriers() {
-    if can_be_opened(sign, forecast) { can_be_opened(result.barriers()[0], forecast) }
-  }
+  claim leads_with_an_opening(result.barriers(), forecast)
 
   if route.is_circuit { return :unbroken }
   (camp, stops, length) = (route.trail.camp(), route.trail.stops, route.trail.length())
@@ -100,6 +95,14 @@ spec fn is_true_in(climate: Climate, barrier: Barrier) -> Bool {
     and place.temperatures[barrier.season] == barrier.temperature
 }
 
+// The player isn't sent to a tile that no piece opens, while one opens another that's marked.
+spec fn leads_with_an_opening(signs: [Barrier], forecast: Forecast) -> Bool {
+  every sign in signs {
+    lists_its_openings(sign, forecast)
+      and (sign.openings.is_empty() or not signs[0].openings.is_empty())
+  }
+}
+
 spec fn lists_its_openings(sign: Barrier, forecast: Forecast) -> Bool {
   every opening: Opening {
     sign.openings.has(opening)
@@ -107,18 +110,15 @@ spec fn lists_its_openings(sign: Barrier, forecast: Forecast) -> Bool {
   }
 }
 
-spec fn can_be_opened(sign: Barrier, forecast: Forecast) -> Bool {
-  any opening: Opening {
-    opens(opening, forecast.world, forecast.sunlight, sign.tile, sign.season)
-  }
-}
-
 // When the year runs out, the best place to save time is where the nomads wait the longest.
 fn longest_wait(forecast: Forecast, camp: Tile, stops: [Tile]) -> Outlook {
+  claim result is :too_far | :held_up(..) and is_fair(result, forecast.climate, stops)
+  claim names_true_wait(result, stops) and leads_with_an_opening(result.barriers(), forecast)
+
   var found = Outlook.too_far, longest = 0
   for season in calendar.seasons {
     invariant found is :too_far | :held_up(..) and is_fair(found, forecast.climate, stops)
-    invariant names_true_wait(found, stops)
+    invariant names_true_wait(found, stops) and leads_with_an_opening(found.barriers(), forecast)
 
     wait = wait_from(stops, season)
     if wait <= longest { continue }
@@ -155,6 +155,8 @@ fn barriers_ahead(forecast: Forecast, camp: Tile, stops: [Tile], season: Season)
     barrier.season == season and is_true_in(forecast.climate, barrier)
   }
 
+  claim leads_with_an_opening(result, forecast)
+
   var east = 0
   for step in 0..season { east += degrees_east(stops[step], stops[step + 1]) }
   onward = steps_nearer_home(camp, stops[season], east)
@@ -168,6 +170,8 @@ fn trouble_at_camp(forecast: Forecast, camp: Tile, from: Int) -> Barrier? {
 }
 
 fn barrier_at(forecast: Forecast, tile: Tile, season: Season) -> Barrier? {
+  claim if result is some(barrier) { lists_its_openings(barrier, forecast) }
+
   place = forecast.climate.at(tile)
   Barrier {
     tile,
