@@ -211,8 +211,11 @@ what's stored in the browser and read back. Its one proved part is under "The tw
 - Each tile that's blamed for a broken trail is closed in the season named, for the reason given.
 - If a wait is blamed, the nomads stay put just as long as is said, counting from the season named. If
   they then move on, the tile that they go to is blamed too.
-- It isn't proved that any tile is blamed at all, that the panel names the easiest to open, or that its
-  advice helps. REVIEWS.md has cases where the last two fail.
+- The pieces that are found to open a marked tile are just those that do, of all that could go
+  anywhere in the world. If there's one for any marked tile, the panel is given such a tile first.
+- The advice for a closed tile only names a village if one opens that tile. Where it says to build, and
+  that a village is advised whenever it should be, are only tested.
+- It isn't proved that any tile is blamed at all, or that the rest of the advice helps.
 
 **Two bands**
 
@@ -276,11 +279,15 @@ when it saves. A world whose hint is forgotten can have three stars.
 - Each world's stock, that it can be solved at par, and the hints.
 - That a band keeps its own trail when that passes the meeting. This and the meeting itself are
   compared with a slow model, in fair_model.tests.
-- Which broken trail is shown, which wait and which other closed tiles are blamed, which of them is
-  the easiest to open, and the advice.
+- Which broken trail is shown, which wait and which other closed tiles are blamed, the rest of their
+  order, and the advice's words. The order, and the advice about villages and a puzzle's camp, are
+  compared with a slow model, in advice_model.tests. No puzzle is known whose camp needs a mountain or
+  a sea, so those two sentences are only tried on made-up tiles.
 - Everything on the page: the drawing, dragging, pinching, the keys, Undo, saving and two tabs at once.
   The tests read back figures, and pixels of the canvas. One checks that each world shows its own
   climate and progress.
+- That a double press or a scroll makes no stray move. The tests press the buttons of seven screens
+  twice, by mouse and by finger, and swipe from every slider, in Chromium's imitation of a phone.
 - That every move is saved. The tests make each kind of move, and after each event of any test, the
   world that's showing is compared with the one that's saved. They also open damaged saves, and one
   that an earlier version wrote.
