@@ -4,7 +4,7 @@ import ./picture/camera { facing }
 import ./picture/polar
 import ./player { Player, open_world }
 import ./rules/globe { Tile }
-import ./rules/helpers { outlook_in }
+import ./rules/helpers { outlook_in, world_with }
 import ./rules/levels { Level }
 import ./rules/sphere
 import ./rules/world { Piece, World }
@@ -13,16 +13,9 @@ with test_tabs
 
 fn panel(tab: BrowserTab) -> List<Text> { tab.texts(css(".verdict, .advice")) }
 
-fn reel_with_ring(seas: [Tile]) -> World {
-  var world = World(:reel)
-  world.set_ring(:middle, 60)
-  for tile in seas { world.place(tile, :sea) }
-  world
-}
-
 test "on Reel, a cold camp is mended by a village, and the ring stays" {
   set_time_limit(120s)
-  var player = open_world(reel_with_ring([2, 58]))
+  var player = open_world(world_with(:reel, rings: [(:middle, 60)], seas: [2, 58]))
   tab = player.tab
   expected: List<Text> = [
     "They get round, but in Waking the camp is too cold, at 7°.",
@@ -42,12 +35,6 @@ test "on Reel, a cold camp is mended by a village, and the ring stays" {
   player.tap(46)
   expect tab.is_visible("The bands meet at the fair in Geese.")
   expect tab.attribute(css(".quest .stars"), "aria-label") == "3 of 3 stars"
-}
-
-fn with_piece(level: Level, tile: Tile, piece: Piece) -> World {
-  var world = World(level)
-  world.place(tile, piece)
-  world
 }
 
 fn marked(world: World) -> List<Tile> { outlook_in(world).barriers().map(it => it.tile).sorted() }
@@ -73,7 +60,7 @@ fn shown(edit player: Player, world: World) -> Tile {
 
 test "on Sash, the panel goes by the ice that a village opens, and not by an old sea" {
   set_time_limit(120s)
-  world = with_piece(:sash, 2, :sea)
+  world = world_with(:sash, seas: [2])
   var player = open_world(world)
   tab = player.tab
   expect marked(world) == [5, 17, 29]
@@ -86,7 +73,7 @@ test "on Sash, the panel goes by the ice that a village opens, and not by an old
 }
 
 test "on Kiln, it goes by the dry tile that a sea opens" {
-  world = with_piece(:kiln, 37, :mountain)
+  world = world_with(:kiln, mountains: [37])
   var player = open_world(world)
   expect marked(world) == [24, 42, 59]
   expect panel(player.tab) == [
@@ -97,15 +84,13 @@ test "on Kiln, it goes by the dry tile that a sea opens" {
 }
 
 test "when no piece opens a marked tile, it goes by the one that's nearest to mild" {
-  world = with_piece(:kiln, 35, :mountain)
+  world = world_with(:kiln, mountains: [35])
   var player = open_world(world)
   expect shown(edit player, world) == 56
 }
 
 test "dry land that only a village opens is given one" {
-  var world = World(:sandbox)
-  world.set_tilt(12)
-  world.move_camp(187)
+  world = world_with(:sandbox, tilt: 12, larks: 187)
   var player = open_world(world)
   expect panel(player.tab)
     == ["In New Grass, the way on is too dry to graze.", "Build a village on it."]
@@ -127,6 +112,6 @@ test "on Candle, a village is advised until the cold tile has one beside it" {
 }
 
 test "on Reel, no village is advised for a tile that's too cold for one" {
-  expect panel(open_world(reel_with_ring([2])).tab)
+  expect panel(open_world(world_with(:reel, rings: [(:middle, 60)], seas: [2])).tab)
     == ["In Falling Leaves, the way on is too cold, at −10°.", warmer_land]
 }

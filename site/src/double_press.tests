@@ -1,9 +1,7 @@
 // The second half of a double click or tap, when the first has changed what's under the pointer.
 import test_tabs { BrowserTab, css, wait }
-import ./player {
-  Player, open_game, open_level, open_on_phone, open_world, planet, saved_world, state,
-}
-import ./rules/helpers { solved }
+import ./player { Player, open_game, open_level, open_world, planet, save_of, saved_world, state }
+import ./rules/helpers { solved, world_with }
 import ./rules/levels { Level }
 import ./rules/world { World }
 
@@ -44,7 +42,7 @@ test "a double click on Kiln in Worlds only opens it" {
 }
 
 test "so does a double tap on a phone" {
-  tab = open_on_phone(World(:dewdrop))
+  tab = open_game(save: save_of(World(:dewdrop)), is_phone: true)
   tab.tap("Worlds")
   wait(1s)
   box = tab.bounding_box(css(kiln))
@@ -83,8 +81,7 @@ test "a double click answers the hint's question, and digs nothing" {
 }
 
 test "a double click answers Start over's question, and digs nothing" {
-  var world = World(:sandbox)
-  world.place(27, :sea)
+  world = world_with(:sandbox, seas: [27])
   tab = open_world(world).tab
   tab.click("Start over")
   tab.double_click("Keep it")
@@ -131,10 +128,7 @@ table Screen     | level: Level | opener: Str? {
 // Each has something to take back, and only the homecoming's needs to be solved.
 fn world_for(screen: Screen) -> World {
   if screen == :homecoming { return solved(screen.level) }
-  var world = World(screen.level)
-  world.place(61, :sea)
-  world.set_ring(:inner, 0)
-  world
+  world_with(screen.level, rings: [(:inner, 0)], seas: [61])
 }
 
 fn go_to(tab: BrowserTab, screen: Screen, save: Text?) {
@@ -200,7 +194,7 @@ test "on every button of every screen, two quick clicks do just what one does" {
 test "so do two quick taps on a phone" {
   set_time_limit(120s)
   screen = each(Screen.all)
-  press_each_twice(open_on_phone(world_for(screen)), screen, true)
+  press_each_twice(open_game(save: save_of(world_for(screen)), is_phone: true), screen, true)
 }
 
 test "a quick press elsewhere plays as usual" {

@@ -100,14 +100,9 @@ test "with two bands, the hints go on until there's a fair, and only that earns 
 test "Halo's old save keeps its trail and stars, and its hint says to take a ring back" {
   set_time_limit(120s)
   design = `{"placed":[[61,"sea"]],"rings":[["inner",45]],"tilt":22,"camp":31}`
-  tab = open_game()
-  tab.store(
-    :local,
-    "progress",
-    `{"level":"halo","designs":[["halo",` + design + `]],"fewest":[["halo",2]]}`,
-    is_heard: false,
+  tab = open_game(
+    save: `{"level":"halo","designs":[["halo",` + design + `]],"fewest":[["halo",2]]}`
   )
-  tab.reload()
   expect tab.texts(css(".progress strong")) == ["100%"]
     and tab.is_visible("The circuit is unbroken.")
   tab.click("Worlds")

@@ -12,30 +12,34 @@ import ./rules/world { World }
 
 pub const planet = "#planet"
 
-// The seasons are paused, as they are for anyone who asks for less motion.
-pub fn open_game(is_calm: Bool = true) -> BrowserTab {
+// Every test opens the page here. With no `save`, it finds whatever another tab has left. The
+// seasons are paused, as they are for anyone who asks for less motion.
+pub fn open_game(save: Text? = none, is_phone: Bool = false, is_calm: Bool = true) -> BrowserTab {
   tab = open_blank_tab()
-  tab.resize(1280, 800)
+  if is_phone {
+    tab.add_touch_screen()
+    tab.resize(390, 844)
+  } else {
+    tab.resize(1280, 800)
+  }
+
   tab.set_frame_rate(2)
   tab.set_reduced_motion(is_calm)
+  if save is not none { tab.store(:local, "progress", save) }
   tab.visit("/")
   wait(1s)
   tab
 }
 
-// The same on a phone, with this world saved and showing.
-pub fn open_on_phone(world: World) -> BrowserTab {
+// What the game saves for a player who has built just this world, with any stars that it earns.
+pub fn save_of(world: World) -> Text {
   var progress = Progress {}
   progress.record(world, forecast_in(world).is_solved())
-  tab = open_blank_tab()
-  tab.add_touch_screen()
-  tab.resize(390, 844)
-  tab.set_frame_rate(2)
-  tab.set_reduced_motion(true)
-  tab.store(:local, "progress", json.encode(progress))
-  tab.visit("/")
-  wait(1s)
-  tab
+  json.encode(progress)
+}
+
+pub fn open_world(world: World) -> Player {
+  Player.looking_at(open_game(save: save_of(world)), world)
 }
 
 pub fn open_level(tab: BrowserTab, level: Level) -> Player {
@@ -48,17 +52,6 @@ pub fn open_level(tab: BrowserTab, level: Level) -> Player {
 pub fn take_first_hint(tab: BrowserTab) {
   tab.click("Hint")
   tab.click("Show the hint")
-}
-
-// Opens the game with this world saved, and showing.
-pub fn open_world(world: World) -> Player {
-  var progress = Progress {}
-  progress.record(world, false)
-  tab = open_game()
-  tab.store(:local, "progress", json.encode(progress), is_heard: false)
-  tab.reload()
-  wait(1s)
-  Player.looking_at(tab, world)
 }
 
 pub fn saved_world(tab: BrowserTab) -> World {

@@ -73,9 +73,7 @@ test "two tabs share a world, and neither can undo the other's work" {
 }
 
 test "the game goes on when what's saved is damaged, or nothing can be saved" {
-  tab = open_game()
-  tab.store(:local, "progress", "\{\"level\": \"pluto\"}")
-  tab.reload()
+  tab = open_game(save: `{"level": "pluto"}`)
   tab.set_storage_full(true)
   var player = Player(tab)
   player.tap(27)
@@ -85,16 +83,9 @@ test "the game goes on when what's saved is damaged, or nothing can be saved" {
 
 const notice = "Your saved worlds couldn't be read, so the game has started afresh."
 
-fn open_with_save(text: Str) -> BrowserTab {
-  tab = open_game()
-  tab.store(:local, "progress", text, is_heard: false)
-  tab.reload()
-  tab
-}
-
 test "a save that can't be read is announced, and the game is played under the notice" {
   set_time_limit(120s)
-  tab = open_with_save(`{"level": "pluto"}`)
+  tab = open_game(save: `{"level": "pluto"}`)
   expect tab.texts(css(".quest h2")) == ["Dewdrop"] and tab.is_visible(notice)
   expect not tab.bounding_box(css(".toast")).overlaps(tab.bounding_box(css(".dock")))
   wait(1m)
@@ -110,8 +101,8 @@ test "a save that can't be read is announced, and the game is played under the n
 
 test "however the save is damaged, the notice shows once, until it's dismissed" {
   set_time_limit(120s)
-  tab = open_with_save(
-    each(
+  tab = open_game(
+    save: each(
       "",
       "null",
       `{"level": "kiln", "desi`,
@@ -128,11 +119,11 @@ test "however the save is damaged, the notice shows once, until it's dismissed" 
 
 test "there's no notice on a first visit, or for a save that can be read" {
   expect not open_game().is_visible(notice)
-  for text in ["\{}", `{"level": "kiln"}`] { expect not open_with_save(text).is_visible(notice) }
+  for text in ["\{}", `{"level": "kiln"}`] { expect not open_game(save: text).is_visible(notice) }
 }
 
 test "a save that's damaged while the page is open loses nothing, so there's no notice" {
-  tab = open_with_save(`{"fewest": [["dewdrop", 2]]}`)
+  tab = open_game(save: `{"fewest": [["dewdrop", 2]]}`)
   tab.store(:local, "progress", `{"level": "pluto"}`)
   wait(1s)
   expect stars(tab) == "3 of 3 stars" and not tab.is_visible(notice)

@@ -1,11 +1,8 @@
 // Start over, and the question that it asks in the player's own world.
-import json
 import test_tabs { BrowserTab, css, wait }
-import ./player { Player, open_game, open_level, saved_world }
-import ./rules/globe
-import ./rules/helpers { tile_at }
+import ./player { Player, open_game, open_level, open_world, saved_world }
+import ./rules/helpers { northern_belt }
 import ./rules/levels { Level }
-import ./rules/progress { Progress }
 import ./rules/solutions { solution }
 import ./rules/world { World }
 
@@ -118,14 +115,7 @@ test "what another tab adds while the question is open comes back with one Undo"
 
 test "the nomads walk on under the question, and their greeting waits for the answer" {
   set_time_limit(120s)
-  var world = World(:sandbox), progress = Progress {}
-  world.set_tilt(0)
-  world.move_camp(tile_at(42.0, 0.0))
-  for tile in globe.tiles.filter(tile => globe.latitude(tile) > 55.0) { world.place(tile, :sea) }
-  progress.record(world, true)
-  tab = open_game()
-  tab.store(:local, "progress", json.encode(progress))
-  tab.reload()
+  tab = open_world(northern_belt()).tab
   expect tab.is_visible("The circuit is unbroken.")
   tab.click("Set out")
   tab.click("Start over")

@@ -1,7 +1,7 @@
 // A finger on a slider, which may have come to set it or to scroll the page.
 import random
 import test_tabs { BrowserTab, css, wait }
-import ./player { open_on_phone, saved_world, state }
+import ./player { open_game, save_of, saved_world, state }
 import ./rules/helpers { solved }
 import ./rules/sky { Orbit }
 import ./rules/world { World }
@@ -27,7 +27,7 @@ fn swipe(tab: BrowserTab, slider: Str, from: F64, right: F64 = 0.0, down: F64 = 
 }
 
 test "on Halo, a swipe up from the ring's slider scrolls the page, and the circuit stays whole" {
-  tab = open_on_phone(solved(:halo))
+  tab = open_game(save: save_of(solved(:halo)), is_phone: true)
   bring_up(tab, lean)
   before = tab.bounding_box(lean).y
   swipe(tab, lean, 30.0, down: -150.0)
@@ -38,7 +38,7 @@ test "on Halo, a swipe up from the ring's slider scrolls the page, and the circu
 }
 
 test "a swipe up from the tilt's slider leaves nothing to undo" {
-  tab = open_on_phone(World(:sandbox))
+  tab = open_game(save: save_of(World(:sandbox)), is_phone: true)
   bring_up(tab, tilt)
   before = tab.bounding_box(tilt).y
   swipe(tab, tilt, 30.0, down: -150.0)
@@ -50,7 +50,7 @@ test "a sideways drag or a tap sets a slider, is saved, and is one step to undo"
   set_time_limit(120s)
   (world, slider, first, last) =
     each((solved(:halo), lean, "45", "90"), (World(:sandbox), tilt, "24", "60"))
-  tab = open_on_phone(world)
+  tab = open_game(save: save_of(world), is_phone: true)
   bring_up(tab, slider)
   end = tab.bounding_box(slider).width - 2.0
   for from in [30.0, end] {
@@ -68,7 +68,7 @@ test "no scroll from any part of any slider changes anything" {
   set_time_limit(120s)
   var world = World(:sandbox), dice = random.new(1)
   for orbit in Orbit.all { world.set_ring(orbit, 45) }
-  tab = open_on_phone(world)
+  tab = open_game(save: save_of(world), is_phone: true)
   tab.type(tilt, "40")
   tab.click("Undo")
   tab.click("Set out")
@@ -104,7 +104,7 @@ test "no scroll from any part of any slider changes anything" {
 test "a scroll earns no stars, though it starts where the ring would solve the world" {
   var world = solved(:halo)
   world.set_ring(:inner, 0)
-  tab = open_on_phone(world)
+  tab = open_game(save: save_of(world), is_phone: true)
   bring_up(tab, lean)
   at_45 = 8.0 + (tab.bounding_box(lean).width - 16.0) * 0.75
   before = state(tab)

@@ -4,7 +4,7 @@
 import ./calendar { Season, seasons }
 import ./climate { Climate }
 import ./globe { Tile, date_line_crossing, neighbors, tiles }
-import ./helpers { crossing_paths, forecast_in, kept_apart, nearly_a_fair, with_herons }
+import ./helpers { crossing_paths, forecast_in, kept_apart, nearly_a_fair, world_with }
 import ./meeting { Meeting }
 import ./world { Piece, World }
 import ./scouts
@@ -125,9 +125,7 @@ fn check(world: World) {
 // An upright world that's mild at about 40 degrees, north and south, and is watered from the poles.
 fn two_belts() -> World {
   seas = tiles.filter(tile => globe.latitude(tile).abs() > 55.0)
-  var world = with_herons(154, 0, seas: seas)
-  world.move_camp(31)
-  world
+  world_with(:sandbox, tilt: 0, larks: 31, herons: 154, seas: seas)
 }
 
 type Start = nearly | crossing | apart | belts

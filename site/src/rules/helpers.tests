@@ -43,6 +43,28 @@ pub fn route_in(world: World) -> Route { scouts.find_route(climate_in(world), wo
 
 pub fn outlook_in(world: World) -> Outlook { outlook_of(forecast_in(world), route_in(world)) }
 
+// A level as it starts, with these changes. Only the sandbox takes a tilt or a camp.
+pub fn world_with(
+  level: Level,
+  tilt: Tilt? = none,
+  larks: Tile? = none,
+  herons: Tile? = none,
+  rings: [(Orbit, Lean)] = [],
+  seas: [Tile] = [],
+  mountains: [Tile] = [],
+  villages: [Tile] = [],
+) -> World {
+  var world = World(level)
+  if tilt is some(degrees) { world.set_tilt(degrees) }
+  if larks is some(camp) { world.move_camp(camp) }
+  if herons is some(camp) { world.pitch_second_camp(camp) }
+  for (orbit, lean) in rings { world.set_ring(orbit, lean) }
+  for tile in seas { world.place(tile, :sea) }
+  for tile in mountains { world.place(tile, :mountain) }
+  for tile in villages { world.place(tile, :village) }
+  world
+}
+
 pub fn solved(level: Level) -> World {
   var world = World(level)
   for (tile, piece) in solution(level).pieces { world.place(tile, piece) }
@@ -73,35 +95,38 @@ pub fn true_sentence(sky: Sky, orbit: Orbit) -> Str {
   "It shades both summer and winter."
 }
 
-// The player's own world, with the Larks' camp on 52 and the Herons' where it's said.
-pub fn with_herons(
-  camp: Tile,
-  tilt: Tilt,
-  inner_ring: Lean? = none,
-  seas: [Tile] = [],
-  mountains: [Tile] = [],
-  villages: [Tile] = [],
-) -> World {
-  var world = World(:sandbox)
-  world.set_tilt(tilt)
-  world.pitch_second_camp(camp)
-  if inner_ring is some(lean) { world.set_ring(:inner, lean) }
-  for tile in seas { world.place(tile, :sea) }
-  for tile in mountains { world.place(tile, :mountain) }
-  for tile in villages { world.place(tile, :village) }
-  world
-}
-
 // Both circuits are unbroken, and could meet on 130 in Deep Snow.
 pub fn nearly_a_fair(villages: [Tile] = []) -> World {
-  seas: List<Tile> = [0, 7, 82, 148, 152, 164, 174]
-  with_herons(133, 24, inner_ring: 45, seas: seas, mountains: [127], villages: villages)
+  world_with(
+    :sandbox,
+    herons: 133,
+    rings: [(:inner, 45)],
+    seas: [0, 7, 82, 148, 152, 164, 174],
+    mountains: [127],
+    villages: villages,
+  )
 }
 
 // Each band can pass through the village on 115, but never in the same season.
 pub fn crossing_paths() -> World {
-  with_herons(133, 30, inner_ring: 0, seas: [1, 22, 88], mountains: [70, 112], villages: [115])
+  world_with(
+    :sandbox,
+    tilt: 30,
+    herons: 133,
+    rings: [(:inner, 0)],
+    seas: [1, 22, 88],
+    mountains: [70, 112],
+    villages: [115],
+  )
 }
 
 // Both circuits are unbroken, and they come within four steps in Blossom.
-pub fn kept_apart() -> World { with_herons(154, 24, seas: [0, 22, 175, 182, 186]) }
+pub fn kept_apart() -> World {
+  world_with(:sandbox, herons: 154, seas: [0, 22, 175, 182, 186])
+}
+
+// An upright world that's watered from the north pole, and has a circuit at 42 degrees.
+pub fn northern_belt() -> World {
+  seas = globe.tiles.filter(tile => globe.latitude(tile) > 55.0)
+  world_with(:sandbox, tilt: 0, larks: tile_at(42.0, 0.0), seas: seas)
+}

@@ -1,4 +1,4 @@
-import ./helpers { climate_in, outlook_in, tile_at, solved }
+import ./helpers { climate_in, northern_belt, outlook_in, solved, world_with }
 import ./levels { Level }
 import ./world { World }
 
@@ -25,10 +25,7 @@ test "when the year runs out, the longest wait is blamed" {
 }
 
 test "a camp that's too cold to come home to is blamed, in the last season" {
-  var world = World(:sandbox)
-  world.set_tilt(0)
-  world.move_camp(tile_at(42.0, 0.0))
-  for tile in globe.tiles.filter(tile => globe.latitude(tile) > 55.0) { world.place(tile, :sea) }
+  var world = northern_belt()
   expect outlook_in(world) == :unbroken
   peaks = neighbors(world.camp).sorted_by(tile => globe.latitude(tile))[..2]
   for tile in peaks { world.place(tile, :mountain) }
@@ -45,15 +42,9 @@ test "the barriers are all beside the trail's end, in the season after it" (leve
   }
 }
 
-fn with_seas(level: Level, seas: [Tile]) -> World {
-  var world = World(level)
-  for tile in seas { world.place(tile, :sea) }
-  world
-}
-
 // The nomads reach tile 87 in 17 steps. Tile 93 is east of it, and is open in the next season.
 test "the trail doesn't stop beside open land that's nearer home" {
-  world = with_seas(:dewdrop, [5, 62, 81, 108])
+  world = world_with(:dewdrop, seas: [5, 62, 81, 108])
   stops = helpers.route_in(world).trail.stops
   expect stops[17] == 87 and obstacle(climate_in(world).at(93), 17) is none
   expect stops.get(18) == 93
@@ -62,7 +53,7 @@ test "the trail doesn't stop beside open land that's nearer home" {
 // They're on tile 16 from the fourth season to the ninth, and then go to 37. That's still mild in
 // the fifth and the sixth, and is at 23 degrees in the next three.
 test "a wait for a tile to cool is blamed on the heat, and not on the sea beside it" {
-  found = outlook_in(with_seas(:kiln, [26, 30, 50]))
+  found = outlook_in(world_with(:kiln, seas: [26, 30, 50]))
   expect found is :held_up(3, Barrier { tile: 37, season: 6, obstacle: :heat, .. }, _)
 }
 
@@ -72,25 +63,25 @@ fn signs(outlook: Outlook) -> List<(Tile, Obstacle, Int)> {
 
 // They wait on tile 39 from White Dew, and then go to 60, which is no nearer home.
 test "the tile that the nomads wait for has a sign, though another is easier to open" {
-  found = outlook_in(with_seas(:dewdrop, [38, 64, 83, 108]))
+  found = outlook_in(world_with(:dewdrop, seas: [38, 64, 83, 108]))
   expect found is :held_up(3, Barrier { season: 11, .. }, _)
   expect signs(found) == [(33, :hunger, 18), (54, :hunger, 24), (60, :heat, 26)]
 }
 
 // They wait on tile 32 from Great Heat, and then go to 53.
 test "the tile that they wait for comes first, if it's the easiest to open" {
-  found = outlook_in(with_seas(:dewdrop, [26, 35, 48, 54, 102]))
+  found = outlook_in(world_with(:dewdrop, seas: [26, 35, 48, 54, 102]))
   expect found is :held_up(4, Barrier { season: 8, .. }, _)
   expect signs(found) == [(53, :heat, 24), (47, :heat, 26)]
 }
 
 test "a tile that they wait for, and that's nearer home too, has just one sign" {
-  found = outlook_in(with_seas(:kiln, [26, 30, 50]))
+  found = outlook_in(world_with(:kiln, seas: [26, 30, 50]))
   expect signs(found) == [(37, :heat, 23), (26, :sea, 18), (11, :sea, 6)]
 }
 
 // Tile 54 needs water and 3 degrees off, and 60, which they wait for, needs 4 degrees off.
 test "of two tiles that are as easy to open, the one that's nearer home comes first" {
-  found = outlook_in(with_seas(:dewdrop, [9, 11, 31, 38, 64, 111]))
+  found = outlook_in(world_with(:dewdrop, seas: [9, 11, 31, 38, 64, 111]))
   expect signs(found) == [(54, :hunger, 25), (60, :heat, 26)]
 }

@@ -1,4 +1,4 @@
-import ../rules/helpers { outlook_in, true_sentence }
+import ../rules/helpers { outlook_in, true_sentence, world_with }
 import ../rules/openings { Opening }
 import ../rules/shadow { BareSky }
 import ../rules/sky { Lean, Orbit, Sky }
@@ -33,13 +33,14 @@ test "advice never names a piece that the level lacks" {
 }
 
 test "a player whose camp is too cold isn't told to build on it, or to water other land" {
-  var world = World(:sandbox)
-  world.set_tilt(42)
-  world.set_ring(:middle, 65)
-  world.set_ring(:outer, -85)
-  world.move_camp(26)
-  world.place(0, :village)
-  for tile in [5, 22, 28, 33, 36] { world.place(tile, :sea) }
+  world = world_with(
+    :sandbox,
+    tilt: 42,
+    larks: 26,
+    rings: [(:middle, 65), (:outer, -85)],
+    seas: [5, 22, 28, 33, 36],
+    villages: [0],
+  )
   found = outlook_in(world)
   expect found is :camp_unfit(Barrier { season: 23, obstacle: :cold, temperature: -2, .. })
   expect advice(found, :sandbox) == "Move the camp."
