@@ -1,17 +1,16 @@
 // Pitching a second camp, and what the panel says of two bands.
 import test_tabs { BrowserTab, css, wait }
 import ./player { open_game, open_level, open_world, saved_world }
+import ./rules/globe
 import ./rules/helpers { crossing_paths, kept_apart, nearly_a_fair }
 import ./rules/world { World }
-import ./rules/globe
+import ./screen { verdict }
 
 with test_tabs
 
 const fair = "The bands meet at the fair in Deep Snow."
 
 fn progress(tab: BrowserTab) -> List<Text> { tab.texts(css(".bands button")) }
-
-fn verdict(tab: BrowserTab) -> List<Text> { tab.texts(css(".whose, .verdict")) }
 
 test "the second camp is pitched, moved and removed, and each move is saved and can be undone" {
   set_time_limit(120s)

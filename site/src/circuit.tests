@@ -1,6 +1,7 @@
 // Finding the nomads a circuit.
 import test_tabs { css, wait }
 import ./player { Player, open_game, planet }
+import ./screen { drop, gold, percents, red_cloak, stars }
 
 with test_tabs
 
@@ -9,11 +10,11 @@ test "the page says where the trail breaks, until two seas mend it" {
   var player = Player(tab)
 
   // The trail ends 70 degrees east of the camp after four seasons, and 70 / 360 is 19%.
-  expect tab.texts(css(".progress strong")) == ["19%"] and tab.count(css(".walked")) == 4
+  expect percents(tab) == ["19%"] and tab.count(css(".walked")) == 4
   expect tab.is_visible("In Long Evenings, the way on is too dry to graze.")
   player.tap(5)
   player.tap(27)
-  expect tab.texts(css(".progress strong")) == ["100%"] and tab.count(css(".walked")) == 24
+  expect percents(tab) == ["100%"] and tab.count(css(".walked")) == 24
   expect tab.is_visible("The circuit is unbroken.")
   tab.click("Undo")
   expect not tab.is_visible("The circuit is unbroken.")
@@ -26,8 +27,7 @@ test "Show me turns to the marked tile, in the season that it's needed" {
   expect tab.is_visible("Long Evenings")
 
   // The tile is 10 degrees north of the middle, and its sign has a blue drop at the center.
-  drop = tab.color_at(css(planet), 646.0, 309.0)
-  expect (drop.r, drop.g, drop.b) == (0x6c, 0xc6, 0xf2)
+  expect tab.color_at(css(planet), 646.0, 309.0) == drop
 }
 
 test "on an unbroken circuit, the nomads come home after a year, and are greeted once" {
@@ -59,19 +59,14 @@ test "on a broken trail, the year stops where the nomads do" {
   // The camera has followed them to tile 26, where their leader stands in a red cloak.
   var player = Player(tab)
   player.watch_glide_to(26)
-  cloak = player.color_of(26, right: 3.0, up: 3.0)
-  expect (cloak.r, cloak.g, cloak.b) == (0xe2, 0x53, 0x3f)
+  expect player.color_of(26, right: 3.0, up: 3.0) == red_cloak
 }
 
 test "the stop that's lit is the one for the season that's showing" {
   tab = open_game()
   var player = Player(tab)
   tab.type("Season", "1")
-  is_lit = [46, 28, 37].map(tile => {
-    color = player.color_of(tile, up: 9.0)
-    (color.r, color.g, color.b) == (0xff, 0xd4, 0x79)
-  })
-
+  is_lit = [46, 28, 37].map(tile => player.color_of(tile, up: 9.0) == gold)
   expect is_lit == [false, true, false]
 }
 
@@ -82,7 +77,7 @@ test "the greeting leads on to the next world, with the nomads in camp" {
   for tile in [5, 27, 103] { player.tap(tile) }
   tab.click("Set out")
   wait(23s)
-  expect tab.attribute(css("dialog .stars"), "aria-label") == "2 of 3 stars"
+  expect stars(tab, within: "dialog") == "2 of 3 stars"
   tab.click("Next: Kiln")
   expect tab.texts(css(".quest h2")) == ["Kiln"]
   expect tab.is_visible("Set out") and not tab.is_visible("Home again")

@@ -4,6 +4,7 @@ import ./player { Player, open_game, open_level, open_world, planet, save_of, sa
 import ./rules/helpers { solved, world_with }
 import ./rules/levels { Level }
 import ./rules/world { World }
+import ./screen { gold, hint }
 
 with test_tabs
 
@@ -71,13 +72,12 @@ test "a double click answers the hint's question, and digs nothing" {
   tab = player.tab
   tab.click("Hint")
   tab.double_click("Keep trying")
-  expect is_untouched_kiln(tab) and tab.count(css(".outlook .hint")) == 0
+  expect is_untouched_kiln(tab) and hint(tab).is_empty()
   tab.click("Hint")
   tab.double_click("Show the hint")
   expect tab.is_visible("0 pieces used. Par is 2. Helped by a hint.")
   player.watch_glide_to(27)
-  star = player.color_of(27)
-  expect (star.r, star.g, star.b) == (0xff, 0xd4, 0x79)
+  expect player.color_of(27) == gold
 }
 
 test "a double click answers Start over's question, and digs nothing" {

@@ -1,27 +1,14 @@
 // The question before a world's first hint, and the third star that a yes costs.
 import json
-import test_tabs { BrowserTab, css, wait }
+import test_tabs { css, wait }
 import ./player { Player, open_game, open_level, take_first_hint }
-import ./rules/levels { Level }
 import ./rules/progress { Progress }
+import ./screen { gold, hint, stars, stars_in_worlds, tally }
 
 with test_tabs
 
 const question = "Take a hint?"
 const sea_hint = "One way through has a sea on the starred tile."
-
-fn hint(tab: BrowserTab) -> List<Text> { tab.texts(css(".outlook .hint")) }
-
-fn tally(tab: BrowserTab) -> List<Text> { tab.texts(css(".tally p")) }
-
-fn stars(tab: BrowserTab) -> Text? { tab.attribute(css(".quest .stars"), "aria-label") }
-
-fn stars_in_worlds(tab: BrowserTab, level: Level) -> Text? {
-  tab.click("Worlds")
-  shown = tab.attribute(css("dialog button[aria-label=\"{level.title}\"] .stars"), "aria-label")
-  tab.click("Close")
-  shown
-}
 
 fn solve_kiln(edit player: Player) {
   player.tab.click(css(".tool-sea"))
@@ -59,22 +46,21 @@ test "only the first hint asks, and par then earns two stars wherever they show"
   set_time_limit(120s)
   var player = open_helped_kiln()
   tab = player.tab
-  star = player.color_of(27)
-  expect hint(tab) == [sea_hint] and (star.r, star.g, star.b) == (0xff, 0xd4, 0x79)
+  expect hint(tab) == [sea_hint] and player.color_of(27) == gold
   expect tab.is_disabled("Undo")
   player.tap(27)
   tab.click("Hint")
   expect not tab.is_visible(question)
   expect hint(tab) == ["One way through has a mountain on the starred tile."]
   player.watch_glide_to(44)
-  expect player.color_of(44) == star
+  expect player.color_of(44) == gold
   tab.click(css(".tool-mountain"))
   player.tap(44)
   expect tally(tab) == ["2 pieces used. Par is 2. Helped by a hint."]
   expect stars(tab) == "2 of 3 stars" and stars_in_worlds(tab, :kiln) == "2 of 3 stars"
   tab.click("Set out")
   wait(23s)
-  expect tab.attribute(css("dialog .stars"), "aria-label") == "2 of 3 stars"
+  expect stars(tab, within: "dialog") == "2 of 3 stars"
   expect tab.is_visible("You used 2 pieces. Par is 2. Helped by a hint.")
 }
 
@@ -223,7 +209,7 @@ test "three stars from before a hint are kept, but a solution after it earns two
   expect stars(tab) == "3 of 3 stars" and stars_in_worlds(tab, :kiln) == "3 of 3 stars"
   tab.click("Set out")
   wait(23s)
-  expect tab.attribute(css("dialog .stars"), "aria-label") == "2 of 3 stars"
+  expect stars(tab, within: "dialog") == "2 of 3 stars"
   expect tab.is_visible("You used 2 pieces. Par is 2. Helped by a hint.")
 }
 

@@ -1,7 +1,8 @@
 import test_tabs { css }
-import ./player { Player, open_game, open_level, take_first_hint }
+import ./player { open_game, open_level, take_first_hint }
 import ./rules/levels { Level }
 import ./rules/solutions { solution }
+import ./screen { gold, hint, percents, stars, stars_in_worlds }
 
 with test_tabs
 
@@ -9,15 +10,14 @@ test "following the hints mends a world, one step for each" {
   tab = open_game()
   var player = open_level(tab, :halo)
   take_first_hint(tab)
-  expect tab.texts(css(".outlook .hint")) == ["One way through has the inner ring at 45°."]
+  expect hint(tab) == ["One way through has the inner ring at 45°."]
   tab.click("Add the inner ring")
   tab.type("Lean of the inner ring", "45")
-  expect tab.count(css(".outlook .hint")) == 0
+  expect hint(tab).is_empty()
   tab.click("Hint")
   expect tab.is_visible("One way through has a sea on the starred tile.")
   player.watch_glide_to(61)
-  star = player.color_of(61)
-  expect (star.r, star.g, star.b) == (0xff, 0xd4, 0x79)
+  expect player.color_of(61) == gold
   player.tap(61)
   expect tab.is_visible("The circuit is unbroken.") and not tab.is_visible("Hint")
 }
@@ -37,12 +37,12 @@ test "a hint says to take a ring back, and names the right one once that's done"
   _ = open_level(tab, :halo)
   tab.click("Add the outer ring")
   take_first_hint(tab)
-  expect tab.texts(css(".outlook .hint"))
+  expect hint(tab)
     == ["Take a ring back first. One way through needs another, and you have none left."]
   tab.click("Remove the outer ring")
-  expect tab.texts(css(".outlook .hint")) == ["One way through has the inner ring at 45°."]
+  expect hint(tab) == ["One way through has the inner ring at 45°."]
   tab.click("Add the inner ring")
-  expect tab.texts(css(".outlook .hint")) == ["One way through has the inner ring at 45°."]
+  expect hint(tab) == ["One way through has the inner ring at 45°."]
 }
 
 test "so it does for a piece that has run out" {
@@ -53,13 +53,11 @@ test "so it does for a piece that has run out" {
   tab.click(css(".tool-mountain"))
   for tile in [46, 31, 28, 49, 37, 34] { player.tap(tile) }
   take_first_hint(tab)
-  expect tab.texts(css(".outlook .hint"))
+  expect hint(tab)
     == ["Take a mountain back first. The starred tile needs one, and you have none left."]
   tab.click("Undo")
-  expect tab.texts(css(".outlook .hint")) == ["One way through has a mountain on the starred tile."]
+  expect hint(tab) == ["One way through has a mountain on the starred tile."]
 }
-
-fn stars(player: Player) -> Text? { player.tab.attribute(css(".quest .stars"), "aria-label") }
 
 test "with two bands, the hints go on until there's a fair, and only that earns stars" {
   set_time_limit(120s)
@@ -75,11 +73,9 @@ test "with two bands, the hints go on until there's a fair, and only that earns 
   }
 
   for i, (tile, piece) in solution(level).pieces {
-    if i == solution(level).pieces.size - 1 {
-      expect tab.texts(css(".progress strong")) == ["100%", "100%"]
-    }
+    if i == solution(level).pieces.size - 1 { expect percents(tab) == ["100%", "100%"] }
 
-    expect stars(player) == "0 of 3 stars"
+    expect stars(tab) == "0 of 3 stars"
     tab.click("Hint")
     expect tab.is_visible("One way through has a {piece.name} on the starred tile.")
     player.watch_glide_to(tile)
@@ -91,7 +87,7 @@ test "with two bands, the hints go on until there's a fair, and only that earns 
   expect tab.has_text(css(".verdict"), "The bands meet at the fair in")
     and not tab.is_visible("Hint")
   expect tab.is_visible("{par} pieces used. Par is {par}. Helped by a hint.")
-  expect stars(player) == "2 of 3 stars"
+  expect stars(tab) == "2 of 3 stars"
   if level == :tryst {
     expect tab.is_visible("The bands meet at the fair in Thunder.")
   }
@@ -103,19 +99,15 @@ test "Halo's old save keeps its trail and stars, and its hint says to take a rin
   tab = open_game(
     save: `{"level":"halo","designs":[["halo",` + design + `]],"fewest":[["halo",2]]}`
   )
-  expect tab.texts(css(".progress strong")) == ["100%"]
-    and tab.is_visible("The circuit is unbroken.")
-  tab.click("Worlds")
+  expect percents(tab) == ["100%"] and tab.is_visible("The circuit is unbroken.")
   for level in [Level.halo, :tryst, :sash, :reel] {
-    shown = tab.attribute(css("dialog button[aria-label=\"{level.title}\"] .stars"), "aria-label")
-    expect shown == "{if level == :halo { 3 } else { 0 }} of 3 stars"
+    expect stars_in_worlds(tab, level) == "{if level == :halo { 3 } else { 0 }} of 3 stars"
   }
 
-  tab.click("Close")
   tab.click("Start over")
   tab.click("Add the outer ring")
   take_first_hint(tab)
   expect tab.has_text(css(".outlook .hint"), "Take a ring back first.")
   tab.click("Remove the outer ring")
-  expect tab.texts(css(".outlook .hint")) == ["One way through has the inner ring at 45°."]
+  expect hint(tab) == ["One way through has the inner ring at 45°."]
 }

@@ -1,11 +1,9 @@
 // Playing on the planet with the keys alone.
 import test_tabs { BrowserTab, css, wait }
-import vectors { vec2 }
-import ./picture/polar
 import ./player { open_game, open_level, planet, saved_world }
-import ./rules/globe { Tile }
-import ./rules/sphere
+import ./rules/globe
 import ./rules/world { World }
+import ./screen { faced_tile, hint }
 
 with test_tabs
 
@@ -30,7 +28,7 @@ test "after a hint turns the planet, the first arrow chooses the starred tile" {
   wait(1s)
   tab.press_in(css(planet), "right")
   tab.press("enter")
-  expect tab.is_visible("1 piece used. Par is 2.") and tab.count(css(".outlook .hint")) == 0
+  expect tab.is_visible("1 piece used. Par is 2.") and hint(tab).is_empty()
 }
 
 test "arrows that outrun the planet's turning still go a tile each" {
@@ -61,26 +59,17 @@ fn turn_planet(tab: BrowserTab, turn: Turn) {
   wait(1s)
 }
 
-// The overview marks the place that the planet is turned to.
-fn tile_in_the_middle(tab: BrowserTab, camp: Tile) -> Tile {
-  at = ["cx", "cy"].map(name => tab.attribute(css(".gaze"), name)?.to_float() else panic("no gaze"))
-  globe.tiles.min_by(
-    tile => (polar.flatten(globe.center(tile), camp) - vec2(at[0], at[1])).length()
-  ) else panic("no tiles")
-}
-
 test "however the planet is turned from the cursor, the keys place a piece where it now faces" {
   set_time_limit(120s)
   (turn, first_key) = (each(Turn.all), each("enter", "left"))
   tab = open_game()
   go_far_east(tab)
   turn_planet(tab, turn)
-  middle = tile_in_the_middle(tab, saved_world(tab).camp)
+  faced = faced_tile(tab)
   tab.press_in(css(planet), first_key)
   expect saved_world(tab).placed.size == 0
   tab.press("enter")
-  [dug] = saved_world(tab).placed.keys() else panic("no sea was dug")
-  expect sphere.degrees_between(globe.center(dug), globe.center(middle)) < 35.0
+  expect saved_world(tab).placed.keys() == [faced]
 }
 
 // Only the planet is opaque, and its rim starts 264 pixels right of its middle.

@@ -1,29 +1,20 @@
 // Two bands' trails and marks on the planet, and where Show me turns.
-import test_tabs { css }
-import ./player { Player, open_world, planet }
+import test_tabs { TestColor, css }
+import ./player { Player, open_world }
 import ./rules/globe { Tile }
-import ./rules/helpers { kept_apart, nearly_a_fair }
-import ./rules/outlook
+import ./rules/helpers { forecast_in, kept_apart, nearly_a_fair }
+import ./rules/outlook { outlook_of }
+import ./screen { drop, gold, house, pale_blue }
 
 with test_tabs
 
-const gold = (0xff, 0xd4, 0x79)
-const pale_blue = (0x9b, 0xe7, 0xff)
-const house = (0xff, 0xf0, 0xd6)
-const drop = (0x6c, 0xc6, 0xf2)
-
-fn rgb(edit player: Player, tile: Tile, right: F64 = 0.0, up: F64 = 0.0) -> (Int, Int, Int) {
-  color = player.color_of(tile, right: right, up: up)
-  (color.r, color.g, color.b)
-}
-
 // A pin's head is about 42 pixels above its tile.
-fn pin(edit player: Player, tile: Tile) -> (Int, Int, Int) { rgb(edit player, tile, up: 42.0) }
+fn pin(edit player: Player, tile: Tile) -> TestColor { player.color_of(tile, up: 42.0) }
 
 // The Larks' stop is 11 pixels above a tile's middle, and the Herons' as far below. This reads
 // beside each one's number.
-fn stops(edit player: Player, tile: Tile) -> List<(Int, Int, Int)> {
-  [rgb(edit player, tile, right: -9.5, up: 11.0), rgb(edit player, tile, right: -9.5, up: -11.0)]
+fn stops(edit player: Player, tile: Tile) -> List<TestColor> {
+  [player.color_of(tile, right: -9.5, up: 11.0), player.color_of(tile, right: -9.5, up: -11.0)]
 }
 
 test "Show me turns to where they could meet, which is marked and has both trails on it" {
@@ -35,8 +26,8 @@ test "Show me turns to where they could meet, which is marked and has both trail
   expect stops(edit player, 130) == [gold, pale_blue]
 
   // Only a square stop reaches into its corner.
-  expect rgb(edit player, 130, right: 9.5, up: -20.5) == pale_blue
-  expect rgb(edit player, 130, right: 9.5, up: 20.5) != gold
+  expect player.color_of(130, right: 9.5, up: -20.5) == pale_blue
+  expect player.color_of(130, right: 9.5, up: 20.5) != gold
 }
 
 test "bands that never meet each have a mark, on their trail in that season" {
@@ -54,7 +45,7 @@ test "when the marks can't both be seen, Show me turns to the chosen band's" {
   set_time_limit(120s)
   var world = kept_apart()
   world.pitch_second_camp(168)
-  meeting = helpers.forecast_in(world).meeting else panic("a circuit is broken")
+  meeting = forecast_in(world).meeting else panic("a circuit is broken")
   expect meeting.steps() == 5
   var player = open_world(world)
   player.zoom_right_in()
@@ -65,7 +56,7 @@ test "when the marks can't both be seen, Show me turns to the chosen band's" {
     player.tab.click(css(".band-{band}"))
     player.tab.click("Show me")
     player.watch_glide_to(tile)
-    expect rgb(edit player, tile, up: 87.0) == color
+    expect player.color_of(tile, up: 87.0) == color
   }
 }
 
@@ -73,21 +64,20 @@ test "the signs and Show me are for the band that's named" {
   set_time_limit(120s)
   var world = nearly_a_fair(villages: [130])
   for tile in [164, 0] { world.clear(tile) }
-  forecast = helpers.forecast_in(world)
-  signs = forecast.journeys().map(journey => {
-    outlook.outlook_of(forecast, journey.route).barriers()[0].tile
-  })
+  forecast = forecast_in(world)
+  signs =
+    forecast.journeys().map(journey => { outlook_of(forecast, journey.route).barriers()[0].tile })
 
   var player = open_world(world)
   player.tab.click("Show me")
   player.watch_glide_to(signs[0])
-  expect player.tab.is_visible("Hay") and rgb(edit player, signs[0]) == drop
-  expect rgb(edit player, signs[1]) != drop
+  expect player.tab.is_visible("Hay") and player.color_of(signs[0]) == drop
+  expect player.color_of(signs[1]) != drop
   player.tab.click(css(".band-herons"))
   player.tab.click("Show me")
   player.watch_glide_to(signs[1])
-  expect player.tab.is_visible("Great Heat") and rgb(edit player, signs[1]) == drop
-  expect rgb(edit player, signs[0]) != drop
+  expect player.tab.is_visible("Great Heat") and player.color_of(signs[1]) == drop
+  expect player.color_of(signs[0]) != drop
 }
 
 // These are the points of the last stretch, if the trail leaves the disc.

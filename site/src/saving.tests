@@ -1,13 +1,12 @@
 // Choosing worlds, and coming back to them.
-import test_tabs { BrowserTab, css, open_tab, wait }
+import test_tabs { BrowserTab, css, wait }
 import ./player { Player, open_game, open_level, saved_world }
 import ./rules/globe { Tile }
 import ./rules/levels { first_camp }
 import ./rules/world { Piece, World }
+import ./screen { stars }
 
 with test_tabs
-
-fn stars(tab: BrowserTab) -> Text? { tab.attribute(css(".quest .stars"), "aria-label") }
 
 fn tools(tab: BrowserTab) -> List<Text> { tab.texts(css(".tool > span:first-of-type")) }
 

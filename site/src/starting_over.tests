@@ -1,6 +1,6 @@
 // Start over, and the question that it asks in the player's own world.
 import test_tabs { BrowserTab, css, wait }
-import ./player { Player, open_game, open_level, open_world, saved_world }
+import ./player { open_game, open_level, open_world, saved_world }
 import ./rules/helpers { northern_belt }
 import ./rules/levels { Level }
 import ./rules/solutions { solution }

@@ -7,6 +7,7 @@ import ./rules/levels { Level }
 import ./rules/outlook { percent_done }
 import ./rules/trail { obstacle }
 import ./rules/world { World }
+import ./screen { percents }
 import ./views/wording
 
 with test_tabs
@@ -49,9 +50,9 @@ test "each world shows its own climate and progress, in the season that's chosen
     _ = open_level(tab, level)
     world = World(level)
     camp = climate_in(world).at(world.camp)
-    percents =
+    expected =
       forecast_in(world).journeys().map(it => percent_done(it.route, it.route.trail.camp()))
-    expect tab.texts(css(".progress strong")) == percents.map(percent => "{percent}%")
+    expect percents(tab) == expected.map(percent => "{percent}%")
     expect card(tab)[1].starts_with("{camp.yearly_hours.with_commas()} hours a year")
     for season in [7, 19] {
       tab.type("Season", "{season}")

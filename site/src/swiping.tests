@@ -5,6 +5,7 @@ import ./player { open_game, save_of, saved_world, state }
 import ./rules/helpers { solved }
 import ./rules/sky { Orbit }
 import ./rules/world { World }
+import ./screen { stars }
 
 with test_tabs
 
@@ -112,5 +113,5 @@ test "a scroll earns no stars, though it starts where the ring would solve the w
   expect state(tab) == before
   bring_up(tab, lean)
   swipe(tab, lean, at_45)
-  expect tab.attribute(css(".quest .stars"), "aria-label") == "3 of 3 stars"
+  expect stars(tab) == "3 of 3 stars"
 }

@@ -1,19 +1,15 @@
 // Two bands on the road.
 import test_tabs { css, wait }
-import ./player { Player, open_world }
-import ./rules/globe { Tile }
+import ./player { open_world }
 import ./rules/helpers { forecast_in, nearly_a_fair }
+import ./screen { maypole_top, pale_blue, red_cloak }
 
 with test_tabs
 
-const red_cloak = (0xe2, 0x53, 0x3f)
-const pale_cloak = (0x9b, 0xe7, 0xff)
-
-// The Larks walk 11 pixels above the middle of their tile, and the Herons as far below.
-fn leaders_cloak(edit player: Player, tile: Tile, lane: F64) -> (Int, Int, Int) {
-  color = player.color_of(tile, right: 3.0, up: 3.0 + lane)
-  (color.r, color.g, color.b)
-}
+// A leader's cloak is 3 pixels right of a tile's middle, and 3 above it. With two bands, the Larks
+// walk 11 pixels higher, and the Herons as much lower.
+const cloak = 3.0
+const lane = 11.0
 
 test "two circuits with no fair are walked year after year, and never greeted" {
   set_time_limit(120s)
@@ -41,10 +37,10 @@ test "a band stops where its trail breaks, while the other walks out the year" {
 
   // The camera has come back to the break.
   player.watch_glide_to(134)
-  expect leaders_cloak(edit player, 134, -11.0) == pale_cloak
+  expect player.color_of(134, right: cloak, up: cloak - lane) == pale_blue
   tab.click(css(".overview figure:first-child polygon:nth-of-type(53)"))
   player.watch_glide_to(52)
-  expect leaders_cloak(edit player, 52, 11.0) == red_cloak
+  expect player.color_of(52, right: cloak, up: cloak + lane) == red_cloak
 }
 
 test "when both trails break, the year stops at the later break" {
@@ -57,7 +53,7 @@ test "when both trails break, the year stops at the later break" {
   expect player.tab.is_visible("Great Heat") and player.tab.is_visible("Play the seasons")
   end = forecast_in(world).route.trail.end()
   player.watch_glide_to(end)
-  expect leaders_cloak(edit player, end, 11.0) == red_cloak
+  expect player.color_of(end, right: cloak, up: cloak + lane) == red_cloak
 }
 
 test "the bands linger at the fair, under its lanterns, and the year ends with Home again" {
@@ -68,8 +64,7 @@ test "the bands linger at the fair, under its lanterns, and the year ends with H
   // The maypole has a pink top. The desert on 87 is far enough off to be in the dusk.
   tab.click("Show me")
   player.watch_glide_to(130)
-  top = player.color_of(130, up: 72.0)
-  expect tab.is_visible("Deep Snow") and (top.r, top.g, top.b) == (0xff, 0x7a, 0xc8)
+  expect tab.is_visible("Deep Snow") and player.color_of(130, up: 72.0) == maypole_top
   by_day = player.color_of(87)
   tab.click("Set out")
   wait(18s)
