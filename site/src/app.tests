@@ -1,68 +1,9 @@
-import test_tabs { css, wait }
-import ./player { open_game, open_level, planet }
+// The page as a whole: that it fits the window, and stands up to random clicks.
+import test_tabs { css }
+import ./player { open_game, open_level, open_world, planet }
+import ./rules/helpers { nearly_a_fair }
 
 with test_tabs
-
-test "the planet is drawn, and turns under the hand" {
-  tab = open_game()
-  before = tab.color_at(css(planet), 640.0, 352.0)
-  expect before.a == 255
-  tab.point_at(css(planet), 640.0, 352.0)
-  tab.pointer_down()
-  tab.point_at(css(planet), 800.0, 352.0)
-  wait(1s)
-  tab.pointer_up()
-  expect tab.color_at(css(planet), 640.0, 352.0) != before
-}
-
-test "the seasons pass by themselves, until they're paused" {
-  tab = open_game(is_calm: false)
-  expect tab.is_visible("New Grass")
-  wait(4s)
-  expect tab.is_visible("Soft Rain") and tab.is_visible("Season 3 of 24")
-  tab.click("Pause the seasons")
-  wait(4s)
-  expect tab.is_visible("Soft Rain")
-}
-
-test "the slider holds a season, and the year comes round from the last to the first" {
-  tab = open_game(is_calm: false)
-  tab.type("Season", "23")
-  wait(4s)
-  expect tab.is_visible("Waking")
-  tab.click("Play the seasons")
-  wait(2s)
-  expect tab.is_visible("New Grass")
-}
-
-test "a piece can be placed and undone with the keys alone" {
-  tab = open_game()
-  tab.focus(css(planet))
-  tab.press("enter")
-  expect tab.is_disabled("Undo")
-  tab.press("up")
-  expect tab.texts(css(".tile header p")) == ["42° N"]
-  tab.press("enter")
-  expect tab.texts(css(".tile h3")) == ["Sea"]
-  tab.press("ctrl+z")
-  expect tab.texts(css(".tile h3")) == ["Forest"]
-}
-
-test "the shortcuts step through the seasons, and only choose tools that the level has" {
-  tab = open_game()
-  tab.press(",")
-  expect tab.is_visible("Season 24 of 24")
-  tab.press(".")
-  expect tab.is_visible("Season 1 of 24")
-  tab.press("2")
-  expect tab.attribute(css(".tool-sea"), "aria-pressed") == "true"
-  tab.press("5")
-  expect tab.attribute(css(".tool-look"), "aria-pressed") == "true"
-  tab.press("?")
-  expect tab.is_visible("The nomads")
-  tab.press("escape")
-  expect not tab.is_visible("The nomads")
-}
 
 test "the page fits a phone, where a tap places a piece" {
   tab = open_game()
@@ -90,10 +31,13 @@ test "no panel is cut off in a wide window, with every tool and ring showing" {
   }
 }
 
-test "the wheel zooms out, until the old rim is in space" {
-  tab = open_game()
-  expect tab.color_at(css(planet), 640.0, 130.0).a == 255
-  tab.scroll_by(css(planet), 0.0, 2000.0)
-  wait(1s)
-  expect tab.color_at(css(planet), 640.0, 130.0).a < 255
+test "two bands fit a phone and a narrow rail, and clicking at random breaks nothing" {
+  set_time_limit(120s)
+  tab = open_world(nearly_a_fair(villages: [130])).tab
+  for (width, panel) in [(360, "html"), (360, ".dock"), (1000, ".left-rail"), (1280, ".dock")] {
+    tab.resize(width, 800)
+    expect not tab.overflows_horizontally(css(panel))
+  }
+
+  tab.run_random_steps(40)
 }

@@ -1,16 +1,14 @@
-// Pitching a second camp, and what the panel says of two bands.
-import test_tabs { BrowserTab, css, wait }
+// Pitching a second camp, and which band the panel speaks of.
+import test_tabs { css, wait }
 import ./player { open_game, open_level, open_world, saved_world }
 import ./rules/globe
-import ./rules/helpers { crossing_paths, kept_apart, nearly_a_fair }
+import ./rules/helpers { nearly_a_fair }
 import ./rules/world { World }
-import ./screen { verdict }
+import ./screen { band_buttons, verdict }
 
 with test_tabs
 
 const fair = "The bands meet at the fair in Deep Snow."
-
-fn progress(tab: BrowserTab) -> List<Text> { tab.texts(css(".bands button")) }
 
 test "the second camp is pitched, moved and removed, and each move is saved and can be undone" {
   set_time_limit(120s)
@@ -18,34 +16,17 @@ test "the second camp is pitched, moved and removed, and each move is saved and 
   expect not tab.is_visible("Second camp")
   var player = open_level(tab, :sandbox)
   tab.press("6")
-  expect tab.attribute("Second camp", "aria-pressed") == "true" and progress(tab).is_empty()
+  expect tab.attribute("Second camp", "aria-pressed") == "true" and band_buttons(tab).is_empty()
   player.tap(133)
-  expect saved_world(tab).second_camp == 133 and progress(tab) == ["Larks 0%", "Herons 0%"]
+  expect saved_world(tab).second_camp == 133 and band_buttons(tab) == ["Larks 0%", "Herons 0%"]
   player.tap(130)
   expect saved_world(tab).second_camp == 130
   player.tap(130)
-  expect saved_world(tab) == World(:sandbox) and progress(tab).is_empty()
+  expect saved_world(tab) == World(:sandbox) and band_buttons(tab).is_empty()
   for camp in [130, 133] {
     tab.click("Undo")
     expect saved_world(tab).second_camp == camp
   }
-}
-
-test "two circuits need a village where both can be, and the fair outlasts a reload" {
-  set_time_limit(120s)
-  var player = open_world(nearly_a_fair())
-  tab = player.tab
-  could_meet = "They could meet in Deep Snow. Build a village on the marked tile."
-  expect progress(tab) == ["Larks 100%", "Herons 100%"] and verdict(tab) == [could_meet]
-  tab.click("Village")
-  player.tap(106)
-  expect progress(tab) == ["Larks 100%", "Herons 100%"] and verdict(tab) == [could_meet]
-  expect tab.count(css(".outlook.whole")) == 0
-  player.tap(106)
-  player.tap(130)
-  expect verdict(tab) == [fair] and tab.count(css(".outlook.whole")) == 1
-  tab.reload()
-  expect verdict(tab) == [fair]
 }
 
 test "a broken band is named, and of two it's the Larks until the Herons are chosen" {
@@ -58,10 +39,10 @@ test "a broken band is named, and of two it's the Larks until the Herons are cho
   ]
   larks: List<Text> = ["The Larks' circuit is broken.", "In Hay, the way on is too dry to graze."]
   player.tap(164)
-  expect progress(tab) == ["Larks 100%", "Herons 33%"] and verdict(tab) == herons
+  expect band_buttons(tab) == ["Larks 100%", "Herons 33%"] and verdict(tab) == herons
   expect tab.is_disabled(css(".band-larks"))
   player.tap(0)
-  expect progress(tab) == ["Larks 20%", "Herons 33%"] and verdict(tab) == larks
+  expect band_buttons(tab) == ["Larks 20%", "Herons 33%"] and verdict(tab) == larks
   tab.click(css(".band-herons"))
   expect verdict(tab) == herons and tab.count(css(".walked")) == 8
 
@@ -74,23 +55,6 @@ test "a broken band is named, and of two it's the Larks until the Herons are cho
   player.tap(133)
   tab.click("Undo")
   expect verdict(tab) == larks
-}
-
-test "the panel follows the fair to the earliest season" {
-  set_time_limit(120s)
-  var player = open_world(crossing_paths())
-  tab = player.tab
-  expect verdict(tab) == ["They could meet in Blossom. Build a village on the marked tile."]
-  tab.click("Village")
-  for (tile, season) in [(100, "First Frost"), (7, "High Sun"), (4, "High Sun")] {
-    player.tap(globe.Tile(tile))
-    expect verdict(tab) == ["The bands meet at the fair in {season}."]
-  }
-}
-
-test "the panel says how near bands come that never meet" {
-  expect verdict(open_world(kept_apart()).tab)
-    == ["They never meet. At their nearest, in Blossom, they're 4 steps apart."]
 }
 
 test "no piece or camp goes on a camp, and the second camp needs open land" {
@@ -119,24 +83,15 @@ test "one Undo brings back the Herons and the fair, after a tap on their camp or
   tab = player.tab
   tab.click("Second camp")
   player.tap(133)
-  expect verdict(tab) == ["The circuit is unbroken."] and progress(tab).is_empty()
+  expect verdict(tab) == ["The circuit is unbroken."] and band_buttons(tab).is_empty()
   tab.click("Undo")
   expect verdict(tab) == [fair]
   tab.click("Start over")
   expect tab.has_text(css("dialog"), "The Herons leave.")
   tab.click("Clear it")
-  expect saved_world(tab) == World(:sandbox) and progress(tab).is_empty()
+  expect saved_world(tab) == World(:sandbox) and band_buttons(tab).is_empty()
   tab.click("Undo")
   expect verdict(tab) == [fair]
-}
-
-test "the guide explains two bands and the fair, and lists the second camp's key" {
-  tab = open_game()
-  _ = open_level(tab, :sandbox)
-  tab.click("How to play")
-  expect tab.is_visible("Two bands") and tab.is_visible("The fair")
-  tab.click("Keys")
-  expect tab.has_text(css("details"), "Second camp")
 }
 
 test "another world starts with the Larks, whichever band was chosen in the last" {
@@ -156,19 +111,8 @@ test "another tab that sends the Herons away ends a walk, and leaves one band" {
   second.click("Start over")
   second.click("Clear it")
   wait(1s)
-  expect progress(first).is_empty() and first.is_visible("Set out")
+  expect band_buttons(first).is_empty() and first.is_visible("Set out")
   second.click("Undo")
   wait(1s)
   expect verdict(first) == [fair]
-}
-
-test "two bands fit a phone and a narrow rail, and clicking at random breaks nothing" {
-  set_time_limit(120s)
-  tab = open_world(nearly_a_fair(villages: [130])).tab
-  for (width, panel) in [(360, "html"), (360, ".dock"), (1000, ".left-rail"), (1280, ".dock")] {
-    tab.resize(width, 800)
-    expect not tab.overflows_horizontally(css(panel))
-  }
-
-  tab.run_random_steps(40)
 }

@@ -1,4 +1,4 @@
-// Playing on the planet with the keys alone.
+// The shortcuts, and playing on the planet with the keys alone.
 import test_tabs { BrowserTab, css, wait }
 import ./player { open_game, open_level, planet, saved_world }
 import ./rules/globe
@@ -12,6 +12,35 @@ fn go_far_east(tab: BrowserTab) {
   tab.focus(css(planet))
   for _ in 0..11 { tab.press("right") }
   wait(1s)
+}
+
+test "a piece can be placed and undone with the keys alone" {
+  tab = open_game()
+  tab.focus(css(planet))
+  tab.press("enter")
+  expect tab.is_disabled("Undo")
+  tab.press("up")
+  expect tab.texts(css(".tile header p")) == ["42° N"]
+  tab.press("enter")
+  expect tab.texts(css(".tile h3")) == ["Sea"]
+  tab.press("ctrl+z")
+  expect tab.texts(css(".tile h3")) == ["Forest"]
+}
+
+test "the shortcuts step through the seasons, and only choose tools that the level has" {
+  tab = open_game()
+  tab.press(",")
+  expect tab.is_visible("Season 24 of 24")
+  tab.press(".")
+  expect tab.is_visible("Season 1 of 24")
+  tab.press("2")
+  expect tab.attribute(css(".tool-sea"), "aria-pressed") == "true"
+  tab.press("5")
+  expect tab.attribute(css(".tool-look"), "aria-pressed") == "true"
+  tab.press("?")
+  expect tab.is_visible("The nomads")
+  tab.press("escape")
+  expect not tab.is_visible("The nomads")
 }
 
 test "in a new world, Enter digs no sea on the far side, where the last one's cursor was" {

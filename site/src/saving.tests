@@ -1,10 +1,10 @@
 // Choosing worlds, and coming back to them.
 import test_tabs { BrowserTab, css, wait }
-import ./player { Player, open_game, open_level, saved_world }
+import ./player { Player, open_game, open_level, saved_world, take_first_hint }
 import ./rules/globe { Tile }
-import ./rules/levels { first_camp }
+import ./rules/levels { Level, first_camp }
 import ./rules/world { Piece, World }
-import ./screen { stars }
+import ./screen { hint, percents, stars, stars_in_worlds }
 
 with test_tabs
 
@@ -191,4 +191,23 @@ test "so is each change to a ring, and Start over, Undo and Redo" {
   expect saved_world(tab) == world
   tab.click("Redo")
   expect saved_world(tab) == World(:dewdrop)
+}
+
+test "Halo's old save keeps its trail and stars, and its hint says to take a ring back" {
+  set_time_limit(120s)
+  design = `{"placed":[[61,"sea"]],"rings":[["inner",45]],"tilt":22,"camp":31}`
+  tab = open_game(
+    save: `{"level":"halo","designs":[["halo",` + design + `]],"fewest":[["halo",2]]}`
+  )
+  expect percents(tab) == ["100%"] and tab.is_visible("The circuit is unbroken.")
+  for level in [Level.halo, :tryst, :sash, :reel] {
+    expect stars_in_worlds(tab, level) == "{if level == :halo { 3 } else { 0 }} of 3 stars"
+  }
+
+  tab.click("Start over")
+  tab.click("Add the outer ring")
+  take_first_hint(tab)
+  expect tab.has_text(css(".outlook .hint"), "Take a ring back first.")
+  tab.click("Remove the outer ring")
+  expect hint(tab) == ["One way through has the inner ring at 45°."]
 }

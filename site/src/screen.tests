@@ -39,6 +39,8 @@ pub fn stars_in_worlds(tab: BrowserTab, level: Level) -> Text? {
 // How far each band has got.
 pub fn percents(tab: BrowserTab) -> List<Text> { tab.texts(css(".progress strong")) }
 
+pub fn band_buttons(tab: BrowserTab) -> List<Text> { tab.texts(css(".bands button")) }
+
 // The panel's sentence, after the name of any band whose circuit is broken.
 pub fn verdict(tab: BrowserTab) -> List<Text> { tab.texts(css(".whose, .verdict")) }
 

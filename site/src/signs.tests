@@ -1,16 +1,43 @@
-// The signs on the planet when the nomads are held up, and what the panel says of them.
-import test_tabs
-import ./player { Player, open_game, open_level }
+// The signs on the tiles that are closed to the nomads, which of them the panel and Show me go by,
+// and what the panel advises.
+import test_tabs { css, wait }
+import ./player { Player, open_game, open_level, open_world, planet }
 import ./rules/globe { Tile }
+import ./rules/helpers { forecast_in, nearly_a_fair, outlook_in, world_with }
 import ./rules/levels { Level }
-import ./screen { bar, drop, percents, sun }
+import ./rules/outlook { outlook_of }
+import ./rules/world { World }
+import ./screen { bar, drop, faced_tile, percents, stars, sun, verdict_and_advice }
 
 with test_tabs
+
+const warmer_land = "Water some warmer land, nearer the equator."
 
 fn dig_seas(level: Level, seas: [Tile]) -> Player {
   var player = open_level(open_game(), level)
   for tile in seas { player.tap(tile) }
   player
+}
+
+fn marked(world: World) -> List<Tile> { outlook_in(world).barriers().map(it => it.tile).sorted() }
+
+// Presses Show me, and returns the tile that the planet turns to.
+fn show_me(edit player: Player) -> Tile {
+  player.tab.click("Show me")
+  wait(1s)
+  tile = faced_tile(player.tab)
+  player.watch_glide_to(tile)
+  tile
+}
+
+test "Show me turns to the marked tile, in the season that it's needed" {
+  tab = open_game()
+  tab.click("Show me")
+  wait(1s)
+  expect tab.is_visible("Long Evenings")
+
+  // The tile is 10 degrees north of the middle, and its sign has a blue drop at the center.
+  expect tab.color_at(css(planet), 646.0, 309.0) == drop
 }
 
 test "the tile that the nomads wait for is marked, beside those that are too dry" {
@@ -42,4 +69,105 @@ test "a wait for a tile that's nearer home is blamed on that tile" {
     "The year runs out. From High Sun they wait 3 seasons, as the way on is too hot, at 23°."
   )
   expect [37, 26, 11].map(tile => player.color_of(tile)) == [sun, bar, bar]
+}
+
+test "the signs and Show me are for the band that's named" {
+  set_time_limit(120s)
+  var world = nearly_a_fair(villages: [130])
+  for tile in [164, 0] { world.clear(tile) }
+  forecast = forecast_in(world)
+  signs =
+    forecast.journeys().map(journey => { outlook_of(forecast, journey.route).barriers()[0].tile })
+
+  var player = open_world(world)
+  player.tab.click("Show me")
+  player.watch_glide_to(signs[0])
+  expect player.tab.is_visible("Hay") and player.color_of(signs[0]) == drop
+  expect player.color_of(signs[1]) != drop
+  player.tab.click(css(".band-herons"))
+  player.tab.click("Show me")
+  player.watch_glide_to(signs[1])
+  expect player.tab.is_visible("Great Heat") and player.color_of(signs[1]) == drop
+  expect player.color_of(signs[0]) != drop
+}
+
+test "on Reel, a cold camp is mended by a village, and the ring stays" {
+  set_time_limit(120s)
+  var player = open_world(world_with(:reel, rings: [(:middle, 60)], seas: [2, 58]))
+  tab = player.tab
+  expected: List<Text> = [
+    "They get round, but in Waking the camp is too cold, at 7°.",
+    "Build a village beside it.",
+  ]
+  expect verdict_and_advice(tab) == expected
+
+  // It's still the advice when there's no village left.
+  tab.click(css(".tool-village"))
+  for tile in [189, 190, 191] { player.tap(tile) }
+  expect tab.is_visible("6 pieces used. Par is 5.") and verdict_and_advice(tab) == expected
+  for _ in 0..3 { tab.click("Undo") }
+  tab.click(css(".tool-mountain"))
+  player.tap(103)
+  expect verdict_and_advice(tab) == expected
+  tab.click(css(".tool-village"))
+  player.tap(46)
+  expect tab.is_visible("The bands meet at the fair in Geese.")
+  expect stars(tab) == "3 of 3 stars"
+}
+
+test "on Sash, the panel goes by the ice that a village opens, and not by an old sea" {
+  set_time_limit(120s)
+  world = world_with(:sash, seas: [2])
+  var player = open_world(world)
+  tab = player.tab
+  expect marked(world) == [5, 17, 29]
+  expect verdict_and_advice(tab) == ["In Thunder, the way on is all ice.", "Build a village on it."]
+  expect show_me(edit player) == 5 and tab.is_visible("Thunder")
+  expect tab.texts(css(".band-larks")) == ["Larks 38%"]
+  tab.click(css(".tool-village"))
+  player.tap(5)
+  expect tab.texts(css(".band-larks")) == ["Larks 61%"]
+}
+
+test "on Kiln, it goes by the dry tile that a sea opens" {
+  world = world_with(:kiln, mountains: [37])
+  var player = open_world(world)
+  expect marked(world) == [24, 42, 59]
+  expect verdict_and_advice(player.tab) == [
+    "In Woodsmoke, the way on is too dry to graze.",
+    "Dig a sea near the marked tiles, but off the path.",
+  ]
+  expect show_me(edit player) == 42
+}
+
+test "when no piece opens a marked tile, it goes by the one that's nearest to mild" {
+  world = world_with(:kiln, mountains: [35])
+  var player = open_world(world)
+  expect show_me(edit player) == 56
+}
+
+test "dry land that only a village opens is given one" {
+  world = world_with(:sandbox, tilt: 12, larks: 187)
+  var player = open_world(world)
+  expect verdict_and_advice(player.tab)
+    == ["In New Grass, the way on is too dry to graze.", "Build a village on it."]
+  expect show_me(edit player) == 178
+}
+
+test "on Candle, a village is advised until the cold tile has one beside it" {
+  var player = open_world(World(:candle))
+  tab = player.tab
+  expect verdict_and_advice(tab) == [
+    "In Lambing, the way on is too cold, at 7°.",
+    "Build a village beside it, or water some warmer land.",
+  ]
+  tab.click(css(".tool-village"))
+  player.tap(124)
+  expect verdict_and_advice(tab)
+    == ["In Long Evenings, the way on is too cold, at 3°.", warmer_land]
+}
+
+test "on Reel, no village is advised for a tile that's too cold for one" {
+  expect verdict_and_advice(open_world(world_with(:reel, rings: [(:middle, 60)], seas: [2])).tab)
+    == ["In Falling Leaves, the way on is too cold, at −10°.", warmer_land]
 }

@@ -1,8 +1,8 @@
-// Two bands on the road.
+// Setting out, with one band or two, and the greeting when they come home.
 import test_tabs { css, wait }
-import ./player { open_world }
+import ./player { Player, open_game, open_world }
 import ./rules/helpers { forecast_in, nearly_a_fair }
-import ./screen { maypole_top, pale_blue, red_cloak }
+import ./screen { maypole_top, pale_blue, red_cloak, stars }
 
 with test_tabs
 
@@ -10,6 +10,67 @@ with test_tabs
 // walk 11 pixels higher, and the Herons as much lower.
 const cloak = 3.0
 const lane = 11.0
+
+test "on an unbroken circuit, the nomads come home after a year, and are greeted once" {
+  set_time_limit(120s)
+  tab = open_game()
+  var player = Player(tab)
+  player.tap(5)
+  player.tap(27)
+  tab.click("Set out")
+  wait(21s)
+  expect tab.is_visible("Waking") and not tab.is_visible("Home again")
+  wait(1500ms)
+  expect tab.is_visible(
+    "The nomads went round the world in 19 steps, and it was spring all the way."
+  )
+  expect tab.is_visible("You used 2 pieces. Par is 2.")
+  tab.click("Keep watching")
+  wait(23s)
+  expect tab.is_visible("Back to camp") and not tab.is_visible("Home again")
+}
+
+test "the greeting leads on to the next world, with the nomads in camp" {
+  set_time_limit(120s)
+  tab = open_game()
+  var player = Player(tab)
+  for tile in [5, 27, 103] { player.tap(tile) }
+  tab.click("Set out")
+  wait(23s)
+  expect stars(tab, within: "dialog") == "2 of 3 stars"
+  tab.click("Next: Kiln")
+  expect tab.texts(css(".quest h2")) == ["Kiln"]
+  expect tab.is_visible("Set out") and not tab.is_visible("Home again")
+}
+
+test "on a broken trail, the year stops where the nomads do" {
+  tab = open_game()
+  tab.click("Set out")
+  wait(10s)
+  expect tab.is_visible("Long Evenings") and tab.is_visible("Play the seasons")
+  expect tab.is_visible("Back to camp") and not tab.is_visible("Home again")
+
+  // The camera has followed them to tile 26, where their leader stands in a red cloak.
+  var player = Player(tab)
+  player.watch_glide_to(26)
+  expect player.color_of(26, right: cloak, up: cloak) == red_cloak
+}
+
+test "changing the world or the season calls off a walk" {
+  tab = open_game()
+  var player = Player(tab)
+  player.tap(5)
+  tab.click("Set out")
+  wait(1s)
+  tab.click("Undo")
+  expect tab.is_visible("Set out")
+  tab.click("Redo")
+  expect tab.is_visible("Set out")
+  tab.click("Set out")
+  expect not tab.is_visible("Set out")
+  tab.type("Season", "23")
+  expect tab.is_visible("Set out")
+}
 
 test "two circuits with no fair are walked year after year, and never greeted" {
   set_time_limit(120s)

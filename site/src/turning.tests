@@ -1,4 +1,4 @@
-// Zooming with two fingers.
+// Turning and zooming the planet, by the mouse and with two fingers.
 import test_tabs { BrowserTab, css, wait }
 import ./player { open_game, open_level, planet }
 
@@ -31,6 +31,26 @@ fn pinch(tab: BrowserTab, from: F64, to: F64) {
   wait(300ms)
   tab.finger_up(finger: 1)
   tab.finger_up(finger: 2)
+}
+
+test "the planet is drawn, and turns under the hand" {
+  tab = open_game()
+  before = tab.color_at(css(planet), 640.0, 352.0)
+  expect before.a == 255
+  tab.point_at(css(planet), 640.0, 352.0)
+  tab.pointer_down()
+  tab.point_at(css(planet), 800.0, 352.0)
+  wait(1s)
+  tab.pointer_up()
+  expect tab.color_at(css(planet), 640.0, 352.0) != before
+}
+
+test "the wheel zooms out, until the old rim is in space" {
+  tab = open_game()
+  expect tab.color_at(css(planet), 640.0, 130.0).a == 255
+  tab.scroll_by(css(planet), 0.0, 2000.0)
+  wait(1s)
+  expect tab.color_at(css(planet), 640.0, 130.0).a < 255
 }
 
 test "the planet grows and shrinks with the gap between two fingers, and no piece is placed" {

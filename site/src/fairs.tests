@@ -1,10 +1,9 @@
-// Two bands' trails and marks on the planet, and where Show me turns.
+// Where two bands meet or come nearest: what the panel says, the pins, and where Show me turns.
 import test_tabs { TestColor, css }
 import ./player { Player, open_world }
 import ./rules/globe { Tile }
-import ./rules/helpers { forecast_in, kept_apart, nearly_a_fair }
-import ./rules/outlook { outlook_of }
-import ./screen { drop, gold, house, pale_blue }
+import ./rules/helpers { crossing_paths, forecast_in, kept_apart, nearly_a_fair }
+import ./screen { band_buttons, gold, house, pale_blue, verdict }
 
 with test_tabs
 
@@ -15,6 +14,41 @@ fn pin(edit player: Player, tile: Tile) -> TestColor { player.color_of(tile, up:
 // beside each one's number.
 fn stops(edit player: Player, tile: Tile) -> List<TestColor> {
   [player.color_of(tile, right: -9.5, up: 11.0), player.color_of(tile, right: -9.5, up: -11.0)]
+}
+
+test "two circuits need a village where both can be, and the fair outlasts a reload" {
+  set_time_limit(120s)
+  var player = open_world(nearly_a_fair())
+  tab = player.tab
+  fair = "The bands meet at the fair in Deep Snow."
+  could_meet = "They could meet in Deep Snow. Build a village on the marked tile."
+  expect band_buttons(tab) == ["Larks 100%", "Herons 100%"] and verdict(tab) == [could_meet]
+  tab.click("Village")
+  player.tap(106)
+  expect band_buttons(tab) == ["Larks 100%", "Herons 100%"] and verdict(tab) == [could_meet]
+  expect tab.count(css(".outlook.whole")) == 0
+  player.tap(106)
+  player.tap(130)
+  expect verdict(tab) == [fair] and tab.count(css(".outlook.whole")) == 1
+  tab.reload()
+  expect verdict(tab) == [fair]
+}
+
+test "the panel follows the fair to the earliest season" {
+  set_time_limit(120s)
+  var player = open_world(crossing_paths())
+  tab = player.tab
+  expect verdict(tab) == ["They could meet in Blossom. Build a village on the marked tile."]
+  tab.click("Village")
+  for (tile, season) in [(100, "First Frost"), (7, "High Sun"), (4, "High Sun")] {
+    player.tap(globe.Tile(tile))
+    expect verdict(tab) == ["The bands meet at the fair in {season}."]
+  }
+}
+
+test "the panel says how near bands come that never meet" {
+  expect verdict(open_world(kept_apart()).tab)
+    == ["They never meet. At their nearest, in Blossom, they're 4 steps apart."]
 }
 
 test "Show me turns to where they could meet, which is marked and has both trails on it" {
@@ -58,44 +92,4 @@ test "when the marks can't both be seen, Show me turns to the chosen band's" {
     player.watch_glide_to(tile)
     expect player.color_of(tile, up: 87.0) == color
   }
-}
-
-test "the signs and Show me are for the band that's named" {
-  set_time_limit(120s)
-  var world = nearly_a_fair(villages: [130])
-  for tile in [164, 0] { world.clear(tile) }
-  forecast = forecast_in(world)
-  signs =
-    forecast.journeys().map(journey => { outlook_of(forecast, journey.route).barriers()[0].tile })
-
-  var player = open_world(world)
-  player.tab.click("Show me")
-  player.watch_glide_to(signs[0])
-  expect player.tab.is_visible("Hay") and player.color_of(signs[0]) == drop
-  expect player.color_of(signs[1]) != drop
-  player.tab.click(css(".band-herons"))
-  player.tab.click("Show me")
-  player.watch_glide_to(signs[1])
-  expect player.tab.is_visible("Great Heat") and player.color_of(signs[1]) == drop
-  expect player.color_of(signs[0]) != drop
-}
-
-// These are the points of the last stretch, if the trail leaves the disc.
-fn points(player: Player, disc: Int, band: Str) -> List<Text> {
-  found = player.tab.attribute(
-    css(".overview figure:nth-child({disc}) .{band} polyline:last-of-type"),
-    "points",
-  )
-  (found else "").split(' ').list().map(point => Text(point))
-}
-
-test "the overview shows both trails from both poles, and they touch at the fair" {
-  player = open_world(nearly_a_fair(villages: [130]))
-  expect player.tab.texts(css(".overview figcaption")) == ["From the north", "From the south"]
-  (larks, herons) = (points(player, 1, "larks"), points(player, 2, "herons"))
-  expect larks.size == 25 and larks[0] == "0.0,51.9" and larks[24] == larks[0]
-  expect herons.size == 25 and herons[24] == herons[0]
-  expect points(player, 2, "larks").has(herons[20])
-    and not points(player, 2, "larks").has(herons[19])
-  expect player.tab.count(css("circle.camp")) == 2 and player.tab.count(css("rect.camp")) == 2
 }
