@@ -86,3 +86,16 @@ test "a tap that catches a spinning globe places nothing, and the next one does"
   tab.pointer_up()
   expect tab.is_enabled("Undo")
 }
+
+test "only an untouched Dewdrop says how to begin" {
+  first_steps = "Drag the world to turn it. Tap a dry tile to dig a sea."
+  tab = open_game()
+  var player = Player(tab)
+  expect tab.is_visible(first_steps)
+  player.tap(5)
+  expect not tab.is_visible(first_steps)
+  tab.click("Undo")
+  expect tab.is_visible(first_steps)
+  _ = open_level(tab, :kiln)
+  expect not tab.is_visible(first_steps)
+}

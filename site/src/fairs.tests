@@ -1,9 +1,9 @@
 // Where two bands meet or come nearest: what the panel says, the pins, and where Show me turns.
 import test_tabs { TestColor, css }
-import ./player { Player, open_world }
+import ./player { Player, open_game, open_level, open_world }
 import ./rules/globe { Tile }
 import ./rules/helpers { crossing_paths, forecast_in, kept_apart, nearly_a_fair }
-import ./screen { band_buttons, gold, house, pale_blue, verdict }
+import ./screen { band_buttons, gold, house, pale_blue, stars, tally, verdict, verdict_and_advice }
 
 with test_tabs
 
@@ -92,4 +92,22 @@ test "when the marks can't both be seen, Show me turns to the chosen band's" {
     player.watch_glide_to(tile)
     expect player.color_of(tile, up: 87.0) == color
   }
+}
+
+test "on Tryst, the advice leads to the fair, even when the villages have run out" {
+  set_time_limit(120s)
+  tab = open_game()
+  var player = open_level(tab, :tryst)
+  could_meet = "They could meet in Thunder. Build a village on the marked tile."
+  for tile in [4, 87] { player.tap(tile) }
+  expect verdict_and_advice(tab)
+    == [could_meet, "Both circuits are unbroken, and only a fair is missing."]
+  tab.click(css(".tool-village"))
+  for tile in [0, 1] { player.tap(tile) }
+  expect verdict_and_advice(tab)
+    == [could_meet, "You have none left, so take a village back first."]
+  for tile in [0, 98] { player.tap(tile) }
+  expect verdict_and_advice(tab)
+    == ["The bands meet at the fair in Thunder.", "Set out, and watch them gather."]
+  expect tally(tab) == ["4 pieces used. Par is 3."] and stars(tab) == "2 of 3 stars"
 }

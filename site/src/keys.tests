@@ -111,3 +111,26 @@ test "plus and minus zoom, as the wheel does" {
     expect (tab.color_at(css(planet), 640.0 + 290.0, 352.0).a == 255) == is_covered
   }
 }
+
+test "L goes through the lenses, and each map has its key" {
+  tab = open_game()
+  lenses: List<(Text, List<Text>)> = [
+    ("Warmth", ["Cold", "8° to 22°", "Hot"]),
+    ("Sunlight", ["Frozen", "Cold", "Cool", "Warm", "Hot"]),
+    ("Land", []),
+  ]
+  for (lens, key) in lenses {
+    tab.press("l")
+    expect tab.texts(css(".segmented [aria-pressed=true]")) == [lens]
+    expect tab.texts(css(".key span")) == key
+  }
+}
+
+test "P plays the seasons, and then pauses them" {
+  tab = open_game()
+  for _ in 0..2 {
+    tab.press("p")
+    wait(4s)
+    expect tab.is_visible("Soft Rain")
+  }
+}

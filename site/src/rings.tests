@@ -253,3 +253,22 @@ test "Undo and Redo pass through just the skies that the player stopped at" {
     expect (tab.is_enabled("Undo"), tab.is_enabled("Redo")) == (at > 0, at < skies.size - 1)
   }
 }
+
+test "each press of an arrow on a ring's slider is one step to undo, and that's saved" {
+  tab = open_game()
+  tab.focus(lean)
+  for _ in 0..2 { tab.press("right") }
+  expect tab.texts(css(".ring output")) == ["10°"]
+  tab.click("Undo")
+  expect tab.texts(css(".ring output")) == ["5°"]
+  tab.reload()
+  expect tab.texts(css(".ring output")) == ["5°"]
+}
+
+test "a world that gives no ring says so" {
+  no_dust = "There's no dust here to make a ring of."
+  tab = open_game()
+  expect not tab.is_visible(no_dust)
+  _ = open_level(tab, :kiln)
+  expect tab.is_visible(no_dust)
+}

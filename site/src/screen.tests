@@ -17,6 +17,7 @@ pub const maypole_top = opaque(0xff7ac8)
 // These are at the center of a sign, and of the pin where a village is wanted.
 pub const drop = opaque(0x6cc6f2)
 pub const sun = opaque(0xffab5e)
+pub const snowflake = opaque(0xbfe3ff)
 pub const bar = opaque(0xffffff)
 pub const house = opaque(0xfff0d6)
 

@@ -1,13 +1,13 @@
 // The signs on the tiles that are closed to the nomads, which of them the panel and Show me go by,
 // and what the panel advises.
 import test_tabs { css, wait }
-import ./player { Player, open_game, open_level, open_world, planet }
+import ./player { Player, open_game, open_level, open_world, planet, saved_world }
 import ./rules/globe { Tile }
 import ./rules/helpers { forecast_in, nearly_a_fair, outlook_in, world_with }
 import ./rules/levels { Level }
 import ./rules/outlook { outlook_of }
 import ./rules/world { World }
-import ./screen { bar, drop, faced_tile, percents, stars, sun, verdict_and_advice }
+import ./screen { bar, drop, faced_tile, percents, snowflake, stars, sun, verdict_and_advice }
 
 with test_tabs
 
@@ -161,6 +161,7 @@ test "on Candle, a village is advised until the cold tile has one beside it" {
     "In Lambing, the way on is too cold, at 7°.",
     "Build a village beside it, or water some warmer land.",
   ]
+  expect player.color_of(outlook_in(World(:candle)).barriers()[0].tile) == snowflake
   tab.click(css(".tool-village"))
   player.tap(124)
   expect verdict_and_advice(tab)
@@ -170,4 +171,37 @@ test "on Candle, a village is advised until the cold tile has one beside it" {
 test "on Reel, no village is advised for a tile that's too cold for one" {
   expect verdict_and_advice(open_world(world_with(:reel, rings: [(:middle, 60)], seas: [2])).tab)
     == ["In Falling Leaves, the way on is too cold, at −10°.", warmer_land]
+}
+
+test "the advice for a hot tile names just the pieces that the world gives" {
+  tab = open_game()
+  for (level, advice) in [
+    (Level.kiln, "Raise a mountain beside it, or water some cooler land."),
+    (Level.halo, "Shade it with a ring, or water some cooler land."),
+    (Level.crown, "Shade it with a ring, or raise a mountain beside it."),
+  ] {
+    _ = open_level(tab, level)
+    expect tab.texts(css(".advice")) == [advice]
+  }
+}
+
+test "the advice for open water is to go round it" {
+  expect verdict_and_advice(dig_seas(:kiln, [41]).tab)
+    == ["In Long Evenings, the way on is open water.", "Open a way round it."]
+}
+
+test "when the way is just too long, no tile has a sign, and Show me turns to the trail's end" {
+  set_time_limit(120s)
+  var player = dig_seas(:candle, [60, 49])
+  tab = player.tab
+  expect percents(tab) == ["95%"]
+  expect verdict_and_advice(tab) == [
+    "The year ends before they're home.",
+    "Find them a shorter way. The world is narrower toward the poles.",
+  ]
+  expect show_me(edit player) == 73 and tab.is_visible("New Grass")
+  expect marked(saved_world(tab)).is_empty()
+  for tile in globe.neighbors(73) {
+    expect not [drop, sun, snowflake, bar].has(player.color_of(tile))
+  }
 }

@@ -1,8 +1,8 @@
 // Setting out, with one band or two, and the greeting when they come home.
 import test_tabs { css, wait }
-import ./player { Player, open_game, open_world }
+import ./player { Player, open_game, open_level, open_world }
 import ./rules/helpers { forecast_in, nearly_a_fair }
-import ./screen { maypole_top, pale_blue, red_cloak, stars }
+import ./screen { maypole_top, pale_blue, red_cloak, stars, verdict_and_advice }
 
 with test_tabs
 
@@ -140,4 +140,49 @@ test "the bands linger at the fair, under its lanterns, and the year ends with H
     "Both bands went round the world, the Larks in 22 steps and the Herons in 24 steps. "
       + "They met at the fair in Deep Snow.",
   ]
+}
+
+test "Back to camp ends a walk with no greeting, and the seasons go on" {
+  set_time_limit(120s)
+  tab = open_game()
+  var player = Player(tab)
+  for tile in [5, 27] { player.tap(tile) }
+  expect verdict_and_advice(tab)
+    == ["The circuit is unbroken.", "The nomads can follow spring all year round."]
+  tab.click("Set out")
+  wait(5s)
+  tab.click("Back to camp")
+  expect tab.is_visible("Set out") and tab.is_visible("Hay")
+  wait(1m)
+
+  // A greeting would stay until it was answered. Thirty seasons have passed.
+  expect not tab.is_visible("Home again") and tab.is_visible("White Dew")
+}
+
+test "Reel's greeting counts each band's steps, and leads on to the player's own world" {
+  set_time_limit(120s)
+  tab = open_game()
+  var player = open_level(tab, :reel)
+  tab.click("Add the middle ring")
+  tab.type("Lean of the middle ring", "60")
+  for tile in [2, 58] { player.tap(tile) }
+  tab.click(css(".tool-village"))
+  player.tap(46)
+  expect verdict_and_advice(tab) == [
+    "They never meet. At their nearest, in Blossom, they're 2 steps apart.",
+    "Open a way between the marked tiles, or draw the trails together elsewhere.",
+  ]
+  tab.click(css(".tool-mountain"))
+  player.tap(103)
+  tab.click("Set out")
+  wait(30s)
+  expect tab.is_visible("Home again")
+  expect tab.texts(css("dialog p")) == [
+    "Both bands went round the world, the Larks in 14 steps and the Herons in 18 steps. "
+      + "They met at the fair in Geese.",
+    "You used 5 pieces. Par is 5.",
+  ]
+  tab.click("Next: Your own world")
+  expect tab.texts(css(".quest h2")) == ["Your own world"]
+  expect tab.count(css(".stars")) == 0 and not tab.is_visible("Hint")
 }
