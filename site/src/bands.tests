@@ -4,7 +4,7 @@ import ./player { open_game, open_level, open_world, saved_world }
 import ./rules/globe
 import ./rules/helpers { nearly_a_fair }
 import ./rules/world { World }
-import ./screen { band_buttons, verdict }
+import ./screen { band_buttons, faced_tile, verdict }
 
 with test_tabs
 
@@ -96,11 +96,13 @@ test "one Undo brings back the Herons and the fair, after a tap on their camp or
 
 test "another world starts with the Larks, whichever band was chosen in the last" {
   tab = open_game()
+  _ = open_level(tab, :sash)
+  larks_view = faced_tile(tab)
   _ = open_level(tab, :tryst)
   tab.click(css(".band-herons"))
   expect verdict(tab)[0] == "The Herons' circuit is broken."
   _ = open_level(tab, :sash)
-  expect verdict(tab)[0] == "The Larks' circuit is broken."
+  expect verdict(tab)[0] == "The Larks' circuit is broken." and faced_tile(tab) == larks_view
 }
 
 test "another tab that sends the Herons away ends a walk, and leaves one band" {

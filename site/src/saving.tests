@@ -1,10 +1,11 @@
 // Choosing worlds, and coming back to them.
 import test_tabs { BrowserTab, css, wait }
-import ./player { Player, open_game, open_level, saved_world, take_first_hint }
+import ./player { Player, open_game, open_level, save_of, saved_world, take_first_hint }
 import ./rules/globe { Tile }
+import ./rules/helpers { world_with }
 import ./rules/levels { Level, first_camp }
 import ./rules/world { Piece, World }
-import ./screen { hint, percents, stars, stars_in_worlds }
+import ./screen { hint, percents, stars, stars_in_worlds, tally, verdict }
 
 with test_tabs
 
@@ -69,6 +70,16 @@ test "two tabs share a world, and neither can undo the other's work" {
   wait(1s)
   expect first.texts(css(".quest h2")) == ["Dewdrop"]
     and first.is_visible("The circuit is unbroken.")
+}
+
+test "a move stands if it comes upon a save that its tab hasn't heard of, but can't be undone" {
+  tab = open_game()
+  var player = Player(tab)
+  player.tap(27)
+  tab.store(:local, "progress", save_of(world_with(:dewdrop, seas: [27, 103])), is_heard: false)
+  player.tap(5)
+  expect saved_world(tab).placed.keys() == [27, 5] and tally(tab) == ["2 pieces used. Par is 2."]
+  expect verdict(tab) == ["The circuit is unbroken."] and tab.is_disabled("Undo")
 }
 
 test "the game goes on when what's saved is damaged, or nothing can be saved" {
