@@ -105,10 +105,7 @@ spec fn is_distance_to_sea(land: Terrain, tile: Tile, water: WaterDistance) -> B
 pub fn Climate.of(land: Terrain, sunlight: Sunlight) -> Climate {
   claim is_climate_of(result, land, sunlight)
 
-  distances = terrain.water_distances(land)
-  Climate {
-    places: List.filled_by(tile_count, tile => survey(land, sunlight, tile, distances[tile])),
-  }
+  Climate { places: List.filled_by(tile_count, tile => place_in(land, sunlight, tile)) }
 }
 
 pub fn Climate.at(self, tile: Tile) -> read Place { @places[tile] }
@@ -117,13 +114,7 @@ pub fn Climate.at(self, tile: Tile) -> read Place { @places[tile] }
 pub fn place_in(land: Terrain, sunlight: Sunlight, tile: Tile) -> Place {
   claim is_place_of(result, land, sunlight, tile)
 
-  survey(land, sunlight, tile, terrain.water_distance(land, tile))
-}
-
-fn survey(land: Terrain, sunlight: Sunlight, tile: Tile, water: WaterDistance) -> Place {
-  proved require is_distance_to_sea(land, tile, water)
-  claim is_place_of(result, land, sunlight, tile)
-
+  water = terrain.water_distance(land, tile)
   yearly_hours = sunlight.in_year(tile)
   swing = if water <= 1 { coastal_swing } else { inland_swing }
   chill = mountain_chill * min(count_beside(land, tile, :mountain), most_mountains_felt)
@@ -152,7 +143,7 @@ fn recent_pace(sunlight: Sunlight, tile: Tile, season: Season) -> Int {
         + (if ago > 2 { Int(sunlight.in_season(tile, (season + 22) % 24)) } else { 0 })
         + (if ago > 3 { Int(sunlight.in_season(tile, (season + 21) % 24)) } else { 0 })
 
-    hours += sunlight.in_season(tile, calendar.after(season, -ago))
+    hours += sunlight.in_season(tile, (season + season_count - ago) % season_count)
   }
 
   hours * season_count / seasons_remembered

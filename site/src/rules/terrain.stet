@@ -39,27 +39,7 @@ pub proof fn only_seas_give_water(one: Terrain, other: Terrain, tile: Tile, step
   }
 }
 
-// The fewest steps from each tile to a sea.
-pub fn water_distances(terrain: Terrain) -> List<WaterDistance> {
-  claim result.size == tile_count
-  claim every tile: Tile {
-    every steps in 0..far_from_water {
-      (result[tile] <= steps) == has_sea_within(terrain, tile, steps)
-    }
-  }
-
-  var distances: List<WaterDistance> = terrain.map(ground => {
-    if ground == :sea { 0 } else { far_from_water }
-  })
-
-  for steps in 1..far_from_water {
-    distances = List.filled_by(tile_count, tile => widened(terrain, distances, tile, steps))
-  }
-
-  distances
-}
-
-// The same for just one tile.
+// The fewest steps from a tile to a sea.
 pub fn water_distance(terrain: Terrain, tile: Tile) -> WaterDistance {
   claim every steps in 0..far_from_water {
     (result <= steps) == has_sea_within(terrain, tile, steps)
@@ -72,22 +52,6 @@ pub fn water_distance(terrain: Terrain, tile: Tile) -> WaterDistance {
   } else {
     far_from_water
   }
-}
-
-// Whether a tile's distance is right, if it's less than `limit`, and is otherwise marked as far.
-spec fn is_right_below(terrain: Terrain, tile: Tile, distance: Int, limit: Int) -> Bool {
-  (distance < limit or distance == far_from_water)
-    and every steps in 0..limit { (distance <= steps) == has_sea_within(terrain, tile, steps) }
-}
-
-// A tile's distance once the water has spread this many steps.
-fn widened(terrain: Terrain, distances: [WaterDistance], tile: Tile, steps: Int) -> WaterDistance {
-  proved require distances.size == tile_count and 1 <= steps < far_from_water
-  proved require every other: Tile { is_right_below(terrain, other, distances[other], steps) }
-  claim is_right_below(terrain, tile, result, steps + 1)
-
-  if distances[tile] < steps { return distances[tile] }
-  if neighbors(tile).any(other => distances[other] < steps) { steps } else { far_from_water }
 }
 
 pub fn count_beside(terrain: Terrain, tile: Tile, ground: Ground) -> Int {
