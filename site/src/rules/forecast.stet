@@ -53,11 +53,7 @@ pub fn Forecast.featured(self, chosen: Band) -> Journey {
 // this world's sky.
 pub fn forecast_for(world: World, known: Sunlight) -> Forecast {
   claim identical(result.world, world)
-  claim any sunlight: Sunlight {
-    sunlight.sky == world.sky and is_climate_of(result.climate, world.terrain(), sunlight)
-  }
-
-  claim if known.sky == world.sky { is_climate_of(result.climate, world.terrain(), known) }
+  claim if known.sky == world.sky { identical(result.sunlight, known) }
   claim is_route_from(world.camp, result.route, result.climate)
   claim is_harmless(result.route, world, result.climate)
   claim (result.second_route is none) == (world.second_camp is none)
@@ -68,7 +64,7 @@ pub fn forecast_for(world: World, known: Sunlight) -> Forecast {
 
   claim (result.meeting is not none)
     == (result.route.is_circuit and result.second_route?.is_circuit == true)
-  claim if result.meeting is some(meeting) { is_best_meeting(meeting, result, world) }
+  claim if result.meeting is some(meeting) { is_best_meeting(meeting, result) }
 
   // With no meeting, each band goes as it would alone.
   claim if result.meeting is none {
@@ -82,10 +78,10 @@ pub fn forecast_for(world: World, known: Sunlight) -> Forecast {
   claim if world.second_camp is none { result.is_solved() == result.route.is_circuit }
 
   // A world with two bands is solved if any fair is possible, and only if the trails show one.
-  claim misses_no_fair(result, world)
+  claim misses_no_fair(result)
   claim if result.is_solved() and result.second_route is some(herons) {
     result.meeting is some(fair)
-      and is_fair(world, result.climate, result.route.trail.stops, herons.trail.stops, fair.season)
+      and is_fair(result, result.route.trail.stops, herons.trail.stops, fair.season)
   }
 
   sunlight = if known.sky == world.sky { known } else { Sunlight.under(world.sky) }
@@ -156,13 +152,8 @@ proof fn walks_are_harmless(
 }
 
 // Both bands spend this season on the same village, each in the course of a circuit.
-spec fn is_fair(
-  world: World,
-  climate: Climate,
-  larks: [Tile],
-  herons: [Tile],
-  season: Season,
-) -> Bool {
+spec fn is_fair(forecast: Forecast, larks: [Tile], herons: [Tile], season: Season) -> Bool {
+  (world, climate) = (forecast.world, forecast.climate)
   world.second_camp is some(second_camp)
     and is_circuit(climate, world.camp, larks)
     and is_circuit(climate, second_camp, herons)
@@ -171,10 +162,10 @@ spec fn is_fair(
 }
 
 // The trails are circuits that pass through the meeting, and no two circuits come to a better one.
-spec fn is_best_meeting(meeting: Meeting, forecast: Forecast, world: World) -> Bool {
+spec fn is_best_meeting(meeting: Meeting, forecast: Forecast) -> Bool {
+  (world, climate) = (forecast.world, forecast.climate)
   second_camp = world.second_camp else return false
   second_route = forecast.second_route else return false
-  climate = forecast.climate
   is_as_said(meeting, climate, world.camp, second_camp)
     and is_circuit(climate, world.camp, forecast.route.trail.stops)
     and is_circuit(climate, second_camp, second_route.trail.stops)
@@ -183,11 +174,11 @@ spec fn is_best_meeting(meeting: Meeting, forecast: Forecast, world: World) -> B
     and is_unbeaten(meeting, climate, world.camp, second_camp)
 }
 
-spec fn misses_no_fair(forecast: Forecast, world: World) -> Bool {
+spec fn misses_no_fair(forecast: Forecast) -> Bool {
   every larks: List<Tile> {
     every herons: List<Tile> {
       every season: Season {
-        if is_fair(world, forecast.climate, larks, herons, season) { forecast.is_solved() }
+        if is_fair(forecast, larks, herons, season) { forecast.is_solved() }
       }
     }
   }
@@ -195,27 +186,21 @@ spec fn misses_no_fair(forecast: Forecast, world: World) -> Bool {
 
 // A village on the tile where the bands could meet is allowed there, and always makes a fair.
 // What's required of the two forecasts is what `forecast_for` claims.
-pub proof fn a_village_there_makes_a_fair(
-  world: World,
-  built: World,
-  before: Forecast,
-  after: Forecast,
-  sunlight: Sunlight,
-  meeting: Meeting,
-) {
-  require is_climate_of(before.climate, world.terrain(), sunlight)
-  require is_best_meeting(meeting, before, world) and meeting.prospect == :needs_village
-  require built.camp == world.camp and built.second_camp == world.second_camp
+pub proof fn a_village_there_makes_a_fair(before: Forecast, after: Forecast, meeting: Meeting) {
+  require is_best_meeting(meeting, before) and meeting.prospect == :needs_village
+  require after.world.camp == before.world.camp
+    and after.world.second_camp == before.world.second_camp
   require every tile: Tile {
-    built.ground(tile) == (if tile == meeting.larks { :village } else { world.ground(tile) })
+    after.world.ground(tile)
+      == (if tile == meeting.larks { :village } else { before.world.ground(tile) })
   }
 
-  require is_climate_of(after.climate, built.terrain(), sunlight) and misses_no_fair(after, built)
+  require identical(after.sunlight, before.sunlight) and misses_no_fair(after)
 
-  claim world.ground(meeting.larks) == :open and not world.is_camp(meeting.larks)
+  claim before.world.ground(meeting.larks) == :open and not before.world.is_camp(meeting.larks)
   claim after.is_solved()
 
-  prove world.ground(meeting.larks) == :open
+  prove before.world.ground(meeting.larks) == :open
   prove every tile: Tile {
     every season: Season {
       if is_welcoming(before.climate.at(tile), season) {
@@ -226,17 +211,15 @@ pub proof fn a_village_there_makes_a_fair(
     climate.a_village_closes_nothing(
       before.climate,
       after.climate,
-      world.terrain(),
-      built.terrain(),
-      sunlight,
+      before.world.terrain(),
+      after.world.terrain(),
+      before.sunlight,
       meeting.larks,
       tile,
     )
   }
 
   if before.second_route is some(herons) {
-    prove is_fair(
-      built, after.climate, before.route.trail.stops, herons.trail.stops, meeting.season,
-    )
+    prove is_fair(after, before.route.trail.stops, herons.trail.stops, meeting.season)
   }
 }

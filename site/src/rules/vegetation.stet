@@ -1,6 +1,6 @@
 // What grows on a tile follows from two things alone: its year's sunlight, and its distance to
 // water.
-import ./terrain { WaterDistance, far_from_water }
+import ./terrain { WaterDistance }
 
 pub table Vegetation | label: Str   | feeds_herds: Bool {
   ice                | "Ice"        | false
@@ -42,8 +42,6 @@ pub table growing_in(zone: Zone, water: WaterDistance) -> Vegetation {
 
 pub fn vegetation_for(hours: Int, water: WaterDistance) -> Vegetation {
   claim (result == :ice) == (hours < 1300)
-  claim if water == far_from_water { not result.feeds_herds }
-  claim if water <= 1 and hours >= 1300 { result.feeds_herds }
   claim result == vegetation_by_rule(hours, water)
   claim result.feeds_herds == (hours >= 1300 and water <= (if hours >= 2500 { 1 } else { 2 }))
 
