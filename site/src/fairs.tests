@@ -51,7 +51,7 @@ test "the panel says how near bands come that never meet" {
     == ["They never meet. At their nearest, in Blossom, they're 4 steps apart."]
 }
 
-test "Show me turns to where they could meet, which is marked and has both trails on it" {
+test "Show me turns to where they could meet, which has a pin and both trails on it" {
   set_time_limit(120s)
   var player = open_world(nearly_a_fair(villages: each([], [106])))
   player.tab.click("Show me")
@@ -64,7 +64,7 @@ test "Show me turns to where they could meet, which is marked and has both trail
   expect player.color_of(130, right: 9.5, up: 20.5) != gold
 }
 
-test "bands that never meet each have a mark, on their trail in that season" {
+test "bands that never meet each have a pin, on their trail in that season" {
   set_time_limit(120s)
   var player = open_world(kept_apart())
   player.tab.click("Show me")
@@ -74,8 +74,8 @@ test "bands that never meet each have a mark, on their trail in that season" {
   expect pin(edit player, 145) == pale_blue and stops(edit player, 145)[1] == pale_blue
 }
 
-// Zoomed right in, the planet's room can't take in marks that are five steps apart.
-test "when the marks can't both be seen, Show me turns to the chosen band's" {
+// Zoomed right in, the planet's room can't take in pins that are five steps apart.
+test "when the pins can't both be seen, Show me turns to the chosen band's" {
   set_time_limit(120s)
   var world = kept_apart()
   world.pitch_second_camp(168)

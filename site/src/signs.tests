@@ -19,7 +19,9 @@ fn dig_seas(level: Level, seas: [Tile]) -> Player {
   player
 }
 
-fn marked(world: World) -> List<Tile> { outlook_in(world).barriers().map(it => it.tile).sorted() }
+fn tiles_with_signs(world: World) -> List<Tile> {
+  outlook_in(world).signs().map(it => it.tile).sorted()
+}
 
 // Presses Show me, and returns the tile that the planet turns to.
 fn show_me(edit player: Player) -> Tile {
@@ -30,7 +32,7 @@ fn show_me(edit player: Player) -> Tile {
   tile
 }
 
-test "Show me turns to the marked tile, in the season that it's needed" {
+test "Show me turns to the sign, in the season that it's needed" {
   tab = open_game()
   tab.click("Show me")
   wait(1s)
@@ -40,7 +42,7 @@ test "Show me turns to the marked tile, in the season that it's needed" {
   expect tab.color_at(css(planet), 646.0, 309.0) == drop
 }
 
-test "the tile that the nomads wait for is marked, beside those that are too dry" {
+test "the tile that the nomads wait for has a sign, beside those that are too dry" {
   set_time_limit(120s)
   var player = dig_seas(:dewdrop, [38, 64, 83, 108])
   expect percents(player.tab) == ["92%"]
@@ -77,7 +79,7 @@ test "the signs and Show me are for the band that's named" {
   for tile in [164, 0] { world.clear(tile) }
   forecast = forecast_in(world)
   signs =
-    forecast.journeys().map(journey => { outlook_of(forecast, journey.route).barriers()[0].tile })
+    forecast.journeys().map(journey => { outlook_of(forecast, journey.route).signs()[0].tile })
 
   var player = open_world(world)
   player.tab.click("Show me")
@@ -120,7 +122,7 @@ test "on Sash, the panel goes by the ice that a village opens, and not by an old
   world = world_with(:sash, seas: [2])
   var player = open_world(world)
   tab = player.tab
-  expect marked(world) == [5, 17, 29]
+  expect tiles_with_signs(world) == [5, 17, 29]
   expect verdict_and_advice(tab) == ["In Thunder, the way on is all ice.", "Build a village on it."]
   expect show_me(edit player) == 5 and tab.is_visible("Thunder")
   expect tab.texts(css(".band-larks")) == ["Larks 38%"]
@@ -132,7 +134,7 @@ test "on Sash, the panel goes by the ice that a village opens, and not by an old
 test "on Kiln, it goes by the dry tile that a sea opens" {
   world = world_with(:kiln, mountains: [37])
   var player = open_world(world)
-  expect marked(world) == [24, 42, 59]
+  expect tiles_with_signs(world) == [24, 42, 59]
   expect verdict_and_advice(player.tab) == [
     "In Woodsmoke, the way on is too dry to graze.",
     "Dig a sea near the marked tiles, but off the path.",
@@ -140,7 +142,7 @@ test "on Kiln, it goes by the dry tile that a sea opens" {
   expect show_me(edit player) == 42
 }
 
-test "when no piece opens a marked tile, it goes by the one that's nearest to mild" {
+test "when no piece opens a tile with a sign, it goes by the one that's nearest to mild" {
   world = world_with(:kiln, mountains: [35])
   var player = open_world(world)
   expect show_me(edit player) == 56
@@ -161,7 +163,7 @@ test "on Candle, a village is advised until the cold tile has one beside it" {
     "In Lambing, the way on is too cold, at 7°.",
     "Build a village beside it, or water some warmer land.",
   ]
-  expect player.color_of(outlook_in(World(:candle)).barriers()[0].tile) == snowflake
+  expect player.color_of(outlook_in(World(:candle)).signs()[0].tile) == snowflake
   tab.click(css(".tool-village"))
   player.tap(124)
   expect verdict_and_advice(tab)
@@ -200,7 +202,7 @@ test "when the way is just too long, no tile has a sign, and Show me turns to th
     "Find them a shorter way. The world is narrower toward the poles.",
   ]
   expect show_me(edit player) == 73 and tab.is_visible("New Grass")
-  expect marked(saved_world(tab)).is_empty()
+  expect tiles_with_signs(saved_world(tab)).is_empty()
   for tile in globe.neighbors(73) {
     expect not [drop, sun, snowflake, bar].has(player.color_of(tile))
   }

@@ -7,7 +7,7 @@ import ./camera { Projection }
 import ./landscape { quirk }
 import ./shapes { Pen, fill_circle }
 
-const bands_in_a_ring = 9
+const stripes_in_a_ring = 9
 
 const stars: List<Point> = List.filled_by(520, star => {
   sphere.point_at((quirk(star, 1) * 2.0 - 1.0).asin().to_degrees(), quirk(star, 2) * 360.0)
@@ -59,8 +59,8 @@ pub fn draw_rings(pen: Pen, projection: Projection, sky: Sky, sun: Point, half: 
       (projection.pixel(first) - projection.middle, projection.pixel(second) - projection.middle)
     pen.transform(a.x, a.y, b.x, b.y, projection.middle.x, projection.middle.y)
     pen.line_cap = :butt
-    for band in 0..bands_in_a_ring {
-      draw_band(pen, orbit, band, start, (sun.dot(first), sun.dot(second)))
+    for stripe in 0..stripes_in_a_ring {
+      draw_stripe(pen, orbit, stripe, start, (sun.dot(first), sun.dot(second)))
     }
 
     pen.restore()
@@ -68,13 +68,13 @@ pub fn draw_rings(pen: Pen, projection: Projection, sky: Sky, sun: Point, half: 
 }
 
 // `sun` is the way to the sun, flattened into the ring's plane.
-fn draw_band(pen: Pen, orbit: Orbit, band: Int, start: F64, sun: (F64, F64)) {
-  width = (orbit.far_edge - orbit.near_edge) / F64(bands_in_a_ring)
-  radius = orbit.near_edge + width * (F64(band) + 0.5)
-  density = 0.3 + 0.36 * quirk(band, Int(orbit) + 5)
+fn draw_stripe(pen: Pen, orbit: Orbit, stripe: Int, start: F64, sun: (F64, F64)) {
+  width = (orbit.far_edge - orbit.near_edge) / F64(stripes_in_a_ring)
+  radius = orbit.near_edge + width * (F64(stripe) + 0.5)
+  density = 0.3 + 0.36 * quirk(stripe, Int(orbit) + 5)
   lit = "rgb({dust_of(orbit)} / {density})"
 
-  // The planet's shadow covers this share of the band, on each side of midnight.
+  // The planet's shadow covers this share of the stripe, on each side of midnight.
   cosine = (radius * radius - 1.0).sqrt() / (radius * sun.0.hypot(sun.1))
   shadow = min(cosine, 1.0).acos() / tau
   dark = if shadow > 0.0 { "rgb(70 74 130 / {density * 0.7})" } else { copy lit }

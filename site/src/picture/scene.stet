@@ -5,7 +5,7 @@ import ../rules/calendar { season_at }
 import ../rules/forecast { Journey }
 import ../rules/globe { Tile }
 import ../rules/meeting { Meeting }
-import ../rules/outlook { Barrier }
+import ../rules/outlook { Sign }
 import ../rules/sky { Sky }
 import ../rules/sphere
 import ../rules/world { Band }
@@ -33,7 +33,7 @@ pub data Scene {
   seconds: F64,
   journeys: List<Journey>,
   meeting: Meeting?,
-  barriers: List<Barrier>,
+  signs: List<Sign>,
   is_band_out: Bool,
   lens: Lens,
   placed: List<Tile>,
@@ -92,9 +92,9 @@ fn Scene.draw_journeys(self, pen: Pen, ground: Projection) {
     nomads.draw_camp(pen, ground, journey.band, journey.route.trail.camp(), @seconds)
   }
 
-  for barrier in @barriers { waymarks.draw_barrier(pen, ground, barrier) }
+  for sign in @signs { waymarks.draw_sign(pen, ground, sign) }
   if @meeting is some(meeting) and meeting.prospect != :fair {
-    waymarks.draw_marks(pen, ground, meeting)
+    waymarks.draw_pins(pen, ground, meeting)
   }
 
   if @starred is some(tile) { waymarks.draw_star(pen, ground, tile) }

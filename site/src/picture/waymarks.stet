@@ -1,11 +1,11 @@
 // What's drawn over the planet to guide the player: the trails, signs on the tiles that
-// block them, and marks where two bands could meet.
+// block them, and pins where two bands could meet.
 import browser
 import math { pi, tau }
 import vectors { vec2 }
 import ../rules/globe { Tile }
 import ../rules/meeting { Meeting }
-import ../rules/outlook { Barrier }
+import ../rules/outlook { Sign }
 import ../rules/sphere { Point }
 import ../rules/world { Band }
 import ./camera { Pixel, Projection }
@@ -16,7 +16,7 @@ pub const gold = "#ffd479"
 const ink = "#1b1836"
 const rose = "#ff7ac8"
 const pieces_in_a_step = 4
-const unbroken: List<F64> = []
+const no_dashes: List<F64> = []
 
 // These match --gold and --heron in style.css.
 pub fn color_of(band: Band) -> Str {
@@ -39,7 +39,7 @@ pub fn draw_trail(
     if band == :larks { pen.set_line_dash([width * 2.0, width * 2.0]) }
     pen.line_dash_offset = -seconds * width * 4.0
     stroke_line(pen, stretch, width, color_of(band))
-    pen.set_line_dash(unbroken)
+    pen.set_line_dash(no_dashes)
   }
 
   for index, tile in stops {
@@ -96,9 +96,9 @@ fn fill_token(pen: Pen, band: Band, at: Pixel, size: F64, color: Str) {
   fill_polygon(pen, square.map(corner => at + corner * size), color)
 }
 
-// Each mark is an outline, and a pin that stands clear of the stops. The pin shows a house where a
-// village is wanted, and otherwise the band that comes there.
-pub fn draw_marks(pen: Pen, projection: Projection, meeting: Meeting) {
+// Each pin stands clear of the stops, over an outline of its tile. It shows a house where a village
+// is wanted, and otherwise the band that comes there.
+pub fn draw_pins(pen: Pen, projection: Projection, meeting: Meeting) {
   for band in Band.all {
     tile = meeting.tile_of(band)
     (foot, radius) = badge(projection, tile) else continue
@@ -125,11 +125,11 @@ fn draw_house(pen: Pen, at: Pixel, radius: F64) {
   fill_polygon(pen, (corners + left).map(corner => at + corner), "#fff0d6")
 }
 
-pub fn draw_barrier(pen: Pen, projection: Projection, barrier: Barrier) {
-  (at, radius) = badge(projection, barrier.tile) else return
+pub fn draw_sign(pen: Pen, projection: Projection, sign: Sign) {
+  (at, radius) = badge(projection, sign.tile) else return
   fill_circle(pen, at, radius * 1.14, "#f2604f")
   fill_circle(pen, at, radius * 0.96, ink)
-  match barrier.obstacle {
+  match sign.obstacle {
     :hunger => draw_drop(pen, at, radius)
     :heat => {
       draw_spokes(pen, at, radius, 4, "#ffab5e")
@@ -163,7 +163,7 @@ pub fn draw_stitching(pen: Pen, projection: Projection, tile: Tile, height: F64)
   if projection.nearness(globe.center(tile)) < 0.25 { return }
   pen.set_line_dash([3.0, 5.0])
   stroke_polygon(pen, planet.outline(projection, tile, height, 0.2), 1.5, "rgb(255 255 255 / 0.8)")
-  pen.set_line_dash(unbroken)
+  pen.set_line_dash(no_dashes)
 }
 
 pub fn draw_cursor(pen: Pen, projection: Projection, tile: Tile) {
@@ -171,7 +171,7 @@ pub fn draw_cursor(pen: Pen, projection: Projection, tile: Tile) {
   stroke_polygon(pen, planet.outline(projection, tile, 1.003, 0.04), 2.5, "white")
 }
 
-// Where a sign on this tile goes, and its radius. Signs shrink toward the rim.
+// The middle and the radius of a stop, a sign or a pin on this tile. They shrink toward the rim.
 fn badge(projection: Projection, tile: Tile) -> (Pixel, F64)? {
   nearness = projection.nearness(globe.center(tile))
   if nearness < 0.12 { return none }

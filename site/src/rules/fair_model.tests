@@ -108,11 +108,11 @@ fn check(world: World) {
     return
   }
 
-  marks = [meeting.larks, meeting.herons]
+  pins = [meeting.larks, meeting.herons]
   for i, route in [forecast.route, herons] {
     expect is_true_circuit(forecast.climate, alone[i].trail.stops[0], route.trail.stops)
-    expect route.trail.stops[meeting.season + 1] == marks[i]
-    expect route == alone[i] or alone[i].trail.stops[meeting.season + 1] != marks[i]
+    expect route.trail.stops[meeting.season + 1] == pins[i]
+    expect route == alone[i] or alone[i].trail.stops[meeting.season + 1] != pins[i]
   }
 
   if meeting.prospect == :needs_village {

@@ -8,7 +8,9 @@ import ./scouts { Route, degrees_to_go, steps_nearer_home }
 import ./trail { Obstacle, full_circle, is_welcoming, obstacle }
 import ./world { Piece }
 
-pub data Barrier {
+// A sign stands on a tile that's closed to the nomads, and is blamed for their broken trail. Only
+// the panel's sentences say "marked tile", which they use for a meeting's pin too.
+pub data Sign {
   tile: Tile,
   season: Season,
   obstacle: Obstacle,
@@ -16,18 +18,18 @@ pub data Barrier {
   openings: List<Opening>,
 }
 
-pub fn Barrier.is_opened_by(self, piece: Piece) -> Bool { @openings.any(it => it.piece == piece) }
+pub fn Sign.is_opened_by(self, piece: Piece) -> Bool { @openings.any(it => it.piece == piece) }
 
-pub fn Barrier.is_opened_beside(self, piece: Piece) -> Bool {
+pub fn Sign.is_opened_beside(self, piece: Piece) -> Bool {
   @openings.any(it => it.piece == piece and neighbors(@tile).has(it.site))
 }
 
-// Barriers come with the easiest to remove first.
+// The sign whose tile is easiest to open comes first.
 pub type Outlook =
   | unbroken
-  | blocked(easiest: Barrier, others: List<Barrier>)
-  | held_up(seasons: Int, easiest: Barrier, others: List<Barrier>)
-  | camp_unfit(Barrier)
+  | blocked(easiest: Sign, others: List<Sign>)
+  | held_up(seasons: Int, easiest: Sign, others: List<Sign>)
+  | camp_unfit(Sign)
   | too_far
 
 pub fn percent_done(route: Route, camp: Tile) -> Int {
@@ -40,9 +42,9 @@ pub fn percent_done(route: Route, camp: Tile) -> Int {
 
 pub fn outlook_of(forecast: Forecast, route: Route) -> Outlook {
   claim (result is :unbroken) == route.is_circuit
-  claim is_fair(result, forecast.climate, route.trail.stops)
+  claim are_signs_true(result, forecast.climate, route.trail.stops)
   claim names_true_wait(result, route.trail.stops)
-  claim leads_with_an_opening(result.barriers(), forecast)
+  claim leads_with_an_opening(result.signs(), forecast)
 
   if route.is_circuit { return :unbroken }
   (camp, stops, length) = (route.trail.camp(), route.trail.stops, route.trail.length())
@@ -53,11 +55,11 @@ pub fn outlook_of(forecast: Forecast, route: Route) -> Outlook {
   }
 
   coming = Season.of(length) else return longest_wait(forecast, camp, stops)
-  barriers = barriers_ahead(forecast, camp, stops, coming)
-  :blocked(barriers.first() else return :too_far, barriers[1..])
+  signs = signs_ahead(forecast, camp, stops, coming)
+  :blocked(signs.first() else return :too_far, signs[1..])
 }
 
-pub fn Outlook.barriers(self) -> List<Barrier> {
+pub fn Outlook.signs(self) -> List<Sign> {
   match self {
     :blocked(easiest, others) | :held_up(_, easiest, others) => [easiest] + others
     :camp_unfit(trouble) => [trouble]
@@ -67,15 +69,15 @@ pub fn Outlook.barriers(self) -> List<Barrier> {
 
 // Each sign is true of its tile. If the nomads move on after a wait that's blamed, the tile that
 // they go to has a sign for the season named, and so is closed in it.
-spec fn is_fair(outlook: Outlook, climate: Climate, stops: [Tile]) -> Bool {
+spec fn are_signs_true(outlook: Outlook, climate: Climate, stops: [Tile]) -> Bool {
   is_wait_explained = if outlook is :held_up(wait, easiest, _) {
     if stops.get(easiest.season + wait + 1) is some(next) {
       not is_welcoming(climate.at(next), easiest.season)
-        and any sign in outlook.barriers() { sign.tile == next and sign.season == easiest.season }
+        and any sign in outlook.signs() { sign.tile == next and sign.season == easiest.season }
     }
   }
 
-  is_wait_explained and every barrier in outlook.barriers() { is_true_in(climate, barrier) }
+  is_wait_explained and every sign in outlook.signs() { is_true_in(climate, sign) }
 }
 
 // Whether the nomads stay put for just this many seasons, and then move on or run out of year.
@@ -89,21 +91,21 @@ spec fn names_true_wait(outlook: Outlook, stops: [Tile]) -> Bool {
   if outlook is :held_up(wait, easiest, _) { is_wait(stops, easiest.season, wait) }
 }
 
-spec fn is_true_in(climate: Climate, barrier: Barrier) -> Bool {
-  place = climate.at(barrier.tile)
-  obstacle(place, barrier.season) == barrier.obstacle
-    and place.temperatures[barrier.season] == barrier.temperature
+spec fn is_true_in(climate: Climate, sign: Sign) -> Bool {
+  place = climate.at(sign.tile)
+  obstacle(place, sign.season) == sign.obstacle
+    and place.temperatures[sign.season] == sign.temperature
 }
 
-// The player isn't sent to a tile that no piece opens, while one opens another that's marked.
-spec fn leads_with_an_opening(signs: [Barrier], forecast: Forecast) -> Bool {
+// The player isn't sent to a tile that no piece opens, while one opens another that has a sign.
+spec fn leads_with_an_opening(signs: [Sign], forecast: Forecast) -> Bool {
   every sign in signs {
     lists_its_openings(sign, forecast)
       and (sign.openings.is_empty() or not signs[0].openings.is_empty())
   }
 }
 
-spec fn lists_its_openings(sign: Barrier, forecast: Forecast) -> Bool {
+spec fn lists_its_openings(sign: Sign, forecast: Forecast) -> Bool {
   every opening: Opening {
     sign.openings.has(opening)
       == opens(opening, forecast.world, forecast.sunlight, sign.tile, sign.season)
@@ -112,28 +114,28 @@ spec fn lists_its_openings(sign: Barrier, forecast: Forecast) -> Bool {
 
 // When the year runs out, the best place to save time is where the nomads wait the longest.
 fn longest_wait(forecast: Forecast, camp: Tile, stops: [Tile]) -> Outlook {
-  claim result is :too_far | :held_up(..) and is_fair(result, forecast.climate, stops)
-  claim names_true_wait(result, stops) and leads_with_an_opening(result.barriers(), forecast)
+  claim result is :too_far | :held_up(..) and are_signs_true(result, forecast.climate, stops)
+  claim names_true_wait(result, stops) and leads_with_an_opening(result.signs(), forecast)
 
   var found = Outlook.too_far, longest = 0
   for season in calendar.seasons {
-    invariant found is :too_far | :held_up(..) and is_fair(found, forecast.climate, stops)
-    invariant names_true_wait(found, stops) and leads_with_an_opening(found.barriers(), forecast)
+    invariant found is :too_far | :held_up(..) and are_signs_true(found, forecast.climate, stops)
+    invariant names_true_wait(found, stops) and leads_with_an_opening(found.signs(), forecast)
 
     wait = wait_from(stops, season)
     if wait <= longest { continue }
 
-    var barriers = barriers_ahead(forecast, camp, stops, season)
-    if barriers.is_empty() { continue }
+    var signs = signs_ahead(forecast, camp, stops, season)
+    if signs.is_empty() { continue }
     if stops.get(season + wait + 1) is some(next) {
       // They may hold back from a tile that's still open, because it's about to close.
-      awaited = barrier_at(forecast, next, season) else continue
+      awaited = sign_at(forecast, next, season) else continue
 
       // The tile that they wait for needn't be nearer home.
-      if not barriers.has(awaited) { barriers = (barriers + [awaited]).sorted_by(difficulty) }
+      if not signs.has(awaited) { signs = (signs + [awaited]).sorted_by(difficulty) }
     }
 
-    found = :held_up(wait, barriers[0], barriers[1..])
+    found = :held_up(wait, signs[0], signs[1..])
     longest = wait
   }
 
@@ -150,30 +152,28 @@ fn wait_from(stops: [Tile], season: Season) -> Int {
 }
 
 // The tiles that would take the nomads nearer home as this season comes, but are closed to them.
-fn barriers_ahead(forecast: Forecast, camp: Tile, stops: [Tile], season: Season) -> List<Barrier> {
-  claim every barrier in result {
-    barrier.season == season and is_true_in(forecast.climate, barrier)
-  }
+fn signs_ahead(forecast: Forecast, camp: Tile, stops: [Tile], season: Season) -> List<Sign> {
+  claim every sign in result { sign.season == season and is_true_in(forecast.climate, sign) }
 
   claim leads_with_an_opening(result, forecast)
 
   var east = 0
   for step in 0..season { east += degrees_east(stops[step], stops[step + 1]) }
   onward = steps_nearer_home(camp, stops[season], east)
-  onward.filter_map(tile => barrier_at(forecast, tile, season)).sorted_by(difficulty)
+  onward.filter_map(tile => sign_at(forecast, tile, season)).sorted_by(difficulty)
 }
 
 // The camp has to be fit in the last season, whatever the route, so that's looked at first.
-fn trouble_at_camp(forecast: Forecast, camp: Tile, from: Int) -> Barrier? {
-  if barrier_at(forecast, camp, season_count - 1) is some(trouble) { return trouble }
-  calendar.seasons[from..].filter_map(season => barrier_at(forecast, camp, season)).first()
+fn trouble_at_camp(forecast: Forecast, camp: Tile, from: Int) -> Sign? {
+  if sign_at(forecast, camp, season_count - 1) is some(trouble) { return trouble }
+  calendar.seasons[from..].filter_map(season => sign_at(forecast, camp, season)).first()
 }
 
-fn barrier_at(forecast: Forecast, tile: Tile, season: Season) -> Barrier? {
-  claim if result is some(barrier) { lists_its_openings(barrier, forecast) }
+fn sign_at(forecast: Forecast, tile: Tile, season: Season) -> Sign? {
+  claim if result is some(sign) { lists_its_openings(sign, forecast) }
 
   place = forecast.climate.at(tile)
-  Barrier {
+  Sign {
     tile,
     season,
     obstacle: try obstacle(place, season),
@@ -183,12 +183,12 @@ fn barrier_at(forecast: Forecast, tile: Tile, season: Season) -> Barrier? {
 }
 
 // A tile that one piece opens is easier than any that none does.
-fn difficulty(barrier: Barrier) -> (Bool, Int) { (barrier.openings.is_empty(), effort(barrier)) }
+fn difficulty(sign: Sign) -> (Bool, Int) { (sign.openings.is_empty(), effort(sign)) }
 
 // Roughly how much it would take to open a tile, where a degree counts as 1.
-fn effort(barrier: Barrier) -> Int {
-  degrees = max(0, max(coldest_mild - barrier.temperature, barrier.temperature - warmest_mild))
-  match barrier.obstacle {
+fn effort(sign: Sign) -> Int {
+  degrees = max(0, max(coldest_mild - sign.temperature, sign.temperature - warmest_mild))
+  match sign.obstacle {
     :cold | :heat => degrees
     :hunger => degrees + 1
     :ice | :sea | :mountain => 1000

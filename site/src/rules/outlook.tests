@@ -9,10 +9,10 @@ fn without(level: Level, tile: Tile) -> World {
 }
 
 test "the first trouble on each early level is the one that its new piece mends" {
-  expect outlook_in(World(:dewdrop)) is :blocked(Barrier { obstacle: :hunger, .. }, _)
-  expect outlook_in(World(:kiln)) is :blocked(Barrier { obstacle: :heat, .. }, _)
-  expect outlook_in(World(:candle)) is :blocked(Barrier { obstacle: :cold, .. }, _)
-  expect outlook_in(World(:halo)) is :blocked(Barrier { obstacle: :heat, .. }, _)
+  expect outlook_in(World(:dewdrop)) is :blocked(Sign { obstacle: :hunger, .. }, _)
+  expect outlook_in(World(:kiln)) is :blocked(Sign { obstacle: :heat, .. }, _)
+  expect outlook_in(World(:candle)) is :blocked(Sign { obstacle: :cold, .. }, _)
+  expect outlook_in(World(:halo)) is :blocked(Sign { obstacle: :heat, .. }, _)
   expect outlook_in(solved(:dewdrop)) == :unbroken
 }
 
@@ -21,7 +21,7 @@ test "when the year runs out, the longest wait is blamed" {
   stops = helpers.route_in(world).trail.stops
   expect stops.size == 25 and stops[8] != stops[9] and stops[11] != stops[12]
   expect stops[9] == stops[10] and stops[10] == stops[11]
-  expect outlook_in(world) is :held_up(2, Barrier { season: 9, obstacle: :hunger, .. }, _)
+  expect outlook_in(world) is :held_up(2, Sign { season: 9, obstacle: :hunger, .. }, _)
 }
 
 test "a camp that's too cold to come home to is blamed, in the last season" {
@@ -29,16 +29,16 @@ test "a camp that's too cold to come home to is blamed, in the last season" {
   expect outlook_in(world) == :unbroken
   peaks = neighbors(world.camp).sorted_by(tile => globe.latitude(tile))[..2]
   for tile in peaks { world.place(tile, :mountain) }
-  expect outlook_in(world) is :camp_unfit(Barrier { season: 23, obstacle: :cold, .. })
+  expect outlook_in(world) is :camp_unfit(Sign { season: 23, obstacle: :cold, .. })
 }
 
-test "the barriers are all beside the trail's end, in the season after it" (level: Level) {
+test "the signs are all beside the trail's end, in the season after it" (level: Level) {
   world = World(level)
   route = helpers.route_in(world)
-  barriers = outlook_in(world).barriers()
-  expect not barriers.is_empty()
-  for barrier in barriers {
-    expect neighbors(route.trail.end()).has(barrier.tile) and barrier.season == route.trail.length()
+  signs = outlook_in(world).signs()
+  expect not signs.is_empty()
+  for sign in signs {
+    expect neighbors(route.trail.end()).has(sign.tile) and sign.season == route.trail.length()
   }
 }
 
@@ -54,24 +54,24 @@ test "the trail doesn't stop beside open land that's nearer home" {
 // the fifth and the sixth, and is at 23 degrees in the next three.
 test "a wait for a tile to cool is blamed on the heat, and not on the sea beside it" {
   found = outlook_in(world_with(:kiln, seas: [26, 30, 50]))
-  expect found is :held_up(3, Barrier { tile: 37, season: 6, obstacle: :heat, .. }, _)
+  expect found is :held_up(3, Sign { tile: 37, season: 6, obstacle: :heat, .. }, _)
 }
 
 fn signs(outlook: Outlook) -> List<(Tile, Obstacle, Int)> {
-  outlook.barriers().map(sign => (sign.tile, sign.obstacle, sign.temperature))
+  outlook.signs().map(sign => (sign.tile, sign.obstacle, sign.temperature))
 }
 
 // They wait on tile 39 from White Dew, and then go to 60, which is no nearer home.
 test "the tile that the nomads wait for has a sign, though another is easier to open" {
   found = outlook_in(world_with(:dewdrop, seas: [38, 64, 83, 108]))
-  expect found is :held_up(3, Barrier { season: 11, .. }, _)
+  expect found is :held_up(3, Sign { season: 11, .. }, _)
   expect signs(found) == [(33, :hunger, 18), (54, :hunger, 24), (60, :heat, 26)]
 }
 
 // They wait on tile 32 from Great Heat, and then go to 53.
 test "the tile that they wait for comes first, if it's the easiest to open" {
   found = outlook_in(world_with(:dewdrop, seas: [26, 35, 48, 54, 102]))
-  expect found is :held_up(4, Barrier { season: 8, .. }, _)
+  expect found is :held_up(4, Sign { season: 8, .. }, _)
   expect signs(found) == [(53, :heat, 24), (47, :heat, 26)]
 }
 

@@ -3,7 +3,7 @@ import ../rules/globe { Tile }
 import ../rules/levels { Level }
 import ../rules/world { Piece, Refusal, World, allowance }
 
-pub table Tool | label: Str    | digit: Int | piece: Piece? | hint: Str {
+pub table Tool | label: Str    | digit: Int | piece: Piece? | purpose: Str {
   sea          | "Sea"         | 1          | :sea          | "A sea waters the land for two tiles round, or one where it's hot."
   mountain     | "Mountain"    | 2          | :mountain     | "A mountain cools the tiles beside it by 5°. Nobody can cross it."
   village      | "Village"     | 3          | :village      | "A village feeds the herds, and warms itself and its neighbors by up to 6°."

@@ -5,7 +5,7 @@ import ../rules/forecast { forecast_for }
 import ../rules/globe { Tile }
 import ../rules/helpers { solved, tile_at }
 import ../rules/levels { Level, stock }
-import ../rules/outlook { Barrier, Outlook, outlook_of }
+import ../rules/outlook { Outlook, Sign, outlook_of }
 import ../rules/scouts { Route }
 import ../rules/sky { Orbit }
 import ../rules/sunlight { Sunlight }
@@ -29,9 +29,9 @@ fn stride_round(camp: Tile) -> Route {
   Route { trail: trail.then(camp), is_circuit: false }
 }
 
-// Whether a piece of this kind opens a marked tile, from at most so many steps away. No rule
+// Whether a piece of this kind opens a sign's tile, from at most so many steps away. No rule
 // reaches as far as three.
-fn Told.opens(self, piece: Piece, sign: Barrier, steps: Int = 3) -> Bool {
+fn Told.opens(self, piece: Piece, sign: Sign, steps: Int = 3) -> Bool {
   given = stock(@world.level)
   count = match piece {
     :sea => given.seas
@@ -80,7 +80,7 @@ fn drawn_world(level: Level, edit dice: random.Rng) -> World {
   world
 }
 
-fn cure_for_camp(told: Told, camp: Barrier) -> Str {
+fn cure_for_camp(told: Told, camp: Sign) -> Str {
   if told.opens(:village, camp, steps: 1) { return "Build a village beside it." }
   if told.opens(:mountain, camp, steps: 1) { return "Raise a mountain beside it." }
   if told.opens(:sea, camp, steps: 1) { return "Dig a sea beside it." }
@@ -114,14 +114,14 @@ fn drawn_breaks() -> List<Told> {
     }
   }
 
-  found.filter(told => not told.outlook.barriers().is_empty())
+  found.filter(told => not told.outlook.signs().is_empty())
 }
 
 test "the tiles that a piece opens come first, and then those that are nearest to mild" {
   set_time_limit(120s)
   var mixed = 0
   for told in drawn_breaks() {
-    ranks = told.outlook.barriers().map(sign => {
+    ranks = told.outlook.signs().map(sign => {
       degrees = (sign.temperature - sign.temperature.clamp(8, 22)).abs()
       rank = match sign.obstacle {
         :cold | :heat => degrees
@@ -143,7 +143,7 @@ test "a village is advised on ice or dry land just when nothing else opens it" {
   set_time_limit(120s)
   var heard = Set<(Obstacle, Bool)>()
   for told in drawn_breaks() {
-    sign = told.outlook.barriers()[0]
+    sign = told.outlook.signs()[0]
     needs_village = sign.obstacle is :ice | :hunger
       and told.opens(:village, sign)
       and not told.opens(:sea, sign)
@@ -162,7 +162,7 @@ test "a village is only advised if one opens the tile, and always for a cold one
   breaks = drawn_breaks()
   var heard = Set<Text>()
   for told in breaks + breaks.map(it => told_of(it.world, stride_round(it.world.camp))) {
-    sign = told.outlook.barriers().first() else continue
+    sign = told.outlook.signs().first() else continue
     is_opened = told.opens(:village, sign)
     expect is_opened or not told.advice.contains("village")
     if sign.obstacle != :cold { continue }

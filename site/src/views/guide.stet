@@ -25,7 +25,7 @@ pub view Guide(on.close) {
     <h3>"The land"</h3>
     <p>
       "What grows on a tile depends on its year's sunlight and its distance to water. "
-      "{Tool.sea.hint} {Tool.mountain.hint} {Tool.village.hint}"
+      "{Tool.sea.purpose} {Tool.mountain.purpose} {Tool.village.purpose}"
     </p>
     <h3>"The rings"</h3>
     <p>

@@ -108,9 +108,9 @@ view Actions() {
 }
 
 fn show_the_break() {
-  barrier = game.outlook.barriers().first() else return viewpoint.glide_to(game.route.trail.end())
-  viewpoint.glide_to(barrier.tile)
-  walk.show_season(barrier.season)
+  sign = game.outlook.signs().first() else return viewpoint.glide_to(game.route.trail.end())
+  viewpoint.glide_to(sign.tile)
+  walk.show_season(sign.season)
 }
 
 fn show_meeting(meeting: Meeting) {

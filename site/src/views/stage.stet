@@ -112,7 +112,7 @@ fn current_scene(frame: Frame, seconds: F64) -> Scene {
     seconds: if year.is_calm { 0.0 } else { seconds },
     journeys: game.journeys,
     meeting: game.meeting,
-    barriers: game.outlook.barriers(),
+    signs: game.outlook.signs(),
     is_band_out: walk.is_out,
     lens: survey.lens,
     placed: game.world.placed.keys(),

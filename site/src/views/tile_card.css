@@ -9,7 +9,7 @@ dt { color: var(--muted-foreground); font-weight: 400 }
 figure { margin: 0 }
 figcaption { font-size: 0.8rem }
 svg { display: block; width: 100% }
-.band { fill: var(--mild); opacity: 0.16 }
+.mild-range { fill: var(--mild); opacity: 0.16 }
 .now { fill: white; opacity: 0.14 }
 circle { fill: var(--swatch) }
 

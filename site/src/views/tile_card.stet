@@ -57,14 +57,14 @@ view LensPicker() {
 // The chart is 240 by 64, and has room for temperatures from -15 to 45.
 fn chart_y(temperature: Int) -> Int { 47 - temperature.clamp(-15, 45) }
 
-// A dot for each season, against the band of mild temperatures.
+// A dot for each season, against the range of mild temperatures.
 view WarmthChart(place: Place) {
   mild_count = place.temperatures.count(it => feel_of(it) == :mild)
 
   <figure>
     <svg viewBox="0 0 240 66" aria-hidden="true">
       <rect
-        class="band"
+        class="mild-range"
         width="240"
         y={chart_y(warmest_mild)}
         height={warmest_mild - coldest_mild}

@@ -38,13 +38,13 @@
   text-align: center;
 }
 
-.hint { grid-column: 1 / -1; font-size: 0.85rem }
+.purpose { grid-column: 1 / -1; font-size: 0.85rem }
 
 /* The sandbox's six tools fill a row. */
 @container (width > 575px) {
   .tools:has(.tool-second_camp) { grid-column: 1 / -1 }
   .tools:has(.tool-second_camp) .tool { flex: auto; justify-content: center; padding-inline: 0 }
-  .tools:has(.tool-second_camp) ~ .hint { grid-area: 2 / 1 }
+  .tools:has(.tool-second_camp) ~ .purpose { grid-area: 2 / 1 }
 }
 
 /* In a narrow dock the tools have a row to themselves, with each name under its icon. */
@@ -66,5 +66,5 @@
   .tool-second_camp { line-height: 1 }
   .tool :global(svg) { width: 1.15rem; height: 1.15rem }
   .left { position: absolute; top: -0.4rem; right: -0.2rem }
-  .hint { grid-area: 2 / 1; font-size: 0.78rem }
+  .purpose { grid-area: 2 / 1; font-size: 0.78rem }
 }

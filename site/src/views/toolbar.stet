@@ -38,7 +38,7 @@ pub view Toolbar() {
         on.click={game.start_over()}
       />
     </div>
-    <p class="hint muted">{game.tool.hint}</p>
+    <p class="purpose muted">{game.tool.purpose}</p>
   </div>
 }
 

@@ -3,7 +3,7 @@ import ../rules/calendar
 import ../rules/climate { Place }
 import ../rules/levels { Level, stock }
 import ../rules/meeting { Meeting }
-import ../rules/outlook { Barrier, Outlook }
+import ../rules/outlook { Outlook, Sign }
 import ../rules/shadow { Shadow }
 import ../rules/solutions { Hint }
 import ../rules/terrain { WaterDistance }
@@ -39,51 +39,46 @@ pub table trouble_of(obstacle: Obstacle) -> Str {
 pub fn verdict(outlook: Outlook) -> Text {
   match outlook {
     :unbroken => "The circuit is unbroken."
-    :blocked(barrier, _) =>
-      "In {calendar.name(barrier.season)}, the way on is {described(barrier)}."
-    :camp_unfit(barrier) => {
-      "They get round, but in {calendar.name(barrier.season)} the camp is {described(barrier)}."
+    :blocked(sign, _) => "In {calendar.name(sign.season)}, the way on is {described(sign)}."
+    :camp_unfit(sign) => {
+      "They get round, but in {calendar.name(sign.season)} the camp is {described(sign)}."
     }
-    :held_up(seasons, barrier, _) => {
-      "The year runs out. From {calendar.name(barrier.season)} they wait "
-        + "{seasons.with_noun("season", "seasons")}, as the way on is {described(barrier)}."
+    :held_up(seasons, sign, _) => {
+      "The year runs out. From {calendar.name(sign.season)} they wait "
+        + "{seasons.with_noun("season", "seasons")}, as the way on is {described(sign)}."
     }
     :too_far => "The year ends before they're home."
   }
 }
 
-fn described(barrier: Barrier) -> Text {
-  trouble = trouble_of(barrier.obstacle)
-  if barrier.obstacle is :cold | :heat {
-    "{trouble}, at {degrees(barrier.temperature)}"
-  } else {
-    trouble
-  }
+fn described(sign: Sign) -> Text {
+  trouble = trouble_of(sign.obstacle)
+  if sign.obstacle is :cold | :heat { "{trouble}, at {degrees(sign.temperature)}" } else { trouble }
 }
 
 // The advice only names pieces that the level has.
 pub fn advice(outlook: Outlook, level: Level) -> Str {
   // Whatever the words, nobody is told to spend a village that wouldn't open the tile.
   claim if result.contains("village") {
-    outlook.barriers().first() is some(named) and named.is_opened_by(:village)
+    outlook.signs().first() is some(named) and named.is_opened_by(:village)
   }
 
   match outlook {
     :unbroken => "The nomads can follow spring all year round."
     :too_far => "Find them a shorter way. The world is narrower toward the poles."
-    :camp_unfit(barrier) if barrier.season == calendar.season_count - 1 => if level == :sandbox {
-      own_camp_remedy(barrier)
+    :camp_unfit(sign) if sign.season == calendar.season_count - 1 => if level == :sandbox {
+      own_camp_remedy(sign)
     } else {
-      puzzle_camp_remedy(barrier)
+      puzzle_camp_remedy(sign)
     }
-    :blocked(barrier, _) | :held_up(_, barrier, _) | :camp_unfit(barrier) => remedy(barrier, level)
+    :blocked(sign, _) | :held_up(_, sign, _) | :camp_unfit(sign) => remedy(sign, level)
   }
 }
 
-fn remedy(barrier: Barrier, level: Level) -> Str {
+fn remedy(sign: Sign, level: Level) -> Str {
   given = stock(level)
-  match barrier.obstacle {
-    :ice | :hunger if barrier.is_opened_by(:village) and not barrier.is_opened_by(:sea) =>
+  match sign.obstacle {
+    :ice | :hunger if sign.is_opened_by(:village) and not sign.is_opened_by(:sea) =>
       "Build a village on it."
     :hunger => "Dig a sea near the marked tiles, but off the path."
     :heat if given.rings > 0 and given.mountains > 0 =>
@@ -91,8 +86,7 @@ fn remedy(barrier: Barrier, level: Level) -> Str {
     :heat if given.rings > 0 => "Shade it with a ring, or water some cooler land."
     :heat if given.mountains > 0 => "Raise a mountain beside it, or water some cooler land."
     :heat => "Water some cooler land, nearer the pole."
-    :cold if barrier.is_opened_by(:village) =>
-      "Build a village beside it, or water some warmer land."
+    :cold if sign.is_opened_by(:village) => "Build a village beside it, or water some warmer land."
     :cold => "Water some warmer land, nearer the equator."
     :sea | :mountain | :ice => "Open a way round it."
   }
@@ -100,14 +94,14 @@ fn remedy(barrier: Barrier, level: Level) -> Str {
 
 // The year has to end at the camp, so no other way helps. Each puzzle's camp starts out fit for it,
 // but what changed that may be needed for the rest of the circuit.
-fn puzzle_camp_remedy(camp: Barrier) -> Str {
+fn puzzle_camp_remedy(camp: Sign) -> Str {
   if camp.is_opened_beside(:village) { return "Build a village beside it." }
   if camp.is_opened_beside(:mountain) { return "Raise a mountain beside it." }
   if camp.is_opened_beside(:sea) { return "Dig a sea beside it." }
   "Take back what changed it."
 }
 
-fn own_camp_remedy(camp: Barrier) -> Str {
+fn own_camp_remedy(camp: Sign) -> Str {
   match camp.obstacle {
     :hunger => "Dig a sea beside it, or move the camp."
     :heat => "Shade it with a ring, raise a mountain beside it, or move the camp."

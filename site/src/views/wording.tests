@@ -5,17 +5,17 @@ import ../rules/sky { Lean, Orbit, Sky }
 import ../rules/world { Piece, allowance }
 
 // Each piece opens it from the tile beside it.
-fn barrier(obstacle: Obstacle, temperature: Int = 15, opened_by: [Piece] = []) -> Barrier {
+fn sign(obstacle: Obstacle, temperature: Int = 15, opened_by: [Piece] = []) -> Sign {
   openings = opened_by.map(piece => Opening { piece, site: 46 })
-  Barrier { tile: 52, season: 19, obstacle, temperature, openings }
+  Sign { tile: 52, season: 19, obstacle, temperature, openings }
 }
 
 test "each outlook names its season and its trouble" {
-  expect verdict(:blocked(barrier(:cold, temperature: -3), []))
+  expect verdict(:blocked(sign(:cold, temperature: -3), []))
     == "In Deep Snow, the way on is too cold, at −3°."
-  expect verdict(:held_up(3, barrier(:hunger), []))
+  expect verdict(:held_up(3, sign(:hunger), []))
     == "The year runs out. From Deep Snow they wait 3 seasons, as the way on is too dry to graze."
-  expect verdict(:camp_unfit(barrier(:heat, temperature: 25)))
+  expect verdict(:camp_unfit(sign(:heat, temperature: 25)))
     == "They get round, but in Deep Snow the camp is too hot, at 25°."
 }
 
@@ -24,7 +24,7 @@ test "advice never names a piece that the level lacks" {
   for level in Level.all {
     for obstacle in Obstacle.all {
       pieces = Piece.all.filter(piece => is_opened and allowance(level, piece) > 0)
-      (text, given) = (remedy(barrier(obstacle, opened_by: pieces), level), stock(level))
+      (text, given) = (remedy(sign(obstacle, opened_by: pieces), level), stock(level))
       expect given.villages > 0 or not text.contains("village")
       expect given.mountains > 0 or not text.contains("mountain")
       expect given.rings > 0 or not text.contains(" ring")
@@ -42,7 +42,7 @@ test "a player whose camp is too cold isn't told to build on it, or to water oth
     villages: [0],
   )
   found = outlook_in(world)
-  expect found is :camp_unfit(Barrier { season: 23, obstacle: :cold, temperature: -2, .. })
+  expect found is :camp_unfit(Sign { season: 23, obstacle: :cold, temperature: -2, .. })
   expect advice(found, :sandbox) == "Move the camp."
 }
 
@@ -52,38 +52,51 @@ test "a puzzle's camp is given a village, then a mountain, then a sea, if it ope
     ([:sea, :mountain], "Raise a mountain beside it."),
     ([:sea], "Dig a sea beside it."),
   ] {
-    camp = Barrier { ..barrier(:heat, opened_by: pieces), season: 23 }
+    camp = Sign { ..sign(:heat, opened_by: pieces), season: 23 }
     expect advice(:camp_unfit(camp), :crown) == text
 
     // Tile 46 is two steps from 37.
-    expect advice(:camp_unfit(Barrier { ..camp, tile: 37 }), :crown) == "Take back what changed it."
+    expect advice(:camp_unfit(Sign { ..camp, tile: 37 }), :crown) == "Take back what changed it."
   }
 }
 
-// All that can mend a camp in the last season. No piece opens the puzzle's, which can't be moved.
-fn camp_cures(obstacle: Obstacle, level: Level) -> List<Str> {
-  if level != :sandbox { return ["take back what changed it"] }
-  match obstacle {
-    :hunger => ["dig a sea beside it", "move the camp"]
-    :heat => ["shade it with a ring", "raise a mountain beside it", "move the camp"]
-    :cold => ["build a village beside it", "move the camp"]
+table cure_by(piece: Piece) -> Str {
+  :village  => "build a village beside it"
+  :mountain => "raise a mountain beside it"
+  :sea      => "dig a sea beside it"
+}
+
+// All that can mend a camp in the last season. A puzzle's can't be moved, so it needs a piece that
+// opens it, or else to be as it started.
+fn camp_cures(camp: Sign, level: Level) -> List<Str> {
+  if level != :sandbox {
+    return camp.openings.map(it => cure_by(it.piece)) + ["take back what changed it"]
+  }
+
+  match camp.obstacle {
+    :hunger => [cure_by(:sea), "move the camp"]
+    :heat => ["shade it with a ring", cure_by(:mountain), "move the camp"]
+    :cold if camp.is_opened_by(:village) => [cure_by(:village), "move the camp"]
     else => ["move the camp"]
   }
 }
 
 test "whatever keeps the nomads from ending the year at home, each thing advised can mend it" {
   (level, trouble) = (each(Level.all), each(Obstacle.ice, :hunger, :cold, :heat))
-  camp = barrier(trouble, opened_by: if level == :sandbox { Piece.all } else { [] })
-  text = advice(:camp_unfit(Barrier { ..camp, season: 23 }), level).lower_ascii()
+  camp = sign(
+    trouble,
+    opened_by: each([], [Piece.village], [Piece.mountain], [Piece.sea], Piece.all.list()),
+  )
+  text = advice(:camp_unfit(Sign { ..camp, season: 23 }), level).lower_ascii()
   for part in text.replace(", or ", ", ").replace(".", "").split_text(", ") {
-    expect camp_cures(trouble, level).has(part)
+    expect camp_cures(camp, level).has(part)
   }
 }
 
-// A marked tile may be the camp in any season, and nothing can be placed there.
-test "no advice puts a piece on the marked tile, unless a village opens it" {
-  sign = barrier(each(Obstacle.all), opened_by: each([], [Piece.sea], [Piece.sea, :mountain]))
-  expect not remedy(sign, each(Level.all)).contains("on it")
+// A sign's tile may be the camp in any season, and nothing can be placed there.
+test "no advice puts a piece on a sign's tile, unless a village opens it" {
+  closed = sign(each(Obstacle.all), opened_by: each([], [Piece.sea], [Piece.sea, :mountain]))
+  expect not remedy(closed, each(Level.all)).contains("on it")
 }
 
 test "latitudes are north or south" { expect [41.6, -14.2].map(latitude) == ["42° N", "14° S"] }
