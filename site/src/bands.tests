@@ -18,14 +18,14 @@ test "the second camp is pitched, moved and removed, and each move is saved and 
   tab.press("6")
   expect tab.attribute("Second camp", "aria-pressed") == "true" and band_buttons(tab).is_empty()
   player.tap(133)
-  expect saved_world(tab).second_camp == 133 and band_buttons(tab) == ["Larks 0%", "Herons 0%"]
+  expect saved_world(tab).camps.herons == 133 and band_buttons(tab) == ["Larks 0%", "Herons 0%"]
   player.tap(130)
-  expect saved_world(tab).second_camp == 130
+  expect saved_world(tab).camps.herons == 130
   player.tap(130)
   expect saved_world(tab) == World(:sandbox) and band_buttons(tab).is_empty()
   for camp in [130, 133] {
     tab.click("Undo")
-    expect saved_world(tab).second_camp == camp
+    expect saved_world(tab).camps.herons == camp
   }
 }
 

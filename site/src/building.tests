@@ -2,7 +2,7 @@
 import test_tabs { BrowserTab, css, wait }
 import ./player { Player, open_game, open_level, planet }
 import ./rules/helpers { tile_at }
-import ./rules/levels { first_camp }
+import ./rules/levels { starting_camps }
 
 with test_tabs
 
@@ -42,7 +42,7 @@ test "a refused tap says why, and changes nothing" {
   set_time_limit(120s)
   tab = open_game()
   var player = Player(tab)
-  player.tap(first_camp(:dewdrop))
+  player.tap(starting_camps(:dewdrop).larks)
   expect tab.is_visible("The nomads' camp is there.")
   player.tap(tile_at(22.0, 28.0))
   expect tab.is_visible("That was here before you, and it stays.")

@@ -78,7 +78,7 @@ test "bands that never meet each have a pin, on their trail in that season" {
 test "when the pins can't both be seen, Show me turns to the chosen band's" {
   set_time_limit(120s)
   var world = kept_apart()
-  world.pitch_second_camp(168)
+  world.pitch_camp(:herons, 168)
   meeting = forecast_in(world).meeting else panic("a circuit is broken")
   expect meeting.steps() == 5
   var player = open_world(world)

@@ -62,7 +62,7 @@ test "after a hint turns the planet, the first arrow chooses the starred tile" {
 
 test "arrows that outrun the planet's turning still go a tile each" {
   tab = open_game(is_calm: false)
-  var tile = World(:dewdrop).camp
+  var tile = World(:dewdrop).camps.larks
   for _ in 0..11 { tile = globe.neighbor_toward(tile, 1.0, 0.0) }
   go_far_east(tab)
   tab.press("enter")

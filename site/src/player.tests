@@ -71,8 +71,10 @@ pub fn Player.new(tab: BrowserTab, level: Level = :dewdrop) -> Player {
 }
 
 fn Player.looking_at(tab: BrowserTab, world: World) -> Player {
+  forecast = forecast_in(world)
+  route = forecast.routes.of(forecast.featured_band(:larks))
   frame = Frame { width: 1280.0, height: 800.0, roll: F64(world.sky.tilt) / 2.0 }
-  Player { tab, camera: opening_view(forecast_in(world).featured(:larks).route.trail), frame }
+  Player { tab, camera: opening_view(route.trail), frame }
 }
 
 // Drags the globe round until the tile is well in view, and returns where it is.

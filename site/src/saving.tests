@@ -3,7 +3,7 @@ import test_tabs { BrowserTab, css, wait }
 import ./player { Player, open_game, open_level, save_of, saved_world, take_first_hint }
 import ./rules/globe { Tile }
 import ./rules/helpers { world_with }
-import ./rules/levels { Level, first_camp }
+import ./rules/levels { Level, starting_camps }
 import ./rules/world { Piece, World }
 import ./screen { hint, percents, stars, stars_in_worlds, tally, verdict }
 
@@ -103,7 +103,7 @@ test "a save that can't be read is announced, and the game is played under the n
   player.tap(27)
 
   // Each of these is refused in a notice of its own.
-  for _ in 0..4 { player.tap(first_camp(:dewdrop)) }
+  for _ in 0..4 { player.tap(starting_camps(:dewdrop).larks) }
   expect tab.is_visible(notice)
   tab.reload()
   expect tab.is_visible("1 piece used. Par is 2.") and not tab.is_visible(notice)
@@ -180,7 +180,7 @@ test "each move on the land is saved at once" {
   expect saved_world(tab) == world
   tab.click(css(".tool-camp"))
   player.tap(28)
-  world.move_camp(28)
+  world.pitch_camp(:larks, 28)
   expect saved_world(tab) == world
 }
 

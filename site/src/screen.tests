@@ -57,7 +57,7 @@ pub fn faced_tile(tab: BrowserTab) -> Tile {
     tab.attribute(css(".overview figure:first-child .gaze"), name)?.to_float() else panic("no gaze")
   }) else panic("no place")
 
-  camp = saved_world(tab).camp
+  camp = saved_world(tab).camps.larks
   globe.tiles.min_by(tile => {
     camera = facing(globe.center(tile))
     (polar.flatten(sphere.point_at(camera.latitude, camera.longitude), camp) - vec2(x, y)).length()

@@ -78,8 +78,7 @@ test "the signs and Show me are for the band that's named" {
   var world = nearly_a_fair(villages: [130])
   for tile in [164, 0] { world.clear(tile) }
   forecast = forecast_in(world)
-  signs =
-    forecast.journeys().map(journey => { outlook_of(forecast, journey.route).signs()[0].tile })
+  signs = forecast.routes.list().map(route => { outlook_of(forecast, route).signs()[0].tile })
 
   var player = open_world(world)
   player.tab.click("Show me")

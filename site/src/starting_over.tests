@@ -49,7 +49,7 @@ test "Clear it puts everything back to the start, and one Undo takes that back" 
   tab.click(css(".tool-camp"))
   player.tap(28)
   built = saved_world(tab)
-  expect built.placed.keys() == [27] and built.camp == 28
+  expect built.placed.keys() == [27] and built.camps.larks == 28
   tab.click("Start over")
   expect tab.is_visible("Its pieces, rings, tilt and camp all go back to the start.")
   tab.click("Clear it")

@@ -49,9 +49,8 @@ test "each world shows its own climate and progress, in the season that's chosen
   for level in Level.all.reversed() {
     _ = open_level(tab, level)
     world = World(level)
-    camp = climate_in(world).at(world.camp)
-    expected =
-      forecast_in(world).journeys().map(it => percent_done(it.route, it.route.trail.camp()))
+    camp = climate_in(world).at(world.camps.larks)
+    expected = forecast_in(world).routes.list().map(it => percent_done(it, it.trail.camp()))
     expect percents(tab) == expected.map(percent => "{percent}%")
     expect card(tab)[1].starts_with("{camp.yearly_hours.with_commas()} hours a year")
     for season in [7, 19] {

@@ -112,7 +112,7 @@ test "when both trails break, the year stops at the later break" {
   player.tab.click("Set out")
   wait(10s)
   expect player.tab.is_visible("Great Heat") and player.tab.is_visible("Play the seasons")
-  end = forecast_in(world).route.trail.end()
+  end = forecast_in(world).routes.larks.trail.end()
   player.watch_glide_to(end)
   expect player.color_of(end, right: cloak, up: cloak + lane) == red_cloak
 }

@@ -10,7 +10,7 @@ test "flowers mark the tiles that the nomads could use" {
 test "a tile is only in flower while it's mild" {
   world = solved(:topple)
   (climate, seasons) = (climate_in(world), [1, 2, 12, 13])
-  blooms = seasons.map(season => Landscape.of(climate, season, :land).at(world.camp).bloom)
+  blooms = seasons.map(season => Landscape.of(climate, season, :land).at(world.camps.larks).bloom)
   expect blooms == [1.0, 0.0, 0.0, 1.0]
 }
 

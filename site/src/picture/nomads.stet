@@ -2,9 +2,9 @@
 import browser
 import math { tau }
 import vectors { vec2 }
+import ../rules/bands { Band }
 import ../rules/globe { Tile }
 import ../rules/sphere { Point }
-import ../rules/world { Band }
 import ./camera { Pixel, Projection }
 import ./colors { hex }
 import ./models { Cone, draw_cone }

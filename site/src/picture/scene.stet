@@ -1,14 +1,14 @@
 // Puts the whole picture together.
 import browser
 import vectors { vec2 }
+import ../rules/bands { Band, ByBand }
 import ../rules/calendar { season_at }
-import ../rules/forecast { Journey }
 import ../rules/globe { Tile }
 import ../rules/meeting { Meeting }
 import ../rules/outlook { Sign }
+import ../rules/scouts { Route }
 import ../rules/sky { Sky }
 import ../rules/sphere
-import ../rules/world { Band }
 import ./camera { Camera, Frame, Projection }
 import ./fair
 import ./heavens
@@ -31,7 +31,7 @@ pub data Scene {
   sky: Sky,
   time: F64,
   seconds: F64,
-  journeys: List<Journey>,
+  routes: ByBand<Route>,
   meeting: Meeting?,
   signs: List<Sign>,
   is_band_out: Bool,
@@ -65,7 +65,7 @@ pub fn Scene.draw(self, pen: Pen, veil: Veil, landscape: Landscape) {
   }
 
   if @cursor is some(tile) { waymarks.draw_cursor(pen, ground, tile) }
-  @draw_journeys(pen, ground)
+  @draw_routes(pen, ground)
 }
 
 fn draw_temperatures(pen: Pen, ground: Projection, landscape: Landscape) {
@@ -77,19 +77,19 @@ fn draw_temperatures(pen: Pen, ground: Projection, landscape: Landscape) {
   }
 }
 
-fn Scene.draw_journeys(self, pen: Pen, ground: Projection) {
+fn Scene.draw_routes(self, pen: Pen, ground: Projection) {
   if @meeting is some(meeting) and meeting.prospect == :fair {
     fair.draw_maypole(pen, ground, meeting.larks)
   }
 
   // The Larks' dashes go on top, so that the Herons' line shows between them where the two cross.
-  for journey in reverse @journeys {
-    (band, stops) = (journey.band, journey.route.trail.stops)
+  for band in reverse @routes.bands() {
+    stops = @routes.of(band).trail.stops
     waymarks.draw_trail(pen, @lane_of(band, ground), band, stops, season_at(@time), @seconds)
   }
 
-  for journey in @journeys {
-    nomads.draw_camp(pen, ground, journey.band, journey.route.trail.camp(), @seconds)
+  for band in @routes.bands() {
+    nomads.draw_camp(pen, ground, band, @routes.of(band).trail.camp(), @seconds)
   }
 
   for sign in @signs { waymarks.draw_sign(pen, ground, sign) }
@@ -108,16 +108,16 @@ fn Scene.draw_walk(self, pen: Pen, ground: Projection) {
     fair.draw_revels(pen, ground, meeting.larks, revelry, @seconds)
   }
 
-  for journey in @journeys {
-    lane = @lane_of(journey.band, ground, apart: 1.0 - revelry)
-    nomads.draw_band(pen, lane, journey.band, journey.route.trail.stops, time, revelry, @seconds)
+  for band in @routes.bands() {
+    lane = @lane_of(band, ground, apart: 1.0 - revelry)
+    nomads.draw_band(pen, lane, band, @routes.of(band).trail.stops, time, revelry, @seconds)
   }
 }
 
 // Two bands may share a tile, so the Larks are drawn a little above its middle, and the Herons
 // below. They're drawn together as `apart` falls to 0.
 fn Scene.lane_of(self, band: Band, ground: Projection, apart: F64 = 1.0) -> Projection {
-  if @journeys.size == 1 { return ground }
+  if @routes.herons is none { return ground }
   offset = max(ground.radius * 0.042, 8.0) * (if band == :larks { -apart } else { apart })
   Projection { ..ground, middle: ground.middle + vec2(0.0, offset) }
 }

@@ -3,11 +3,11 @@
 import browser
 import math { pi, tau }
 import vectors { vec2 }
+import ../rules/bands { Band }
 import ../rules/globe { Tile }
 import ../rules/meeting { Meeting }
 import ../rules/outlook { Sign }
 import ../rules/sphere { Point }
-import ../rules/world { Band }
 import ./camera { Pixel, Projection }
 import ./planet
 import ./shapes { Pen, fill_circle, fill_polygon, stroke_line, stroke_polygon }

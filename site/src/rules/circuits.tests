@@ -3,7 +3,7 @@ import ./helpers { climate_in, gentle_climate, nearly_a_fair, route_in, solved, 
 import ./levels { Level }
 import ./world { World }
 
-fn circuits_in(world: World) -> Circuits { Circuits(climate_in(world), world.camp) }
+fn circuits_in(world: World) -> Circuits { Circuits(climate_in(world), world.camps.larks) }
 
 fn tiles_in(circuits: Circuits, season: Season) -> List<Tile> {
   globe.tiles.filter(tile => circuits.reach(season, tile))
@@ -18,7 +18,7 @@ test "a band reaches each stop of its own circuit, and only the camp in the last
   world = solved(each(Level.all.filter(it => it != :sandbox)))
   (circuits, stops) = (circuits_in(world), route_in(world).trail.stops)
   expect seasons.all(season => circuits.reach(season, stops[season + 1]))
-  expect tiles_in(circuits, 23) == [world.camp]
+  expect tiles_in(circuits, 23) == [world.camps.larks]
 }
 
 test "a mild tile isn't reached so late that the band couldn't get round from it" {

@@ -1,6 +1,7 @@
 // Holds two bands' forecast to a slow model, which is written from README.md's words. It follows
 // every walk and counts its crossings of the date line, where the game keeps the best and adds up
 // degrees.
+import ./bands { Band }
 import ./calendar { Season, seasons }
 import ./climate { Climate }
 import ./globe { Tile, date_line_crossing, neighbors, tiles }
@@ -53,8 +54,9 @@ fn haunts(climate: Climate, camp: Tile) -> List<List<Tile>> {
   found
 }
 
-fn expected_meeting(world: World, second_camp: Tile, climate: Climate) -> Meeting? {
-  (larks, herons) = (haunts(climate, world.camp), haunts(climate, second_camp))
+fn expected_meeting(world: World, climate: Climate) -> Meeting? {
+  (larks_camp, herons_camp) = (world.camps.larks, world.camps.of(:herons))
+  (larks, herons) = (haunts(climate, larks_camp), haunts(climate, herons_camp))
   if larks[0].is_empty() or herons[0].is_empty() { return none }
   shared = seasons.flat_map(season => {
     larks[season].filter(tile => herons[season].has(tile)).map(tile => (season, tile))
@@ -64,7 +66,7 @@ fn expected_meeting(world: World, second_camp: Tile, climate: Climate) -> Meetin
     return Meeting { prospect: :fair, season, larks: tile, herons: tile }
   }
 
-  if shared.first_where(it => it.1 != world.camp and it.1 != second_camp) is some((season, tile)) {
+  if shared.first_where(it => it.1 != larks_camp and it.1 != herons_camp) is some((season, tile)) {
     return Meeting { prospect: :needs_village, season, larks: tile, herons: tile }
   }
 
@@ -97,22 +99,20 @@ fn is_true_circuit(climate: Climate, camp: Tile, stops: [Tile]) -> Bool {
 }
 
 fn check(world: World) {
-  second_camp = world.second_camp else panic("there's one band")
   forecast = forecast_in(world)
-  expect forecast.meeting == expected_meeting(world, second_camp, forecast.climate)
+  expect forecast.meeting == expected_meeting(world, forecast.climate)
   expect forecast.is_solved() == (forecast.meeting?.prospect == :fair)
-  herons = forecast.second_route else panic("the Herons have no route")
-  alone = [world.camp, second_camp].map(camp => scouts.find_route(forecast.climate, camp))
+  alone = world.camps.map(camp => scouts.find_route(forecast.climate, camp))
   meeting = forecast.meeting else {
-    expect [forecast.route, herons] == alone
+    expect forecast.routes == alone
     return
   }
 
-  pins = [meeting.larks, meeting.herons]
-  for i, route in [forecast.route, herons] {
-    expect is_true_circuit(forecast.climate, alone[i].trail.stops[0], route.trail.stops)
-    expect route.trail.stops[meeting.season + 1] == pins[i]
-    expect route == alone[i] or alone[i].trail.stops[meeting.season + 1] != pins[i]
+  for (band, pin) in [(Band.larks, meeting.larks), (Band.herons, meeting.herons)] {
+    route = forecast.routes.of(band)
+    expect is_true_circuit(forecast.climate, world.camps.of(band), route.trail.stops)
+    expect route.trail.stops[meeting.season + 1] == pin
+    expect route == alone.of(band) or alone.of(band).trail.stops[meeting.season + 1] != pin
   }
 
   if meeting.prospect == :needs_village {
@@ -129,7 +129,7 @@ fn two_belts() -> World {
 }
 
 type Start = nearly | crossing | apart | belts
-type Move = place(Tile, Piece) | camp(Tile) | second_camp(Tile)
+type Move = place(Tile, Piece) | larks_camp(Tile) | herons_camp(Tile)
 
 // Random worlds seldom have a circuit, so these begin with two, and make a few moves.
 test "two bands are forecast as the slow model says" (start: Start, moves: [Move; 3]) {
@@ -144,8 +144,8 @@ test "two bands are forecast as the slow model says" (start: Start, moves: [Move
   for move in moves {
     _ = match move {
       :place(tile, piece) => world.place(tile, piece)
-      :camp(tile) => world.move_camp(tile)
-      :second_camp(tile) => world.pitch_second_camp(tile)
+      :larks_camp(tile) => world.pitch_camp(:larks, tile)
+      :herons_camp(tile) => world.pitch_camp(:herons, tile)
     } catch _ {}
 
     check(world)
@@ -155,8 +155,8 @@ test "two bands are forecast as the slow model says" (start: Start, moves: [Move
 test "so they are wherever the Herons camp" {
   set_time_limit(120s)
   var world = each(crossing_paths(), kept_apart())
-  for tile in tiles.filter(it => world.ground(it) == :open and it != world.camp) {
-    world.pitch_second_camp(tile)
+  for tile in tiles.filter(it => world.ground(it) == :open and it != world.camps.larks) {
+    world.pitch_camp(:herons, tile)
     check(world)
   }
 }

@@ -6,7 +6,7 @@ test "each world is forecast under its own sky, whatever sunlight is at hand" {
   for other in Level.all {
     forecast = forecast_for(world, Sunlight.under(solved(other).sky))
     expect forecast.climate == climate_in(world)
-    expect forecast.route.is_circuit == (world.level != :sandbox)
+    expect forecast.routes.larks.is_circuit == (world.level != :sandbox)
   }
 }
 
@@ -14,17 +14,15 @@ test "sunlight from before a ring was leaned isn't used" {
   var world = solved(:halo)
   stale = Sunlight.under(world.sky)
   world.set_ring(:inner, 0)
-  expect not forecast_for(world, stale).route.is_circuit
+  expect not forecast_for(world, stale).routes.larks.is_circuit
 }
 
 fn trails(forecast: Forecast) -> List<List<Tile>> {
-  herons = forecast.second_route else panic("there's one band")
-  [forecast.route.trail.stops, herons.trail.stops]
+  forecast.routes.list().map(it => it.trail.stops)
 }
 
 fn lone_trails(world: World) -> List<List<Tile>> {
-  camps = [world.camp, world.second_camp else panic("there's one band")]
-  camps.map(camp => find_route(climate_in(world), camp).trail.stops)
+  world.camps.list().map(camp => find_route(climate_in(world), camp).trail.stops)
 }
 
 test "both bands leave their own trails for a fair, and two circuits without one solve nothing" {
@@ -39,7 +37,7 @@ test "while a circuit is broken, each band has the trail that it would have alon
   var world = nearly_a_fair(villages: [130])
   world.clear(164)
   forecast = forecast_in(world)
-  expect forecast.meeting is none and not forecast.is_solved() and forecast.route.is_circuit
+  expect forecast.meeting is none and not forecast.is_solved() and forecast.routes.larks.is_circuit
   expect trails(forecast) == lone_trails(world)
   expect not trails(forecast)[0].has(130) and trails(forecast)[1].last() == 134
 }

@@ -39,7 +39,7 @@ pub fn climate_in(world: World) -> Climate {
 
 pub fn forecast_in(world: World) -> Forecast { forecast_for(world, Sunlight.under(world.sky)) }
 
-pub fn route_in(world: World) -> Route { scouts.find_route(climate_in(world), world.camp) }
+pub fn route_in(world: World) -> Route { scouts.find_route(climate_in(world), world.camps.larks) }
 
 pub fn outlook_in(world: World) -> Outlook { outlook_of(forecast_in(world), route_in(world)) }
 
@@ -56,8 +56,8 @@ pub fn world_with(
 ) -> World {
   var world = World(level)
   if tilt is some(degrees) { world.set_tilt(degrees) }
-  if larks is some(camp) { world.move_camp(camp) }
-  if herons is some(camp) { world.pitch_second_camp(camp) }
+  if larks is some(camp) { world.pitch_camp(:larks, camp) }
+  if herons is some(camp) { world.pitch_camp(:herons, camp) }
   for (orbit, lean) in rings { world.set_ring(orbit, lean) }
   for tile in seas { world.place(tile, :sea) }
   for tile in mountains { world.place(tile, :mountain) }

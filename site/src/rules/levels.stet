@@ -1,5 +1,6 @@
 // The worlds that can be played: their skies, their old terrain and what the player has to spend.
 import json { Json }
+import ./bands { ByBand }
 import ./globe { Tile, tile_count }
 import ./sky { Brightness, Tilt }
 import ./sphere
@@ -84,48 +85,34 @@ fn features(level: Level) -> List<Feature> {
   }
 }
 
-table camp_site(level: Level) -> (Int, Int) {
-  :dewdrop => (32, 0)
-  :kiln    => (30, 0)
-  :candle  => (18, 0)
-  :halo    => (38, 0)
-  :crown   => (38, 0)
-  :topple  => (10, 5)
-  :tryst   => (25, 0)
-  :sash    => (30, 0)
-  :reel    => (25, 0)
-  :sandbox => (32, 0)
-}
-
-table second_camp_site(level: Level) -> (Int, Int)? {
-  :tryst => (-25, -20)
-  :sash  => (-35, -30)
-  :reel  => (-20, 50)
-  else   => none
+table camp_sites(level: Level) -> ByBand<(Int, Int)> {
+  :dewdrop => ByBand { larks: (32, 0) }
+  :kiln    => ByBand { larks: (30, 0) }
+  :candle  => ByBand { larks: (18, 0) }
+  :halo    => ByBand { larks: (38, 0) }
+  :crown   => ByBand { larks: (38, 0) }
+  :topple  => ByBand { larks: (10, 5) }
+  :tryst   => ByBand { larks: (25, 0), herons: (-25, -20) }
+  :sash    => ByBand { larks: (30, 0), herons: (-35, -30) }
+  :reel    => ByBand { larks: (25, 0), herons: (-20, 50) }
+  :sandbox => ByBand { larks: (32, 0) }
 }
 
 const old_terrains: List<Terrain> = Level.all.map(lay_out)
-const camps: List<Tile> = Level.all.map(level => globe.nearest_tile(point(camp_site(level))))
 
-const second_camps: List<Tile?> = Level.all.map(level => {
-  second_camp_site(level).map(site => globe.nearest_tile(point(site)))
+const camp_tiles: List<ByBand<Tile>> = Level.all.map(level => {
+  camp_sites(level).map(site => globe.nearest_tile(point(site)))
 })
 
 // The seas and mountains that were there before the player, and can't be moved.
 pub fn old_ground(level: Level, tile: Tile) -> Ground {
-  if tile == first_camp(level) or herons_camp(level) == tile {
-    :open
-  } else {
-    old_terrains[Int(level)][tile]
-  }
+  if starting_camps(level).has(tile) { :open } else { old_terrains[Int(level)][tile] }
 }
 
 // The first world comes with a ring, so that its shadow is there to be seen from the start.
 pub fn has_first_ring(level: Level) -> Bool { level == :dewdrop }
 
-pub fn first_camp(level: Level) -> Tile { camps[Int(level)] }
-
-pub fn herons_camp(level: Level) -> Tile? { second_camps[Int(level)] }
+pub fn starting_camps(level: Level) -> ByBand<Tile> { camp_tiles[Int(level)] }
 
 fn lay_out(level: Level) -> Terrain {
   var land = List.filled(tile_count, Ground.open)

@@ -1,10 +1,10 @@
 // Finds where two bands can meet in the course of their circuits, or else come nearest.
+import ./bands { Band, ByBand }
 import ./calendar { Season, season_count }
 import ./circuits { Circuits }
 import ./climate { Climate }
 import ./globe { Tile, steps_between, tile_count }
 import ./trail { is_circuit }
-import ./world { Band }
 
 // The best comes first.
 pub type Prospect = fair | needs_village | apart
@@ -25,41 +25,23 @@ pub fn Meeting.tile_of(self, band: Band) -> Tile {
 }
 
 // What the player is told of a meeting is so.
-pub spec fn is_as_said(
-  meeting: Meeting,
-  climate: Climate,
-  first_camp: Tile,
-  second_camp: Tile,
-) -> Bool {
+pub spec fn is_as_said(meeting: Meeting, climate: Climate, camps: ByBand<Tile>) -> Bool {
   (tile, ground) = (meeting.larks, climate.at(meeting.larks).ground)
   match meeting.prospect {
     :fair => meeting.herons == tile and ground == :village
-    :needs_village =>
-      meeting.herons == tile and ground != :village and tile != first_camp and tile != second_camp
+    :needs_village => meeting.herons == tile and ground != :village and not camps.has(tile)
     :apart => meeting.herons != tile
   }
 }
 
 // No two circuits come to a better meeting.
-pub spec fn is_unbeaten(
-  meeting: Meeting,
-  climate: Climate,
-  first_camp: Tile,
-  second_camp: Tile,
-) -> Bool {
+pub spec fn is_unbeaten(meeting: Meeting, climate: Climate, camps: ByBand<Tile>) -> Bool {
+  herons_camp = camps.herons else return false
   every larks: List<Tile> {
     every herons: List<Tile> {
       every season: Season {
-        if is_circuit(climate, first_camp, larks) and is_circuit(climate, second_camp, herons) {
-          outranks(
-            meeting,
-            climate,
-            first_camp,
-            second_camp,
-            season,
-            larks[season + 1],
-            herons[season + 1],
-          )
+        if is_circuit(climate, camps.larks, larks) and is_circuit(climate, herons_camp, herons) {
+          outranks(meeting, climate, camps, season, larks[season + 1], herons[season + 1])
         }
       }
     }
@@ -71,8 +53,7 @@ pub spec fn is_unbeaten(
 spec fn outranks(
   meeting: Meeting,
   climate: Climate,
-  first_camp: Tile,
-  second_camp: Tile,
+  camps: ByBand<Tile>,
   season: Int,
   here: Tile,
   there: Tile,
@@ -85,17 +66,21 @@ spec fn outranks(
     meeting.prospect != :apart or told < other or (told == other and wins_a_tie)
   } else if climate.at(here).ground == :village {
     meeting.prospect == :fair and wins_a_tie
-  } else if here != first_camp and here != second_camp {
+  } else if not camps.has(here) {
     meeting.prospect == :fair or (meeting.prospect == :needs_village and wins_a_tie)
   } else {
     true
   }
 }
 
+spec fn camps_of(larks: Circuits, herons: Circuits) -> ByBand<Tile> {
+  ByBand { larks: larks.camp, herons: herons.camp }
+}
+
 spec fn is_possible(meeting: Meeting, larks: Circuits, herons: Circuits) -> Bool {
   larks.cover(meeting.season, meeting.larks)
     and herons.cover(meeting.season, meeting.herons)
-    and is_as_said(meeting, larks.climate, larks.camp, herons.camp)
+    and is_as_said(meeting, larks.climate, camps_of(larks, herons))
 }
 
 spec fn is_no_worse(
@@ -107,7 +92,7 @@ spec fn is_no_worse(
   there: Tile,
 ) -> Bool {
   if larks.cover(season, here) and herons.cover(season, there) {
-    outranks(meeting, larks.climate, larks.camp, herons.camp, season, here, there)
+    outranks(meeting, larks.climate, camps_of(larks, herons), season, here, there)
   }
 }
 
@@ -122,7 +107,7 @@ pub fn best_meeting(larks: Circuits, herons: Circuits) -> Meeting {
   proved require larks.cover(season_count - 1, larks.camp)
     and herons.cover(season_count - 1, herons.camp)
   claim is_possible(result, larks, herons)
-  claim is_unbeaten(result, larks.climate, larks.camp, herons.camp)
+  claim is_unbeaten(result, larks.climate, camps_of(larks, herons))
 
   // At the worst, each is at its own camp as the year ends.
   var best = Meeting {
@@ -147,19 +132,19 @@ proof fn no_circuits_do_better(best: Meeting, larks: Circuits, herons: Circuits)
   require identical(larks.climate, herons.climate)
   require every season: Season { is_best_in(season, best, larks, herons) }
 
-  claim is_unbeaten(best, larks.climate, larks.camp, herons.camp)
+  claim is_unbeaten(best, larks.climate, camps_of(larks, herons))
 
-  (climate, first, second) = (larks.climate, larks.camp, herons.camp)
+  (climate, camps) = (larks.climate, camps_of(larks, herons))
   prove every one: List<Tile> {
     every other: List<Tile> {
       every season: Season {
-        if is_circuit(climate, first, one) and is_circuit(climate, second, other) {
-          outranks(best, climate, first, second, season, one[season + 1], other[season + 1])
+        if is_circuit(climate, larks.camp, one) and is_circuit(climate, herons.camp, other) {
+          outranks(best, climate, camps, season, one[season + 1], other[season + 1])
         }
       }
     }
   } by {
-    if is_circuit(climate, first, one) and is_circuit(climate, second, other) {
+    if is_circuit(climate, larks.camp, one) and is_circuit(climate, herons.camp, other) {
       circuits.none_is_missed(larks, one, season)
       circuits.none_is_missed(herons, other, season)
     }

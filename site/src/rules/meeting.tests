@@ -4,8 +4,7 @@ import ./world { World }
 
 fn meeting_in(world: World) -> Meeting {
   climate = climate_in(world)
-  second_camp = world.second_camp else panic("there's one band")
-  best_meeting(Circuits(climate, world.camp), Circuits(climate, second_camp))
+  best_meeting(Circuits(climate, world.camps.larks), Circuits(climate, world.camps.of(:herons)))
 }
 
 fn summary(world: World) -> Text {

@@ -52,7 +52,7 @@ test "an old save opens with the same stars, climates and trails" {
   level = each(Level.dewdrop, :kiln, :candle, :halo, :crown, :topple, :sandbox)
   progress = json.decode<Progress>(lines.join(""))
   world = progress.world(level)
-  expect world.second_camp is none
+  expect world.camps.herons is none
   climate = climate_in(world)
   hours = globe.tiles.sum(tile => climate.at(tile).yearly_hours)
   degrees = globe.tiles.sum(tile => climate.at(tile).temperatures.sum())

@@ -20,7 +20,7 @@ pub spec fn opens(
 ) -> Bool {
   allowance(world.level, opening.piece) > 0
     and world.ground(opening.site) == :open
-    and not world.is_camp(opening.site)
+    and not world.camps.has(opening.site)
     and is_open(opening.added_to(world.terrain()), sunlight, tile, season)
 }
 
@@ -56,7 +56,7 @@ pub fn openings_of(world: World, sunlight: Sunlight, tile: Tile, season: Season)
       if it.site < site and opens(it, world, sunlight, tile, season) { found.has(it) }
     }
 
-    if not is_in_reach(site, tile) or land[site] != :open or world.is_camp(site) { continue }
+    if not is_in_reach(site, tile) or land[site] != :open or world.camps.has(site) { continue }
     found += Piece.all
       .map(piece => Opening { piece, site })
       .filter(

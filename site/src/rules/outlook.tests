@@ -27,7 +27,7 @@ test "when the year runs out, the longest wait is blamed" {
 test "a camp that's too cold to come home to is blamed, in the last season" {
   var world = northern_belt()
   expect outlook_in(world) == :unbroken
-  peaks = neighbors(world.camp).sorted_by(tile => globe.latitude(tile))[..2]
+  peaks = neighbors(world.camps.larks).sorted_by(tile => globe.latitude(tile))[..2]
   for tile in peaks { world.place(tile, :mountain) }
   expect outlook_in(world) is :camp_unfit(Sign { season: 23, obstacle: :cold, .. })
 }

@@ -11,6 +11,7 @@ pub const near_par = 3
 
 pub type StarCount = Int where 0 <= it <= 3
 
+// This is the form that saves have, so the Larks' camp stays `camp`, and the Herons' `second_camp`.
 pub data Design {
   placed: Map<Tile, Piece>,
   rings: Map<Orbit, Lean>,
@@ -72,8 +73,8 @@ pub fn Progress.record(edit self, world: World, is_solved: Bool) {
     placed: world.placed,
     rings: world.sky.rings,
     tilt: world.sky.tilt,
-    camp: world.camp,
-    second_camp: world.second_camp,
+    camp: world.camps.larks,
+    second_camp: world.camps.herons,
   }
 
   if is_solved {
@@ -89,9 +90,9 @@ pub fn Progress.world(self, level: Level) -> World {
   design = @designs.get(level) else return restored
   for orbit in Orbit.all { restored.remove_ring(orbit) }
   _ = restored.set_tilt(design.tilt) catch _ {}
-  _ = restored.move_camp(design.camp) catch _ {}
+  _ = restored.pitch_camp(:larks, design.camp) catch _ {}
   if design.second_camp is some(tile) {
-    _ = restored.pitch_second_camp(tile) catch _ {}
+    _ = restored.pitch_camp(:herons, tile) catch _ {}
   }
 
   for orbit, lean in design.rings {

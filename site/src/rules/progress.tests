@@ -6,9 +6,9 @@ type Move =
   | ring(Orbit, Lean)
   | unring(Orbit)
   | tilt(Tilt)
-  | camp(Tile)
-  | second_camp(Tile)
-  | no_second_camp
+  | larks_camp(Tile)
+  | herons_camp(Tile)
+  | no_herons
 
 fn play(edit world: World, move: Move) {
   match move {
@@ -17,9 +17,9 @@ fn play(edit world: World, move: Move) {
     :ring(orbit, lean) => world.set_ring(orbit, lean)
     :unring(orbit) => world.remove_ring(orbit)
     :tilt(tilt) => world.set_tilt(tilt)
-    :camp(tile) => world.move_camp(tile)
-    :second_camp(tile) => world.pitch_second_camp(tile)
-    :no_second_camp => world.remove_second_camp()
+    :larks_camp(tile) => world.pitch_camp(:larks, tile)
+    :herons_camp(tile) => world.pitch_camp(:herons, tile)
+    :no_herons => world.remove_herons()
   }
 }
 
@@ -35,8 +35,8 @@ test "any world comes back as it was saved" (level: Level, moves: List<Move>) {
 
 test "the Herons come back on the tile where the Larks' camp first stood" {
   var world = World(:sandbox), progress = Progress {}
-  world.move_camp(7)
-  world.pitch_second_camp(52)
+  world.pitch_camp(:larks, 7)
+  world.pitch_camp(:herons, 52)
   progress.record(world, false)
   expect json.decode<Progress>(json.encode(progress)).world(:sandbox) == world
 }
@@ -53,7 +53,7 @@ test "a design can't bring the Herons to a puzzle, or onto the Larks' camp" {
   design = Design { placed: Map(), rings: Map(), tilt: 22, camp: 7, second_camp: 7 }
   level = each(Level.halo, :sandbox)
   progress.designs[level] = design
-  expect progress.world(level).second_camp is none
+  expect progress.world(level).camps.herons is none
 }
 
 test "a design that cheats comes back within the rules" {
@@ -61,7 +61,8 @@ test "a design that cheats comes back within the rules" {
   villages = Map.of(globe.tiles, tile => (tile, Piece.village))
   progress.designs[:candle] = Design { placed: villages, rings: Map(), tilt: 0, camp: 7 }
   world = progress.world(:candle)
-  expect (world.placed.size, world.sky.tilt, world.camp) == (6, 30, World(:candle).camp)
+  expect (world.placed.size, world.sky.tilt, world.camps.larks)
+    == (6, 30, World(:candle).camps.larks)
 }
 
 test "stars go by the fewest pieces that ever made a circuit" {
@@ -100,7 +101,7 @@ test "the stars match a plain model, through any hints, solutions and reloads" (
       }
       :solve(at, spare) => {
         var world = solved(levels[at])
-        open = globe.tiles.filter(tile => world.ground(tile) == :open and not world.is_camp(tile))
+        open = globe.tiles.filter(tile => world.ground(tile) == :open and not world.camps.has(tile))
         for tile in open[..spare] { world.place(tile, :sea) }
         progress.record(world, true)
         earned = if spare > 3 { 1 } else if spare > 0 or is_helped[at] { 2 } else { 3 }

@@ -1,8 +1,9 @@
 // A level with the player's pieces on it. Every change goes through here, so the claims on World
 // hold whatever the page does.
 import json { Json }
+import ./bands { Band, ByBand }
 import ./globe { Tile, tile_count }
-import ./levels { Level, first_camp, has_first_ring, herons_camp, old_ground, stock }
+import ./levels { Level, has_first_ring, old_ground, starting_camps, stock }
 import ./sky { Lean, Orbit, Sky, Tilt }
 import ./terrain { Ground, Terrain }
 
@@ -14,11 +15,6 @@ pub table Piece | ground: Ground {
 
 pub Piece is Json
 
-pub table Band | label: Str {
-  larks        | "Larks"
-  herons       | "Herons"
-}
-
 pub type Refusal =
   | old_ground
   | camp_is_there
@@ -27,35 +23,32 @@ pub type Refusal =
   | not_open
   | fixed_by_level
 
-// `camp` is the Larks', who are just "the nomads" while they're alone. `second_camp` is the
-// Herons'.
 pub type World {
   pub readonly level: Level,
   pub readonly placed: Map<Tile, Piece>,
   pub readonly sky: Sky,
-  pub readonly camp: Tile,
-  pub readonly second_camp: Tile?,
+  pub readonly camps: ByBand<Tile>,
 }
   // The player never has more on the board than the level gave.
   claim every piece: Piece {
     @placed.values().count(it => it == piece) <= allowance(@level, piece)
   }
   claim @sky.rings.size <= stock(@level).rings
-  // Old seas and mountains are never covered, and the camp is always on open land.
+  // Old seas and mountains are never covered, and each camp is on open land of its own.
   claim every tile, _ in @placed { old_ground(@level, tile) == :open }
-  claim old_ground(@level, @camp) == :open and not @placed.has(@camp)
-  // So is a second camp, on a tile of its own.
-  claim if @second_camp is some(second) {
-    second != @camp and old_ground(@level, second) == :open and not @placed.has(second)
+  claim every band: Band {
+    if @camps.get(band) is some(camp) {
+      old_ground(@level, camp) == :open and not @placed.has(camp)
+    }
   }
+  claim @camps.herons != @camps.larks
   claim @sky.brightness == @level.brightness
-  claim @level == :sandbox or (@sky.tilt == @level.tilt and @camp == first_camp(@level))
-  claim @level == :sandbox or @second_camp == herons_camp(@level)
+  claim @level == :sandbox or (@sky.tilt == @level.tilt and @camps == starting_camps(@level))
 
 pub fn World.new(level: Level) -> World {
   var sky = Sky { tilt: level.tilt, brightness: level.brightness }
   if has_first_ring(level) { sky.rings[:inner] = 0 }
-  World { level, placed: Map(), sky, camp: first_camp(level), second_camp: herons_camp(level) }
+  World { level, placed: Map(), sky, camps: starting_camps(level) }
 }
 
 pub fn allowance(level: Level, piece: Piece) -> Size {
@@ -77,11 +70,9 @@ pub fn World.pieces_used(self) -> Int {
   @placed.size + (if has_first_ring(@level) { 0 } else { @sky.rings.size })
 }
 
-pub fn World.is_camp(self, tile: Tile) -> Bool { tile == @camp or @second_camp == tile }
-
 pub fn World.ground(self, tile: Tile) -> Ground {
   claim if old_ground(@level, tile) != :open { result == old_ground(@level, tile) }
-  claim if tile == @camp or @second_camp == tile { result == :open }
+  claim if @camps.has(tile) { result == :open }
 
   if @placed.get(tile) is some(piece) { piece.ground } else { old_ground(@level, tile) }
 }
@@ -95,16 +86,13 @@ pub fn World.terrain(self) -> Terrain {
 // Puts a piece on a tile. Any other piece that was there goes back to the stock.
 pub fn World.place(edit self, tile: Tile, piece: Piece) {
   claim succeeds
-    == (old_ground(@level, tile) == :open
-      and tile != @camp
-      and @second_camp != tile
-      and old @left(piece) > 0)
+    == (old_ground(@level, tile) == :open and not @camps.has(tile) and old @left(piece) > 0)
   claim if fails { identical(self, old self) } else { @ground(tile) == piece.ground }
   claim every other: Tile { other == tile or @ground(other) == old @ground(other) }
   claim identical(self, World { ..old self, placed: @placed })
 
   if old_ground(@level, tile) != :open { fail Refusal.old_ground }
-  if @is_camp(tile) { fail Refusal.camp_is_there }
+  if @camps.has(tile) { fail Refusal.camp_is_there }
   if @left(piece) <= 0 { fail Refusal.none_left }
   @placed[tile] = piece
 }
@@ -137,8 +125,7 @@ pub fn World.remove_ring(edit self, orbit: Orbit) {
 
 spec fn differs_only_in_ring(after: World, before: World, orbit: Orbit) -> Bool {
   after.level == before.level
-    and after.camp == before.camp
-    and after.second_camp == before.second_camp
+    and after.camps == before.camps
     and after.sky.tilt == before.sky.tilt
     and identical(after.placed, before.placed)
     and every other: Orbit {
@@ -155,34 +142,28 @@ pub fn World.set_tilt(edit self, tilt: Tilt) {
   @sky.tilt = tilt
 }
 
-pub fn World.move_camp(edit self, tile: Tile) {
-  claim succeeds == (@level == :sandbox and old @ground(tile) == :open and @second_camp != tile)
-  claim if fails { identical(self, old self) } else { @camp == tile }
-  claim identical(self, World { ..old self, camp: @camp })
+// Moves a band's camp. The Herons come into the world when theirs is first pitched.
+pub fn World.pitch_camp(edit self, band: Band, tile: Tile) {
+  claim succeeds
+    == (@level == :sandbox and old @ground(tile) == :open and old @camps.get(band.other()) != tile)
+  claim if fails { identical(self, old self) } else { @camps.get(band) == tile }
+  claim @camps.get(band.other()) == old @camps.get(band.other())
+  claim identical(self, World { ..old self, camps: @camps })
 
   if @level != :sandbox { fail Refusal.fixed_by_level }
   if @ground(tile) != :open { fail Refusal.not_open }
-  if @second_camp == tile { fail Refusal.other_camp_is_there }
-  @camp = tile
+  if @camps.get(band.other()) == tile { fail Refusal.other_camp_is_there }
+  match band {
+    :larks => @camps.larks = tile
+    :herons => @camps.herons = tile
+  }
 }
 
-// Brings the Herons into the world, or moves them.
-pub fn World.pitch_second_camp(edit self, tile: Tile) {
-  claim succeeds == (@level == :sandbox and old @ground(tile) == :open and tile != @camp)
-  claim if fails { identical(self, old self) } else { @second_camp == tile }
-  claim identical(self, World { ..old self, second_camp: @second_camp })
-
-  if @level != :sandbox { fail Refusal.fixed_by_level }
-  if @ground(tile) != :open { fail Refusal.not_open }
-  if tile == @camp { fail Refusal.other_camp_is_there }
-  @second_camp = tile
-}
-
-pub fn World.remove_second_camp(edit self) {
+pub fn World.remove_herons(edit self) {
   claim succeeds == (@level == :sandbox)
-  claim if fails { identical(self, old self) } else { @second_camp is none }
-  claim identical(self, World { ..old self, second_camp: @second_camp })
+  claim if fails { identical(self, old self) } else { @camps == ByBand { larks: old @camps.larks } }
+  claim identical(self, World { ..old self, camps: @camps })
 
   if @level != :sandbox { fail Refusal.fixed_by_level }
-  @second_camp = none
+  @camps.herons = none
 }

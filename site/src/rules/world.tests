@@ -16,13 +16,13 @@ test "each refusal says why" {
   old_sea = tile_at(-30.0, 20.0)
   expect world.place(old_sea, :sea) fails Refusal.old_ground
   expect world.clear(old_sea) fails Refusal.old_ground
-  expect world.place(first_camp(:dewdrop), :sea) fails Refusal.camp_is_there
+  expect world.place(starting_camps(:dewdrop).larks, :sea) fails Refusal.camp_is_there
   expect world.place(tile_at(40.0, 90.0), :village) fails Refusal.none_left
   expect world.set_ring(:outer, 0) fails Refusal.none_left
   expect world.set_tilt(5) fails Refusal.fixed_by_level
-  expect world.move_camp(tile_at(40.0, 90.0)) fails Refusal.fixed_by_level
-  expect world.pitch_second_camp(tile_at(40.0, 90.0)) fails Refusal.fixed_by_level
-  expect world.remove_second_camp() fails Refusal.fixed_by_level
+  expect world.pitch_camp(:larks, tile_at(40.0, 90.0)) fails Refusal.fixed_by_level
+  expect world.pitch_camp(:herons, tile_at(40.0, 90.0)) fails Refusal.fixed_by_level
+  expect world.remove_herons() fails Refusal.fixed_by_level
 }
 
 test "the last ring can still be leaned" {
@@ -36,23 +36,23 @@ test "the last ring can still be leaned" {
 test "in the sandbox, the camp moves to any open land" {
   var world = World(:sandbox)
   world.place(3, :sea)
-  expect world.move_camp(3) fails Refusal.not_open
-  world.move_camp(4)
-  expect world.camp == 4
+  expect world.pitch_camp(:larks, 3) fails Refusal.not_open
+  world.pitch_camp(:larks, 4)
+  expect world.camps.larks == 4
 }
 
 test "the second camp needs open land of its own, and keeps pieces and the first camp off it" {
   var world = World(:sandbox)
   world.place(127, :mountain)
   world.place(130, :village)
-  world.pitch_second_camp(133)
+  world.pitch_camp(:herons, 133)
   expect world.place(133, :sea) fails Refusal.camp_is_there
-  expect world.move_camp(133) fails Refusal.other_camp_is_there
-  expect world.pitch_second_camp(52) fails Refusal.other_camp_is_there
-  expect world.pitch_second_camp(127) fails Refusal.not_open
-  expect world.pitch_second_camp(130) fails Refusal.not_open
-  expect world.second_camp == 133
-  world.remove_second_camp()
+  expect world.pitch_camp(:larks, 133) fails Refusal.other_camp_is_there
+  expect world.pitch_camp(:herons, 52) fails Refusal.other_camp_is_there
+  expect world.pitch_camp(:herons, 127) fails Refusal.not_open
+  expect world.pitch_camp(:herons, 130) fails Refusal.not_open
+  expect world.camps.herons == 133
+  world.remove_herons()
   world.place(133, :sea)
 }
 
@@ -102,6 +102,9 @@ test "each world takes just the seas, mountains, villages and rings that it's sa
 test "the sandbox has enough of each piece to cover all but the camp" {
   var world = World(:sandbox)
   piece = each(Piece.all)
-  for tile in globe.tiles.filter(it => it != first_camp(:sandbox)) { world.place(tile, piece) }
+  for tile in globe.tiles.filter(it => it != starting_camps(:sandbox).larks) {
+    world.place(tile, piece)
+  }
+
   expect world.placed.size == 191
 }

@@ -3,6 +3,7 @@ import storage
 import extra/undo
 import widgets/dialog
 import widgets/toasts
+import ../rules/bands { Band }
 import ../rules/forecast { forecast_for }
 import ../rules/globe { Tile }
 import ../rules/levels { Level }
@@ -11,7 +12,7 @@ import ../rules/progress { Progress }
 import ../rules/shadow { BareSky }
 import ../rules/sky { Lean, Orbit, Tilt }
 import ../rules/sunlight { Sunlight }
-import ../rules/world { Band, Refusal, World }
+import ../rules/world { Refusal, World }
 import ./tools { Tool, explain }
 
 live saved = storage.slot("progress", Progress {}, on.outside_change: take_up_other_tabs_work())
@@ -38,17 +39,16 @@ live sky = @world.sky
 live sunlight = Sunlight.under(@sky)
 live forecast = forecast_for(@world, @sunlight)
 pub live climate = @forecast.climate
-pub live journeys = @forecast.journeys()
+pub live routes = @forecast.routes
 pub live meeting = @forecast.meeting
 pub live is_solved = @forecast.is_solved()
-pub live has_two_bands = @world.second_camp is not none
+pub live has_two_bands = @world.camps.herons is not none
 
 // The panel's sentence, the signs and the camera go by one band at a time.
 var chosen_band = Band.larks
-live featured = @forecast.featured(@chosen_band)
-pub live band = @featured.band
-pub live route = @featured.route
-pub live outlook = outlook_of(@forecast, @route)
+pub live featured_band = @forecast.featured_band(@chosen_band)
+pub live featured_route = @routes.of(@featured_band)
+pub live outlook = outlook_of(@forecast, @featured_route)
 
 // This doesn't follow the rings, so sliding one doesn't work out the others' shadows again.
 live tilt = @sky.tilt

@@ -15,7 +15,7 @@ pub var pointed: Tile? = none
 var last_pointed: Tile? = none
 
 // The card keeps its tile when the pointer leaves the planet, so that it can be read.
-pub live tile = @last_pointed else game.world.camp
+pub live tile = @last_pointed else game.world.camps.larks
 
 pub fn choose_lens(chosen: Lens) { @lens = chosen }
 

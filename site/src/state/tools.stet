@@ -22,10 +22,10 @@ pub fn Tool.is_offered(self, level: Level) -> Bool {
 
 // A piece's own tool takes it back again, and so does the second camp's.
 pub fn Tool.apply(self, edit world: World, tile: Tile) {
-  if self == :camp { return world.move_camp(tile) }
+  if self == :camp { return world.pitch_camp(:larks, tile) }
   if self == :second_camp {
-    if world.second_camp == tile { return world.remove_second_camp() }
-    return world.pitch_second_camp(tile)
+    if world.camps.herons == tile { return world.remove_herons() }
+    return world.pitch_camp(:herons, tile)
   }
 
   piece = @piece else return

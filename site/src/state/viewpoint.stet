@@ -11,7 +11,7 @@ import ./year
 const friction = 3.5
 const glide_rate = 4.0
 
-pub var camera = opening_view(game.route.trail)
+pub var camera = opening_view(game.featured_route.trail)
 
 var pointers = gestures.Pointers.new()
 var flick = gestures.Flick.new()
@@ -31,7 +31,7 @@ live level = game.world.level
 task face_each_new_world {
   restart on @level
 
-  @camera = opening_view(game.route.trail)
+  @camera = opening_view(game.featured_route.trail)
   let_go()
 }
 
@@ -42,7 +42,7 @@ fn let_go() {
 }
 
 pub fn start_following() {
-  glide_to(game.route.trail.camp())
+  glide_to(game.featured_route.trail.camp())
   @is_following = true
 }
 

@@ -23,14 +23,14 @@ live fair_season = game.meeting?.fair_season()
 live is_at_fair = @fair_season == year.season
 
 // The camera keeps with the band that the panel speaks of, except while only the other walks on.
-live followed = if @phase == :stranded or year.season < game.route.trail.length() {
-  game.route.trail
+live followed = if @phase == :stranded or year.season < game.featured_route.trail.length() {
+  game.featured_route.trail
 } else {
   @longest
 }
 
 live longest =
-  game.journeys.map(it => it.route.trail).max_by(it => it.length()) else panic("no band")
+  game.routes.list().map(it => it.trail).max_by(it => it.length()) else panic("no band")
 
 // A walk belongs to one route. If the world changed under it, the nomads would have to jump.
 task call_off_on_change {
@@ -76,7 +76,7 @@ pub fn advance(seconds: F64) {
   if reached < F64(length) { return }
 
   // If either circuit is broken, this one is.
-  if not game.route.is_circuit {
+  if not game.featured_route.is_circuit {
     @phase = :stranded
     year.stop_at(min(F64(length), F64(season_count) - 0.001))
   } else if @phase == :first_year {

@@ -41,7 +41,7 @@ fn Told.opens(self, piece: Piece, sign: Sign, steps: Int = 3) -> Bool {
 
   count > 0 and globe.tiles.any(site => {
     var land = @world.terrain()
-    is_empty = land[site] == :open and site != @world.camp and @world.second_camp != site
+    is_empty = land[site] == :open and not @world.camps.list().has(site)
     if not is_empty or globe.steps_between(site, sign.tile) > steps { return false }
     land[site] = piece.ground
     obstacle(Climate.of(land, @sunlight).at(sign.tile), sign.season) is none
@@ -54,7 +54,7 @@ fn drawn_world(level: Level, edit dice: random.Rng) -> World {
   var world = solved(level)
   if level == :sandbox {
     world.set_tilt(dice.below(61))
-    world.move_camp(dice.below(globe.tile_count))
+    world.pitch_camp(:larks, dice.below(globe.tile_count))
   }
 
   for orbit in Orbit.all {
@@ -66,7 +66,12 @@ fn drawn_world(level: Level, edit dice: random.Rng) -> World {
     }
   }
 
-  camp = if dice.below(2) == 0 { world.camp } else { world.second_camp else world.camp }
+  camp = if dice.below(2) == 0 {
+    world.camps.larks
+  } else {
+    world.camps.herons else world.camps.larks
+  }
+
   around = globe.neighbors(camp)
   for _ in 0..dice.below(7) {
     _ = world.place(around[dice.below(around.size)], Piece.all[dice.below(3)]) catch _ {}
@@ -92,8 +97,8 @@ test "a puzzle's camp that's unfit in Waking is given the first piece that opens
   var dice = random.new(1), heard = Set<Text>()
   for _ in 0..2000 {
     world = drawn_world(Level.all[dice.below(Int(Level.sandbox))], edit dice)
-    for home in [some(world.camp), world.second_camp] {
-      told = told_of(world, stride_round(home else continue))
+    for home in world.camps.list() {
+      told = told_of(world, stride_round(home))
       :camp_unfit(camp) = told.outlook else continue
       if camp.season != 23 { continue }
       expect told.advice == cure_for_camp(told, camp)
@@ -109,9 +114,7 @@ fn drawn_breaks() -> List<Told> {
   var dice = random.new(2), found = List<Told>()
   for _ in 0..400 {
     world = drawn_world(Level.all[dice.below(Level.all.size)], edit dice)
-    for journey in helpers.forecast_in(world).journeys() {
-      found.push(told_of(world, journey.route))
-    }
+    for route in helpers.forecast_in(world).routes.list() { found.push(told_of(world, route)) }
   }
 
   found.filter(told => not told.outlook.signs().is_empty())
@@ -161,7 +164,7 @@ test "a village is only advised if one opens the tile, and always for a cold one
   set_time_limit(120s)
   breaks = drawn_breaks()
   var heard = Set<Text>()
-  for told in breaks + breaks.map(it => told_of(it.world, stride_round(it.world.camp))) {
+  for told in breaks + breaks.map(it => told_of(it.world, stride_round(it.world.camps.larks))) {
     sign = told.outlook.signs().first() else continue
     is_opened = told.opens(:village, sign)
     expect is_opened or not told.advice.contains("village")

@@ -16,11 +16,12 @@ pub view Homecoming() {
     <h2>"Home again"</h2>
     <p>
       if game.meeting is some(fair) {
-        steps = game.journeys.map(it => "the {it.band.label} in {it.route.trail.moves} steps")
+        steps = game.routes.bands()
+          .map(band => "the {band.label} in {game.routes.of(band).trail.moves} steps")
         "Both bands went round the world, {steps.join(" and ")}. "
         "They met at the fair in {calendar.name(fair.season)}."
       } else {
-        "The nomads went round the world in {game.route.trail.moves} steps, and it was spring all the way."
+        "The nomads went round the world in {game.featured_route.trail.moves} steps, and it was spring all the way."
       }
     </p>
     if level.par is some(par) {

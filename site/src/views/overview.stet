@@ -1,15 +1,16 @@
 // The whole trail at once, from above the pole. A click turns the globe to that place.
 import ../picture/polar { flatten, points_of }
-import ../rules/forecast { Journey }
+import ../rules/bands { Band }
 import ../rules/globe { Tile }
 import ../rules/sphere
+import ../rules/trail { Trail }
 import ../state/game
 import ../state/survey
 import ../state/viewpoint
 
 // Two bands use the whole ball, so they're shown from both poles.
 pub view Overview() {
-  live camp = game.world.camp
+  live camp = game.world.camps.larks
 
   <div class="overview" class.pair={game.has_two_bands}>
     <Disc camp={@camp}/>
@@ -29,7 +30,9 @@ view Disc(camp: Tile) {
   <figure>
     <svg viewBox="-100 -100 200 200" role="img" aria-label={@label}>
       for tile in @shown { <Patch tile={tile} camp={camp}/> }
-      for journey in game.journeys.reversed() { <Track journey={journey} camp={camp}/> }
+      for band in game.routes.bands().reversed() {
+        <Track band={band} trail={game.routes.of(band).trail} camp={camp}/>
+      }
       if game.meeting is some(meeting) {
         for i, tile in [meeting.larks, meeting.herons] key i {
           at = flatten(globe.center(tile), camp)
@@ -44,17 +47,17 @@ view Disc(camp: Tile) {
   </figure>
 }
 
-view Track(journey: Journey, camp: Tile) {
-  live stretches = polar.stretches_shown(journey.route.trail.stops, camp)
-  live home = flatten(globe.center(journey.route.trail.camp()), camp)
+view Track(band: Band, trail: Trail, camp: Tile) {
+  live stretches = polar.stretches_shown(trail.stops, camp)
+  live home = flatten(globe.center(trail.camp()), camp)
 
-  <g class={journey.band.name}>
+  <g class={band.name}>
     for i, stretch in @stretches key i {
       points = points_of(stretch.map(globe.center), camp)
       <polyline class="casing" points={points}/>
       <polyline class="trail" points={points}/>
     }
-    match journey.band {
+    match band {
       :larks => <circle class="camp" cx={@home.x} cy={@home.y} r="5"/>
       :herons => <rect class="camp" x={@home.x - 6.0} y={@home.y - 6.0} width="12" height="12"/>
     }

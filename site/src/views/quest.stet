@@ -1,8 +1,9 @@
 // The level's aim, how near the player is to it, and what to try next.
 import icons { Icon }
-import ../rules/forecast { Journey }
+import ../rules/bands { Band }
 import ../rules/meeting { Meeting }
 import ../rules/outlook { percent_done }
+import ../rules/scouts { Route }
 import ../state/game
 import ../state/hints
 import ../state/viewpoint
@@ -20,10 +21,10 @@ pub view Quest() {
     if game.has_two_bands {
       <p class="aim">"Give each band a circuit, and a fair where they meet."</p>
       <div class="bands" role="group" aria-label="Bands">
-        for journey in game.journeys { <BandButton journey={journey}/> }
+        for band in game.routes.bands() { <BandButton band={band} route={game.routes.of(band)}/> }
       </div>
     } else {
-      percent = percent_done(game.route, game.world.camp)
+      percent = percent_done(game.routes.larks, game.world.camps.larks)
       <p class="aim">"Give the nomads a way east round the world, and home again in a year."</p>
       <label class="progress">
         <span><strong>"{percent}%"</strong>" of the way round"</span>
@@ -37,16 +38,16 @@ pub view Quest() {
 }
 
 // A band whose circuit is whole can't be chosen while the other's needs mending.
-view BandButton(journey: Journey) {
-  percent = percent_done(journey.route, journey.route.trail.camp())
+view BandButton(band: Band, route: Route) {
+  percent = percent_done(route, route.trail.camp())
 
   <button
-    class="plain band progress band-{journey.band.name}"
-    aria-pressed={game.band == journey.band}
-    disabled={journey.route.is_circuit and not game.route.is_circuit}
-    on.click={game.choose_band(journey.band)}
+    class="plain band progress band-{band.name}"
+    aria-pressed={game.featured_band == band}
+    disabled={route.is_circuit and not game.featured_route.is_circuit}
+    on.click={game.choose_band(band)}
   >
-    <span>"{journey.band.label} "<strong>"{percent}%"</strong></span>
+    <span>"{band.label} "<strong>"{percent}%"</strong></span>
     <span aria-hidden="true">
       <i class="sample"></i><progress max="100" value={percent}></progress>
     </span>
@@ -59,7 +60,7 @@ view Verdict() {
       <p class="verdict">{wording.meeting_verdict(meeting)}</p>
     } else {
       if game.has_two_bands {
-        <p class="whose">"The {game.band.label}' circuit is broken."</p>
+        <p class="whose">"The {game.featured_band.label}' circuit is broken."</p>
       }
       <p class="verdict">{wording.verdict(game.outlook)}</p>
     }
@@ -88,7 +89,7 @@ view Tally(par: Int) {
 
 view Actions() {
   <div class="actions">
-    if not game.route.is_circuit or game.meeting is not none {
+    if not game.featured_route.is_circuit or game.meeting is not none {
       <button
         on.click={
           if game.meeting is some(meeting) { show_meeting(meeting) } else { show_the_break() }
@@ -108,13 +109,16 @@ view Actions() {
 }
 
 fn show_the_break() {
-  sign = game.outlook.signs().first() else return viewpoint.glide_to(game.route.trail.end())
+  sign =
+    game.outlook.signs().first() else return viewpoint.glide_to(game.featured_route.trail.end())
   viewpoint.glide_to(sign.tile)
   walk.show_season(sign.season)
 }
 
 fn show_meeting(meeting: Meeting) {
-  other = if game.band == :larks { meeting.herons } else { meeting.larks }
-  viewpoint.glide_to_both(meeting.tile_of(game.band), other)
+  viewpoint.glide_to_both(
+    meeting.tile_of(game.featured_band),
+    meeting.tile_of(game.featured_band.other()),
+  )
   walk.show_season(meeting.season)
 }

@@ -110,7 +110,7 @@ fn current_scene(frame: Frame, seconds: F64) -> Scene {
     sky: game.world.sky,
     time: year.time,
     seconds: if year.is_calm { 0.0 } else { seconds },
-    journeys: game.journeys,
+    routes: game.routes,
     meeting: game.meeting,
     signs: game.outlook.signs(),
     is_band_out: walk.is_out,

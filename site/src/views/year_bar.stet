@@ -23,7 +23,7 @@ pub view YearBar() {
         for season in seasons {
           <span
             class.now={season == year.season}
-            class.walked={season < game.route.trail.length()}
+            class.walked={season < game.featured_route.trail.length()}
           ></span>
         }
       </div>
