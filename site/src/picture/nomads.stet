@@ -7,35 +7,30 @@ import ../rules/globe { Tile }
 import ../rules/sphere { Point }
 import ./camera { Pixel, Projection }
 import ./colors { hex }
+import ./livery { Livery, livery_of }
 import ./models { Cone, draw_cone }
 import ./planet
 import ./shapes { Pen, fill_circle, fill_polygon, stroke_line, stroke_polygon }
-import ./waymarks { color_of }
+import ./waymarks
 
-// The Larks have a round tent and a pennant, and the Herons a square tent and a swallowtail.
 pub fn draw_camp(pen: Pen, projection: Projection, band: Band, camp: Tile, seconds: F64) {
   if projection.nearness(globe.center(camp)) < 0.02 { return }
-  color = color_of(band)
-  stroke_polygon(pen, planet.outline(projection, camp, 1.003, 0.1), projection.radius * 0.01, color)
+  livery = livery_of(band)
+  edge = planet.outline(projection, camp, 1.003, 0.1)
+  stroke_polygon(pen, edge, projection.radius * 0.01, livery.color)
   spot = models.spot_at(projection, globe.center(camp), 1.0)
-  tent = Cone { radius: 0.46, height: 0.85, sides: if band == :larks { 7 } else { 4 } }
+  tent = Cone { radius: 0.46, height: 0.85, sides: livery.tent_sides }
   draw_cone(pen, spot, tent, hex(0xfff3dc))
   draw_cone(
     pen,
     spot.raised(0.47).scaled(0.45),
     tent,
-    hex(if band == :larks { 0xe2533f } else { 0x2f7fd1 }),
+    livery.tent_top,
   )
   stroke_line(pen, [spot.at(0.0, 0.0, 0.8), spot.at(0.0, 0.0, 1.35)], spot.unit * 0.05, "#4a3328")
   flutter = 0.05 * (seconds * 4.0).sin()
-  fly: List<(F64, F64)> = if band == :larks {
-    [(0.5, 1.2)]
-  } else {
-    [(0.6, 1.35), (0.35, 1.18), (0.6, 1.0)]
-  }
-
-  tips = fly.map(((out, up)) => spot.at(out, 0.0, up + flutter))
-  fill_polygon(pen, [spot.at(0.0, 0.0, 1.0), spot.at(0.0, 0.0, 1.35)] + tips, color)
+  tips = livery.flag.map(((out, up)) => spot.at(out, 0.0, up + flutter))
+  fill_polygon(pen, [spot.at(0.0, 0.0, 1.0), spot.at(0.0, 0.0, 1.35)] + tips, livery.color)
 }
 
 // Those behind the leader set off a little later in the season.
@@ -79,21 +74,20 @@ pub fn draw_band(
     in_ring = vec2(angle.cos() * 1.5, angle.sin() * 1.1 + 0.25 - (angle * 6.0).sin().abs() * 0.16)
     foot = projection.pixel(point) + (walker.place - vec2(0.0, bounce)).mix(in_ring, revelry) * unit
     if walker.cloak is some(color) {
-      draw_person(pen, foot, unit, band, color)
+      draw_person(pen, foot, unit, livery_of(band), color)
     } else {
       draw_goat(pen, foot, unit)
     }
   }
 }
 
-// The Herons wear pale cloaks, with a colored edge and a tall hat.
-fn draw_person(pen: Pen, foot: Pixel, unit: F64, band: Band, color: Str) {
-  (cloak, edge) = if band == :larks { (color, "white") } else { (color_of(band), color) }
+fn draw_person(pen: Pen, foot: Pixel, unit: F64, livery: Livery, color: Str) {
+  (cloak, edge) = if livery.cloak == :bright { (color, "white") } else { (livery.color[..], color) }
   body = [vec2(-0.16, 0.0), vec2(0.16, 0.0), vec2(0.05, -0.44), vec2(-0.05, -0.44)]
   stroke_polygon(pen, body.map(corner => foot + corner * unit), unit * 0.07, edge)
   fill_polygon(pen, body.map(corner => foot + corner * unit), cloak)
   fill_circle(pen, foot + vec2(0.0, -0.5) * unit, unit * 0.11, "#f3c9a0")
-  if band == :herons {
+  if livery.cloak == :pale {
     hat = [vec2(-0.15, -0.54), vec2(0.15, -0.54), vec2(0.0, -0.84)]
     fill_polygon(pen, hat.map(corner => foot + corner * unit), color)
   }

@@ -14,6 +14,7 @@ import ./fair
 import ./heavens
 import ./landscape { Landscape }
 import ./lens { Lens }
+import ./livery { livery_of }
 import ./nomads
 import ./planet
 import ./shading { Veil }
@@ -114,10 +115,10 @@ fn Scene.draw_walk(self, pen: Pen, ground: Projection) {
   }
 }
 
-// Two bands may share a tile, so the Larks are drawn a little above its middle, and the Herons
-// below. They're drawn together as `apart` falls to 0.
+// Two bands may share a tile, so one is drawn a little above its middle, and the other below.
+// They're drawn together as `apart` falls to 0.
 fn Scene.lane_of(self, band: Band, ground: Projection, apart: F64 = 1.0) -> Projection {
   if @routes.herons is none { return ground }
-  offset = max(ground.radius * 0.042, 8.0) * (if band == :larks { -apart } else { apart })
+  offset = max(ground.radius * 0.042, 8.0) * livery_of(band).lane * apart
   Projection { ..ground, middle: ground.middle + vec2(0.0, offset) }
 }

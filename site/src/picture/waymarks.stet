@@ -9,21 +9,16 @@ import ../rules/meeting { Meeting }
 import ../rules/outlook { Sign }
 import ../rules/sphere { Point }
 import ./camera { Pixel, Projection }
+import ./livery { Livery, Shape, livery_of }
 import ./planet
 import ./shapes { Pen, fill_circle, fill_polygon, stroke_line, stroke_polygon }
 
-pub const gold = "#ffd479"
+const gold = "#ffd479"
 const ink = "#1b1836"
 const rose = "#ff7ac8"
 const pieces_in_a_step = 4
 const no_dashes: List<F64> = []
 
-// These match --gold and --heron in style.css.
-pub fn color_of(band: Band) -> Str {
-  if band == :larks { gold } else { "#9be7ff" }
-}
-
-// The Larks' line is dashed and their stops are round. The Herons' is solid, with square stops.
 // `season` is the one that's showing, and the stop for it is lit.
 pub fn draw_trail(
   pen: Pen,
@@ -33,22 +28,23 @@ pub fn draw_trail(
   season: Int,
   seconds: F64,
 ) {
+  livery = livery_of(band)
   width = projection.radius * 0.013
   for stretch in visible_stretches(projection, stops) {
     stroke_line(pen, stretch, width * 2.0, "rgb(27 24 54 / 0.55)")
-    if band == :larks { pen.set_line_dash([width * 2.0, width * 2.0]) }
+    if livery.is_dashed { pen.set_line_dash([width * 2.0, width * 2.0]) }
     pen.line_dash_offset = -seconds * width * 4.0
-    stroke_line(pen, stretch, width, color_of(band))
+    stroke_line(pen, stretch, width, livery.color)
     pen.set_line_dash(no_dashes)
   }
 
   for index, tile in stops {
     is_arrival = index > 0 and tile != stops[index - 1] and tile != stops[0]
-    if is_arrival { draw_stop(pen, projection, band, tile, index, is_lit: false) }
+    if is_arrival { draw_stop(pen, projection, livery, tile, index, is_lit: false) }
   }
 
   if stops.get(season + 1) is some(tile) and tile != stops[0] {
-    draw_stop(pen, projection, band, tile, season + 1, is_lit: true)
+    draw_stop(pen, projection, livery, tile, season + 1, is_lit: true)
   }
 }
 
@@ -79,19 +75,19 @@ pub fn point_along(stops: [Tile], steps: F64) -> Point {
 fn draw_stop(
   pen: Pen,
   projection: Projection,
-  band: Band,
+  livery: Livery,
   tile: Tile,
   number: Int,
   is_lit: Bool = false,
 ) {
   (at, radius) = badge(projection, tile) else return
   size = radius * (if is_lit { 0.9 } else { 0.68 })
-  fill_token(pen, band, at, size, if is_lit { color_of(band) } else { "rgb(27 24 54 / 0.85)" })
-  write(pen, "{number}", at, size * 1.2, if is_lit { ink } else { color_of(band) })
+  fill_shape(pen, livery.stop, at, size, if is_lit { livery.color } else { "rgb(27 24 54 / 0.85)" })
+  write(pen, "{number}", at, size * 1.2, if is_lit { ink } else { livery.color })
 }
 
-fn fill_token(pen: Pen, band: Band, at: Pixel, size: F64, color: Str) {
-  if band == :larks { return fill_circle(pen, at, size, color) }
+fn fill_shape(pen: Pen, shape: Shape, at: Pixel, size: F64, color: Str) {
+  if shape == :round { return fill_circle(pen, at, size, color) }
   square = [vec2(-0.9, -0.9), vec2(0.9, -0.9), vec2(0.9, 0.9), vec2(-0.9, 0.9)]
   fill_polygon(pen, square.map(corner => at + corner * size), color)
 }
@@ -111,7 +107,8 @@ pub fn draw_pins(pen: Pen, projection: Projection, meeting: Meeting) {
     fill_circle(pen, at, radius * 1.14, rose)
     fill_circle(pen, at, radius * 0.96, ink)
     if meeting.prospect == :apart {
-      fill_token(pen, band, at, radius * 0.55, color_of(band))
+      livery = livery_of(band)
+      fill_shape(pen, livery.stop, at, radius * 0.55, livery.color)
     } else {
       return draw_house(pen, at, radius)
     }

@@ -1,4 +1,5 @@
 // The whole trail at once, from above the pole. A click turns the globe to that place.
+import ../picture/livery { livery_of }
 import ../picture/polar { flatten, points_of }
 import ../rules/bands { Band }
 import ../rules/globe { Tile }
@@ -57,9 +58,9 @@ view Track(band: Band, trail: Trail, camp: Tile) {
       <polyline class="casing" points={points}/>
       <polyline class="trail" points={points}/>
     }
-    match band {
-      :larks => <circle class="camp" cx={@home.x} cy={@home.y} r="5"/>
-      :herons => <rect class="camp" x={@home.x - 6.0} y={@home.y - 6.0} width="12" height="12"/>
+    match livery_of(band).stop {
+      :round => <circle class="camp" cx={@home.x} cy={@home.y} r="5"/>
+      :square => <rect class="camp" x={@home.x - 6.0} y={@home.y - 6.0} width="12" height="12"/>
     }
   </g>
 }
