@@ -1,6 +1,5 @@
 // The world that's being played, and all that follows from it.
 import storage
-import extra/undo
 import widgets/dialog
 import widgets/toasts
 import ../rules/bands { Band }
@@ -13,6 +12,7 @@ import ../rules/shadow { BareSky }
 import ../rules/sky { Lean, Orbit, Tilt }
 import ../rules/sunlight { Sunlight }
 import ../rules/world { Refusal, World }
+import ./history { History }
 import ./tools { Tool, explain }
 
 live saved = storage.slot("progress", Progress {}, on.outside_change: take_up_other_tabs_work())
@@ -24,13 +24,9 @@ pub var tool = Tool.sea
 // No move of any kind is left unsaved. Every test of the page checks this after each event.
 tested claim @progress.world(@world.level) == @world
 
-// A slider's drag only joins the history when it ends, since it may end where it began.
-var before_slide: World? = none
-live has_slid = @before_slide is some(before) and before != @world
-
-var history = undo.History<World>.new()
-pub live can_undo = @has_slid or @history.can_undo()
-pub live can_redo = not @has_slid and @history.can_redo()
+var history = History()
+pub live can_undo = @history.can_undo(@world)
+pub live can_redo = @history.can_redo(@world)
 pub live is_untouched = @world == World(@world.level)
 pub live is_helped = @progress.is_helped(@world.level)
 
@@ -86,22 +82,20 @@ pub fn choose_band(chosen: Band) { @chosen_band = chosen }
 
 pub fn use_tool(tile: Tile) {
   held = @tool
-  change(world => held.apply(edit world, tile))
+  make_move(world => held.apply(edit world, tile))
 }
 
-pub fn add_ring(orbit: Orbit) { change(world => world.set_ring(orbit, 0)) }
+pub fn add_ring(orbit: Orbit) { make_move(world => world.set_ring(orbit, 0)) }
 
-pub fn remove_ring(orbit: Orbit) { change(world => world.remove_ring(orbit)) }
+pub fn remove_ring(orbit: Orbit) { make_move(world => world.remove_ring(orbit)) }
 
 pub fn slide_ring(orbit: Orbit, lean: Lean) {
-  change(world => world.set_ring(orbit, lean), is_slide: true)
+  slide(world => world.set_ring(orbit, lean))
 }
 
-pub fn slide_tilt(tilt: Tilt) { change(world => world.set_tilt(tilt), is_slide: true) }
+pub fn slide_tilt(tilt: Tilt) { slide(world => world.set_tilt(tilt)) }
 
-pub fn end_slide() {
-  if @before_slide.take() is some(before) and before != @world { @history.record(before) }
-}
+pub fn end_slide() { @history.end_slide(@world) }
 
 // This isn't a move, so it stays out of the history.
 pub fn record_hint(level: Level) { @saved.change(it => it.record_hint(level)) }
@@ -125,43 +119,45 @@ fn may_clear_own_world() -> Bool {
   )
 }
 
-fn reset(level: Level) { change(world => world = World(level)) }
+fn reset(level: Level) { make_move(world => world = World(level)) }
 
 pub fn undo() {
-  end_slide()
   if @history.undo(edit @world) { save() }
 }
 
 pub fn redo() {
-  end_slide()
   if @history.redo(edit @world) { save() }
 }
 
-// Makes a change as one step that can be undone, or tells the player why it was refused. All the
-// changes in one drag of a slider are one step.
-fn change(make_change: fn(edit World) fails Refusal, is_slide: Bool = false) {
-  var changed = copy @world
-  make_change(edit changed) catch refusal {
-    toasts.show(explain(refusal), duration: 3s)
-    return
-  }
-
-  if changed == @world { return }
-  if not is_slide {
-    end_slide()
-    @history.record(@world)
-  } else if @before_slide is none {
-    @before_slide = @world
-  }
-
+fn make_move(change: fn(edit World) fails Refusal) {
+  changed = attempt(change) else return
+  @history.record_move(@world)
   @world = changed
   save()
 }
 
+fn slide(change: fn(edit World) fails Refusal) {
+  changed = attempt(change) else return
+  @history.record_slide(@world)
+  @world = changed
+  save()
+}
+
+// The world as a change would leave it. That's none if it would be the same, or if the change is
+// refused, and then the player is told why.
+fn attempt(change: fn(edit World) fails Refusal) -> World? {
+  var changed = copy @world
+  change(edit changed) catch refusal {
+    toasts.show(explain(refusal), duration: 3s)
+    return none
+  }
+
+  if changed == @world { none } else { changed }
+}
+
 fn switch_to(other: World) {
   @world = other
-  @history.clear()
-  @before_slide = none
+  @history = History()
 }
 
 fn save() {
