@@ -7,6 +7,8 @@ import widgets/tooltips
 import ./state/commands
 import ./state/game
 import ./state/presses
+import ./state/saving
+import ./state/start_over
 import ./state/walk
 import ./views/atlas { Atlas }
 import ./views/guide { Guide }
@@ -24,13 +26,13 @@ import ./views/year_bar { YearBar }
 claim before game.reset(level) { level != :sandbox or dialog.confirm returned true }
 
 // Nor is a world marked as helped.
-claim before game.record_hint(_) { dialog.confirm returned true }
+claim before saving.record_hint(_) { dialog.confirm returned true }
 
 view Page() {
   <main class="dark" on.mount={presses.watch()} on.keydown={commands.press(event)}>
     <Masthead/>
     <Stage/>
-    if game.world.level == :dewdrop and game.is_untouched {
+    if game.level == :dewdrop and game.is_untouched {
       <p class="first-steps">"Drag the world to turn it. Tap a dry tile to dig a sea."</p>
     }
     <div class="dock panel"><Toolbar/><YearBar/></div>
@@ -39,7 +41,7 @@ view Page() {
     match commands.dialog {
       some(:worlds) => <Atlas on.close={commands.show(none)}/>
       some(:guide) => <Guide on.close={commands.show(none)}/>
-      none => if walk.is_homecoming and not game.start_over.running { <Homecoming/> }
+      none => if walk.is_homecoming and not start_over.request.running { <Homecoming/> }
     }
     <dialog.ConfirmDialog/>
     <toasts.ToastList/>

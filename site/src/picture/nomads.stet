@@ -21,12 +21,7 @@ pub fn draw_camp(pen: Pen, projection: Projection, band: Band, camp: Tile, secon
   spot = models.spot_at(projection, globe.center(camp), 1.0)
   tent = Cone { radius: 0.46, height: 0.85, sides: livery.tent_sides }
   draw_cone(pen, spot, tent, hex(0xfff3dc))
-  draw_cone(
-    pen,
-    spot.raised(0.47).scaled(0.45),
-    tent,
-    livery.tent_top,
-  )
+  draw_cone(pen, spot.raised(0.47).scaled(0.45), tent, livery.tent_top)
   stroke_line(pen, [spot.at(0.0, 0.0, 0.8), spot.at(0.0, 0.0, 1.35)], spot.unit * 0.05, "#4a3328")
   flutter = 0.05 * (seconds * 4.0).sin()
   tips = livery.flag.map(((out, up)) => spot.at(out, 0.0, up + flutter))

@@ -40,7 +40,9 @@ pub fn draw_trail(
 
   for index, tile in stops {
     is_arrival = index > 0 and tile != stops[index - 1] and tile != stops[0]
-    if is_arrival { draw_stop(pen, projection, livery, tile, index, is_lit: false) }
+    if is_arrival {
+      draw_stop(pen, projection, livery, tile, index, is_lit: false)
+    }
   }
 
   if stops.get(season + 1) is some(tile) and tile != stops[0] {

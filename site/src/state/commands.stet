@@ -16,7 +16,7 @@ pub var dialog: Dialog? = none
 var listener = shortcuts.Listener()
 
 live tool_commands = Tool.all
-  .filter(tool => tool.is_offered(game.world.level))
+  .filter(tool => tool.is_offered(game.level))
   .map(tool => Command { id: Action.tool(tool), label: tool.label, keys: "{tool.digit}" })
 
 pub live commands = @tool_commands + [

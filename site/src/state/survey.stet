@@ -2,13 +2,14 @@
 import ../picture/landscape { Landscape }
 import ../picture/lens { Lens }
 import ../rules/globe { Tile }
+import ./forecast
 import ./game
 import ./year
 
 pub var lens = Lens.land
 
 // How the planet will look once it has caught up with the last change.
-pub live landscape = Landscape.of(game.climate, year.season, @lens)
+pub live landscape = Landscape.of(forecast.climate, year.season, @lens)
 
 // This is the tile that a mouse is over, if any.
 pub var pointed: Tile? = none

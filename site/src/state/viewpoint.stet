@@ -4,6 +4,7 @@ import extra/gestures
 import ../picture/camera { Camera, Frame, Pixel, facing, opening_view }
 import ../rules/globe { Tile }
 import ../rules/sphere { Point }
+import ./featured
 import ./game
 import ./year
 
@@ -11,7 +12,7 @@ import ./year
 const friction = 3.5
 const glide_rate = 4.0
 
-pub var camera = opening_view(game.featured_route.trail)
+pub var camera = opening_view(featured.route.trail)
 
 var pointers = gestures.Pointers.new()
 var flick = gestures.Flick.new()
@@ -26,12 +27,10 @@ var goal: Camera? = none
 
 var is_following = false
 
-live level = game.world.level
-
 task face_each_new_world {
-  restart on @level
+  restart on game.level
 
-  @camera = opening_view(game.featured_route.trail)
+  @camera = opening_view(featured.route.trail)
   let_go()
 }
 
@@ -42,7 +41,7 @@ fn let_go() {
 }
 
 pub fn start_following() {
-  glide_to(game.featured_route.trail.camp())
+  glide_to(featured.route.trail.camp())
   @is_following = true
 }
 

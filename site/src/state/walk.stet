@@ -4,6 +4,8 @@ import ../picture/fair
 import ../picture/nomads
 import ../rules/calendar { Season, season_count }
 import ../rules/sphere { Point }
+import ./featured
+import ./forecast
 import ./game
 import ./viewpoint
 import ./year
@@ -19,18 +21,18 @@ pub live is_out = @phase != :camped
 // This is true from the end of the first year until the player has seen that.
 pub var is_homecoming = false
 
-live fair_season = game.meeting?.fair_season()
+live fair_season = forecast.meeting?.fair_season()
 live is_at_fair = @fair_season == year.season
 
 // The camera keeps with the band that the panel speaks of, except while only the other walks on.
-live followed = if @phase == :stranded or year.season < game.featured_route.trail.length() {
-  game.featured_route.trail
+live followed = if @phase == :stranded or year.season < featured.route.trail.length() {
+  featured.route.trail
 } else {
   @longest
 }
 
 live longest =
-  game.routes.list().map(it => it.trail).max_by(it => it.length()) else panic("no band")
+  forecast.routes.list().map(it => it.trail).max_by(it => it.length()) else panic("no band")
 
 // A walk belongs to one route. If the world changed under it, the nomads would have to jump.
 task call_off_on_change {
@@ -76,11 +78,11 @@ pub fn advance(seconds: F64) {
   if reached < F64(length) { return }
 
   // If either circuit is broken, this one is.
-  if not game.featured_route.is_circuit {
+  if not featured.route.is_circuit {
     @phase = :stranded
     year.stop_at(min(F64(length), F64(season_count) - 0.001))
   } else if @phase == :first_year {
     @phase = :later_years
-    @is_homecoming = game.is_solved
+    @is_homecoming = forecast.is_solved
   }
 }

@@ -2,6 +2,7 @@
 import widgets/dialog
 import ../rules/levels { Level }
 import ../state/game
+import ../state/saving
 import ./stars { Stars }
 import ./wording
 
@@ -14,8 +15,8 @@ pub view Atlas(on.close) {
           <button
             class="plain"
             aria-label={level.title}
-            aria-current={level == game.world.level}
-            autofocus={level == game.world.level}
+            aria-current={level == game.level}
+            autofocus={level == game.level}
             on.click={
               game.open(level)
               on.close()
@@ -26,7 +27,7 @@ pub view Atlas(on.close) {
               <strong>{level.title}</strong>
               <small>{wording.story_of(level)}</small>
             </span>
-            if level.par is not none { <Stars count={game.progress.stars(level)}/> }
+            if level.par is not none { <Stars count={saving.progress.stars(level)}/> }
           </button>
         </li>
       }

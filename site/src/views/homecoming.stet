@@ -3,32 +3,35 @@ import widgets/dialog
 import ../rules/calendar
 import ../rules/levels { Level }
 import ../rules/progress { stars_for }
+import ../state/featured
+import ../state/forecast
 import ../state/game
+import ../state/saving
 import ../state/walk
 import ./stars { Stars }
 import ./wording
 
 pub view Homecoming() {
-  level = game.world.level
+  level = game.level
   used = game.world.pieces_used()
 
   <dialog.Dialog aria-label="Home again" on.close={walk.dismiss_homecoming()}>
     <h2>"Home again"</h2>
     <p>
-      if game.meeting is some(fair) {
-        steps = game.routes.bands()
-          .map(band => "the {band.label} in {game.routes.of(band).trail.moves} steps")
+      if forecast.meeting is some(fair) {
+        steps = forecast.routes.bands()
+          .map(band => "the {band.label} in {forecast.routes.of(band).trail.moves} steps")
         "Both bands went round the world, {steps.join(" and ")}. "
         "They met at the fair in {calendar.name(fair.season)}."
       } else {
-        "The nomads went round the world in {game.featured_route.trail.moves} steps, and it was spring all the way."
+        "The nomads went round the world in {featured.route.trail.moves} steps, and it was spring all the way."
       }
     </p>
     if level.par is some(par) {
       <p class="result">
-        <Stars count={stars_for(level, used, game.is_helped)}/>
+        <Stars count={stars_for(level, used, saving.is_helped)}/>
         <span>
-          "You used {used.with_noun("piece", "pieces")}. {wording.par_line(par, game.is_helped)}"
+          "You used {used.with_noun("piece", "pieces")}. {wording.par_line(par, saving.is_helped)}"
         </span>
       </p>
     }

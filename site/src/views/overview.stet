@@ -5,6 +5,7 @@ import ../rules/bands { Band }
 import ../rules/globe { Tile }
 import ../rules/sphere
 import ../rules/trail { Trail }
+import ../state/forecast
 import ../state/game
 import ../state/survey
 import ../state/viewpoint
@@ -31,10 +32,10 @@ view Disc(camp: Tile) {
   <figure>
     <svg viewBox="-100 -100 200 200" role="img" aria-label={@label}>
       for tile in @shown { <Patch tile={tile} camp={camp}/> }
-      for band in game.routes.bands().reversed() {
-        <Track band={band} trail={game.routes.of(band).trail} camp={camp}/>
+      for band in forecast.routes.bands().reversed() {
+        <Track band={band} trail={forecast.routes.of(band).trail} camp={camp}/>
       }
-      if game.meeting is some(meeting) {
+      if forecast.meeting is some(meeting) {
         for i, tile in [meeting.larks, meeting.herons] key i {
           at = flatten(globe.center(tile), camp)
           <circle class="meeting" cx={at.x} cy={at.y} r="9"/>

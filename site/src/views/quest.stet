@@ -4,8 +4,11 @@ import ../rules/bands { Band }
 import ../rules/meeting { Meeting }
 import ../rules/outlook { percent_done }
 import ../rules/scouts { Route }
+import ../state/featured
+import ../state/forecast
 import ../state/game
 import ../state/hints
+import ../state/saving
 import ../state/viewpoint
 import ../state/walk
 import ./stars { Stars }
@@ -14,17 +17,19 @@ import ./wording
 pub view Quest() {
   <section class="panel quest" aria-label="The nomads' circuit">
     <header>
-      <h2>{game.world.level.title}</h2>
-      if game.world.level.par is not none { <Stars count={game.progress.stars(game.world.level)}/> }
+      <h2>{game.level.title}</h2>
+      if game.level.par is not none { <Stars count={saving.progress.stars(game.level)}/> }
     </header>
-    <p class="muted story">{wording.story_of(game.world.level)}</p>
+    <p class="muted story">{wording.story_of(game.level)}</p>
     if game.has_two_bands {
       <p class="aim">"Give each band a circuit, and a fair where they meet."</p>
       <div class="bands" role="group" aria-label="Bands">
-        for band in game.routes.bands() { <BandButton band={band} route={game.routes.of(band)}/> }
+        for band in forecast.routes.bands() {
+          <BandButton band={band} route={forecast.routes.of(band)}/>
+        }
       </div>
     } else {
-      percent = percent_done(game.routes.larks, game.world.camps.larks)
+      percent = percent_done(forecast.routes.larks, game.world.camps.larks)
       <p class="aim">"Give the nomads a way east round the world, and home again in a year."</p>
       <label class="progress">
         <span><strong>"{percent}%"</strong>" of the way round"</span>
@@ -32,7 +37,7 @@ pub view Quest() {
       </label>
     }
     <Verdict/>
-    if game.world.level.par is some(par) { <Tally par={par}/> }
+    if game.level.par is some(par) { <Tally par={par}/> }
     <Actions/>
   </section>
 }
@@ -43,9 +48,9 @@ view BandButton(band: Band, route: Route) {
 
   <button
     class="plain band progress band-{band.name}"
-    aria-pressed={game.featured_band == band}
-    disabled={route.is_circuit and not game.featured_route.is_circuit}
-    on.click={game.choose_band(band)}
+    aria-pressed={featured.band == band}
+    disabled={route.is_circuit and not featured.route.is_circuit}
+    on.click={featured.choose(band)}
   >
     <span>"{band.label} "<strong>"{percent}%"</strong></span>
     <span aria-hidden="true">
@@ -55,21 +60,21 @@ view BandButton(band: Band, route: Route) {
 }
 
 view Verdict() {
-  <div class="outlook" class.whole={game.is_solved} role="status">
-    if game.meeting is some(meeting) {
+  <div class="outlook" class.whole={forecast.is_solved} role="status">
+    if forecast.meeting is some(meeting) {
       <p class="verdict">{wording.meeting_verdict(meeting)}</p>
     } else {
       if game.has_two_bands {
-        <p class="whose">"The {game.featured_band.label}' circuit is broken."</p>
+        <p class="whose">"The {featured.band.label}' circuit is broken."</p>
       }
-      <p class="verdict">{wording.verdict(game.outlook)}</p>
+      <p class="verdict">{wording.verdict(featured.outlook)}</p>
     }
     if hints.showing is some(hint) {
       <p class="hint">{wording.hint(hint, game.world)}</p>
-    } else if game.meeting is some(meeting) {
+    } else if forecast.meeting is some(meeting) {
       <p class="muted advice">{wording.meeting_advice(meeting, game.world)}</p>
     } else {
-      <p class="muted advice">{wording.advice(game.outlook, game.world.level)}</p>
+      <p class="muted advice">{wording.advice(featured.outlook, game.level)}</p>
     }
   </div>
 }
@@ -79,9 +84,9 @@ view Tally(par: Int) {
 
   <div class="tally">
     <p class="muted">
-      "{used.with_noun("piece", "pieces")} used. {wording.par_line(par, game.is_helped)}"
+      "{used.with_noun("piece", "pieces")} used. {wording.par_line(par, saving.is_helped)}"
     </p>
-    if not game.is_solved {
+    if not forecast.is_solved {
       <button class="link" on.click={hints.ask()}>"Hint"</button>
     }
   </div>
@@ -89,17 +94,17 @@ view Tally(par: Int) {
 
 view Actions() {
   <div class="actions">
-    if not game.featured_route.is_circuit or game.meeting is not none {
+    if not featured.route.is_circuit or forecast.meeting is not none {
       <button
         on.click={
-          if game.meeting is some(meeting) { show_meeting(meeting) } else { show_the_break() }
+          if forecast.meeting is some(meeting) { show_meeting(meeting) } else { show_the_break() }
         }
       >
         <Icon name={icons.locate_fixed}/>"Show me"
       </button>
     }
     <button
-      class.primary={game.is_solved and not walk.is_out}
+      class.primary={forecast.is_solved and not walk.is_out}
       on.click={if walk.is_out { walk.call_off() } else { walk.set_out() }}
     >
       <Icon name={if walk.is_out { icons.tent } else { icons.footprints }}/>
@@ -109,16 +114,12 @@ view Actions() {
 }
 
 fn show_the_break() {
-  sign =
-    game.outlook.signs().first() else return viewpoint.glide_to(game.featured_route.trail.end())
+  sign = featured.outlook.signs().first() else return viewpoint.glide_to(featured.route.trail.end())
   viewpoint.glide_to(sign.tile)
   walk.show_season(sign.season)
 }
 
 fn show_meeting(meeting: Meeting) {
-  viewpoint.glide_to_both(
-    meeting.tile_of(game.featured_band),
-    meeting.tile_of(game.featured_band.other()),
-  )
+  viewpoint.glide_to_both(meeting.tile_of(featured.band), meeting.tile_of(featured.band.other()))
   walk.show_season(meeting.season)
 }

@@ -2,6 +2,7 @@
 import icons { Icon }
 import ../rules/levels { stock }
 import ../rules/sky { Lean, Orbit }
+import ../state/forecast
 import ../state/game
 import ./icon_button { IconButton }
 import ./slider { Slider }
@@ -51,7 +52,7 @@ pub view SkyPanel() {
 }
 
 view Ring(orbit: Orbit, lean: Lean) {
-  live shadow = game.bare_sky.shadow_of(orbit, lean)
+  live shadow = forecast.bare_sky.shadow_of(orbit, lean)
 
   <div class="ring ring-{orbit.name}">
     <div class="slider">

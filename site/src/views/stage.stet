@@ -5,6 +5,8 @@ import ../picture/landscape { Landscape }
 import ../picture/scene { Scene }
 import ../picture/shading { Veil }
 import ../rules/globe { Tile }
+import ../state/featured
+import ../state/forecast
 import ../state/game
 import ../state/hints
 import ../state/survey
@@ -110,9 +112,9 @@ fn current_scene(frame: Frame, seconds: F64) -> Scene {
     sky: game.world.sky,
     time: year.time,
     seconds: if year.is_calm { 0.0 } else { seconds },
-    routes: game.routes,
-    meeting: game.meeting,
-    signs: game.outlook.signs(),
+    routes: forecast.routes,
+    meeting: forecast.meeting,
+    signs: featured.outlook.signs(),
     is_band_out: walk.is_out,
     lens: survey.lens,
     placed: game.world.placed.keys(),

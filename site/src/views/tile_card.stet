@@ -5,13 +5,13 @@ import ../rules/climate { Place, coldest_mild, feel_of, warmest_mild }
 import ../rules/globe
 import ../rules/trail { obstacle }
 import ../rules/vegetation { Zone, zone_of }
-import ../state/game
+import ../state/forecast
 import ../state/survey
 import ../state/year
 import ./wording
 
 pub view TileCard() {
-  place = game.climate.at(survey.tile)
+  place = forecast.climate.at(survey.tile)
 
   <section class="panel tile" aria-label="Tile">
     <LensPicker/>

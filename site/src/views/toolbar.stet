@@ -1,6 +1,7 @@
 // The pieces to place, and the buttons that take changes back.
 import icons { Drawing, Icon }
 import ../state/game
+import ../state/start_over
 import ../state/tools { Tool }
 import ./icon_button { IconButton }
 
@@ -16,7 +17,7 @@ table icon_of(tool: Tool) -> Drawing {
 pub view Toolbar() {
   <div class="toolbar">
     <div class="tools" role="group" aria-label="Tools">
-      for tool in Tool.all if tool.is_offered(game.world.level) { <ToolButton tool={tool}/> }
+      for tool in Tool.all if tool.is_offered(game.level) { <ToolButton tool={tool}/> }
     </div>
     <div class="history">
       <IconButton
@@ -35,7 +36,7 @@ pub view Toolbar() {
         label="Start over"
         icon={icons.rotate_ccw}
         disabled={game.is_untouched}
-        on.click={game.start_over()}
+        on.click={start_over.request()}
       />
     </div>
     <p class="purpose muted">{game.tool.purpose}</p>
@@ -50,7 +51,7 @@ view ToolButton(tool: Tool) {
   >
     <Icon name={icon_of(tool)}/>
     <span>{tool.label}</span>
-    if tool.piece is some(piece) and game.world.level != :sandbox {
+    if tool.piece is some(piece) and game.level != :sandbox {
       <span class="left">"{game.world.left(piece)}"<span class="sr-only">" left"</span></span>
     }
   </button>

@@ -1,7 +1,7 @@
 // The season that's showing, and a slider to go to any other.
 import icons
 import ../rules/calendar { season_count, seasons }
-import ../state/game
+import ../state/featured
 import ../state/walk
 import ../state/year
 import ./icon_button { IconButton }
@@ -23,7 +23,7 @@ pub view YearBar() {
         for season in seasons {
           <span
             class.now={season == year.season}
-            class.walked={season < game.featured_route.trail.length()}
+            class.walked={season < featured.route.trail.length()}
           ></span>
         }
       </div>
