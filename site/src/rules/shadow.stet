@@ -52,7 +52,7 @@ fn shadow_taking(summer: Size, winter: Size, tilt: Tilt) -> Shadow {
   :both
 }
 
-// The list in README.md. Two thirds of the whole is twice as much as the rest.
+// The table in README.md. Two thirds of the whole is twice as much as the rest.
 spec fn shadow_by_rule(summer: Int, winter: Int, tilt: Int) -> Shadow {
   if summer == 0 and winter == 0 { return :absent }
   if tilt == 0 { return :seasonless }
